@@ -1,0 +1,29 @@
+# Notes
+
+## Open questions
+- **Should a cycle trial also hold the signals next to its group?** The brief only says that it borrows the group, so it holds nothing.
+- **What happens when a loan isn't returned on time?** Its trial timing may still be on the street, so it keeps its signals. A later loan that needs them waits, and its own dates don't move.
+- **May someone's own loans overlap?** The brief only keeps out "anyone else". So you may borrow a signal that you hold, but not one that you've already borrowed for those days.
+- **Does "everyone can read the sheets" include the public?** We took it to mean all staff. Accounts are by invitation, since anyone who has one can tie up signals.
+
+## Rules that always hold
+An **engineer** reads every sheet and every permit, borrows signals, and cancels or returns their own loans. A **supervisor** can also do that to anyone's loan, loads the catalog, and invites and disables people. A **visitor** sees only the sign-in form.
+
+1. A signal that I've borrowed is never borrowed or held by anyone else on the same day, even if our requests arrive together. Holds may overlap.
+2. A booking takes all of its signals or none. A trial of green shares borrows its signal and holds the neighbors. A trial of the cycle length borrows the whole coordinated group.
+3. Nobody books in my name, or for a day that has passed.
+4. Only I or a supervisor can cancel or return my loan.
+5. A permit is never removed or rewritten, and one that's canceled or returned stays that way.
+6. A sheet changes only when a loan that borrowed its signal is returned as kept, and then just as the permit says.
+7. While my trial is running, nobody else changes the sheet of a signal that I've borrowed or hold.
+8. Only a supervisor sees people's email addresses.
+
+## Other rules
+- A day is a day in the city, which keeps US Central time. A loan includes its first and last days.
+- A loan lasts at most 28 days, and starts at most 365 days from today.
+- A signal's neighbors are the signals one block away along either of its streets.
+- A cycle lasts 60 to 150 seconds. Green shares are whole percentages of the green time, at least 15 each, and add up to 100.
+- A trial has to differ from the current sheet, and can't add or remove a phase.
+- The first clear dates are the earliest of the same length, from the requested first day on.
+- An overdue loan is in the way of requests for today, but not of those for later days.
+- A loan can be canceled until its first day is over, and for as long as it's waiting. It can be returned once it's running. Either frees its signals at once.
