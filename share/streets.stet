@@ -1,0 +1,21 @@
+// The city's signals, and how they lie next to each other.
+import json { Json }
+import ./timing { Timing }
+
+// A place on the street grid, in blocks from its northwest corner.
+pub data Corner { east: u8, south: u8 }
+
+// A main street runs east and west.
+pub data Signal {
+  key number: Int,
+  main_street: Text,
+  cross_street: Text,
+  corner: Corner,
+  group: Text,  // The signals of a coordinated group share one cycle length.
+  timing: Timing,
+}
+
+// All staff may read the whole row, so the page gets it as it's saved.
+pub Signal is Json
+
+pub fn Signal.name(self) -> Text { "{@main_street} & {@cross_street}" }
