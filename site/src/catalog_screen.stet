@@ -1,14 +1,11 @@
 // The list of every signal.
 import ../../src/catalog
-import ./layout { Layout }
+import ./layout { Shell }
 
-view CatalogScreen() at "/" in Layout {
+view CatalogScreen() at "/" in Shell {
   live signals = await Server.catalog.signals()
 
-  <header>
-    <h1>"Signals"</h1>
-    <button on.click={Server.sign_out("/")}>"Sign out"</button>
-  </header>
+  <h1>"Signals"</h1>
   <ul class="list">
     for signal in @signals { <li>{signal.name()}</li> }
   </ul>
