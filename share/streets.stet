@@ -5,6 +5,9 @@ import ./timing { Timing }
 // A place on the street grid, in blocks from its northwest corner.
 pub data Corner { east: u8, south: u8 }
 
+// How long after its group's cycle a signal's own begins, as a percentage of the cycle.
+pub type Offset = Int where 0 <= it < 100
+
 // A main street runs east and west.
 pub data Signal {
   key number: Int,
@@ -12,6 +15,7 @@ pub data Signal {
   cross_street: Text,
   corner: Corner,
   group: Text,  // The signals of a coordinated group share one cycle length.
+  offset: Offset,
   timing: Timing,
 }
 

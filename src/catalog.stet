@@ -1,7 +1,14 @@
 // The catalog of signals.
-import server/backend { User }
+import calls
+import server/backend { Staff, User }
 import ../share/streets { Signal }
 import ./access
+import ./sample_city
 import ./state { State }
 
 export query signals(user: User, db: State) -> List<Signal> { access.signals(db, user) }
+
+export mutation load_sample(_: Staff, edit db: State) {
+  if db.signals.size() > 0 { fail calls.invalid("The catalog has already been loaded.") }
+  for signal in sample_city.signals() { db.signals.put(signal.number, signal) }
+}
