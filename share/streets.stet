@@ -23,3 +23,10 @@ pub data Signal {
 pub Signal is Json
 
 pub fn Signal.name(self) -> Text { "{@main_street} & {@cross_street}" }
+
+// Whether `other` is the next light along either street.
+pub fn Signal.is_next_to(self, other: Signal) -> Bool {
+  blocks_east = Int(other.corner.east) - @corner.east
+  blocks_south = Int(other.corner.south) - @corner.south
+  blocks_east.abs() + blocks_south.abs() == 1
+}
