@@ -1,0 +1,35 @@
+// The days that a loan is for.
+import time { Date }
+import zone
+
+pub const max_loan_days = 28
+pub const max_days_ahead = 365
+
+// Both days are included.
+pub data Dates { first: Date, last: Date }
+  where first <= last, "The last day can't be before the first."
+
+pub fn Dates.between(first: Date, last: Date) -> Dates? {
+  if first <= last { Dates { first, last } } else { none }
+}
+
+pub fn days_from(start: Date, end: Date) -> Int { end.day_number() - start.day_number() }
+
+pub fn Dates.day_count(self) -> Int { days_from(@first, @last) + 1 }
+
+pub fn Dates.has(self, day: Date) -> Bool { @first <= day <= @last }
+
+pub fn Dates.overlaps(self, other: Dates) -> Bool { @first <= other.last and other.first <= @last }
+
+pub fn Dates.later_by(self, days: Int) -> Dates? {
+  Dates.between(try @first.plus_days(days), try @last.plus_days(days))
+}
+
+// The server's refusals name dates too, so both sides write them with these.
+pub fn day_label(day: Date) -> Text { zone.format("%b %-d, %Y", day.start_of_day()) }
+
+pub fn Dates.label(self) -> Text {
+  if @first == @last { return day_label(@first) }
+  if @first.year != @last.year { return "{day_label(@first)} – {day_label(@last)}" }
+  "{zone.format("%b %-d", @first.start_of_day())} – {day_label(@last)}"
+}
