@@ -1,23 +1,36 @@
-// What the server saves, and the rules that it follows. Rows are held in memory, and each change is
-// synced to a log on disk before the reply is sent.
+// What the server saves, and the rules that every change has to follow. Rows are held in memory,
+// and each change is synced to a log on disk before the reply is sent.
 import server/members
 import server/saved_state
 import server/store
 import ../share/streets { Signal }
+import ./city_clock
+import ./loans { Loan }
 import ./roles { Role }
+import ./row_rules
 
-// A form shows the message that follows each `where`.
+// A form shows the message that follows a `where`.
 pub type UserName = Text
   where not it.is_blank() and it.char_count() <= 100, "Enter a name of up to 100 characters."
+
+pub data LoanIndexes { is_open: store.Index<Bool> }
+
+pub LoanIndexes is store.Indexes<Int, Loan> {
+  fn add_keys(edit self, _number: Int, loan: Loan) { @is_open.add(loan.is_open()) }
+}
 
 // All staff may read all of these rows, so none is private.
 pub type State {
   // By user id. Show these to others, and not email addresses.
   pub names: store.Table<Text, UserName> = store.Table(),
-  pub signals: store.Table<Int, Signal> = store.Table(),  // by number
+  pub signals: store.Table<Int, Signal> = store.Table(),                           // by number
+  pub loans: store.Table<Int, Loan, store.InMemory, LoanIndexes> = store.Table(),  // by number
 }
 
 pub State is store.Tables
+
+// The loans that haven't been canceled or returned.
+pub fn State.open_loans(self) -> List<Loan> { @loans.all_with_key(it => it.is_open, true).values() }
 
 pub const database = saved_state.Database<State>.new()
 
@@ -36,16 +49,60 @@ pub State is saved_state.Stored {
   keeps_jobs = true
   staff_role = Role.supervisor.rank()  // The lowest rank for an export that takes `Staff`.
 
-  // This runs after every change, whichever mutation, job or sign-up made it. If a rule is broken,
-  // nothing is saved. To add a rule, copy one of these, and test it in state.tests.
+  // This runs after every change, and nothing is saved if a rule is broken. Each `proved require`
+  // also shows that no mutation can break it.
   fn rules(before: State, after: State, edit tx: saved_state.Tx) {
-    // A new table won't compile until it's listed here. Give it a rule, or write `name: _`.
-    State { names, signals: _ } = after
+    State { names, signals: _, loans } = after
+    is_supervisor = roles.is_supervisor(tx.role)
+    today = city_clock.day_at(tx.now)
 
     only_own_name = names.all_changes(before.names, (member_id, _, _) => member_id == tx.user_id)
-    tx.guard_rule(
-      "only a supervisor can set someone else's name",
-      only_own_name or roles.is_supervisor(tx.role),
+    tx.guard_rule("only a supervisor can set someone else's name", only_own_name or is_supervisor)
+
+    is_whole = loans.all_changes(before.loans, (_, old_loan, new_loan) => {
+      old_loan is not none or (new_loan is some(loan) and row_rules.has_full_reach(before, loan))
+    })
+
+    kept_whole = tx.keeps_rule("a booking takes all of its signals", is_whole)
+    proved require kept_whole
+
+    is_own_and_ahead = loans.all_new_values(
+      before.loans,
+      loan => (loan.booking.borrower_id, loan.booking.dates.first),
+      ((borrower_id, first)) => borrower_id == tx.user_id and today <= first,
     )
+    kept_own_and_ahead = tx.keeps_rule(
+      "nobody books in another's name, or for a day that has passed",
+      is_own_and_ahead,
+    )
+    proved require kept_own_and_ahead
+
+    only_own_loans = loans.all_old_rows(
+      before.loans,
+      loan => is_supervisor or loan.booking.borrower_id == tx.user_id,
+    )
+    kept_own_loans =
+      tx.keeps_rule("only its borrower or a supervisor changes a loan", only_own_loans)
+    proved require kept_own_loans
+
+    is_not_rewritten = loans.all_changes(before.loans, (_, old_loan, new_loan) => {
+      was = old_loan else return true
+      new_loan is some(loan) and row_rules.keeps_terms(was, loan)
+    })
+
+    kept_terms = tx.keeps_rule("a permit is never removed or rewritten", is_not_rewritten)
+    proved require kept_terms
+  }
+
+  // A release also tests this on the rows that it starts with.
+  fn invariants(before: State, after: State, edit checks: saved_state.Checks) {
+    has_no_clash = after.loans.all_changes(before.loans, (_, _, new_loan) => {
+      loan = new_loan else return true
+      not loan.is_open() or row_rules.is_clear(after, loan)
+    })
+
+    kept_apart =
+      checks.keeps_rule("a borrowed signal is never borrowed or held by anyone else", has_no_clash)
+    proved require kept_apart
   }
 }

@@ -1,17 +1,64 @@
-// These tests break each rule in `State.rules` on purpose. The mutations never do, so nothing else
-// would notice if a rule were weakened or removed. The same works for a rule that you add.
+// These tests break each rule on purpose. The mutations never do, so nothing else would notice if
+// one were weakened or removed.
+import ../share/dates { march }
+import ./loans { ended, sample_loan }
+import ./sample_city
 
-// Returns whether the rules let `user_id` make this edit.
-fn is_allowed(user_id: Str, role: Int = 0, make_edit: fn(edit State)) -> Bool {
-  before = State {}
-  var after = copy before, tx = saved_state.fake_tx(user_id, Moment.epoch(), role)
+fn anns_loan() -> Loan { sample_loan(1, "ann", 202, 8, 12) }
+
+// Returns the rule that an edit breaks. It's March 10, Ann's loan is running, and Sue is the
+// supervisor.
+fn broken_rule(user_id: Str, make_edit: fn(edit State)) -> Text? {
+  var before = State {}
+  for signal in sample_city.signals() { before.signals.put(signal.number, signal) }
+  before.loans.put(1, anns_loan())
+
+  role: Role = if user_id == "sue" { :supervisor } else { :engineer }
+  var after = copy before
+  var tx = saved_state.fake_tx(user_id, march(10).start_of_day() + 18h, role.rank())
   make_edit(edit after)
   saved_state.run_rules(before, after, edit tx)
-  tx.broken_rule is none  // It's an Error, whose text() is the rule's message, or else its name.
+  tx.broken_rule.map(rule => "{rule.text()}")
+}
+
+fn rule_against(user_id: Str, loan: Loan) -> Text? {
+  broken_rule(user_id, db => db.loans.put(loan.number, loan))
 }
 
 test "only a supervisor can set someone else's name" {
-  expect is_allowed("ann", current => current.names.put("ann", "Ann"))
-  expect not is_allowed("bo", current => current.names.put("ann", "Ann"))
-  expect is_allowed("bo", Role.supervisor.rank(), current => current.names.put("ann", "Ann"))
+  expect broken_rule(each("ann", "sue"), db => db.names.put("ann", "Ann")) is none
+  expect broken_rule("bo", db => db.names.put("ann", "Ann")) is not none
+}
+
+test "a borrowed signal is never borrowed or held by anyone else" {
+  rule = "a borrowed signal is never borrowed or held by anyone else"
+  expect rule_against("bo", sample_loan(2, "bo", 204, 12, 14)) is none
+  expect rule_against("bo", sample_loan(2, "bo", 202, 13, 14)) is none
+  expect rule_against("bo", sample_loan(2, "bo", each(201, 202), 12, 14)) == rule
+}
+
+test "a booking takes all of its signals" {
+  var loan = sample_loan(2, "bo", 204, 12, 14)
+  _ = loan.booking.reach.held.pop()
+  expect rule_against("bo", loan) == "a booking takes all of its signals"
+}
+
+test "nobody books in another's name, or for a day that has passed" {
+  rule = "nobody books in another's name, or for a day that has passed"
+  expect rule_against("bo", sample_loan(2, "bo", 204, 10, 14)) is none
+  expect rule_against("bo", sample_loan(2, "bo", 204, 9, 14)) == rule
+  expect rule_against(each("cy", "sue"), sample_loan(2, "bo", 204, 10, 14)) == rule
+}
+
+test "only its borrower or a supervisor changes a loan" {
+  returned = ended(anns_loan(), :restored, "ann")
+  expect rule_against(each("ann", "sue"), returned) is none
+  expect rule_against("bo", returned) == "only its borrower or a supervisor changes a loan"
+}
+
+test "a permit is never removed or rewritten" {
+  rule = "a permit is never removed or rewritten"
+  expect broken_rule("sue", db => db.loans.remove(1)) == rule
+  expect rule_against("ann", Loan { ..anns_loan(), change: :cycle(120) }) == rule
+  expect not row_rules.keeps_terms(ended(anns_loan(), :canceled, "ann"), anns_loan())
 }
