@@ -73,3 +73,7 @@ pub fn Loan.booking_as_of(self, today: Date) -> Booking {
   Dates { first, last } = @booking.dates
   Booking { ..@booking, dates: Dates { first, last: if last < today { today } else { last } } }
 }
+
+pub fn Loan.is_in_way_of(self, wanted: Booking, today: Date) -> Bool {
+  wanted.clashes_with(@booking_as_of(today))
+}

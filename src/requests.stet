@@ -1,0 +1,107 @@
+// Asking for a loan.
+import calls
+import time { Date }
+import server/backend { Now, Tx, User }
+import ../share/dates { Dates, days_from, max_days_ahead, max_loan_days }
+import ../share/reach { Reach }
+import ../share/timing { Change, ChangeKind, Timing }
+import ./access
+import ./bookings { Booking }
+import ./city_clock
+import ./clashes { Clash }
+import ./loans { Loan }
+import ./state { State }
+
+pub type Purpose = loans.Purpose
+pub data Request { change: Change, dates: Dates, purpose: Purpose }
+
+// `first_clear` is none if there are no clear dates that can be booked yet.
+pub data Availability { clashes: List<Clash>, first_clear: Dates? }
+
+// Says what `book` would find, so that the form can show it before it's sent.
+export query availability(
+  user: User,
+  db: State,
+  now: Now,
+  signal: Int,
+  kind: ChangeKind,
+  dates: Dates,
+) -> Availability {
+  today = city_clock.day_at(now)
+  check_dates(dates, today)
+  availability_of(db, booking_for(db, user, signal, kind, dates), today)
+}
+
+// Returns the permit's number. Mutations run one at a time, so of two requests that arrive
+// together, the second finds the first in its way.
+export mutation book(
+  user: User,
+  edit db: State,
+  edit tx: Tx,
+  signal: Int,
+  request: Request,
+) -> Int {
+  Request { change, dates, purpose } = request
+  today = city_clock.day_at(tx.now)
+  check_change(access.signal(db, user, signal).timing, change)
+  check_dates(dates, today)
+
+  booking = booking_for(db, user, signal, change.kind(), dates)
+  if db.open_loans().any(loan => loan.is_in_way_of(booking, today)) {
+    fail calls.invalid(explain(availability_of(db, booking, today)))
+  }
+
+  number = db.loans.size() + 1
+  db.loans.insert(number, Loan { number, signal, change, purpose, booking, issued: today })
+  number
+}
+
+fn booking_for(db: State, user: User, signal: Int, kind: ChangeKind, dates: Dates) -> Booking {
+  reach = Reach(access.signals(db, user), access.signal(db, user, signal), kind)
+  Booking { borrower_id: user.id, reach, dates }
+}
+
+fn availability_of(db: State, wanted: Booking, today: Date) -> Availability {
+  open_loans = db.open_loans()
+  taken = open_loans.map(loan => loan.booking_as_of(today))
+  max_delay = max_days_ahead - days_from(today, wanted.dates.first)
+  Availability {
+    clashes: clashes.among(db, open_loans, wanted, today),
+    first_clear: wanted.first_clear_dates(taken, max_delay),
+  }
+}
+
+fn explain(found: Availability) -> Text {
+  advice: Text = match found.first_clear {
+    some(dates) => "The first clear dates are {dates.label()}."
+    none => "No later dates are clear within a year."
+  }
+
+  "Nothing was booked. {clashes.in_words(found.clashes)} {advice}"
+}
+
+fn check_change(sheet: Timing, change: Change) {
+  trial = sheet.after(change)
+  if trial == sheet {
+    fail calls.invalid("That's the current timing. Enter the one that you want to try.")
+  }
+
+  if (trial.shares.turn is none) != (sheet.shares.turn is none) {
+    fail calls.invalid("A trial can't add or remove a left-turn phase.")
+  }
+}
+
+fn check_dates(dates: Dates, today: Date) {
+  if dates.first < today { fail calls.invalid("The first day has already passed.") }
+  if days_from(today, dates.first) > max_days_ahead {
+    fail calls.invalid("A loan can start at most {max_days_ahead} days from today.")
+  }
+
+  check_length(dates)
+}
+
+fn check_length(dates: Dates) {
+  if dates.day_count() > max_loan_days {
+    fail calls.invalid("A loan can last at most {max_loan_days} days.")
+  }
+}
