@@ -1,12 +1,58 @@
 // Who may see and do what. Queries and mutations get their rows from these functions, and don't
 // test the user themselves. All staff may read everything, so reading only takes a `User`.
 import calls
+import time { Date }
 import server/backend { User }
+import ../share/stages { Stage }
 import ../share/streets { Signal }
+import ./loans { Loan }
+import ./roles
 import ./state { State }
 
 pub fn signals(db: State, _reader: User) -> List<Signal> { db.signals.all().values() }
 
 pub fn signal(db: State, _reader: User, number: Int) -> Signal {
   db.signals.get(number) else fail calls.not_found("There's no signal {number}.")
+}
+
+pub fn loan(db: State, _reader: User, number: Int) -> Loan {
+  db.loans.get(number) else fail calls.not_found("There's no permit {number}.")
+}
+
+// ## Changing a loan
+
+pub type LoanAction = cancel | give_back
+
+pub fn is_borrower(user: User, saved: Loan) -> Bool { saved.booking.borrower_id == user.id }
+
+fn is_in_charge_of(user: User, saved: Loan) -> Bool {
+  is_borrower(user, saved) or roles.is_supervisor(user.role)
+}
+
+// Why it's too early or too late for an action, or none if it isn't.
+table stage_refusal(action: LoanAction, stage: Stage, is_first_day: Bool) -> Str? {
+  _          | :canceled            | _     => "This loan has already been canceled."
+  _          | :kept or :restored   | _     => "This loan has already been returned."
+  :cancel    | :running or :overdue | false => "This trial is under way, so return it instead."
+  :give_back | :booked or :waiting  | _     => "This trial hasn't started, so cancel it instead."
+  _          | _                    | _     => none
+}
+
+fn refusal_today(db: State, saved: Loan, action: LoanAction, today: Date) -> Str? {
+  stage_refusal(action, saved.stage(db.open_loans(), today), saved.booking.dates.first == today)
+}
+
+// A permit asks this, so that the page offers only what `loan_to_change` would allow.
+pub fn may(db: State, user: User, saved: Loan, action: LoanAction, today: Date) -> Bool {
+  is_in_charge_of(user, saved) and refusal_today(db, saved, action, today) is none
+}
+
+pub fn loan_to_change(db: State, user: User, number: Int, action: LoanAction, today: Date) -> Loan {
+  saved = loan(db, user, number)
+  if not is_in_charge_of(user, saved) {
+    fail calls.forbidden("Only its borrower or a supervisor can change a loan.")
+  }
+
+  if refusal_today(db, saved, action, today) is some(reason) { fail calls.invalid(reason) }
+  saved
 }

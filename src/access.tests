@@ -2,17 +2,21 @@ import server/access_test { Customer }
 import server/scenarios { anonymous }
 import server/two_worlds
 import ./account { joined, signed_in }
+import ./catalog { play_in_city }
+import ./endings { cancel_as, return_as }
 import ./main { play }
 import ./people { invited }
+import ./requests { borrow }
 
 // This finds each export by itself, and fails if a user can see or change what's another's, or use
 // what's only for a supervisor. What's meant to be shared is listed.
 test "each route keeps users apart" with scenarios {
   set_time_limit(5m)
-  access_test.run(play, set_up_users, [
+  access_test.run(play_in_city, set_up_users, [
     :shared("/_calls/account/join"),
     :shared("/_calls/reset/*"),
     :shared("/_calls/catalog/signals"),
+    :shared("/_calls/permits/*"),
     :shared("/_calls/requests/*"),
   ])
 }
@@ -38,6 +42,12 @@ fn set_up_users(name: Str) -> Customer {
   (user, signed_out, admin) = (joined(name), joined("old-{name}"), signed_in("admin"))
   expect signed_out.post("/_calls/sign_out", "").status() == 204
   (leaver, leaver_id) = invited("left-{name}", :supervisor)
+
+  // Each user cancels one loan, returns another, and leaves a third running.
+  signal = if name == access_test.names[0] { 202 } else { 402 }
+  cancel_as(user, user.send(borrow(signal, 1, 5)))
+  return_as(user, user.send(borrow(signal, 1, 5)))
+  _ = user.send(borrow(signal, 1, 5))
   Customer {
     people: [user],
     staff: [copy admin],  // They may see every user's data.

@@ -4,7 +4,9 @@ import server/http
 import ./account
 import ./account_mail
 import ./catalog
+import ./endings
 import ./people
+import ./permits
 import ./requests
 import ./reset
 import ./state { database }
@@ -20,7 +22,9 @@ pub fn config() -> http.Config {
 pub fn add(edit router: backend.Router) {
   account.add_routes(edit router)
   catalog.add_routes(edit router)
+  endings.add_routes(edit router)
   people.add_routes(edit router)
+  permits.add_routes(edit router)
   requests.add_routes(edit router)
   reset.add_routes(edit router)
   backend.add_sign_out(edit router, database)

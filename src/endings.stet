@@ -1,0 +1,59 @@
+// Canceling and returning loans.
+import calls { Seen }
+import time { Date }
+import server/backend { Tx, User }
+import ../share/dates { Dates }
+import ./access
+import ./access { LoanAction }
+import ./city_clock
+import ./loans { Ending, Loan, Outcome }
+import ./state { State }
+
+pub type Findings = loans.Findings
+
+// A loan as someone saw it when they decided to end it.
+pub data Terms { number: Int, dates: Dates }
+
+export mutation cancel(user: User, edit db: State, edit tx: Tx, seen: Seen<Terms>) {
+  today = city_clock.day_at(tx.now)
+  var loan = loan_as_seen(db, user, seen, :cancel, today)
+  loan.ending = ending(db, user, loan, :canceled, "", today)
+  db.loans.put(seen.value.number, loan)
+}
+
+export mutation give_back(
+  user: User,
+  edit db: State,
+  edit tx: Tx,
+  seen: Seen<Terms>,
+  is_kept: Bool,
+  findings: Findings,
+) {
+  (number, today) = (seen.value.number, city_clock.day_at(tx.now))
+  var loan = loan_as_seen(db, user, seen, :give_back, today)
+  loan.ending = ending(db, user, loan, if is_kept { :kept } else { :restored }, findings, today)
+  db.loans.put(number, loan)
+}
+
+fn loan_as_seen(db: State, user: User, seen: Seen<Terms>, action: LoanAction, today: Date) -> Loan {
+  loan = access.loan_to_change(db, user, seen.value.number, action, today)
+  seen.check_unchanged(Terms { number: loan.number, dates: loan.booking.dates })
+  loan
+}
+
+fn ending(
+  db: State,
+  user: User,
+  loan: Loan,
+  outcome: Outcome,
+  findings: Findings,
+  day: Date,
+) -> Ending {
+  Ending {
+    outcome,
+    by_id: user.id,
+    day,
+    findings,
+    sheet: access.signal(db, user, loan.signal).timing,
+  }
+}

@@ -1,0 +1,92 @@
+import calls { ExportCall }
+import tasks
+import server/scenarios { TestClient, wait }
+import ../share/stages { Stage }
+import ./account { joined, signed_in }
+import ./catalog { play_in_city }
+import ./permits
+import ./requests { borrow }
+
+with scenarios
+
+pub fn terms(reader: TestClient, number: Int) -> Seen<Terms> {
+  Seen.of(Terms { number, dates: reader.send(Server.permits.one(number)).entry.dates })
+}
+
+pub fn cancel_as(user: TestClient, number: Int) {
+  user.send(Server.endings.cancel(terms(user, number)))
+}
+
+pub fn return_as(user: TestClient, number: Int, is_kept: Bool = false) {
+  user.send(Server.endings.give_back(terms(user, number), is_kept, ""))
+}
+
+pub fn stage_of(reader: TestClient, number: Int) -> Stage {
+  reader.send(Server.permits.one(number)).entry.stage
+}
+
+test "only its borrower or a supervisor can cancel or return a loan" {
+  play_in_city(() => {
+    (ann, bo, supervisor) = (joined("ann"), joined("bo"), signed_in("admin"))
+    for signal in [102, 204, 304, 402] { _ = ann.send(borrow(signal, 1, 5)) }
+    expect cancel_as(bo, 1) fails e and e.kind is :forbidden
+    expect return_as(bo, 1) fails e and e.kind is :forbidden
+
+    cancel_as(ann, 1)
+    cancel_as(supervisor, 2)
+    return_as(ann, 3, is_kept: true)
+    return_as(supervisor, 4)
+    expect [1, 2, 3, 4].map(number => stage_of(bo, number))
+      == [:canceled, :canceled, :kept, :restored]
+    expect bo.send(Server.permits.one(4)).sign_off?.by == "Supervisor"
+  })
+}
+
+test "a loan that has ended frees its signals, and can't end again" {
+  play_in_city(() => {
+    (ann, bo) = (joined("ann"), joined("bo"))
+    _ = ann.send(borrow(202, 1, 5))
+    if each(true, false) { cancel_as(ann, 1) } else { return_as(ann, 1) }
+    expect bo.send(borrow(201, 1, 5)) == 2
+    expect cancel_as(ann, 1) fails e and e.message.starts_with("This loan has already been")
+    expect return_as(ann, 1) fails e and e.message.starts_with("This loan has already been")
+  })
+}
+
+test "a loan can't be returned before it starts, or canceled after its first day" {
+  play_in_city(() => {
+    ann = joined("ann")
+    _ = ann.send(borrow(202, 2, 3))
+    expect return_as(ann, 1) fails e and e.message.starts_with("This trial hasn't started")
+    wait(each(48h, 72h))
+    expect cancel_as(ann, 1) fails e and e.message.starts_with("This trial is under way")
+    return_as(ann, 1)
+  })
+}
+
+test "a loan waits for an overdue one, and can only be canceled meanwhile" {
+  play_in_city(() => {
+    (ann, bo) = (joined("ann"), joined("bo"))
+    _ = (ann.send(borrow(202, 1, 1)), bo.send(borrow(201, 2, 5)), bo.send(borrow(302, 2, 5)))
+    wait(48h)
+    expect stage_of(bo, 1) == :overdue and stage_of(bo, 2) == :waiting
+    expect return_as(bo, 2, is_kept: true) fails e
+      and e.message.starts_with("This trial hasn't started")
+    cancel_as(bo, 3)
+    return_as(ann, 1)
+    expect stage_of(bo, 2) == :running
+  })
+}
+
+test "of a return and a cancellation that arrive together, exactly one counts" {
+  play_in_city(() => {
+    people = [joined("ann"), signed_in("admin")]
+    seen = terms(people[0], people[0].send(borrow(202, 1, 5)))
+    asks = [Server.endings.give_back(seen, true, ""), Server.endings.cancel(seen)]
+    simulate(only: [], () => {
+      is_done = tasks.map_index(2, i => people[i].post_call(asks[i]).status() == 200)
+      expect is_done[0] != is_done[1]
+      expect stage_of(people[0], 1) == if is_done[0] { :kept } else { :canceled }
+    })
+  })
+}

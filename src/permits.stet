@@ -1,0 +1,79 @@
+// Reading loans.
+import time { Date }
+import server/backend { Now, User }
+import ../share/dates { Dates }
+import ../share/reach { Reach }
+import ../share/stages { Stage }
+import ../share/timing { Change, Timing }
+import ./access
+import ./account
+import ./city_clock
+import ./loans { Loan }
+import ./state { State }
+
+// A loan as it's listed. `sheet` is the timing that its trial is compared with.
+pub data Entry {
+  key number: Int,
+  signal: Int,
+  intersection: Text,
+  borrower: Text,
+  is_mine: Bool,
+  sheet: Timing,
+  change: Change,
+  reach: Reach,
+  dates: Dates,
+  stage: Stage,
+}
+
+pub data SignOff { by: Text, day: Date, findings: Text }
+
+pub data Permit {
+  entry: Entry,
+  purpose: Text,
+  issued: Date,
+  sign_off: SignOff?,
+  waits_for: List<Entry>,
+  may_cancel: Bool,
+  may_return: Bool,
+}
+
+export query one(user: User, db: State, now: Now, number: Int) -> Permit {
+  (loan, open_loans, today) =
+    (access.loan(db, user, number), db.open_loans(), city_clock.day_at(now))
+  entry = entry_for(db, user, loan, loan.stage(open_loans, today))
+  ahead = open_loans.filter(other => entry.stage is :waiting and loan.waits_for(other))
+  Permit {
+    entry,
+    purpose: loan.purpose,
+    issued: loan.issued,
+    sign_off: loan.ending.map(it => SignOff {
+      by: account.name_of(db, it.by_id),
+      day: it.day,
+      findings: it.findings,
+    }),
+    waits_for: entries(db, user, ahead, today),
+    may_cancel: access.may(db, user, loan, :cancel, today),
+    may_return: access.may(db, user, loan, :give_back, today),
+  }
+}
+
+pub fn entries(db: State, user: User, loans: [Loan], today: Date) -> List<Entry> {
+  open_loans = db.open_loans()
+  loans.map(loan => entry_for(db, user, loan, loan.stage(open_loans, today)))
+}
+
+fn entry_for(db: State, user: User, loan: Loan, stage: Stage) -> Entry {
+  signal = access.signal(db, user, loan.signal)
+  Entry {
+    number: loan.number,
+    signal: loan.signal,
+    intersection: signal.name(),
+    borrower: account.name_of(db, loan.booking.borrower_id),
+    is_mine: access.is_borrower(user, loan),
+    sheet: loan.ending?.sheet else signal.timing,
+    change: loan.change,
+    reach: loan.booking.reach,
+    dates: loan.booking.dates,
+    stage,
+  }
+}
