@@ -17,6 +17,7 @@ pub data Signal {
   group: Text,  // The signals of a coordinated group share one cycle length.
   offset: Offset,
   timing: Timing,
+  revised_under: Int? = none,  // The permit of the last trial that was kept here.
 }
 
 // All staff may read the whole row, so the page gets it as it's saved.

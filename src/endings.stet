@@ -33,6 +33,17 @@ export mutation give_back(
   var loan = loan_as_seen(db, user, seen, :give_back, today)
   loan.ending = ending(db, user, loan, if is_kept { :kept } else { :restored }, findings, today)
   db.loans.put(number, loan)
+  if is_kept { revise_sheets(edit db, number, loan) }
+}
+
+fn revise_sheets(edit db: State, permit: Int, loan: Loan) {
+  for number in db.signals.all().keys() {
+    if not loan.booking.reach.borrowed.has(number) { continue }
+    _ = db.signals.update(number, signal => {
+      signal.timing = signal.timing.after(loan.change)
+      signal.revised_under = permit
+    })
+  }
 }
 
 fn loan_as_seen(db: State, user: User, seen: Seen<Terms>, action: LoanAction, today: Date) -> Loan {

@@ -2,10 +2,12 @@ import calls { ExportCall }
 import tasks
 import server/scenarios { TestClient, wait }
 import ../share/stages { Stage }
+import ../share/timing { Shares, Timing }
 import ./account { joined, signed_in }
 import ./catalog { play_in_city }
 import ./permits
 import ./requests { borrow }
+import ./sample_city { sample_signal }
 
 with scenarios
 
@@ -87,6 +89,33 @@ test "of a return and a cancellation that arrive together, exactly one counts" {
       is_done = tasks.map_index(2, i => people[i].post_call(asks[i]).status() == 200)
       expect is_done[0] != is_done[1]
       expect stage_of(people[0], 1) == if is_done[0] { :kept } else { :canceled }
+    })
+  })
+}
+
+// The sheets that are no longer as they were loaded.
+fn revised_sheets(reader: TestClient) -> List<(Int, Timing)> {
+  signals = reader.send(Server.catalog.signals())
+  signals.filter(it => it != sample_signal(it.number)).map(it => (it.number, it.timing))
+}
+
+test "green shares that are kept change one sheet, and restoring them changes none" {
+  play_in_city(() => {
+    ann = joined("ann")
+    return_as(ann, ann.send(borrow(202, 1, 5)))
+    expect revised_sheets(ann).is_empty()
+    return_as(ann, ann.send(borrow(202, 1, 5)), is_kept: true)
+    expect revised_sheets(ann)
+      == [(202, Timing { cycle: 90, shares: Shares { main: 50, cross: 50 } })]
+  })
+}
+
+test "a cycle length that's kept changes the whole group, and no green shares" {
+  play_in_city(() => {
+    ann = joined("ann")
+    return_as(ann, ann.send(borrow(402, 1, 5, :cycle(120))), is_kept: true)
+    expect revised_sheets(ann) == [401, 402, 403, 404].map(number => {
+      (number, Timing { cycle: 120, shares: sample_signal(number).timing.shares })
     })
   })
 }

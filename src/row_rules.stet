@@ -1,5 +1,7 @@
 // What the rules in state.stet ask of each row that changes. The mutations don't call these.
+import time { Date }
 import ../share/reach { Reach }
+import ../share/streets { Signal }
 import ./loans { Loan }
 import ./state { State }
 
@@ -16,4 +18,17 @@ pub fn is_clear(db: State, loan: Loan) -> Bool {
 // All that can happen to an open loan is that it ends.
 pub fn keeps_terms(was: Loan, now: Loan) -> Bool {
   was.is_open() and now == Loan { ..was, ending: now.ending }
+}
+
+// The loan that this change returns as kept, if it was out until now.
+pub fn newly_kept(before: State, after: State, permit: Int, today: Date) -> Loan? {
+  loan = try before.loans.get(permit)
+  is_kept = after.loans.get(permit)?.ending?.outcome == :kept
+  if is_kept and loan.is_out(before.open_loans(), today) { loan } else { none }
+}
+
+pub fn follows_permit(loan: Loan, number: Int, was: Signal, now: Signal) -> Bool {
+  loan.booking.reach.borrowed.has(number)
+    and now
+      == Signal { ..was, timing: was.timing.after(loan.change), revised_under: now.revised_under }
 }

@@ -52,7 +52,7 @@ pub State is saved_state.Stored {
   // This runs after every change, and nothing is saved if a rule is broken. Each `proved require`
   // also shows that no mutation can break it.
   fn rules(before: State, after: State, edit tx: saved_state.Tx) {
-    State { names, signals: _, loans } = after
+    State { names, signals, loans } = after
     is_supervisor = roles.is_supervisor(tx.role)
     today = city_clock.day_at(tx.now)
 
@@ -92,6 +92,18 @@ pub State is saved_state.Stored {
 
     kept_terms = tx.keeps_rule("a permit is never removed or rewritten", is_not_rewritten)
     proved require kept_terms
+
+    is_by_permit = signals.all_changes(before.signals, (number, old_signal, new_signal) => {
+      was = old_signal else return is_supervisor
+      new_signal is some(signal)
+        and signal.revised_under is some(permit)
+        and row_rules.newly_kept(before, after, permit, today) is some(loan)
+        and row_rules.follows_permit(loan, number, was, signal)
+    })
+
+    kept_sheets =
+      tx.keeps_rule("a supervisor adds a sheet, and only a kept trial changes it", is_by_permit)
+    proved require kept_sheets
   }
 
   // A release also tests this on the rows that it starts with.

@@ -1,8 +1,9 @@
 // These tests break each rule on purpose. The mutations never do, so nothing else would notice if
 // one were weakened or removed.
 import ../share/dates { march }
-import ./loans { ended, sample_loan }
-import ./sample_city
+import ../share/timing { Change }
+import ./loans { Outcome, ended, even_shares, sample_loan }
+import ./sample_city { sample_signal }
 
 fn anns_loan() -> Loan { sample_loan(1, "ann", 202, 8, 12) }
 
@@ -61,4 +62,35 @@ test "a permit is never removed or rewritten" {
   expect broken_rule("sue", db => db.loans.remove(1)) == rule
   expect rule_against("ann", Loan { ..anns_loan(), change: :cycle(120) }) == rule
   expect not row_rules.keeps_terms(ended(anns_loan(), :canceled, "ann"), anns_loan())
+}
+
+fn retime(edit db: State, number: Int, change: Change, permit: Int) {
+  was = sample_signal(number)
+  db.signals.put(number, Signal { ..was, timing: was.timing.after(change), revised_under: permit })
+}
+
+fn may_return_and_retime(outcome: Outcome, number: Int, change: Change) -> Bool {
+  broken_rule("ann", db => {
+    db.loans.put(1, ended(anns_loan(), outcome, "ann"))
+    retime(edit db, number, change, 1)
+  }) is none
+}
+
+test "a supervisor adds a sheet, and only a kept trial changes it" {
+  expect may_return_and_retime(:kept, 202, even_shares)
+  expect not may_return_and_retime(:restored, 202, even_shares)
+  expect not may_return_and_retime(:kept, 201, even_shares)  // That one is only held.
+  expect not may_return_and_retime(:kept, 202, :cycle(120))
+  expect broken_rule("ann", db => retime(edit db, 202, even_shares, 1)) is not none
+  expect broken_rule("sue", db => db.signals.remove(404)) is not none
+  expect broken_rule("ann", db => db.signals.put(999, sample_signal(404))) is not none
+}
+
+test "a loan that's waiting doesn't count as a kept trial" {
+  var before = State {}
+  bos_loan = sample_loan(2, "bo", 201, 13, 15)
+  for loan in [anns_loan(), copy bos_loan] { before.loans.put(loan.number, loan) }
+  var after = copy before
+  after.loans.put(2, ended(bos_loan, :kept, "bo"))
+  expect row_rules.newly_kept(before, after, 2, march(14)) is none
 }
