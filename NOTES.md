@@ -13,7 +13,7 @@ An **engineer** reads every sheet and every permit, borrows signals, and cancels
 2. A booking takes all of its signals or none. A trial of green shares borrows its signal and holds the neighbors. A trial of the cycle length borrows the whole coordinated group.
 3. Nobody books in my name, or for a day that has passed.
 4. Only I or a supervisor can cancel or return my loan.
-5. A permit is never removed or rewritten, and one that's canceled or returned stays that way.
+5. A permit is never removed or rewritten, though its last day can be put off. One that's canceled or returned stays that way.
 6. A sheet changes only when a loan that borrowed its signal is returned as kept, and then just as the permit says.
 7. While my trial is running, nobody else changes the sheet of a signal that I've borrowed or hold.
 8. Only a supervisor sees people's email addresses.
@@ -27,3 +27,4 @@ An **engineer** reads every sheet and every permit, borrows signals, and cancels
 - The first clear dates are the earliest of the same length, from the requested first day on.
 - An overdue loan is in the way of requests for today, but not of those for later days.
 - A loan can be canceled until its first day is over, and for as long as it's waiting. It can be returned once it's running. Either frees its signals at once.
+- Its borrower or a supervisor can extend an open loan, as long as no other loan is booked in the way.

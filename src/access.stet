@@ -21,7 +21,7 @@ pub fn loan(db: State, _reader: User, number: Int) -> Loan {
 
 // ## Changing a loan
 
-pub type LoanAction = cancel | give_back
+pub type LoanAction = extend | cancel | give_back
 
 pub fn is_borrower(user: User, saved: Loan) -> Bool { saved.booking.borrower_id == user.id }
 

@@ -3,7 +3,7 @@ import server/scenarios { anonymous }
 import server/two_worlds
 import ./account { joined, signed_in }
 import ./catalog { play_in_city }
-import ./endings { cancel_as, return_as }
+import ./counter { cancel_as, return_as }
 import ./main { play }
 import ./people { invited }
 import ./requests { borrow }

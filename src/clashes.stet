@@ -16,8 +16,7 @@ pub data Clash {
 }
 
 // The earliest comes first.
-pub fn among(db: State, open_loans: [Loan], wanted: Booking, today: Date) -> List<Clash> {
-  in_the_way = open_loans.filter(loan => loan.is_in_way_of(wanted, today))
+pub fn describe(db: State, in_the_way: [Loan], wanted: Booking, today: Date) -> List<Clash> {
   in_the_way.sorted_by(loan => loan.booking.dates.first).map(loan => Clash {
     permit: loan.number,
     borrower: account.name_of(db, loan.booking.borrower_id),

@@ -33,6 +33,7 @@ pub data Permit {
   issued: Date,
   sign_off: SignOff?,
   waits_for: List<Entry>,
+  may_extend: Bool,
   may_cancel: Bool,
   may_return: Bool,
 }
@@ -52,6 +53,7 @@ export query one(user: User, db: State, now: Now, number: Int) -> Permit {
       findings: it.findings,
     }),
     waits_for: entries(db, user, ahead, today),
+    may_extend: access.may(db, user, loan, :extend, today),
     may_cancel: access.may(db, user, loan, :cancel, today),
     may_return: access.may(db, user, loan, :give_back, today),
   }

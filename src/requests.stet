@@ -63,10 +63,11 @@ fn booking_for(db: State, user: User, signal: Int, kind: ChangeKind, dates: Date
 
 fn availability_of(db: State, wanted: Booking, today: Date) -> Availability {
   open_loans = db.open_loans()
+  in_the_way = open_loans.filter(loan => loan.is_in_way_of(wanted, today))
   taken = open_loans.map(loan => loan.booking_as_of(today))
   max_delay = max_days_ahead - days_from(today, wanted.dates.first)
   Availability {
-    clashes: clashes.among(db, open_loans, wanted, today),
+    clashes: clashes.describe(db, in_the_way, wanted, today),
     first_clear: wanted.first_clear_dates(taken, max_delay),
   }
 }
@@ -100,7 +101,7 @@ fn check_dates(dates: Dates, today: Date) {
   check_length(dates)
 }
 
-fn check_length(dates: Dates) {
+pub fn check_length(dates: Dates) {
   if dates.day_count() > max_loan_days {
     fail calls.invalid("A loan can last at most {max_loan_days} days.")
   }

@@ -4,7 +4,7 @@ import server/http
 import ./account
 import ./account_mail
 import ./catalog
-import ./endings
+import ./counter
 import ./people
 import ./permits
 import ./requests
@@ -22,7 +22,7 @@ pub fn config() -> http.Config {
 pub fn add(edit router: backend.Router) {
   account.add_routes(edit router)
   catalog.add_routes(edit router)
-  endings.add_routes(edit router)
+  counter.add_routes(edit router)
   people.add_routes(edit router)
   permits.add_routes(edit router)
   requests.add_routes(edit router)

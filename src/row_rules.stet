@@ -2,6 +2,7 @@
 import time { Date }
 import ../share/reach { Reach }
 import ../share/streets { Signal }
+import ./bookings { Booking }
 import ./loans { Loan }
 import ./state { State }
 
@@ -15,9 +16,13 @@ pub fn is_clear(db: State, loan: Loan) -> Bool {
     .all(other => other.number == loan.number or not loan.booking.clashes_with(other.booking))
 }
 
-// All that can happen to an open loan is that it ends.
+// All that can happen to an open loan is that it's extended or ends.
 pub fn keeps_terms(was: Loan, now: Loan) -> Bool {
-  was.is_open() and now == Loan { ..was, ending: now.ending }
+  dates = now.booking.dates
+  was.is_open()
+    and dates.first == was.booking.dates.first
+    and dates.last >= was.booking.dates.last
+    and now == Loan { ..was, booking: Booking { ..was.booking, dates }, ending: now.ending }
 }
 
 // The loan that this change returns as kept, if it was out until now.

@@ -61,6 +61,9 @@ test "a permit is never removed or rewritten" {
   rule = "a permit is never removed or rewritten"
   expect broken_rule("sue", db => db.loans.remove(1)) == rule
   expect rule_against("ann", Loan { ..anns_loan(), change: :cycle(120) }) == rule
+  expect rule_against("ann", sample_loan(1, "ann", 202, 8, 13)) is none
+  expect rule_against("ann", sample_loan(1, "ann", 202, 8, 11)) == rule
+  expect rule_against("ann", sample_loan(1, "ann", 202, 11, 12)) == rule
   expect not row_rules.keeps_terms(ended(anns_loan(), :canceled, "ann"), anns_loan())
 }
 

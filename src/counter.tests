@@ -1,6 +1,7 @@
 import calls { ExportCall }
 import tasks
 import server/scenarios { TestClient, wait }
+import ../share/dates { march }
 import ../share/stages { Stage }
 import ../share/timing { Shares, Timing }
 import ./account { joined, signed_in }
@@ -16,11 +17,11 @@ pub fn terms(reader: TestClient, number: Int) -> Seen<Terms> {
 }
 
 pub fn cancel_as(user: TestClient, number: Int) {
-  user.send(Server.endings.cancel(terms(user, number)))
+  user.send(Server.counter.cancel(terms(user, number)))
 }
 
 pub fn return_as(user: TestClient, number: Int, is_kept: Bool = false) {
-  user.send(Server.endings.give_back(terms(user, number), is_kept, ""))
+  user.send(Server.counter.give_back(terms(user, number), is_kept, ""))
 }
 
 pub fn stage_of(reader: TestClient, number: Int) -> Stage {
@@ -66,7 +67,7 @@ test "a loan can't be returned before it starts, or canceled after its first day
   })
 }
 
-test "a loan waits for an overdue one, and can only be canceled meanwhile" {
+test "a loan waits for an overdue one, and can't be returned meanwhile" {
   play_in_city(() => {
     (ann, bo) = (joined("ann"), joined("bo"))
     _ = (ann.send(borrow(202, 1, 1)), bo.send(borrow(201, 2, 5)), bo.send(borrow(302, 2, 5)))
@@ -74,6 +75,7 @@ test "a loan waits for an overdue one, and can only be canceled meanwhile" {
     expect stage_of(bo, 1) == :overdue and stage_of(bo, 2) == :waiting
     expect return_as(bo, 2, is_kept: true) fails e
       and e.message.starts_with("This trial hasn't started")
+    extend_as(bo, 2, 7)
     cancel_as(bo, 3)
     return_as(ann, 1)
     expect stage_of(bo, 2) == :running
@@ -84,7 +86,7 @@ test "of a return and a cancellation that arrive together, exactly one counts" {
   play_in_city(() => {
     people = [joined("ann"), signed_in("admin")]
     seen = terms(people[0], people[0].send(borrow(202, 1, 5)))
-    asks = [Server.endings.give_back(seen, true, ""), Server.endings.cancel(seen)]
+    asks = [Server.counter.give_back(seen, true, ""), Server.counter.cancel(seen)]
     simulate(only: [], () => {
       is_done = tasks.map_index(2, i => people[i].post_call(asks[i]).status() == 200)
       expect is_done[0] != is_done[1]
@@ -117,5 +119,44 @@ test "a cycle length that's kept changes the whole group, and no green shares" {
     expect revised_sheets(ann) == [401, 402, 403, 404].map(number => {
       (number, Timing { cycle: 120, shares: sample_signal(number).timing.shares })
     })
+  })
+}
+
+fn extend_as(user: TestClient, number: Int, last: Int) {
+  user.send(Server.counter.extend(terms(user, number), march(last)))
+}
+
+test "a loan can be extended up to the next one that's in its way" {
+  play_in_city(() => {
+    (ann, bo) = (joined("ann"), joined("bo"))
+    _ = (ann.send(borrow(202, 1, 5)), bo.send(borrow(201, 9, 12)))
+    expect extend_as(bo, 1, 8) fails e and e.kind is :forbidden
+    expect extend_as(ann, 1, 9) fails e and e.message.contains("bo is in the way, with permit 2")
+    extend_as(ann, 1, 8)
+    expect bo.send(borrow(302, 8, 8)) fails e and e.message.contains("ann is in the way")
+  })
+}
+
+test "an extension has to add days that are still to come, and stay within 28" {
+  play_in_city(() => {
+    ann = joined("ann")
+    _ = ann.send(borrow(202, 1, 2))
+    expect extend_as(ann, 1, 2) fails e and e.message.starts_with("Choose a day after")
+    expect extend_as(ann, 1, 29) fails e and e.message == "A loan can last at most 28 days."
+    wait(72h)
+    expect extend_as(ann, 1, 3) fails e and e.message == "That day has already passed."
+  })
+}
+
+test "a supervisor who saw a loan as overdue doesn't end it if it has been extended since" {
+  play_in_city(() => {
+    (ann, supervisor) = (joined("ann"), signed_in("admin"))
+    _ = ann.send(borrow(202, 1, 1))
+    wait(24h)
+    as_overdue = terms(supervisor, 1)
+    extend_as(ann, 1, 5)
+    expect supervisor.send(Server.counter.give_back(as_overdue, false, "")) fails e
+      and e.code == "changed_elsewhere"
+    expect stage_of(ann, 1) == :running
   })
 }

@@ -1,4 +1,4 @@
-// Canceling and returning loans.
+// What's done at the counter once a permit has been issued: extending, canceling and returning it.
 import calls { Seen }
 import time { Date }
 import server/backend { Tx, User }
@@ -6,13 +6,41 @@ import ../share/dates { Dates }
 import ./access
 import ./access { LoanAction }
 import ./city_clock
+import ./clashes
 import ./loans { Ending, Loan, Outcome }
+import ./requests
 import ./state { State }
 
 pub type Findings = loans.Findings
 
-// A loan as someone saw it when they decided to end it.
+// A loan as someone saw it when they decided what to do with it.
 pub data Terms { number: Int, dates: Dates }
+
+export mutation extend(user: User, edit db: State, edit tx: Tx, seen: Seen<Terms>, last: Date) {
+  today = city_clock.day_at(tx.now)
+  var loan = loan_as_seen(db, user, seen, :extend, today)
+  if last < today {
+    fail calls.invalid("That day has already passed.", field: "last")
+  }
+
+  if last <= loan.booking.dates.last {
+    fail calls.invalid("Choose a day after the loan's current last day.", field: "last")
+  }
+
+  loan.booking.dates = Dates { first: loan.booking.dates.first, last }
+  requests.check_length(loan.booking.dates)
+  check_clear(db, loan, today)
+  db.loans.put(seen.value.number, loan)
+}
+
+// This goes by the dates that were booked, so a loan that's waiting can make up its lost days.
+fn check_clear(db: State, loan: Loan, today: Date) {
+  in_the_way = db.open_loans()
+    .filter(other => other.number != loan.number and loan.booking.clashes_with(other.booking))
+  if in_the_way.is_empty() { return }
+  found = clashes.describe(db, in_the_way, loan.booking, today)
+  fail calls.invalid("The loan wasn't extended. {clashes.in_words(found)}")
+}
 
 export mutation cancel(user: User, edit db: State, edit tx: Tx, seen: Seen<Terms>) {
   today = city_clock.day_at(tx.now)
