@@ -3,7 +3,7 @@ import server/scenarios { anonymous }
 import server/two_worlds
 import ./account { joined, signed_in }
 import ./catalog { play_in_city }
-import ./counter { cancel_as, return_as }
+import ./counter { cancel_as, extend_as, return_as }
 import ./main { play }
 import ./people { invited }
 import ./requests { borrow }
@@ -43,11 +43,11 @@ fn set_up_users(name: Str) -> Customer {
   expect signed_out.post("/_calls/sign_out", "").status() == 204
   (leaver, leaver_id) = invited("left-{name}", :supervisor)
 
-  // Each user cancels one loan, returns another, and leaves a third running.
+  // Each user cancels one loan, returns another, and extends a third.
   signal = if name == access_test.names[0] { 202 } else { 402 }
   cancel_as(user, user.send(borrow(signal, 1, 5)))
   return_as(user, user.send(borrow(signal, 1, 5)))
-  _ = user.send(borrow(signal, 1, 5))
+  extend_as(user, user.send(borrow(signal, 1, 5)), 6)
   Customer {
     people: [user],
     staff: [copy admin],  // They may see every user's data.

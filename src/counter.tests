@@ -122,7 +122,7 @@ test "a cycle length that's kept changes the whole group, and no green shares" {
   })
 }
 
-fn extend_as(user: TestClient, number: Int, last: Int) {
+pub fn extend_as(user: TestClient, number: Int, last: Int) {
   user.send(Server.counter.extend(terms(user, number), march(last)))
 }
 
