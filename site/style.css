@@ -19,3 +19,24 @@
 .sign-in-again > .row { order: -1 }
 .sign-in-again::backdrop { background: var(--background) }
 fieldset[name=code] { display: contents }
+
+/* A borrowed signal is work-zone orange, and a held one is blue, on every screen. */
+:root {
+  --land: light-dark(#f1eee4, #1f1e1b);
+  --asphalt: light-dark(#66696b, #55585a);
+  --clash: light-dark(#c4231c, #e5483f);
+}
+.borrowed { --use-fill: #f7a23b; --use-edge: #a85a00; --use-ink: #2b1700 }
+.held { --use-fill: light-dark(#d5e6f8, #1d3a5a); --use-edge: light-dark(#2f6bab, #79aee6); --use-ink: light-dark(#12385f, #dcebfb) }
+.free { --use-fill: light-dark(#fff, #2b2a26); --use-edge: #8b8d8c; --use-ink: var(--foreground) }
+
+.swatch { display: inline-block; width: .85rem; height: .85rem; margin-inline-end: .35rem; vertical-align: -.1rem; border: 1.5px solid var(--use-edge); border-radius: 50%; background: var(--use-fill) }
+.swatch.held { border-radius: 20% }
+.swatch.clashing { border: 0; background: var(--clash) }
+.swatch.coordinated { width: 1.4rem; height: .5rem; vertical-align: .05rem; border: 0; border-radius: 0; background: var(--asphalt) }
+
+.with-side { display: grid; grid-template-columns: minmax(0, 1fr); gap: 2.5rem; align-items: start }
+@media (min-width: 60rem) {
+  .with-side { grid-template-columns: minmax(0, 1fr) var(--side-width, 23rem) }
+}
+.list small { display: block }

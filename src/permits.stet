@@ -38,6 +38,16 @@ pub data Permit {
   may_return: Bool,
 }
 
+// `today` is the city's.
+pub data OpenLoans { today: Date, loans: List<Entry> }
+
+// The loan that starts first comes first.
+export query open(user: User, db: State, now: Now) -> OpenLoans {
+  today = city_clock.day_at(now)
+  in_order = db.open_loans().sorted_by(loan => loan.booking.dates.first)
+  OpenLoans { today, loans: entries(db, user, in_order, today) }
+}
+
 export query one(user: User, db: State, now: Now, number: Int) -> Permit {
   (loan, open_loans, today) =
     (access.loan(db, user, number), db.open_loans(), city_clock.day_at(now))

@@ -3,7 +3,7 @@ import ../../src/catalog
 import ./empty_catalog { EmptyCatalog }
 import ./layout { Shell }
 
-view CatalogScreen() at "/" in Shell {
+view CatalogScreen() at "/signals" in Shell {
   live signals = await Server.catalog.signals()
 
   <h1>"Signals"</h1>

@@ -2,6 +2,7 @@
 import avatar { Avatar }
 import icons { Icon }
 import router
+import widgets/tooltips
 import ../../src/account
 import ./sign_in { SignInAgain }
 
@@ -31,7 +32,8 @@ pub view Shell(children: view()) in Layout {
     <header>
       <a class="brand" href="/"><Icon name={icons.traffic_cone}/>"Signal Timing Loan Desk"</a>
       <nav>
-        <NavLink section="" href="/"><Icon name={icons.signpost}/>"Signals"</NavLink>
+        <NavLink section="" href="/"><Icon name={icons.map}/>"Today"</NavLink>
+        <NavLink section="signals" href="/signals"><Icon name={icons.signpost}/>"Signals"</NavLink>
         if @is_supervisor {
           <NavLink section="people" href="/people"><Icon name={icons.users}/>"People"</NavLink>
         }
@@ -46,6 +48,7 @@ pub view Shell(children: view()) in Layout {
     </header>
     <main class="flow">children()</main>
   </div>
+  <tooltips.Tooltips/>
 }
 
 view NavLink(section: Str, children: view(), ...a) {
