@@ -37,6 +37,7 @@ fieldset[name=code] { display: contents }
 
 .with-side { display: grid; grid-template-columns: minmax(0, 1fr); gap: 2.5rem; align-items: start }
 @media (min-width: 60rem) {
-  .with-side { grid-template-columns: minmax(0, 1fr) var(--side-width, 23rem) }
+  .with-side { grid-template-columns: minmax(0, 1fr) 23rem }
+  .wide-side { grid-template-columns: minmax(0, 1fr) 27rem }
 }
 .list small { display: block }

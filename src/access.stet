@@ -19,6 +19,11 @@ pub fn loan(db: State, _reader: User, number: Int) -> Loan {
   db.loans.get(number) else fail calls.not_found("There's no permit {number}.")
 }
 
+// The newest loans that borrowed a signal and were returned.
+pub fn past_trials(db: State, _reader: User, signal: Int) -> List<Loan> {
+  db.loans.all_with_key(it => it.tried_at, signal).reversed().limit(10).values()
+}
+
 // ## Changing a loan
 
 pub type LoanAction = extend | cancel | give_back

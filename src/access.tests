@@ -15,6 +15,7 @@ test "each route keeps users apart" with scenarios {
   access_test.run(play_in_city, set_up_users, [
     :shared("/_calls/account/join"),
     :shared("/_calls/reset/*"),
+    :shared("/_calls/catalog/signal"),
     :shared("/_calls/catalog/signals"),
     :shared("/_calls/permits/*"),
     :shared("/_calls/requests/*"),

@@ -48,6 +48,10 @@ export query open(user: User, db: State, now: Now) -> OpenLoans {
   OpenLoans { today, loans: entries(db, user, in_order, today) }
 }
 
+export query past_trials(user: User, db: State, now: Now, signal: Int) -> List<Entry> {
+  entries(db, user, access.past_trials(db, user, signal), city_clock.day_at(now))
+}
+
 export query one(user: User, db: State, now: Now, number: Int) -> Permit {
   (loan, open_loans, today) =
     (access.loan(db, user, number), db.open_loans(), city_clock.day_at(now))

@@ -13,10 +13,19 @@ import ./row_rules
 pub type UserName = Text
   where not it.is_blank() and it.char_count() <= 100, "Enter a name of up to 100 characters."
 
-pub data LoanIndexes { is_open: store.Index<Bool> }
+pub data LoanIndexes { is_open: store.Index<Bool>, tried_at: store.Index<Int> }
 
 pub LoanIndexes is store.Indexes<Int, Loan> {
-  fn add_keys(edit self, _number: Int, loan: Loan) { @is_open.add(loan.is_open()) }
+  fn add_keys(edit self, _number: Int, loan: Loan) {
+    claim every key: Bool {
+      @is_open.has(key) == ((old @is_open).has(key) or key == loan.is_open())
+    }
+
+    @is_open.add(loan.is_open())
+    if loan.ending?.outcome is some(:kept | :restored) {
+      for signal in loan.booking.reach.borrowed { @tried_at.add(signal) }
+    }
+  }
 }
 
 // All staff may read all of these rows, so none is private.

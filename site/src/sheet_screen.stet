@@ -1,0 +1,66 @@
+// One signal's timing sheet, with the loans that touch it.
+import ../../share/streets { Signal }
+import ../../src/catalog
+import ../../src/permits
+import ./layout { Shell }
+import ./loan_list { LoanList }
+import ./street_diagram { StreetDiagram }
+import ./timing_views { CycleBar, PhaseTable }
+import ./usage
+
+view SheetScreen(number: Int) at "/signals/{number}" in Shell {
+  live signal = await Server.catalog.signal(number)
+  live signals = await Server.catalog.signals()
+  live open = await Server.permits.open()
+  live past_trials = await Server.permits.past_trials(number)
+
+  <title>"Signal {number}"</title>
+  <header>
+    <hgroup>
+      <h1>{@signal.name()}</h1>
+      <p>"Timing sheet for signal {number}, in the {@signal.group} group"</p>
+    </hgroup>
+  </header>
+  <div class="with-side wide-side">
+    <div class="stack">
+      <Figures signal={@signal}/>
+      <CycleBar signal={@signal} timing={@signal.timing} full_width={@signal.timing.cycle}/>
+      <PhaseTable signal={@signal}/>
+      <h2>"Latest trials here"</h2>
+      <LoanList id="past" loans={@past_trials} empty="No trial has been returned yet."/>
+    </div>
+    <aside class="stack">
+      <h2>"Today"</h2>
+      <StreetDiagram signals={@signals} reach={usage.reach_today(@open)} origin={number}/>
+      <h2>"Loans that borrow it"</h2>
+      <LoanList
+        id="borrowing"
+        loans={@open.loans.filter(loan => loan.reach.borrowed.has(number))}
+        empty="None is booked."
+      />
+      <h2>"Loans that hold it steady"</h2>
+      <LoanList
+        id="holding"
+        loans={@open.loans.filter(loan => loan.reach.held.has(number))}
+        empty="None is booked."
+      />
+    </aside>
+  </div>
+}
+
+view Figures(signal: Signal) {
+  <dl class="stats">
+    <div><dt>"Cycle length"</dt><dd>"{signal.timing.cycle} s"</dd></div>
+    <div><dt>"Offset"</dt><dd>"{signal.timing.cycle * signal.offset / 100} s"</dd></div>
+    <div>
+      <dt>"Last revised"</dt>
+      <dd>
+        if signal.revised_under is some(permit) {
+          <a href="/permits/{permit}">"Permit {permit}"</a>
+        } else {
+          "Never"
+        }
+      </dd>
+    </div>
+  </dl>
+}

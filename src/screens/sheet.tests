@@ -1,0 +1,36 @@
+import test_tabs { css }
+import server/scenarios
+import ../busy_week { play_busy_week }
+
+with scenarios, test_tabs
+
+test "a sheet shows the timing that was kept, phase by phase" {
+  play_busy_week(staff => {
+    // The cycle is now 120 seconds, which leaves 105 of green. The offset is 52% of the cycle.
+    tab = staff.ann.open_tab("/signals/404")
+    expect tab.texts(css(".stats dd")) == ["120 s", "62 s", "Permit 5"]
+    expect tab.texts(css("tbody td")).join(" ")
+      == "Left turn 22 23 3 1 27 Mill Rd 42 45 4 2 51 Elm Ave 36 37 3 2 42"
+    expect tab.texts(css(".cycle-bar .green")) == ["23", "45", "37"]
+    expect tab.texts(css("#past .badge")) == ["Kept"]
+  })
+}
+
+test "a sheet tells the loans that borrow its signal from those that hold it" {
+  play_busy_week(staff => {
+    tab = staff.ann.open_tab("/")
+    tab.click("302 Union St & Birch Ave, held")
+    expect tab.texts(css("#borrowing a")) == ["302 Union St & Birch Ave"]
+    expect tab.texts(css("#holding a")) == ["202 Market St & Birch Ave"]
+    expect tab.is_visible("No trial has been returned yet.")
+  })
+}
+
+test "a canceled loan isn't a past trial, and an unknown signal has no sheet" {
+  play_busy_week(staff => {
+    tab = staff.ann.open_tab("/signals/304")
+    expect tab.is_visible("No trial has been returned yet.")
+    tab.visit("/signals/999")
+    expect tab.is_visible("There's no signal 999.")
+  })
+}
