@@ -15,7 +15,7 @@ import ./state { State }
 pub data Entry {
   key number: Int,
   signal: Int,
-  intersection: Text,
+  place: Text,  // The signal or the group that it borrows.
   borrower: Text,
   is_mine: Bool,
   sheet: Timing,
@@ -83,7 +83,10 @@ fn entry_for(db: State, user: User, loan: Loan, stage: Stage) -> Entry {
   Entry {
     number: loan.number,
     signal: loan.signal,
-    intersection: signal.name(),
+    place: match loan.change.kind() {
+      :shares => "{signal.number} {signal.name()}"
+      :cycle => "{signal.group} group"
+    },
     borrower: account.name_of(db, loan.booking.borrower_id),
     is_mine: access.is_borrower(user, loan),
     sheet: loan.ending?.sheet else signal.timing,

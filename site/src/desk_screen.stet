@@ -36,15 +36,15 @@ view DeskScreen() at "/" in Shell {
         <StreetDiagram signals={@signals} reach={@reach}/>
       </div>
       <aside class="stack">
-        <h2>"Your loans"</h2>
         <LoanList
           id="mine"
+          title="Your loans"
           loans={@open.loans.filter(loan => loan.is_mine)}
           empty="You have nothing booked."
         />
-        <h2>"Colleagues' loans today"</h2>
         <LoanList
           id="others"
+          title="Colleagues' loans today"
           loans={usage.started(@open).filter(loan => not loan.is_mine)}
           empty="Nobody else has a signal today."
         />

@@ -3,20 +3,23 @@ import ../../share/stages { Stage }
 import ../../share/timing { Change, Shares }
 import ../../src/permits { Entry }
 
-pub view LoanList(loans: [Entry], empty: Str, ...ul) {
-  if loans.is_empty() { <p class="muted">{empty}</p> }
-  <ul class="list" ...>
-    for loan in loans {
-      <li>
-        <div>
-          <a href="/permits/{loan.number}">"{loan.signal} {loan.intersection}"</a>
-          <small>{change_label(loan.change)}</small>
-          <small>"{loan.borrower} · {loan.dates.label()}"</small>
-        </div>
-        <StageBadge stage={loan.stage}/>
-      </li>
-    }
-  </ul>
+pub view LoanList(title: Str, loans: [Entry], empty: Str, ...div) {
+  <div class="loan-list" ...>
+    <h2>{title}</h2>
+    <ul class="list">
+      if loans.is_empty() { <li class="muted">{empty}</li> }
+      for loan in loans {
+        <li>
+          <div>
+            <a href="/permits/{loan.number}">{loan.place}</a>
+            <small>{change_label(loan.change)}</small>
+            <small>"{loan.borrower} · {loan.dates.label()}"</small>
+          </div>
+          <StageBadge stage={loan.stage}/>
+        </li>
+      }
+    </ul>
+  </div>
 }
 
 pub view StageBadge(stage: Stage) { <span class="badge {tone(stage)}">{stage.label}</span> }

@@ -26,21 +26,25 @@ view SheetScreen(number: Int) at "/signals/{number}" in Shell {
       <Figures signal={@signal}/>
       <CycleBar signal={@signal} timing={@signal.timing} full_width={@signal.timing.cycle}/>
       <PhaseTable signal={@signal}/>
-      <h2>"Latest trials here"</h2>
-      <LoanList id="past" loans={@past_trials} empty="No trial has been returned yet."/>
+      <LoanList
+        id="past"
+        title="Latest trials here"
+        loans={@past_trials}
+        empty="No trial has been returned yet."
+      />
     </div>
     <aside class="stack">
       <h2>"Today"</h2>
       <StreetDiagram signals={@signals} reach={usage.reach_today(@open)} origin={number}/>
-      <h2>"Loans that borrow it"</h2>
       <LoanList
         id="borrowing"
+        title="Loans that borrow it"
         loans={@open.loans.filter(loan => loan.reach.borrowed.has(number))}
         empty="None is booked."
       />
-      <h2>"Loans that hold it steady"</h2>
       <LoanList
         id="holding"
+        title="Loans that hold it steady"
         loans={@open.loans.filter(loan => loan.reach.held.has(number))}
         empty="None is booked."
       />

@@ -5,7 +5,7 @@ import ../../share/streets { Corner, Signal }
 // These are in the drawing's own units. The left margin has room for the streets' names.
 const block_width = 124
 const block_height = 104
-const left_margin = 132
+const left_margin = 138
 const top_margin = 72
 const far_margin = 48
 
@@ -83,6 +83,9 @@ view Names(signals: [Signal]) {
 }
 
 view Marker(signal: Signal, use: Use, is_origin: Bool, is_clashing: Bool) {
+  // A hold has a shape of its own, so that it doesn't rest on color alone.
+  live radius = if use is :held { 7 } else { 22 }
+
   // The link goes inside the group, since one at the top of a view would be HTML's and not SVG's.
   <g transform="translate({x_of(signal.corner)} {y_of(signal.corner)})">
     <a
@@ -92,9 +95,10 @@ view Marker(signal: Signal, use: Use, is_origin: Bool, is_clashing: Bool) {
       aria-label="{signal.number} {signal.name()}, {use.name}"
       data-tip={signal.name()}
     >
-      if is_origin { <circle class="origin" r="28"/> }
-      // A hold has a shape of its own, so that it doesn't rest on color alone.
-      <rect x="-22" y="-22" width="44" height="44" rx={if use is :held { 7 } else { 22 }}/>
+      if is_origin {
+        <rect class="origin" x="-28" y="-28" width="56" height="56" rx={@radius + 6}/>
+      }
+      <rect x="-22" y="-22" width="44" height="44" rx={@radius}/>
       <text>"{signal.number}"</text>
       if is_clashing {
         <circle class="clash-badge" cx="20" cy="-20" r="11"/>
