@@ -1,4 +1,5 @@
 @import "stet/look";
+@import "./permit.css";
 
 /* The green of a street sign. */
 @palette { color: #0b6b4b; gray: warm }

@@ -7,6 +7,7 @@ import ./account_screen
 import ./catalog_screen
 import ./desk_screen
 import ./people_screen
+import ./permit_screen
 import ./reset_screens
 import ./sheet_screen
 import ./sign_in { SignInForm }

@@ -1,0 +1,38 @@
+/* The ruled paper of an application or a permit. */
+.paper {
+  --paper: light-dark(#fffcf0, #24221c);
+  --rule: light-dark(#3c4a42, #8d9a90);
+  --typed: light-dark(#17367a, #b4cbff);
+  --typewriter: ui-monospace, "Liberation Mono", Menlo, Consolas, monospace;
+  border: 4px double var(--rule);
+  background: var(--paper);
+  box-shadow: 0 .4rem 1.2rem #0000001a;
+  counter-reset: part;
+  print-color-adjust: exact;
+}
+
+.letterhead { display: flex; flex-wrap: wrap; align-items: center; gap: .5rem 1rem; padding: 1rem }
+.letterhead > div { flex: 1 1 12rem }
+.letterhead h1 { font: 700 1.45rem/1.2 Georgia, "Times New Roman", serif }
+.letterhead p, .caption { color: var(--muted-foreground); font-size: .7rem; font-weight: 600; letter-spacing: .07em; text-transform: uppercase }
+.seal { display: grid; place-items: center; width: 3.25rem; height: 3.25rem; border: 4px double var(--rule); border-radius: 50%; color: var(--rule) }
+.seal svg { width: 1.5rem; height: 1.5rem }
+.serial b { display: block; color: var(--clash); font: 700 1.15rem var(--typewriter); letter-spacing: 0; text-transform: none }
+
+.paper .part-title { margin: 0; padding: .25rem .75rem; background: light-dark(#3c4a42, #3f4a43); color: #fffcf0; font-size: .75rem; letter-spacing: .1em; text-transform: uppercase }
+.part-title::before { content: counter(part, upper-alpha) ". "; counter-increment: part }
+
+/* The rules between boxes are their background, showing through the gaps. */
+.boxes { display: flex; flex-wrap: wrap; gap: 1px; background: var(--rule) }
+.box { display: grid; flex: 1 1 auto; align-content: start; gap: .15rem; min-width: 0; padding: .5rem .75rem; background: var(--paper) }
+.whole-line { flex-basis: 100% }
+.typed { color: var(--typed); font-family: var(--typewriter); overflow-wrap: anywhere; white-space: pre-line }
+.typed a { color: inherit }
+.comparison { grid-template: 3rem 3rem / 6.5rem minmax(0, 1fr); padding-top: .9rem }
+.comparison .caption { line-height: 1.75rem }
+.conditions { margin: 0; padding: .6rem .75rem; border-top: 1px solid var(--rule); color: var(--muted-foreground); font: .85rem/1.35 Georgia, "Times New Roman", serif }
+
+.stamp { place-self: center; margin: .4rem; padding: .15rem .9rem; border: 4px double; border-radius: .4rem; color: var(--typed); font-size: 1.2rem; font-weight: 800; letter-spacing: .15em; text-transform: uppercase; rotate: -4deg }
+.stamp.running, .stamp.kept { color: var(--primary-text) }
+.stamp.overdue, .stamp.canceled { color: var(--clash) }
+.stamp.waiting { color: light-dark(#8a5200, #f0b452) }

@@ -1,0 +1,75 @@
+// The ruled paper that an application and a permit are both printed on. site/permit.css styles it.
+import icons { Icon }
+import ../../share/reach { Reach }
+import ../../share/streets { Signal }
+import ../../share/timing { Timing }
+import ./timing_views { CycleBar }
+
+// An application has no number yet.
+pub view Paper(title: Str, number: Int?, children: view()) {
+  <div class="paper">
+    <div class="letterhead">
+      <span class="seal"><Icon name={icons.landmark}/></span>
+      <div>
+        <p>"City of Port Alder · Traffic Engineering"</p>
+        <h1>{title}</h1>
+      </div>
+      <p class="serial">
+        "Form TE-7"
+        <b>
+          if number is some(issued) { "No. {issued.zero_pad(4)}" } else { "No. ____" }
+        </b>
+      </p>
+    </div>
+    children()
+  </div>
+}
+
+pub view Part(title: Str, children: view()) {
+  <h2 class="part-title">{title}</h2>
+  <div class="boxes">children()</div>
+}
+
+// A box that's already filled in.
+pub view Filled(label: Str, is_wide: Bool = false, children: view()) {
+  <div class="box" class.whole-line={is_wide}>
+    <span class="caption">{label}</span>
+    <div class="typed">children()</div>
+  </div>
+}
+
+pub view Applicant(name: Str, signal: Signal) {
+  <Part title="Borrower and location">
+    <Filled label="Borrower">{name}</Filled>
+    <Filled label="Signal">
+      <a href="/signals/{signal.number}">"{signal.number} {signal.name()}"</a>
+    </Filled>
+    <Filled label="Group">{signal.group}</Filled>
+  </Part>
+}
+
+pub view ReachBoxes(reach: Reach) {
+  <Filled label="Signals borrowed">{signal_list(reach.borrowed)}</Filled>
+  <Filled label="Signals held steady">{signal_list(reach.held)}</Filled>
+}
+
+pub fn signal_list(numbers: [Int]) -> Text {
+  if numbers.is_empty() { "None" } else { numbers.map(number => "{number}").join(", ") }
+}
+
+// The two timings, drawn to one scale. `trial` is none while what's typed doesn't make one.
+pub view Comparison(signal: Signal, sheet: Timing, trial: Timing?) {
+  live longest = max(sheet.cycle, trial?.cycle else sheet.cycle)
+
+  <div class="box whole-line comparison">
+    <span class="caption">"Sheet, {sheet.cycle} s"</span>
+    <CycleBar signal={signal} timing={sheet} full_width={@longest}/>
+    if trial is some(timing) {
+      <span class="caption">"Trial, {timing.cycle} s"</span>
+      <CycleBar signal={signal} timing={timing} full_width={@longest}/>
+    } else {
+      <span class="caption">"Trial"</span>
+      <p class="muted">"Its seconds of green are drawn here once the figures fit."</p>
+    }
+  </div>
+}

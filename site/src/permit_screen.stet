@@ -1,0 +1,76 @@
+// A permit that has been issued.
+import ../../share/dates { day_label }
+import ../../share/streets { Signal }
+import ../../src/catalog
+import ../../src/permits { Entry, Permit }
+import ./layout { Shell }
+import ./loan_list { LoanList, shares_label }
+import ./permit_paper { Applicant, Filled, Comparison, Paper, Part, ReachBoxes }
+import ./street_diagram { StreetDiagram }
+
+view PermitScreen(number: Int) at "/permits/{number}" in Shell {
+  live permit = await Server.permits.one(number)
+  live signals = await Server.catalog.signals()
+  live loan = @permit.entry
+
+  <title>"Permit {number}"</title>
+  <div class="with-side wide-side">
+    if @signals.first_where(it => it.number == @loan.signal) is some(signal) {
+      <Paper title="Signal Timing Trial Permit" number={number}>
+        <Applicant name={@loan.borrower} signal={signal}/>
+        <Trial loan={@loan} signal={signal}/>
+        <Part title="Dates and purpose">
+          <Filled label="Dates">{@loan.dates.label()}</Filled>
+          <Filled label="Length">{@loan.dates.day_count().with_noun("day", "days")}</Filled>
+          <Filled label="Purpose" is_wide={true}>{@permit.purpose}</Filled>
+        </Part>
+        <DeskRecord permit={@permit}/>
+      </Paper>
+    }
+    <aside class="stack">
+      <h2>"Reach of this permit"</h2>
+      <StreetDiagram signals={@signals} reach={@loan.reach}/>
+      if @loan.stage is :overdue {
+        <p class="alert danger">
+          "This loan is past its last day. It keeps its signals until it's returned."
+        </p>
+      }
+      if @loan.stage is :waiting {
+        <p class="alert warning">
+          "This trial can't start yet. An earlier loan still has some of its signals."
+        </p>
+        <LoanList id="ahead" title="Waiting for" loans={@permit.waits_for} empty=""/>
+      }
+    </aside>
+  </div>
+}
+
+view Trial(loan: Entry, signal: Signal) {
+  <Part title="What changes">
+    match loan.change {
+      :shares(shares) => <Filled label="Green shares (%)">
+        "{shares_label(loan.sheet.shares)} → {shares_label(shares)}"
+      </Filled>
+      :cycle(cycle) => <Filled label="Cycle length">"{loan.sheet.cycle} s → {cycle} s"</Filled>
+    }
+    <ReachBoxes reach={loan.reach}/>
+    <Comparison signal={signal} sheet={loan.sheet} trial={loan.sheet.after(loan.change)}/>
+  </Part>
+}
+
+view DeskRecord(permit: Permit) {
+  live stage = permit.entry.stage
+
+  <Part title="Desk record">
+    <Filled label="Issued">{day_label(permit.issued)}</Filled>
+    if permit.sign_off is some(sign_off) {
+      <Filled label={if @stage is :canceled { "Canceled" } else { "Returned" }}>
+        "{day_label(sign_off.day)} by {sign_off.by}"
+      </Filled>
+    }
+    <div class="box"><strong class="stamp {@stage.name}">{@stage.label}</strong></div>
+    if permit.sign_off?.findings is some(findings) and not findings.is_blank() {
+      <Filled label="Findings" is_wide={true}>{findings}</Filled>
+    }
+  </Part>
+}
