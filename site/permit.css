@@ -13,7 +13,7 @@
 
 .letterhead { display: flex; flex-wrap: wrap; align-items: center; gap: .5rem 1rem; padding: 1rem }
 .letterhead > div { flex: 1 1 12rem }
-.letterhead h1 { font: 700 1.45rem/1.2 Georgia, "Times New Roman", serif }
+.letterhead h1 { margin: .15rem 0 0; font: 700 1.45rem/1.2 Georgia, "Times New Roman", serif }
 .letterhead p, .caption { color: var(--muted-foreground); font-size: .7rem; font-weight: 600; letter-spacing: .07em; text-transform: uppercase }
 .seal { display: grid; place-items: center; width: 3.25rem; height: 3.25rem; border: 4px double var(--rule); border-radius: 50%; color: var(--rule) }
 .seal svg { width: 1.5rem; height: 1.5rem }
@@ -28,11 +28,22 @@
 .whole-line { flex-basis: 100% }
 .typed { color: var(--typed); font-family: var(--typewriter); overflow-wrap: anywhere; white-space: pre-line }
 .typed a { color: inherit }
-.comparison { grid-template: 3rem 3rem / 6.5rem minmax(0, 1fr); padding-top: .9rem }
-.comparison .caption { line-height: 1.75rem }
-.conditions { margin: 0; padding: .6rem .75rem; border-top: 1px solid var(--rule); color: var(--muted-foreground); font: .85rem/1.35 Georgia, "Times New Roman", serif }
+@media (min-width: 35rem) {
+  .comparison { grid-template: 3rem 3rem / 6.5rem minmax(0, 1fr); padding-top: .9rem }
+  .comparison .caption, .comparison p { line-height: 1.75rem }
+}
+.conditions { max-width: none; margin: 0; padding: .6rem .75rem; border-top: 1px solid var(--rule); color: var(--muted-foreground); font: .85rem/1.35 Georgia, "Times New Roman", serif }
 
 .stamp { place-self: center; margin: .4rem; padding: .15rem .9rem; border: 4px double; border-radius: .4rem; color: var(--typed); font-size: 1.2rem; font-weight: 800; letter-spacing: .15em; text-transform: uppercase; rotate: -4deg }
 .stamp.running, .stamp.kept { color: var(--primary-text) }
 .stamp.overdue, .stamp.canceled { color: var(--clash) }
 .stamp.waiting { color: light-dark(#8a5200, #f0b452) }
+
+/* An application's fields are lines to type on. */
+.blank { flex-basis: 8.5rem }
+.box label { gap: .1rem }
+.blank input, .box textarea { width: 100%; padding-inline: .3rem; border: 0; border-radius: 0; box-shadow: none; color: var(--typed); font-family: var(--typewriter) }
+.blank input { border-bottom: 1px solid var(--rule); background: color-mix(in srgb, var(--typed) 6%, transparent) }
+.box textarea { min-height: 4.8rem; padding-block: 0; background: linear-gradient(transparent calc(100% - 1px), var(--rule) 0) 0 0 / 100% 1.6rem local color-mix(in srgb, var(--typed) 6%, transparent); line-height: 1.6rem; resize: none }
+.choice { display: flex; flex-basis: max(45%, 15rem); align-items: center; gap: .75rem; cursor: pointer }
+.choice small { display: block; color: var(--muted-foreground); font-weight: 400 }

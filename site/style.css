@@ -36,9 +36,13 @@ fieldset[name=code] { display: contents }
 .swatch.clashing { border: 0; background: var(--clash) }
 .swatch.coordinated { width: 1.4rem; height: .5rem; vertical-align: .05rem; border: 0; border-radius: 0; background: var(--asphalt) }
 
-.with-side { display: grid; grid-template-columns: minmax(0, 1fr); gap: 2.5rem; align-items: start }
+.with-side { display: grid; grid-template-columns: minmax(0, 1fr); gap: 1.5rem 2.5rem; align-items: start; max-width: none }
 @media (min-width: 60rem) {
   .with-side { grid-template-columns: minmax(0, 1fr) 23rem }
   .wide-side { grid-template-columns: minmax(0, 1fr) 27rem }
+
+  /* This puts a form's refusal just under its button, in the side column. */
+  form.with-side { grid-template-rows: auto 1fr; row-gap: 1rem }
+  form.with-side > :first-child { grid-row: span 2 }
 }
 .list small { display: block }

@@ -15,8 +15,11 @@ import ./state { State }
 pub type Purpose = loans.Purpose
 pub data Request { change: Change, dates: Dates, purpose: Purpose }
 
-// `first_clear` is none if there are no clear dates that can be booked yet.
-pub data Availability { clashes: List<Clash>, first_clear: Dates? }
+pub data Availability {
+  clashes: List<Clash>,
+  first_clear: Dates?,   // This is none if there are no clear dates that can be booked yet.
+  overdue: List<Clash>,  // The trial would wait for these, whatever its dates.
+}
 
 // Says what `book` would find, so that the form can show it before it's sent.
 export query availability(
@@ -64,11 +67,15 @@ fn booking_for(db: State, user: User, signal: Int, kind: ChangeKind, dates: Date
 fn availability_of(db: State, wanted: Booking, today: Date) -> Availability {
   open_loans = db.open_loans()
   in_the_way = open_loans.filter(loan => loan.is_in_way_of(wanted, today))
+  overdue = open_loans.filter(
+    loan => loan.booking.dates.last < today and wanted.competes_with(loan.booking)
+  )
   taken = open_loans.map(loan => loan.booking_as_of(today))
   max_delay = max_days_ahead - days_from(today, wanted.dates.first)
   Availability {
     clashes: clashes.describe(db, in_the_way, wanted, today),
     first_clear: wanted.first_clear_dates(taken, max_delay),
+    overdue: clashes.describe(db, overdue, wanted, today),
   }
 }
 

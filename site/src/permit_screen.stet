@@ -29,7 +29,7 @@ view PermitScreen(number: Int) at "/permits/{number}" in Shell {
     }
     <aside class="stack">
       <h2>"Reach of this permit"</h2>
-      <StreetDiagram signals={@signals} reach={@loan.reach}/>
+      <StreetDiagram signals={@signals} reach={@loan.reach} rest_label="Not affected"/>
       if @loan.stage is :overdue {
         <p class="alert danger">
           "This loan is past its last day. It keeps its signals until it's returned."

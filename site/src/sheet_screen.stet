@@ -20,6 +20,7 @@ view SheetScreen(number: Int) at "/signals/{number}" in Shell {
       <h1>{@signal.name()}</h1>
       <p>"Timing sheet for signal {number}, in the {@signal.group} group"</p>
     </hgroup>
+    <a class="button primary" href="/signals/{number}/request">"Borrow this signal"</a>
   </header>
   <div class="with-side wide-side">
     <div class="stack">

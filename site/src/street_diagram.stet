@@ -13,7 +13,14 @@ fn x_of(corner: Corner) -> Int { left_margin + Int(corner.east) * block_width }
 fn y_of(corner: Corner) -> Int { top_margin + Int(corner.south) * block_height }
 
 // Each signal links to its sheet. `origin` gets a ring, and those in `clashing` get a warning.
-pub view StreetDiagram(signals: [Signal], reach: Reach, origin: Int? = none, clashing: [Int] = []) {
+// `rest_label` is what the key calls the signals that are outside the reach.
+pub view StreetDiagram(
+  signals: [Signal],
+  reach: Reach,
+  origin: Int? = none,
+  clashing: [Int] = [],
+  rest_label: Str = "Free",
+) {
   live width = (signals.map(signal => x_of(signal.corner)).max() else 0) + far_margin
   live height = (signals.map(signal => y_of(signal.corner)).max() else 0) + far_margin
 
@@ -32,7 +39,11 @@ pub view StreetDiagram(signals: [Signal], reach: Reach, origin: Int? = none, cla
       }
     </svg>
     <figcaption>
-      for use in Use.all { <span><i class="swatch {use.name}"></i>{use.label}</span> }
+      for use in Use.all {
+        <span>
+          <i class="swatch {use.name}"></i>{if use is :free { rest_label } else { use.label }}
+        </span>
+      }
       if not clashing.is_empty() { <span><i class="swatch clashing"></i>"Clash"</span> }
       <span><i class="swatch coordinated"></i>"Coordinated group"</span>
     </figcaption>

@@ -1,0 +1,54 @@
+// The boxes of an application that the borrower fills in.
+import editing { Draft }
+import time { Date }
+import ../../share/dates { Dates }
+import ../../share/streets { Signal }
+import ../../share/timing { Change, ChangeKind, Shares }
+import ./permit_paper { Filled }
+
+pub view ChangeFields(signal: Signal, edit change: Draft<Change>) {
+  for kind in ChangeKind.all {
+    <label class="box choice">
+      <input type="radio" value={kind.name} checked={edit @change} aria-label={kind.label}/>
+      <span><b>{kind.label}</b><small>{consequence(kind, signal)}</small></span>
+    </label>
+  }
+  if @change.cycle.is_on() {
+    <Filled label="Cycle on the sheet">"{signal.timing.cycle} s"</Filled>
+    <Blank label="Trial cycle (60 to 150 s)" type="number" value={edit @change.cycle} required/>
+  } else {
+    <ShareFields signal={signal} shares={edit @change.shares}/>
+  }
+}
+
+fn consequence(kind: ChangeKind, signal: Signal) -> Text {
+  match kind {
+    :shares => "Borrows this signal and holds its neighbors."
+    :cycle => "Borrows the whole {signal.group} group."
+  }
+}
+
+view ShareFields(signal: Signal, edit shares: Draft<Shares>) {
+  live total = [@shares.turn.text(), @shares.main.text(), @shares.cross.text()].sum(
+    typed => i128(typed.to_int() else 0)
+  )
+
+  if signal.timing.shares.turn is not none {
+    <Blank label="Left turn (%)" type="number" value={edit @shares.turn} required/>
+  }
+  <Blank label="{signal.main_street} (%)" type="number" value={edit @shares.main} required/>
+  <Blank label="{signal.cross_street} (%)" type="number" value={edit @shares.cross} required/>
+  <Filled label="Total"><output class.danger={@total != 100}>"{@total} of 100"</output></Filled>
+}
+
+pub view DateFields(today: Date, edit dates: Draft<Dates>) {
+  <Blank label="First day" type="date" min="{today}" value={edit @dates.first} required/>
+  <Blank label="Last day" type="date" min="{today}" value={edit @dates.last} required/>
+  <Filled label="Length">
+    if @dates.value() is some(chosen) { {chosen.day_count().with_noun("day", "days")} } else { "–" }
+  </Filled>
+}
+
+view Blank(label: Str, ...input) {
+  <div class="box blank"><label><span class="caption">{label}</span><input .../></label></div>
+}
