@@ -47,3 +47,5 @@
 .box textarea { min-height: 4.8rem; padding-block: 0; background: linear-gradient(transparent calc(100% - 1px), var(--rule) 0) 0 0 / 100% 1.6rem local color-mix(in srgb, var(--typed) 6%, transparent); line-height: 1.6rem; resize: none }
 .choice { display: flex; flex-basis: max(45%, 15rem); align-items: center; gap: .75rem; cursor: pointer }
 .choice small { display: block; color: var(--muted-foreground); font-weight: 400 }
+
+@media print { #actions { display: none } }

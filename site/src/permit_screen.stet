@@ -5,6 +5,7 @@ import ../../src/catalog
 import ../../src/permits { Entry, Permit }
 import ./layout { Shell }
 import ./loan_list { LoanList, shares_label }
+import ./permit_actions { PermitActions }
 import ./permit_paper { Applicant, Filled, Comparison, Paper, Part, ReachBoxes }
 import ./street_diagram { StreetDiagram }
 
@@ -41,6 +42,7 @@ view PermitScreen(number: Int) at "/permits/{number}" in Shell {
         </p>
         <LoanList id="ahead" title="Waiting for" loans={@permit.waits_for} empty=""/>
       }
+      <PermitActions permit={@permit}/>
     </aside>
   </div>
 }

@@ -1,6 +1,8 @@
 import test_tabs { css }
-import server/scenarios
+import server/scenarios { TestClient, becomes_true, wait }
+import ../account { signed_in }
 import ../busy_week { play_busy_week }
+import ../counter { return_as, stage_of }
 
 with scenarios, test_tabs
 
@@ -33,5 +35,77 @@ test "a permit that was kept still compares its trial with the sheet as it was" 
 
     // The cross street has 43% of 89 seconds, and then of 109.
     expect tab.texts(css(".cycle-bar .green")) == ["51", "38", "63", "46"]
+  })
+}
+
+fn buttons(user: TestClient, permit: Int) -> List<Text> {
+  user.open_tab("/permits/{permit}").texts(css("#actions button"))
+}
+
+test "a permit offers its borrower and a supervisor just what can be done" {
+  play_busy_week(staff => {
+    expect buttons(staff.ann, 1) == ["Return the loan", "Extend"]
+    expect buttons(signed_in("admin"), 2) == ["Extend", "Cancel the loan"]
+    expect buttons(staff.bo, 1).is_empty() and buttons(staff.cy, 5).is_empty()
+  })
+}
+
+test "a return has to say whether the timing was kept, and lets the next trial start" {
+  play_busy_week(staff => {
+    (anns, bos) = (staff.ann.open_tab("/permits/1"), staff.bo.open_tab("/permits/2"))
+    anns.click("Return the loan")
+    anns.type("Findings (optional)", "Saved 14 seconds")
+    anns.click("Record the return")
+    expect stage_of(staff.ann, 1) == :overdue
+
+    anns.click("Kept. Revise the timing on file for 202.")
+    anns.click("Record the return")
+    expect anns.texts(css(".stamp")) == ["Kept"] and anns.is_visible("Saved 14 seconds")
+    expect becomes_true(5s, () => bos.texts(css(".stamp")) == ["Running"])
+    anns.visit("/signals/202")
+    expect anns.texts(css(".cycle-bar .green")) == ["40", "39"]
+  })
+}
+
+test "a borrower is told if a supervisor returned their loan while they were typing" {
+  play_busy_week(staff => {
+    tab = staff.ann.open_tab("/permits/1")
+    tab.click("Return the loan")
+    tab.click("Kept. Revise the timing on file for 202.")
+    return_as(signed_in("admin"), 1)
+    wait(5s)
+    tab.click("Record the return")
+    expect tab.is_visible("This loan has already been returned.")
+    expect stage_of(staff.ann, 1) == :restored
+  })
+}
+
+test "a borrower extends a loan, and later returns it as not kept" {
+  play_busy_week(staff => {
+    tab = staff.cy.open_tab("/permits/3")
+    tab.click("Extend")
+    tab.type("New last day", "2027-03-15")
+    tab.click("Extend the loan")
+    expect tab.has_text(css("dialog"), "bo is in the way, with permit 4")
+    tab.type("New last day", "2027-03-14")
+    tab.click("Extend the loan")
+    expect tab.is_visible("Mar 2 – Mar 14, 2027")
+
+    tab.click("Return the loan")
+    tab.click("Not kept. The old timing has been restored.")
+    tab.click("Record the return")
+    expect tab.texts(css(".stamp")) == ["Restored"]
+  })
+}
+
+test "canceling asks first" {
+  play_busy_week(staff => {
+    tab = staff.bo.open_tab("/permits/4")
+    tab.click("Cancel the loan")
+    tab.click("Keep it")
+    expect stage_of(staff.bo, 4) == :booked
+    tab.click("Cancel the loan")
+    tab.click("Cancel it")
+    expect tab.texts(css(".stamp")) == ["Canceled"]
   })
 }

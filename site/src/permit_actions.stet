@@ -1,0 +1,107 @@
+// What a borrower or a supervisor can do with an open permit.
+import calls
+import time { Date }
+import widgets/dialog
+import widgets/toasts
+import ../../share/dates { day_label }
+import ../../src/counter { Findings, Terms }
+import ../../src/permits { Entry, Permit }
+import ./layout { Field }
+import ./permit_paper { signal_list }
+
+type Question = how_it_went | until_when
+
+data Report { is_kept: Bool, findings: Findings }
+
+pub view PermitActions(permit: Permit) {
+  live loan = permit.entry
+  live decision = calls.deciding_on(Terms { number: @loan.number, dates: @loan.dates })
+  var asking: Question? = none
+
+  fn finish(news: Str) {
+    @asking = none
+    toasts.show(news, kind: :success)
+  }
+
+  fn cancel() {
+    is_sure = await dialog.confirm(
+      "Cancel permit {@loan.number}?",
+      detail: "Its signals are freed at once, so they have to be running as their sheets say.",
+      accept: "Cancel it",
+      decline: "Keep it",
+      is_destructive: true,
+    )
+    if not is_sure { return }
+    await Server.counter.cancel(@decision.seen)
+    finish("The loan has been canceled.")
+  }
+
+  <div id="actions" class="row">
+    if permit.may_return {
+      <button class="primary" on.click={@asking = :how_it_went}>"Return the loan"</button>
+    }
+    if permit.may_extend { <button on.click={@asking = :until_when}>"Extend"</button> }
+    if permit.may_cancel {
+      <button on.click={await cancel()}>"Cancel the loan"</button>
+    }
+  </div>
+  if @asking is some(:how_it_went) {
+    <ReturnDialog
+      loan={@loan}
+      on.close={@asking = none}
+      on.report={
+        await Server.counter.give_back(@decision.seen, value.is_kept, value.findings)
+        finish("The loan has been returned.")
+      }
+    />
+  } else if @asking is some(:until_when) {
+    <ExtendDialog
+      loan={@loan}
+      on.close={@asking = none}
+      on.extend={
+        await Server.counter.extend(@decision.seen, value.last)
+        finish("The loan has been extended.")
+      }
+    />
+  }
+}
+
+view ReturnDialog(loan: Entry, on.report: Report, on.close) {
+  <dialog.Dialog aria-label="Return permit {loan.number}" on.close={on.close()}>
+    <form on.submit={await on.report(form)}>
+      <h2>"Return permit {loan.number}"</h2>
+      <fieldset name="is_kept">
+        <legend>"Was the trial timing kept?"</legend>
+        <label>
+          <input type="radio" name="is_kept" value="true" required/>
+          "Kept. Revise the timing on file for {signal_list(loan.reach.borrowed)}."
+        </label>
+        <label>
+          <input type="radio" name="is_kept" value="false" required/>
+          "Not kept. The old timing has been restored."
+        </label>
+      </fieldset>
+      <label>"Findings (optional)" <textarea name="findings"></textarea></label>
+      <footer>
+        <button type="button" on.click={on.close()}>"Close"</button>
+        <button class="primary">"Record the return"</button>
+      </footer>
+    </form>
+  </dialog.Dialog>
+}
+
+data Extension { last: Date }
+
+view ExtendDialog(loan: Entry, on.extend: Extension, on.close) {
+  <dialog.Dialog aria-label="Extend permit {loan.number}" on.close={on.close()}>
+    <form on.submit={await on.extend(form)}>
+      <h2>"Extend permit {loan.number}"</h2>
+      <p class="muted">"Its last day is now {day_label(loan.dates.last)}."</p>
+      <Field label="New last day" name="last" type="date" required/>
+      <footer>
+        <button type="button" on.click={on.close()}>"Close"</button>
+        <button class="primary">"Extend the loan"</button>
+      </footer>
+    </form>
+  </dialog.Dialog>
+}
