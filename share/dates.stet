@@ -25,6 +25,24 @@ pub fn Dates.later_by(self, days: Int) -> Dates? {
   Dates.between(try @first.plus_days(days), try @last.plus_days(days))
 }
 
+// Moves the last day to `day`, if that's later.
+pub fn Dates.stretched_to(self, day: Date) -> Dates {
+  Dates { first: @first, last: if @last < day { day } else { @last } }
+}
+
+// The days that are in both.
+pub fn Dates.within(self, other: Dates) -> Dates? {
+  first = if @first < other.first { other.first } else { @first }
+  last = if @last < other.last { @last } else { other.last }
+  Dates.between(first, last)
+}
+
+// A run of days that starts on a Monday, `weeks` after the one in `day`'s own week.
+pub fn Dates.from_monday(day: Date, weeks: Int, day_count: Int) -> Dates {
+  first = day.monday().day_number() + weeks * 7
+  Dates { first: Date.from_day_number(first), last: Date.from_day_number(first + day_count - 1) }
+}
+
 // The server's refusals name dates too, so both sides write them with these.
 pub fn day_label(day: Date) -> Text { zone.format("%b %-d, %Y", day.start_of_day()) }
 

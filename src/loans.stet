@@ -1,6 +1,5 @@
 // A loan, from its booking to its end.
 import time { Date }
-import ../share/dates { Dates }
 import ../share/stages { Stage }
 import ../share/timing { Change, Timing }
 import ./bookings { Booking }
@@ -70,8 +69,7 @@ pub fn Loan.stage(self, open_loans: [Loan], today: Date) -> Stage {
 
 // What an open loan takes up, as far as is known today. An overdue one runs on through today.
 pub fn Loan.booking_as_of(self, today: Date) -> Booking {
-  Dates { first, last } = @booking.dates
-  Booking { ..@booking, dates: Dates { first, last: if last < today { today } else { last } } }
+  Booking { ..@booking, dates: @booking.dates.stretched_to(today) }
 }
 
 pub fn Loan.is_in_way_of(self, wanted: Booking, today: Date) -> Bool {

@@ -10,6 +10,7 @@ import ./people_screen
 import ./permit_screen
 import ./request_screen
 import ./reset_screens
+import ./schedule_screen
 import ./sheet_screen
 import ./sign_in { SignInForm }
 

@@ -36,6 +36,9 @@ pub view Shell(children: view()) in Layout {
       <nav>
         <NavLink section="" href="/"><Icon name={icons.map}/>"Today"</NavLink>
         <NavLink section="signals" href="/signals"><Icon name={icons.signpost}/>"Signals"</NavLink>
+        <NavLink section="schedule" href="/schedule">
+          <Icon name={icons.calendar_range}/>"Schedule"
+        </NavLink>
         if @is_supervisor {
           <NavLink section="people" href="/people"><Icon name={icons.users}/>"People"</NavLink>
         }

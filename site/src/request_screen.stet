@@ -100,7 +100,4 @@ view Application(name: Str, signal: Signal, signals: [Signal], today: Date) {
   </form>
 }
 
-fn next_work_week(today: Date) -> Dates {
-  monday = today.monday().day_number() + 7
-  Dates { first: Date.from_day_number(monday), last: Date.from_day_number(monday + 4) }
-}
+fn next_work_week(today: Date) -> Dates { Dates.from_monday(today, weeks: 1, day_count: 5) }
