@@ -19,6 +19,10 @@ pub fn loan(db: State, _reader: User, number: Int) -> Loan {
   db.loans.get(number) else fail calls.not_found("There's no permit {number}.")
 }
 
+pub fn ended_loans(db: State, _reader: User) -> List<Loan> {
+  db.loans.all_with_key(it => it.is_open, false).values()
+}
+
 // The newest loans that borrowed a signal and were returned.
 pub fn past_trials(db: State, _reader: User, signal: Int) -> List<Loan> {
   db.loans.all_with_key(it => it.tried_at, signal).reversed().limit(10).values()

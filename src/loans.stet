@@ -12,6 +12,12 @@ pub type Findings = Text where it.char_count() <= 1_000, "Keep the findings to 1
 
 pub type Outcome = kept | restored | canceled
 
+pub table Outcome.stage(self) -> Stage {
+  :kept     => :kept
+  :restored => :restored
+  :canceled => :canceled
+}
+
 pub data Ending {
   outcome: Outcome,
   by_id: Text,
@@ -57,9 +63,7 @@ pub proof fn loans_that_are_out_never_compete(open_loans: [Loan], today: Date) {
 
 pub fn Loan.stage(self, open_loans: [Loan], today: Date) -> Stage {
   match @ending?.outcome {
-    some(:kept) => :kept
-    some(:restored) => :restored
-    some(:canceled) => :canceled
+    some(outcome) => outcome.stage()
     none if today < @booking.dates.first => :booked
     none if not @is_out(open_loans, today) => :waiting
     none if today <= @booking.dates.last => :running

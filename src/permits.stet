@@ -45,11 +45,16 @@ pub data OpenLoans { today: Date, loans: List<Entry> }
 export query open(user: User, db: State, now: Now) -> OpenLoans {
   today = city_clock.day_at(now)
   in_order = db.open_loans().sorted_by(loan => loan.booking.dates.first)
-  OpenLoans { today, loans: entries(db, user, in_order, today) }
+  OpenLoans { today, loans: open_entries(db, user, in_order, today) }
 }
 
-export query past_trials(user: User, db: State, now: Now, signal: Int) -> List<Entry> {
-  entries(db, user, access.past_trials(db, user, signal), city_clock.day_at(now))
+// This list grows over the years. It doesn't take the time, so it's only run again after a save.
+export query ended(user: User, db: State) -> List<Entry> {
+  ended_entries(db, user, access.ended_loans(db, user))
+}
+
+export query past_trials(user: User, db: State, signal: Int) -> List<Entry> {
+  ended_entries(db, user, access.past_trials(db, user, signal))
 }
 
 export query one(user: User, db: State, now: Now, number: Int) -> Permit {
@@ -66,16 +71,20 @@ export query one(user: User, db: State, now: Now, number: Int) -> Permit {
       day: it.day,
       findings: it.findings,
     }),
-    waits_for: entries(db, user, ahead, today),
+    waits_for: open_entries(db, user, ahead, today),
     may_extend: access.may(db, user, loan, :extend, today),
     may_cancel: access.may(db, user, loan, :cancel, today),
     may_return: access.may(db, user, loan, :give_back, today),
   }
 }
 
-pub fn entries(db: State, user: User, loans: [Loan], today: Date) -> List<Entry> {
+fn open_entries(db: State, user: User, loans: [Loan], today: Date) -> List<Entry> {
   open_loans = db.open_loans()
   loans.map(loan => entry_for(db, user, loan, loan.stage(open_loans, today)))
+}
+
+fn ended_entries(db: State, user: User, loans: [Loan]) -> List<Entry> {
+  loans.filter_map(loan => loan.ending.map(it => entry_for(db, user, loan, it.outcome.stage())))
 }
 
 fn entry_for(db: State, user: User, loan: Loan, stage: Stage) -> Entry {

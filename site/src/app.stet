@@ -8,6 +8,7 @@ import ./catalog_screen
 import ./desk_screen
 import ./people_screen
 import ./permit_screen
+import ./register_screen
 import ./request_screen
 import ./reset_screens
 import ./schedule_screen

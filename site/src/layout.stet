@@ -39,6 +39,7 @@ pub view Shell(children: view()) in Layout {
         <NavLink section="schedule" href="/schedule">
           <Icon name={icons.calendar_range}/>"Schedule"
         </NavLink>
+        <NavLink section="permits" href="/permits"><Icon name={icons.stamp}/>"Permits"</NavLink>
         if @is_supervisor {
           <NavLink section="people" href="/people"><Icon name={icons.users}/>"People"</NavLink>
         }

@@ -1,0 +1,30 @@
+import test_tabs { css }
+import server/scenarios
+import ../account { joined }
+import ../busy_week { play_busy_week }
+import ../main { play }
+
+with scenarios, test_tabs
+
+test "the register lists every permit, newest first" {
+  play_busy_week(staff => {
+    tab = staff.ann.open_tab("/permits")
+    expect tab.texts(css("tbody td")).chunks(6).map(cells => cells.join("; ")) == [
+      "6; 304 Mill Rd & Alder Ave; Green shares to 50 / 50; ann; Mar 8 – Mar 12, 2027; Canceled",
+      "5; Eastgate group; Cycle to 120 s; cy; Mar 1, 2027; Kept",
+      "4; Harbor group; Cycle to 130 s; bo; Mar 15 – Mar 19, 2027; Booked",
+      "3; 204 Market St & Depot Ave; Green shares to 50 / 50; cy; Mar 2 – Mar 9, 2027; Running",
+      "2; 302 Union St & Birch Ave; Green shares to 50 / 50; bo; Mar 3 – Mar 5, 2027; Waiting",
+      "1; 202 Market St & Birch Ave; Green shares to 50 / 50; ann; Mar 1 – Mar 2, 2027; Overdue",
+    ]
+  })
+}
+
+test "each screen says so when there's nothing in it yet" {
+  play(() => {
+    tab = joined("ann").open_tab("/permits")
+    expect tab.has_text(css("main"), "No permit has been issued yet.")
+    tab.visit(each("/signals", "/schedule"))
+    expect tab.is_visible("The catalog is empty")
+  })
+}
