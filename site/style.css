@@ -46,3 +46,8 @@ fieldset[name=code] { display: contents }
   form.with-side > :first-child { grid-row: span 2 }
 }
 .list small { display: block }
+
+.stats { display: grid; grid-template-columns: repeat(3, 1fr); white-space: nowrap }
+@media (max-width: 40rem) {
+  .stats dd { font-size: 1.3rem }
+}

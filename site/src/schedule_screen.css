@@ -15,3 +15,7 @@ time[aria-current] { background: var(--primary); color: var(--primary-foreground
 .bar.held { border-radius: 3px }
 .bar.waiting { border-style: dashed; background: color-mix(in srgb, var(--use-fill) 35%, transparent); color: var(--foreground) }
 .bar.overdue { border-inline-end: 5px solid var(--clash) }
+
+@media (max-width: 40rem) {
+  .line { grid-template-columns: 4.5rem 1fr; min-width: 50rem }
+}

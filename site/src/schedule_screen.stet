@@ -23,8 +23,6 @@ view ScheduleScreen(edit week: Week = 0) at "/schedule" in Shell {
   <header>
     <hgroup><h1>"Schedule"</h1><p>{@shown.label()}</p></hgroup>
     <div class="row">
-      <span><i class="swatch borrowed"></i>"Borrowed"</span>
-      <span><i class="swatch held"></i>"Held"</span>
       <button
         class="icon"
         aria-label="Earlier"
@@ -46,6 +44,7 @@ view ScheduleScreen(edit week: Week = 0) at "/schedule" in Shell {
   if @signals.is_empty() {
     <EmptyCatalog/>
   } else {
+    <Key/>
     <div class="schedule">
       for group in Set.of(@signals.map(signal => signal.group)) {
         <GroupHeading group={group} shown={@shown} today={@open.today}/>
@@ -57,9 +56,18 @@ view ScheduleScreen(edit week: Week = 0) at "/schedule" in Shell {
   }
 }
 
+view Key() {
+  <div class="row">
+    <span class="bar borrowed">"Borrowed"</span>
+    <span class="bar held">"Held"</span>
+    <span class="bar free overdue">"Overdue"</span>
+    <span class="bar free waiting">"Waiting to start"</span>
+  </div>
+}
+
 view GroupHeading(group: Str, shown: Dates, today: Date) {
   <div class="line heading">
-    <h2>"{group} group"</h2>
+    <h2>{group} <span class="wide-only">" group"</span></h2>
     <div class="days">
       for day in shown.first.through(shown.last) key day.day_number() {
         <time datetime="{day}" aria-current={if day == today { "date" }}>
@@ -73,7 +81,9 @@ view GroupHeading(group: Str, shown: Dates, today: Date) {
 // Holds that overlap stack up, since the grid gives each a row with room for it.
 view SignalLine(signal: Signal, loans: [Entry], shown: Dates, today: Date) {
   <div class="line" id="line-{signal.number}">
-    <a href="/signals/{signal.number}"><b>"{signal.number}"</b> " {signal.name()}"</a>
+    <a href="/signals/{signal.number}">
+      <b>"{signal.number}"</b> <span class="wide-only">" {signal.name()}"</span>
+    </a>
     <div class="days track">
       for loan in loans if loan.reach.has(signal.number) {
         visible = loan.dates.stretched_to(today).within(shown) else continue
