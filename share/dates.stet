@@ -22,6 +22,10 @@ pub fn Dates.has(self, day: Date) -> Bool { @first <= day <= @last }
 pub fn Dates.overlaps(self, other: Dates) -> Bool { @first <= other.last and other.first <= @last }
 
 pub fn Dates.later_by(self, days: Int) -> Dates? {
+  claim if result is some(later) {
+    days_from(@first, later.first) == days and later.day_count() == @day_count()
+  }
+
   Dates.between(try @first.plus_days(days), try @last.plus_days(days))
 }
 

@@ -45,7 +45,8 @@ fn Booking.is_clear_on(self, dates: Dates, taken: [Booking]) -> Bool {
 // Puts a booking off by as few days as will clear it, but by no more than `max_delay`.
 pub fn Booking.first_clear_dates(self, taken: [Booking], max_delay: Int) -> Dates? {
   claim if result is some(dates) {
-    every other in taken { not Booking { ..self, dates }.clashes_with(other) }
+    (any delay in 0..=max_delay { @dates.later_by(delay) == dates })
+      and every other in taken { not Booking { ..self, dates }.clashes_with(other) }
   }
 
   // No clear dates are passed over.

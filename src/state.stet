@@ -39,7 +39,14 @@ pub type State {
 pub State is store.Tables
 
 // The loans that haven't been canceled or returned.
-pub fn State.open_loans(self) -> List<Loan> { @loans.all_with_key(it => it.is_open, true).values() }
+pub fn State.open_loans(self) -> List<Loan> {
+  // The rules and the mutations both call this, so only this claim would notice one left out.
+  claim every number: Int {
+    if @loans.row(number) is some(loan) and loan.ending is none { result.has(loan) }
+  }
+
+  @loans.all_with_key(it => it.is_open, true).values()
+}
 
 pub const database = saved_state.Database<State>.new()
 
@@ -67,6 +74,13 @@ pub State is saved_state.Stored {
 
     only_own_name = names.all_changes(before.names, (member_id, _, _) => member_id == tx.user_id)
     tx.guard_rule("only a supervisor can set someone else's name", only_own_name or is_supervisor)
+
+    is_numbered = loans.all_changes(before.loans, (number, old_loan, new_loan) => {
+      old_loan is not none or new_loan?.number == number
+    })
+
+    kept_numbers = tx.keeps_rule("each permit has a number of its own", is_numbered)
+    proved require kept_numbers
 
     is_whole = loans.all_changes(before.loans, (_, old_loan, new_loan) => {
       old_loan is not none or (new_loan is some(loan) and row_rules.has_full_reach(before, loan))

@@ -38,6 +38,11 @@ test "a borrowed signal is never borrowed or held by anyone else" {
   expect rule_against("bo", sample_loan(2, "bo", each(201, 202), 12, 14)) == rule
 }
 
+test "each permit has a number of its own" {
+  expect broken_rule("bo", db => db.loans.put(2, sample_loan(1, "bo", 202, 12, 14)))
+    == "each permit has a number of its own"
+}
+
 test "a booking takes all of its signals" {
   var loan = sample_loan(2, "bo", 204, 12, 14)
   _ = loan.booking.reach.held.pop()
