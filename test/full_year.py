@@ -1,0 +1,71 @@
+#!/usr/bin/env python3
+"""Fills a year with one-day loans on the built server, sending each request twice at once."""
+import datetime
+import json
+import os
+import subprocess
+import time
+import urllib.error
+import urllib.request
+import uuid
+from concurrent.futures import ThreadPoolExecutor
+
+URL = os.environ["URL"]
+GROUPS = [101, 201, 301, 401]
+DAYS = 365
+session = {}
+
+
+def call(name, **arguments):
+    headers = {"Content-Type": "application/json", "Origin": URL, **session}
+    headers["Idempotency-Key"] = str(uuid.uuid4())
+    body = json.dumps(arguments).encode()
+    try:
+        reply = urllib.request.urlopen(
+            urllib.request.Request(f"{URL}/_calls/{name}", body, headers), timeout=30
+        )
+    except urllib.error.HTTPError as refusal:
+        reply = refusal
+    if cookies := reply.headers.get_all("Set-Cookie"):
+        session["Cookie"] = "; ".join(cookie.split(";")[0] for cookie in cookies)
+    return reply.status, json.loads(reply.read() or "null")
+
+
+def wait_for_server():
+    for _ in range(300):
+        try:
+            return urllib.request.urlopen(f"{URL}/healthz", timeout=5)
+        except OSError:
+            time.sleep(0.1)
+    raise SystemExit("The server didn't start.")
+
+
+def fill_year():
+    call("account/sign_in", email="sue@example.com", password="a-long-password")
+    call("catalog/load_sample")
+    today = datetime.date.fromisoformat(call("permits/open")[1]["today"])
+
+    def book(signal, days_ahead):
+        day = str(today + datetime.timedelta(days_ahead))
+        request = {"change": {"cycle": 80}, "dates": {"first": day, "last": day}, "purpose": "Runs"}
+        return call("requests/book", signal=signal, request=request)[0]
+
+    # This starts tomorrow, so that midnight can pass while it runs.
+    asks = [(signal, day) for day in range(1, DAYS + 1) for signal in GROUPS for _ in range(2)]
+    with ThreadPoolExecutor(4) as pool:
+        statuses = list(pool.map(lambda ask: book(*ask), asks))
+
+    for at in range(0, len(asks), 2):
+        assert sorted(statuses[at : at + 2]) == [200, 400], (asks[at], statuses[at : at + 2])
+    assert len(call("permits/open")[1]["loans"]) == DAYS * len(GROUPS)
+
+
+settings = {"ADMIN_EMAIL": "sue@example.com", "ADMIN_PASSWORD": "a-long-password"}
+with open("server.log", "w") as log:
+    server = subprocess.Popen([os.environ["PROGRAM"]], env={**os.environ, **settings}, stderr=log)
+    try:
+        wait_for_server()
+        fill_year()
+    finally:
+        server.terminate()
+        server.wait()
