@@ -38,6 +38,15 @@ test "a permit that was kept still compares its trial with the sheet as it was" 
   })
 }
 
+test "the sheet and the trial are drawn to one scale" {
+  play_busy_week(staff => {
+    tab = staff.ann.open_tab("/permits/5")
+    one_second = tab.bounding_boxes(css(".cycle-bar"))[1].width / 120.0
+    seconds = tab.bounding_boxes(css(".phase")).map(phase => (phase.width / one_second).round())
+    expect seconds == [57.0, 43.0, 69.0, 51.0]
+  })
+}
+
 fn buttons(user: TestClient, permit: Int) -> List<Text> {
   user.open_tab("/permits/{permit}").texts(css("#actions button"))
 }

@@ -62,6 +62,13 @@ test "a clash names who is in the way, and one press takes the first clear dates
   })
 }
 
+test "a loan on its last day isn't taken for an overdue one" {
+  play_in_city(() => {
+    _ = joined("bo").send(borrow(201, 1, 1))
+    expect filled_in(joined("ann")).is_visible("These dates are clear. Nobody is in the way.")
+  })
+}
+
 test "of two people who both see clear dates, the slower is told who got there first" {
   play_in_city(() => {
     (tab, bo) = (filled_in(joined("ann")), joined("bo"))

@@ -18,6 +18,7 @@ test "each open loan's bar covers its days, and an overdue one's runs through to
   play_busy_week(staff => {
     tab = staff.ann.open_tab("/schedule")
     expect tab.is_visible("Mar 1 – Mar 28, 2027")
+    expect tab.texts(css("time[aria-current]")) == ["3", "3", "3", "3"]
     expect bars(tab, 202, "borrowed") == [(1, 3)]
     expect bars(tab, 203, "held") == [(1, 3), (2, 9)]
     expect tab.texts(css("#line-203 .bar")) == ["ann", "cy"]

@@ -1,6 +1,8 @@
 import test_tabs { css }
 import server/scenarios
 import ../busy_week { play_busy_week }
+import ../counter { return_as }
+import ../requests { borrow }
 
 with scenarios, test_tabs
 
@@ -32,5 +34,20 @@ test "a canceled loan isn't a past trial, and an unknown signal has no sheet" {
     expect tab.is_visible("No trial has been returned yet.")
     tab.visit("/signals/999")
     expect tab.is_visible("There's no signal 999.")
+  })
+}
+
+test "a sheet's diagram rings its signal, and joins the signals of each group" {
+  play_busy_week(staff => {
+    tab = staff.ann.open_tab("/signals/303")
+    expect tab.texts(css(".signal:has(.origin)")) == ["303"]
+    expect tab.count(css(".diagram line.coordinated")) == 4 + 4 + 5 + 4
+  })
+}
+
+test "the newest past trial comes first" {
+  play_busy_week(staff => {
+    return_as(staff.ann, staff.ann.send(borrow(403, 3, 4)))
+    expect staff.ann.open_tab("/signals/403").texts(css("#past .badge")) == ["Restored", "Kept"]
   })
 }
