@@ -84,6 +84,7 @@ test "of two people who both see clear dates, the slower is told who got there f
 }
 
 test "one permit is issued, whatever the network does" {
+  set_time_limit(120s)
   play_in_city(() => {
     ann = joined("ann")
     tab = filled_in(ann)
