@@ -2,7 +2,7 @@
 
 ## Open questions
 - **Should a cycle trial also hold the signals next to its group?** The brief only says that it borrows the group, so it holds nothing.
-- **What happens when a loan isn't returned on time?** Its trial timing may still be on the street, so it keeps its signals. A later loan that needs them waits, and its own dates don't move.
+- **What happens when a loan isn't returned on time?** Its trial timing may still be on the street, so it keeps its signals. A later loan that needs them waits, and its own dates don't move. If they pass meanwhile, its borrower still has to extend or end it.
 - **May someone's own loans overlap?** The brief only keeps out "anyone else". So you may borrow a signal that you hold, but not one that you've already borrowed for those days.
 - **Does "everyone can read the sheets" include the public?** We took it to mean all staff. Accounts are by invitation, since anyone who has one can tie up signals.
 
@@ -28,3 +28,6 @@ An **engineer** reads every sheet and every permit, borrows signals, and cancels
 - An overdue loan is in the way of requests for today, but not of those for later days.
 - A loan can be canceled until its first day is over, and for as long as it's waiting. It can be returned once it's running. Either frees its signals at once.
 - Its borrower or a supervisor can extend an open loan, as long as no other loan is booked in the way.
+- Green seconds are rounded down, and the main street gets what's left. An offset is a share of the cycle, so it grows with it.
+- A sheet lists its ten newest returned trials, and the register has the rest.
+- Disabling someone leaves their loans open, for a supervisor to end.
