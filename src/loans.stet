@@ -77,5 +77,7 @@ pub fn Loan.booking_as_of(self, today: Date) -> Booking {
 }
 
 pub fn Loan.is_in_way_of(self, wanted: Booking, today: Date) -> Bool {
+  claim if wanted.clashes_with(@booking) { result }
+
   wanted.clashes_with(@booking_as_of(today))
 }

@@ -50,9 +50,7 @@ export mutation book(
   check_dates(dates, today)
 
   booking = booking_for(db, user, signal, change.kind(), dates)
-  if db.open_loans().any(loan => loan.is_in_way_of(booking, today)) {
-    fail calls.invalid(explain(availability_of(db, booking, today)))
-  }
+  check_clear(db, booking, today)
 
   number = db.loans.size() + 1
   db.loans.insert(number, Loan { number, signal, change, purpose, booking, issued: today })
@@ -86,6 +84,20 @@ fn explain(found: Availability) -> Text {
   }
 
   "Nothing was booked. {clashes.in_words(found.clashes)} {advice}"
+}
+
+fn check_clear(db: State, wanted: Booking, today: Date) {
+  claim if succeeds {
+    every number: Int {
+      if db.loans.row(number) is some(loan) and loan.is_open() {
+        not wanted.clashes_with(loan.booking)
+      }
+    }
+  }
+
+  if db.open_loans().any(loan => loan.is_in_way_of(wanted, today)) {
+    fail calls.invalid(explain(availability_of(db, wanted, today)))
+  }
 }
 
 fn check_change(sheet: Timing, change: Change) {

@@ -45,6 +45,10 @@ pub fn State.open_loans(self) -> List<Loan> {
     if @loans.row(number) is some(loan) and loan.ending is none { result.has(loan) }
   }
 
+  claim every loan in result {
+    loan.ending is none and any number: Int { @loans.row(number) == loan }
+  }
+
   @loans.all_with_key(it => it.is_open, true).values()
 }
 
