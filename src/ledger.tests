@@ -2,7 +2,7 @@
 // The ledger has its own map, and shares no code with the rules that it checks.
 import server/scenarios { TestClient, wait }
 import ../share/timing { Change }
-import ./account { joined }
+import ./account { joined, signed_in }
 import ./catalog { play_in_city }
 import ./counter { cancel_as, return_as }
 import ./loans { even_shares }
@@ -90,13 +90,19 @@ fn Ledger.next_day(edit self) {
 test "the server books just what the ledger has room for" (steps: List<Step>) with scenarios {
   set_time_limit(5m)
   play_in_city(() => {
-    engineers = ["ann", "bo", "cy"].map(name => joined(name))
+    names = ["ann", "bo", "cy"]
+    var engineers = names.map(name => joined(name))
     var ledger = Ledger {}
     for step in steps {
       match step {
         :ask(ask) => ledger.ask(engineers[ask.person], ask)
         :end_oldest => ledger.end_oldest(engineers)
-        :next_day => ledger.next_day()
+        :next_day => {
+          ledger.next_day()
+
+          // A long run would outlast their sessions.
+          if ledger.today % 5 == 0 { engineers = names.map(name => signed_in(name)) }
+        }
       }
     }
   })
