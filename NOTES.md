@@ -17,6 +17,7 @@ An **engineer** reads every sheet and every permit, borrows signals, and cancels
 6. A sheet changes only when a loan that borrowed its signal is returned as kept, and then just as the permit says.
 7. While my trial is running, nobody else changes the sheet of a signal that I've borrowed or hold.
 8. Only a supervisor sees people's email addresses.
+9. A loan's ending names whoever really ended it, on that day, with the sheet as it stood. A trial isn't canceled once it's under way, or returned before it has begun.
 
 ## Other rules
 - A day is a day in the city, which keeps US Central time. A loan includes its first and last days.

@@ -17,6 +17,8 @@ NOTES.md has the rules and the open questions. The city's time zone is in src/ci
 - Nobody books in another's name, or from a day before today. Working out the city's date is only tested.
 - Only its borrower or a supervisor changes a loan. Which rank is a supervisor's is only tested.
 - A permit is never removed. It can only be extended or ended, and never changes after that.
+- An ending names the person who made it, that day, and the signal's sheet from just before.
+- A loan is only returned while it's running or overdue, and can't be canceled then, except on its first day.
 - A sheet changes only as a loan that borrowed it says, and only when that loan has started, isn't waiting, and is returned as kept. That such a return does revise every one of its sheets is only tested.
 
 These are proved of the functions that decide them:

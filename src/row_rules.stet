@@ -3,7 +3,7 @@ import time { Date }
 import ../share/reach { Reach }
 import ../share/streets { Signal }
 import ./bookings { Booking }
-import ./loans { Loan }
+import ./loans { Loan, Outcome }
 import ./state { State }
 
 pub fn has_full_reach(db: State, loan: Loan) -> Bool {
@@ -23,6 +23,22 @@ pub fn keeps_terms(was: Loan, now: Loan) -> Bool {
     and dates.first == was.booking.dates.first
     and dates.last >= was.booking.dates.last
     and now == Loan { ..was, booking: Booking { ..was.booking, dates }, ending: now.ending }
+}
+
+// An ending's sheet is the one from before the change, which a kept trial goes on to revise.
+pub fn is_signed_truly(before: State, loan: Loan, user_id: Str, today: Date) -> Bool {
+  ending = loan.ending else return true
+  ending.by_id == user_id
+    and ending.day == today
+    and before.signals.get(loan.signal)?.timing == ending.sheet
+}
+
+pub fn may_end_as(before: State, loan: Loan, outcome: Outcome, today: Date) -> Bool {
+  is_out = loan.is_out(before.open_loans(), today)
+  match outcome {
+    :kept | :restored => is_out
+    :canceled => not is_out or today == loan.booking.dates.first
+  }
 }
 
 // The loan that this change returns as kept, if it was out until now.

@@ -120,6 +120,25 @@ pub State is saved_state.Stored {
     kept_terms = tx.keeps_rule("a permit is never removed or rewritten", is_not_rewritten)
     proved require kept_terms
 
+    is_signed = loans.all_changes(before.loans, (_, _, new_loan) => {
+      loan = new_loan else return true
+      row_rules.is_signed_truly(before, loan, tx.user_id, today)
+    })
+
+    kept_signed = tx.keeps_rule("an ending has its real signer, day and sheet", is_signed)
+    proved require kept_signed
+
+    ends_in_turn = loans.all_changes(before.loans, (_, old_loan, new_loan) => {
+      outcome = new_loan?.ending?.outcome else return true
+      old_loan is some(was) and row_rules.may_end_as(before, was, outcome, today)
+    })
+
+    kept_in_turn = tx.keeps_rule(
+      "a loan isn't canceled in mid-trial, or returned before its trial",
+      ends_in_turn,
+    )
+    proved require kept_in_turn
+
     is_by_permit = signals.all_changes(before.signals, (number, old_signal, new_signal) => {
       was = old_signal else return is_supervisor
       new_signal is some(signal)

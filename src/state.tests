@@ -2,24 +2,31 @@
 // one were weakened or removed.
 import ../share/dates { march }
 import ../share/timing { Change }
-import ./loans { Outcome, ended, even_shares, sample_loan }
+import ./loans { Ending, Outcome, ended, even_shares, sample_loan }
 import ./sample_city { sample_signal }
 
 fn anns_loan() -> Loan { sample_loan(1, "ann", 202, 8, 12) }
 
-// Returns the rule that an edit breaks. It's March 10, Ann's loan is running, and Sue is the
-// supervisor.
-fn broken_rule(user_id: Str, make_edit: fn(edit State)) -> Text? {
-  var before = State {}
-  for signal in sample_city.signals() { before.signals.put(signal.number, signal) }
-  before.loans.put(1, anns_loan())
+fn city_with(saved: [Loan]) -> State {
+  var db = State {}
+  for signal in sample_city.signals() { db.signals.put(signal.number, signal) }
+  for loan in saved { db.loans.put(loan.number, loan) }
+  db
+}
 
+// Returns the rule that an edit breaks. It's March 10, and Sue is the supervisor.
+fn broken_rule_in(before: State, user_id: Str, make_edit: fn(edit State)) -> Text? {
   role: Role = if user_id == "sue" { :supervisor } else { :engineer }
   var after = copy before
   var tx = saved_state.fake_tx(user_id, march(10).start_of_day() + 18h, role.rank())
   make_edit(edit after)
   saved_state.run_rules(before, after, edit tx)
   tx.broken_rule.map(rule => "{rule.text()}")
+}
+
+// The same, while Ann's loan is running.
+fn broken_rule(user_id: Str, make_edit: fn(edit State)) -> Text? {
+  broken_rule_in(city_with([anns_loan()]), user_id, make_edit)
 }
 
 fn rule_against(user_id: Str, loan: Loan) -> Text? {
@@ -57,9 +64,10 @@ test "nobody books in another's name, or for a day that has passed" {
 }
 
 test "only its borrower or a supervisor changes a loan" {
-  returned = ended(anns_loan(), :restored, "ann")
-  expect rule_against(each("ann", "sue"), returned) is none
-  expect rule_against("bo", returned) == "only its borrower or a supervisor changes a loan"
+  user_id = each("ann", "sue")
+  expect rule_against(user_id, ended(anns_loan(), :restored, user_id)) is none
+  expect rule_against("bo", ended(anns_loan(), :restored, "bo"))
+    == "only its borrower or a supervisor changes a loan"
 }
 
 test "a permit is never removed or rewritten" {
@@ -70,6 +78,57 @@ test "a permit is never removed or rewritten" {
   expect rule_against("ann", sample_loan(1, "ann", 202, 8, 11)) == rule
   expect rule_against("ann", sample_loan(1, "ann", 202, 11, 12)) == rule
   expect not row_rules.keeps_terms(ended(anns_loan(), :canceled, "ann"), anns_loan())
+}
+
+test "an ending has its real signer, day and sheet" {
+  rule = "an ending has its real signer, day and sheet"
+  sheet = sample_signal(202).timing
+  real = Ending { outcome: :restored, by_id: "sue", day: march(10), findings: "", sheet }
+  expect rule_against("sue", Loan { ..anns_loan(), ending: real }) is none
+  expect rule_against("ann", Loan { ..anns_loan(), ending: real }) == rule
+
+  forged = each(
+    Ending { ..real, by_id: "ann" },
+    Ending { ..real, day: march(9) },
+    Ending { ..real, day: march(11) },
+    Ending { ..real, sheet: sheet.after(even_shares) },
+    Ending { ..real, sheet: sample_signal(201).timing },
+  )
+  expect rule_against("sue", Loan { ..anns_loan(), ending: forged }) == rule
+}
+
+// Sue ends Bo's loan of 201. Ann holds that signal too, if she's late.
+fn rule_against_ending(
+  outcome: Outcome,
+  first: Int,
+  last: Int,
+  is_ann_late: Bool = false,
+) -> Text? {
+  loan = sample_loan(2, "bo", 201, first, last)
+  var before = city_with([copy loan])
+  if is_ann_late { before.loans.put(1, sample_loan(1, "ann", 202, 1, 5)) }
+  broken_rule_in(before, "sue", db => db.loans.put(2, ended(loan, outcome, "sue")))
+}
+
+const ends_in_turn = "a loan isn't canceled in mid-trial, or returned before its trial"
+
+test "a loan is canceled only until its first day is over, or while it waits" {
+  expect rule_against_ending(:canceled, each(10, 11), 12) is none
+  expect rule_against_ending(:canceled, 8, 12, is_ann_late: true) is none
+  expect rule_against_ending(:canceled, 9, each(9, 12)) == ends_in_turn
+}
+
+test "a loan is returned only once its trial has begun" {
+  expect rule_against_ending(:restored, 10, 12) is none
+  expect rule_against_ending(:restored, 8, 9) is none
+  outcome: Outcome = each(:kept, :restored)
+  expect rule_against_ending(outcome, 11, 12) == ends_in_turn
+  expect rule_against_ending(outcome, 8, 12, is_ann_late: true) == ends_in_turn
+}
+
+test "a permit isn't issued with its ending filled in" {
+  loan = ended(sample_loan(2, "bo", 204, 10, 14), each(:kept, :restored, :canceled), "bo")
+  expect rule_against("bo", loan) == ends_in_turn
 }
 
 fn retime(edit db: State, number: Int, change: Change, permit: Int) {
