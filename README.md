@@ -15,6 +15,8 @@ NOTES.md has the rules and the open questions. The city's time zone is in src/ci
 - No two open loans are booked so that one person borrows a signal on a day when another borrows or holds it.
 - A new loan has all the signals that its trial reaches. Which signals count as neighbors is only tested.
 - Nobody books in another's name, or from a day before today. Working out the city's date is only tested.
+- A loan is never booked or extended past 28 days, or to end before today, and starts at most 365 days ahead. An overdue one can still stay out for longer.
+- A new permit is dated today. Its trial differs from the sheet, and has the same phases.
 - Only its borrower or a supervisor changes a loan. Which rank is a supervisor's is only tested.
 - A permit is never removed. It can only be extended or ended, and never changes after that.
 - An ending names the person who made it, that day, and the signal's sheet from just before.

@@ -1,5 +1,5 @@
 import ../share/dates { in_march, march }
-import ../share/timing { Shares }
+import ../share/timing { Cycle, Shares }
 import ./bookings { booking }
 import ./sample_city { sample_signal }
 
@@ -13,7 +13,16 @@ pub fn sample_loan(number: Int, borrower_id: Str, signal: Int, first: Int, last:
     change: even_shares,
     purpose: "Travel time runs",
     booking: booking(borrower_id, signal, :shares, first, last),
-    issued: march(1),
+    issued: march(10),  // That's today in state.tests.
+  }
+}
+
+// A trial of the cycle length, from March 10 to 12.
+pub fn cycle_loan(number: Int, borrower_id: Str, signal: Int, cycle: Cycle) -> Loan {
+  Loan {
+    ..sample_loan(number, borrower_id, signal, 10, 12),
+    change: :cycle(cycle),
+    booking: booking(borrower_id, signal, :cycle, 10, 12),
   }
 }
 

@@ -11,6 +11,16 @@ pub fn has_full_reach(db: State, loan: Loan) -> Bool {
   loan.booking.reach == Reach(db.signals.all().values(), origin, loan.change.kind())
 }
 
+// A trial differs from the sheet, but has the same phases.
+pub fn fits_sheet(db: State, loan: Loan) -> Bool {
+  sheet = db.signals.get(loan.signal)?.timing else return false
+  match loan.change {
+    :cycle(cycle) => cycle != sheet.cycle
+    :shares(shares) =>
+      shares != sheet.shares and (shares.turn is none) == (sheet.shares.turn is none)
+  }
+}
+
 pub fn is_clear(db: State, loan: Loan) -> Bool {
   db.open_loans()
     .all(other => other.number == loan.number or not loan.booking.clashes_with(other.booking))

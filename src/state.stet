@@ -104,6 +104,30 @@ pub State is saved_state.Stored {
     )
     proved require kept_own_and_ahead
 
+    // The limits are from NOTES.md, so that a slip in share/dates.stet doesn't move them too.
+    starts_in_time = loans.all_new_values(
+      before.loans,
+      loan => loan.booking.dates.first,
+      first => first.day_number() - today.day_number() <= 365,
+    )
+    ends_in_time = loans.all_new_values(
+      before.loans,
+      loan => (loan.booking.dates.first, loan.booking.dates.last),
+      ((first, last)) => today <= last and last.day_number() - first.day_number() + 1 <= 28,
+    )
+    kept_limits =
+      tx.keeps_rule("a loan's dates stay within the limits", starts_in_time and ends_in_time)
+    proved require kept_limits
+
+    is_real_trial = loans.all_changes(before.loans, (_, old_loan, new_loan) => {
+      old_loan is not none
+        or (new_loan is some(loan) and loan.issued == today and row_rules.fits_sheet(before, loan))
+    })
+
+    kept_real_trial =
+      tx.keeps_rule("a new permit is dated today, and its trial fits the sheet", is_real_trial)
+    proved require kept_real_trial
+
     only_own_loans = loans.all_old_rows(
       before.loans,
       loan => is_supervisor or loan.booking.borrower_id == tx.user_id,
