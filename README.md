@@ -21,7 +21,7 @@ NOTES.md has the rules and the open questions. The city's time zone is in src/ci
 - A permit is never removed. It can only be extended or ended, and never changes after that.
 - An ending names the person who made it, that day, and the signal's sheet from just before.
 - A loan is only returned while it's running or overdue, and can't be canceled then, except on its first day.
-- A sheet changes only as a loan that borrowed it says, and only when that loan has started, isn't waiting, and is returned as kept. That such a return does revise every one of its sheets is only tested.
+- A sheet changes only as a loan that borrowed it says, and only when that loan has started, isn't waiting, and is returned as kept. Such a return revises every sheet that the loan borrowed.
 
 These are proved of the functions that decide them:
 - Bookings that only share holds don't clash.

@@ -2,7 +2,9 @@
 import calls { Seen }
 import time { Date }
 import server/backend { Tx, User }
+import server/store
 import ../share/dates { Dates }
+import ../share/streets { Signal }
 import ./access
 import ./access { LoanAction }
 import ./city_clock
@@ -61,17 +63,33 @@ export mutation give_back(
   var loan = loan_as_seen(db, user, seen, :give_back, today)
   loan.ending = ending(db, user, loan, if is_kept { :kept } else { :restored }, findings, today)
   db.loans.put(number, loan)
-  if is_kept { revise_sheets(edit db, number, loan) }
+  if is_kept { revise_sheets(edit db.signals, number, loan) }
 }
 
-fn revise_sheets(edit db: State, permit: Int, loan: Loan) {
-  for number in db.signals.all().keys() {
+fn revise_sheets(edit signals: store.Table<Int, Signal>, permit: Int, loan: Loan) {
+  claim every number: Int {
+    signals.row(number) == revised((old signals).row(number), number, permit, loan)
+  }
+
+  numbers = signals.all().keys()
+  for done, number in numbers {
+    invariant every it: Int {
+      was = (old signals).row(it)
+      signals.row(it) == if numbers[..done].has(it) { revised(was, it, permit, loan) } else { was }
+    }
+
     if not loan.booking.reach.borrowed.has(number) { continue }
-    _ = db.signals.update(number, signal => {
+    _ = signals.update(number, signal => {
       signal.timing = signal.timing.after(loan.change)
       signal.revised_under = permit
     })
   }
+}
+
+spec fn revised(sheet: Signal?, number: Int, permit: Int, loan: Loan) -> Signal? {
+  was = try sheet
+  if not loan.booking.reach.borrowed.has(number) { return was }
+  Signal { ..was, timing: was.timing.after(loan.change), revised_under: permit }
 }
 
 fn loan_as_seen(db: State, user: User, seen: Seen<Terms>, action: LoanAction, today: Date) -> Loan {

@@ -63,3 +63,11 @@ pub fn follows_permit(loan: Loan, number: Int, was: Signal, now: Signal) -> Bool
     and now
       == Signal { ..was, timing: was.timing.after(loan.change), revised_under: now.revised_under }
 }
+
+pub fn has_revised_all(before: State, after: State, permit: Int, loan: Loan) -> Bool {
+  loan.booking.reach.borrowed.all(number => {
+    was = before.signals.get(number) else return true
+    after.signals.get(number)
+      == Signal { ..was, timing: was.timing.after(loan.change), revised_under: permit }
+  })
+}

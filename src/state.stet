@@ -174,6 +174,15 @@ pub State is saved_state.Stored {
     kept_sheets =
       tx.keeps_rule("a supervisor adds a sheet, and only a kept trial changes it", is_by_permit)
     proved require kept_sheets
+
+    is_carried_out = loans.all_changes(before.loans, (permit, _, new_loan) => {
+      loan = new_loan else return true
+      loan.ending?.outcome != :kept or row_rules.has_revised_all(before, after, permit, loan)
+    })
+
+    kept_carried_out =
+      tx.keeps_rule("a kept trial revises every sheet that it borrowed", is_carried_out)
+    proved require kept_carried_out
   }
 
   // A release also tests this on the rows that it starts with.

@@ -195,3 +195,21 @@ test "a loan that's waiting doesn't count as a kept trial" {
   after.loans.put(2, ended(bos_loan, :kept, "bo"))
   expect row_rules.newly_kept(before, after, 2, march(14)) is none
 }
+
+// Bo keeps a cycle of 120 seconds in Eastgate, and these sheets are revised.
+fn rule_against_revising(numbers: [Int]) -> Text? {
+  loan = cycle_loan(1, "bo", 402, 120)
+  broken_rule_in(city_with([copy loan]), "bo", db => {
+    db.loans.put(1, ended(loan, :kept, "bo"))
+    for number in numbers { retime(edit db, number, loan.change, 1) }
+  })
+}
+
+test "a kept trial revises every sheet that it borrowed" {
+  rule = "a kept trial revises every sheet that it borrowed"
+  expect rule_against("ann", ended(anns_loan(), :kept, "ann")) == rule
+
+  (eastgate, left_out) = ([401, 402, 403, 404], each(401..=404))
+  expect rule_against_revising(eastgate) is none
+  expect rule_against_revising(eastgate.filter(number => number != left_out)) == rule
+}
