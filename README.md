@@ -22,6 +22,7 @@ NOTES.md has the rules and the open questions. The city's time zone is in src/ci
 - An ending names the person who made it, that day, and the signal's sheet from just before.
 - A loan is only returned while it's running or overdue, and can't be canceled then, except on its first day.
 - A sheet changes only as a loan that borrowed it says, and only when that loan has started, isn't waiting, and is returned as kept. Such a return revises every sheet that the loan borrowed.
+- A group's signals always share one cycle length, from the sample city on, and an open cycle trial always has the whole group.
 
 These are proved of the functions that decide them:
 - Bookings that only share holds don't clash.

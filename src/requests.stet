@@ -11,6 +11,7 @@ import ./city_clock
 import ./clashes { Clash }
 import ./loans { Loan }
 import ./state { State }
+import ./valid_state
 
 pub type Purpose = loans.Purpose
 pub data Request { change: Change, dates: Dates, purpose: Purpose }
@@ -58,6 +59,10 @@ export mutation book(
 }
 
 fn booking_for(db: State, user: User, signal: Int, kind: ChangeKind, dates: Dates) -> Booking {
+  claim if succeeds and kind is :cycle and valid_state.has_sheets_in_place(db) {
+    valid_state.is_group_of(db, signal, result.reach.borrowed)
+  }
+
   reach = Reach(access.signals(db, user), access.signal(db, user, signal), kind)
   Booking { borrower_id: user.id, reach, dates }
 }

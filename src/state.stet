@@ -8,6 +8,7 @@ import ./city_clock
 import ./loans { Loan }
 import ./roles { Role }
 import ./row_rules
+import ./valid_state { is_valid }
 
 // A form shows the message that follows a `where`.
 pub type UserName = Text
@@ -183,6 +184,11 @@ pub State is saved_state.Stored {
     kept_carried_out =
       tx.keeps_rule("a kept trial revises every sheet that it borrowed", is_carried_out)
     proved require kept_carried_out
+
+    // Only the tests that break a rule on purpose may skip this.
+    if not tx.skips_proof {
+      proved require if is_valid(before) { is_valid(after) }
+    }
   }
 
   // A release also tests this on the rows that it starts with.
@@ -195,5 +201,14 @@ pub State is saved_state.Stored {
     kept_apart =
       checks.keeps_rule("a borrowed signal is never borrowed or held by anyone else", has_no_clash)
     proved require kept_apart
+
+    // These read every sheet, so they only run at a start, whose `before` is empty, and when a
+    // sheet changes.
+    sheets_before = before.signals.all().values()
+    if sheets_before.is_empty() or sheets_before != after.signals.all().values() {
+      checks.guard_rule("each sheet has a number of its own", valid_state.check_sheets(after))
+      checks.guard_rule("a group's signals share one cycle length", valid_state.check_cycles(after))
+      checks.guard_rule("an open cycle trial has its whole group", valid_state.check_trials(after))
+    }
   }
 }

@@ -1,7 +1,8 @@
 // These tests break each rule on purpose. The mutations never do, so nothing else would notice if
 // one were weakened or removed.
 import ../share/dates { march }
-import ../share/timing { Change, Shares }
+import ../share/streets { Corner }
+import ../share/timing { Change, Cycle, Shares }
 import ./loans { Ending, Outcome, cycle_loan, ended, even_shares, sample_loan }
 import ./sample_city { sample_signal }
 
@@ -212,4 +213,32 @@ test "a kept trial revises every sheet that it borrowed" {
   (eastgate, left_out) = ([401, 402, 403, 404], each(401..=404))
   expect rule_against_revising(eastgate) is none
   expect rule_against_revising(eastgate.filter(number => number != left_out)) == rule
+}
+
+// Sue adds a signal to Eastgate, whose cycle is 100 seconds.
+fn rule_against_adding(cycle: Cycle, saved: [Loan] = [], filed_under: Int = 405) -> Text? {
+  var signal = Signal { ..sample_signal(404), number: 405, corner: Corner { east: 5, south: 3 } }
+  signal.timing.cycle = cycle
+  broken_rule_in(city_with(saved), "sue", db => db.signals.put(filed_under, signal))
+}
+
+test "each sheet has a number of its own" {
+  expect rule_against_adding(100, filed_under: 406) == "each sheet has a number of its own"
+}
+
+test "a group's signals share one cycle length" {
+  expect rule_against_adding(100) is none
+  rule = "a group's signals share one cycle length"
+  expect rule_against_adding(each(99, 101)) == rule
+  expect rule == broken_rule_in(State {}, "sue", db => {
+    db.signals.put(101, sample_signal(101))
+    db.signals.put(201, Signal { ..sample_signal(201), group: "Harbor" })
+  })
+}
+
+test "a signal can't join a group whose cycle is on loan" {
+  loan = cycle_loan(1, "bo", 402, 120)
+  expect rule_against_adding(100, [copy loan]) == "an open cycle trial has its whole group"
+  expect rule_against_adding(100, [ended(loan, :restored, "bo")]) is none
+  expect rule_against_adding(100, [cycle_loan(1, "bo", 302, 120)]) is none
 }
