@@ -1,6 +1,7 @@
 # Notes
 
 ## Open questions
+- **May a supervisor keep one of my trials, while another of mine is running and holds its signal?** Rule 4 lets them return it, but that would change a sheet under my other trial, against rule 7. We put rule 7 first, so they're refused until the other has ended. They can still return it as not kept. If I've left with two such trials, they can only keep one, and have to borrow the other's signal to file its timing.
 - **Should a cycle trial also hold the signals next to its group?** The brief only says that it borrows the group, so it holds nothing.
 - **What happens when a loan isn't returned on time?** Its trial timing may still be on the street, so it keeps its signals. A later loan that needs them waits, and its own dates don't move. If they pass meanwhile, its borrower still has to extend or end it.
 - **May someone's own loans overlap?** The brief only keeps out "anyone else". So you may borrow a signal that you hold, but not one that you've already borrowed for those days.

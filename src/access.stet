@@ -65,3 +65,23 @@ pub fn loan_to_change(db: State, user: User, number: Int, action: LoanAction, to
   if refusal_today(db, saved, action, today) is some(reason) { fail calls.invalid(reason) }
   saved
 }
+
+// One person's loans may overlap, so keeping one can retime a signal that they hold for another.
+// That's their own choice, and not a supervisor's.
+pub fn check_may_keep(db: State, user: User, saved: Loan, today: Date) {
+  if is_borrower(user, saved) { return }
+  open_loans = db.open_loans()
+  disturbed = open_loans.first_where(other => {
+    other.number != saved.number
+      and other.booking.borrower_id == saved.booking.borrower_id
+      and saved.booking.reach.borrowed.any(number => other.booking.reach.has(number))
+      and other.is_out(open_loans, today)
+  })
+
+  if disturbed is some(other) {
+    fail calls.invalid(
+      "Only its borrower can keep this trial while permit {other.number} is running, "
+        + "since that holds a signal that this would retime."
+    )
+  }
+}

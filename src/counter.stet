@@ -61,6 +61,7 @@ export mutation give_back(
 ) {
   (number, today) = (seen.value.number, city_clock.day_at(tx.now))
   var loan = loan_as_seen(db, user, seen, :give_back, today)
+  if is_kept { access.check_may_keep(db, user, loan, today) }
   loan.ending = ending(db, user, loan, if is_kept { :kept } else { :restored }, findings, today)
   db.loans.put(number, loan)
   if is_kept { revise_sheets(edit db.signals, number, loan) }

@@ -122,6 +122,37 @@ test "a cycle length that's kept changes the whole group, and no green shares" {
   })
 }
 
+test "a supervisor can't keep a trial under its borrower's other running trial" {
+  play_in_city(() => {
+    (ann, supervisor) = (joined("ann"), signed_in("admin"))
+    _ = (ann.send(borrow(202, 1, 1)), ann.send(borrow(201, 1, 5)))
+    wait(each(0h, 24h))  // The first is running, or overdue.
+    expect return_as(supervisor, 2, is_kept: true) fails e
+      and e.message
+        == "Only its borrower can keep this trial while permit 1 is running, "
+          + "since that holds a signal that this would retime."
+    expect revised_sheets(ann).is_empty() and stage_of(ann, 2) == :running
+
+    if each(true, false) {
+      return_as(ann, 2, is_kept: true)
+    } else {
+      return_as(supervisor, 1)
+      return_as(supervisor, 2, is_kept: true)
+    }
+
+    expect revised_sheets(ann).map(it => it.0) == [201]
+  })
+}
+
+test "a supervisor can keep a trial if its borrower's others are elsewhere, or haven't started" {
+  play_in_city(() => {
+    ann = joined("ann")
+    for (signal, first) in [(201, 1), (202, 2), (302, 1)] { _ = ann.send(borrow(signal, first, 5)) }
+    return_as(signed_in("admin"), 1, is_kept: true)
+    expect revised_sheets(ann).map(it => it.0) == [201]
+  })
+}
+
 pub fn extend_as(user: TestClient, number: Int, last: Int) {
   user.send(Server.counter.extend(terms(user, number), march(last)))
 }

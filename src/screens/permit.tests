@@ -3,6 +3,7 @@ import server/scenarios { TestClient, becomes_true, wait }
 import ../account { signed_in }
 import ../busy_week { play_busy_week }
 import ../counter { return_as, stage_of }
+import ../requests { borrow }
 
 with scenarios, test_tabs
 
@@ -116,5 +117,15 @@ test "canceling asks first" {
     tab.click("Cancel the loan")
     tab.click("Cancel it")
     expect tab.texts(css(".stamp")) == ["Canceled"]
+  })
+}
+
+test "a supervisor is told why they can't keep a trial yet" {
+  play_busy_week(staff => {
+    tab = signed_in("admin").open_tab("/permits/{staff.cy.send(borrow(205, 3, 4))}")
+    tab.click("Return the loan")
+    tab.click("Kept. Revise the timing on file for 205.")
+    tab.click("Record the return")
+    expect tab.screen().contains("Only its borrower can keep this trial while permit 3 is running")
   })
 }
