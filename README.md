@@ -12,6 +12,7 @@ NOTES.md has the rules and the open questions. The city's time zone is in src/ci
 
 ## What's proved
 `stet prove` shows that no mutation can break these, and the server also checks them before each save (src/state.stet). The proofs trust Stet's store, which runs changes one at a time.
+- **While my trial is running or overdue, nobody else changes the sheet of a signal that it borrows or holds** (rule 7). A supervisor can still end that very trial by returning it as kept.
 - No two open loans are booked so that one person borrows a signal on a day when another borrows or holds it.
 - A new loan has all the signals that its trial reaches. Which signals count as neighbors is only tested.
 - Nobody books in another's name, or from a day before today. Working out the city's date is only tested.

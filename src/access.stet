@@ -8,6 +8,7 @@ import ../share/streets { Signal }
 import ./loans { Loan }
 import ./roles
 import ./state { State }
+import ./valid_state { is_valid }
 
 pub fn signals(db: State, _reader: User) -> List<Signal> { db.signals.all().values() }
 
@@ -69,6 +70,20 @@ pub fn loan_to_change(db: State, user: User, number: Int, action: LoanAction, to
 // One person's loans may overlap, so keeping one can retime a signal that they hold for another.
 // That's their own choice, and not a supervisor's.
 pub fn check_may_keep(db: State, user: User, saved: Loan, today: Date) {
+  // Only the borrower's loans need looking at, since nobody else's can be running on these signals.
+  claim if succeeds
+      and is_valid(db)
+      and db.loans.row(saved.number) == saved
+      and saved.is_out(db.open_loans(), today) {
+    every other in db.open_loans() {
+      if other.number != saved.number
+          and other.booking.borrower_id != user.id
+          and other.is_out(db.open_loans(), today) {
+        every number in saved.booking.reach.borrowed { not other.booking.reach.has(number) }
+      }
+    }
+  }
+
   if is_borrower(user, saved) { return }
   open_loans = db.open_loans()
   disturbed = open_loans.first_where(other => {

@@ -29,6 +29,16 @@ pub fn Booking.contested_with(self, other: Booking) -> List<Int> {
 
 // Whether they would clash if their dates met.
 pub fn Booking.competes_with(self, other: Booking) -> Bool {
+  claim result == any signal: Int {
+    (@reach.borrowed.has(signal) and other.reach.borrowed.has(signal))
+      or (@borrower_id != other.borrower_id
+        and @reach.borrowed.has(signal)
+        and other.reach.held.has(signal))
+      or (@borrower_id != other.borrower_id
+        and @reach.held.has(signal)
+        and other.reach.borrowed.has(signal))
+  }
+
   @reach.borrowed.any(signal => @contests(other, signal))
     or other.reach.borrowed.any(signal => @contests(other, signal))
 }

@@ -37,6 +37,15 @@ export mutation extend(user: User, edit db: State, edit tx: Tx, seen: Seen<Terms
 
 // This goes by the dates that were booked, so a loan that's waiting can make up its lost days.
 fn check_clear(db: State, loan: Loan, today: Date) {
+  claim if succeeds {
+    every number: Int {
+      if db.loans.row(number) is some(other) and other.is_open() and other.number != loan.number {
+        not loan.booking.clashes_with(other.booking)
+          and not other.booking.clashes_with(loan.booking)
+      }
+    }
+  }
+
   in_the_way = db.open_loans()
     .filter(other => other.number != loan.number and loan.booking.clashes_with(other.booking))
   if in_the_way.is_empty() { return }

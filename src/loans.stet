@@ -45,6 +45,12 @@ pub fn Loan.waits_for(self, other: Loan) -> Bool {
 
 // Whether its borrower has the signals now.
 pub fn Loan.is_out(self, open_loans: [Loan], today: Date) -> Bool {
+  // Once its first day has come, all that holds a trial up is an earlier loan of its signals.
+  claim result
+    == (@ending is none and today >= @booking.dates.first and every other in open_loans {
+      other.booking.dates.last >= @booking.dates.first or not @booking.competes_with(other.booking)
+    })
+
   @is_open() and @booking.dates.first <= today and not open_loans.any(other => @waits_for(other))
 }
 
@@ -62,6 +68,9 @@ pub proof fn loans_that_are_out_never_compete(open_loans: [Loan], today: Date) {
 }
 
 pub fn Loan.stage(self, open_loans: [Loan], today: Date) -> Stage {
+  // The rules protect the loans that are out, so those are just the ones that are shown as such.
+  claim (result is :running | :overdue) == @is_out(open_loans, today)
+
   match @ending?.outcome {
     some(outcome) => outcome.stage()
     none if today < @booking.dates.first => :booked

@@ -71,3 +71,23 @@ pub fn has_revised_all(before: State, after: State, permit: Int, loan: Loan) -> 
       == Signal { ..was, timing: was.timing.after(loan.change), revised_under: permit }
   })
 }
+
+// Whether the user may change this signal's sheet, by rule 7 of NOTES.md. If someone else's trial
+// is running there, the change has to be the return of that very trial, as by a supervisor.
+pub fn spares_running_trials(
+  before: State,
+  after: State,
+  signal: Int,
+  user_id: Str,
+  today: Date,
+) -> Bool {
+  open_loans = before.open_loans()
+  open_loans.all(loan => {
+    reach = loan.booking.reach
+    is_affected = reach.borrowed.has(signal) or reach.held.has(signal)
+    if not is_affected or loan.booking.borrower_id == user_id { return true }
+    not loan.is_out(open_loans, today)
+      or (after.signals.get(signal)?.revised_under == loan.number
+        and after.loans.get(loan.number)?.ending?.outcome == :kept)
+  })
+}

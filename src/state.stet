@@ -80,13 +80,6 @@ pub State is saved_state.Stored {
     only_own_name = names.all_changes(before.names, (member_id, _, _) => member_id == tx.user_id)
     tx.guard_rule("only a supervisor can set someone else's name", only_own_name or is_supervisor)
 
-    is_numbered = loans.all_changes(before.loans, (number, old_loan, new_loan) => {
-      old_loan is not none or new_loan?.number == number
-    })
-
-    kept_numbers = tx.keeps_rule("each permit has a number of its own", is_numbered)
-    proved require kept_numbers
-
     is_whole = loans.all_changes(before.loans, (_, old_loan, new_loan) => {
       old_loan is not none or (new_loan is some(loan) and row_rules.has_full_reach(before, loan))
     })
@@ -185,14 +178,32 @@ pub State is saved_state.Stored {
       tx.keeps_rule("a kept trial revises every sheet that it borrowed", is_carried_out)
     proved require kept_carried_out
 
-    // Only the tests that break a rule on purpose may skip this.
+    spares_trials = signals.all_changes(before.signals, (number, old_signal, _) => {
+      old_signal is none
+        or row_rules.spares_running_trials(before, after, number, tx.user_id, today)
+    })
+
+    tx.guard_rule(
+      "nobody else changes a sheet that a running trial borrows or holds",
+      spares_trials,
+    )
+
+    // Only the tests that break a rule on purpose may skip these.
     if not tx.skips_proof {
       proved require if is_valid(before) { is_valid(after) }
+      proved require if is_valid(before) { spares_trials }
     }
   }
 
   // A release also tests this on the rows that it starts with.
   fn invariants(before: State, after: State, edit checks: saved_state.Checks) {
+    is_numbered = after.loans.all_changes(before.loans, (number, old_loan, new_loan) => {
+      old_loan is not none or new_loan?.number == number
+    })
+
+    kept_numbers = checks.keeps_rule("each permit has a number of its own", is_numbered)
+    proved require kept_numbers
+
     has_no_clash = after.loans.all_changes(before.loans, (_, _, new_loan) => {
       loan = new_loan else return true
       not loan.is_open() or row_rules.is_clear(after, loan)

@@ -242,3 +242,24 @@ test "a signal can't join a group whose cycle is on loan" {
   expect rule_against_adding(100, [ended(loan, :restored, "bo")]) is none
   expect rule_against_adding(100, [cycle_loan(1, "bo", 302, 120)]) is none
 }
+
+// Someone keeps `trial`, which is of 201. Ann's loan holds that signal.
+fn rule_against_keeping(user_id: Str, trial: Loan, anns: Loan) -> Text? {
+  broken_rule_in(city_with([copy anns, copy trial]), user_id, db => {
+    db.loans.put(2, ended(trial, :kept, user_id))
+    retime(edit db, 201, trial.change, 2)
+  })
+}
+
+test "nobody else changes a sheet that a running trial borrows or holds" {
+  rule = "nobody else changes a sheet that a running trial borrows or holds"
+  (running, booked) =
+    (sample_loan(1, "ann", 202, 8, each(9, 12)), sample_loan(1, "ann", 202, 11, 12))
+  her_other = sample_loan(2, "ann", 201, 8, 12)
+  expect rule_against_keeping("ann", her_other, running) is none
+  expect rule_against_keeping("sue", her_other, running) == rule
+  expect rule_against_keeping("sue", her_other, booked) is none
+
+  // This could only happen if two loans that clash had been saved.
+  expect rule_against_keeping("bo", sample_loan(2, "bo", 201, 8, 12), running) == rule
+}

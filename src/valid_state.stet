@@ -4,7 +4,11 @@ import ./loans { Loan }
 import ./state { State }
 
 pub spec fn is_valid(db: State) -> Bool {
-  has_sheets_in_place(db) and groups_share_a_cycle(db) and cycle_trials_have_their_groups(db)
+  has_sheets_in_place(db)
+    and groups_share_a_cycle(db)
+    and cycle_trials_have_their_groups(db)
+    and has_permits_in_place(db)
+    and has_no_clashes(db)
 }
 
 pub proof fn a_new_server_is_valid() { claim is_valid(State {}) }
@@ -44,7 +48,23 @@ pub spec fn is_group_of(db: State, member: Int, numbers: [Int]) -> Bool {
   }
 }
 
-// ## How the server checks those
+spec fn has_permits_in_place(db: State) -> Bool {
+  every permit: Int {
+    if db.loans.row(permit) is some(loan) { loan.number == permit }
+  }
+}
+
+spec fn has_no_clashes(db: State) -> Bool {
+  every one: Int {
+    every other: Int {
+      if db.loans.row(one) is some(a) and db.loans.row(other) is some(b) and one != other {
+        not (a.ending is none and b.ending is none and a.booking.clashes_with(b.booking))
+      }
+    }
+  }
+}
+
+// ## How the server checks the first three
 
 pub fn check_sheets(db: State) -> Bool {
   claim result == has_sheets_in_place(db)
