@@ -14,11 +14,11 @@ NOTES.md has the rules and the open questions. The city's time zone is in src/ci
 `stet prove` shows that no mutation can break these, and the server also checks them before each save (src/state.stet). The proofs trust Stet's store, which runs changes one at a time.
 - **While my trial is running or overdue, nobody else changes the sheet of a signal that it borrows or holds** (rule 7). A supervisor can still end that very trial by returning it as kept.
 - No two open loans are booked so that one person borrows a signal on a day when another borrows or holds it.
-- A new loan has all the signals that its trial reaches. Which signals count as neighbors is only tested.
+- A new loan has all the signals that its trial reaches. That's its group, or else its signal and those one block along either street.
 - Nobody books in another's name, or from a day before today. Working out the city's date is only tested.
 - A loan is never booked or extended past 28 days, or to end before today, and starts at most 365 days ahead. An overdue one can still stay out for longer.
 - A new permit is dated today. Its trial differs from the sheet, and has the same phases.
-- Only its borrower or a supervisor changes a loan. Which rank is a supervisor's is only tested.
+- Only its borrower or a supervisor changes a loan.
 - A permit is never removed. It can only be extended or ended, and never changes after that.
 - An ending names the person who made it, that day, and the signal's sheet from just before.
 - A loan is only returned while it's running or overdue, and can't be canceled then, except on its first day.
@@ -27,6 +27,7 @@ NOTES.md has the rules and the open questions. The city's time zone is in src/ci
 
 These are proved of the functions that decide them:
 - Bookings that only share holds don't clash.
+- A request's dates are only refused if they're outside the limits, or if an open loan is in the way.
 - Two loans that were booked without a clash never have conflicting signals out at once, however late one comes back.
 - The first clear dates are as long as those asked for, are clear of the bookings that the search is given, and are the earliest in its range. Giving it the right bookings and range is only tested.
 - A timing's phases add up to its cycle, and each has at least six seconds of green.

@@ -27,6 +27,12 @@ pub fn Signal.name(self) -> Text { "{@main_street} & {@cross_street}" }
 
 // Whether `other` is the next light along either street.
 pub fn Signal.is_next_to(self, other: Signal) -> Bool {
+  spec along_main = @corner.south == other.corner.south
+    and (@corner.east == other.corner.east + 1 or @corner.east + 1 == other.corner.east)
+  spec along_cross = @corner.east == other.corner.east
+    and (@corner.south == other.corner.south + 1 or @corner.south + 1 == other.corner.south)
+  claim result == (along_main or along_cross)
+
   blocks_east = Int(other.corner.east) - @corner.east
   blocks_south = Int(other.corner.south) - @corner.south
   blocks_east.abs() + blocks_south.abs() == 1

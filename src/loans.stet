@@ -87,6 +87,9 @@ pub fn Loan.booking_as_of(self, today: Date) -> Booking {
 
 pub fn Loan.is_in_way_of(self, wanted: Booking, today: Date) -> Bool {
   claim if wanted.clashes_with(@booking) { result }
+  claim if result and not wanted.clashes_with(@booking) {
+    @booking.dates.last < wanted.dates.first <= today and wanted.competes_with(@booking)
+  }
 
   wanted.clashes_with(@booking_as_of(today))
 }

@@ -100,6 +100,13 @@ fn check_clear(db: State, wanted: Booking, today: Date) {
     }
   }
 
+  // A server that refused everything would keep that too.
+  claim if fails {
+    any number: Int {
+      db.loans.row(number) is some(loan) and loan.is_open() and loan.is_in_way_of(wanted, today)
+    }
+  }
+
   if db.open_loans().any(loan => loan.is_in_way_of(wanted, today)) {
     fail calls.invalid(explain(availability_of(db, wanted, today)))
   }
@@ -117,6 +124,10 @@ fn check_change(sheet: Timing, change: Change) {
 }
 
 fn check_dates(dates: Dates, today: Date) {
+  spec days_ahead = dates.first.day_number() - today.day_number()
+  spec length = dates.last.day_number() - dates.first.day_number() + 1
+  claim succeeds == (0 <= days_ahead <= 365 and length <= 28)
+
   if dates.first < today { fail calls.invalid("The first day has already passed.") }
   if days_from(today, dates.first) > max_days_ahead {
     fail calls.invalid("A loan can start at most {max_days_ahead} days from today.")
