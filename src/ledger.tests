@@ -1,109 +1,260 @@
-// Compares the server with a clerk's paper ledger, which has a line for each signal on each day.
-// The ledger has its own map, and shares no code with the rules that it checks.
+// Takes the same steps on the server and in a paper ledger, and compares them after each one.
+import calls { ExportCall, Seen }
+import random
 import server/scenarios { TestClient, wait }
-import ../share/timing { Change }
+import ../share/dates { in_march, march }
+import ../share/stages { Stage }
+import ../share/timing { Change, Shares }
 import ./account { joined, signed_in }
 import ./catalog { play_in_city }
-import ./counter { cancel_as, return_as }
-import ./loans { even_shares }
+import ./counter { Terms }
+import ./paper_ledger { Card, Ledger, Person, Place, Refusal, Sheet }
+import ./permits { Entry, SignOff }
 import ./requests { borrow }
 
-// Signals from three groups, which are close enough to get in each other's way.
-table Place    | number: Int | neighbors: [Int] {
-  union_alder  | 301         | [201, 302, 304]
-  union_birch  | 302         | [202, 301, 303, 305]
-  union_cedar  | 303         | [203, 302, 401]
-  mill_alder   | 304         | [301, 305]
-  market_alder | 201         | [101, 202, 301]
-  market_elm   | 205         | [105, 204, 402]
-  union_elm    | 402         | [205, 401, 404]
-}
-
-table group_of(signal: Int) -> [Int] {
-  201..=205 => [201, 202, 203, 204, 205]
-  301..=305 => [301, 302, 303, 304, 305]
-  else      => [401, 402, 403, 404]
+// With so few, someone soon asks for a timing that has already been kept.
+table Trial   | change: Change {
+  even_shares | :shares(Shares { main: 50, cross: 50 })
+  more_main   | :shares(Shares { main: 70, cross: 30 })
+  more_cross  | :shares(Shares { main: 30, cross: 70 })
+  long_cycle  | :cycle(150)
+  short_cycle | :cycle(70)
 }
 
 type Few = Int where 0 <= it <= 2
-data Ask { person: Few, place: Place, is_cycle: Bool, days_ahead: Few, extra_days: Few }
-type Step = ask(Ask) | end_oldest | next_day
+data Ask { person: Person, place: Place, trial: Trial, days_ahead: Few, extra_days: Few }
 
-data Line { permit: Int, person: Int, signal: Int, day: Int, is_borrowed: Bool }
-type Ledger { today: Int = 1, issued: Int = 0, lines: List<Line> = [] }
+// A visit to the counter. `last_issued` is the only permit that may have ended.
+type Which = oldest_open | middle_open | newest_open | last_issued
+type Who = borrower | supervisor | colleague
 
-fn Ledger.lines_for(self, ask: Ask, first: Int, last: Int) -> List<Line> {
-  origin = ask.place.number
-  signals: List<Int> = if ask.is_cycle { group_of(origin) } else { [origin] + ask.place.neighbors }
-  var lines = List<Line>()
-  for day in first..=last {
-    for signal in signals {
-      is_borrowed = ask.is_cycle or signal == origin
-      lines.push(Line { permit: @issued + 1, person: ask.person, signal, day, is_borrowed })
+type Errand =
+  | keep
+  | restore
+  | cancel
+  | add_no_days
+  | add_a_day
+  | add_three_days
+  | to_28_days
+  | to_29_days
+
+data Visit { which: Which, who: Who, errand: Errand }
+
+type Step = ask(Ask) | visit(Visit) | next_day
+type Steps = List<Step> where it.size <= 40
+
+type Desk {
+  ledger: Ledger,
+  clients: List<TestClient>,  // by Person
+  refusals_seen: Set<Refusal> = Set(),
+  stages_seen: Set<Stage> = Set(),
+}
+
+fn Desk.new() -> Desk {
+  clients = Person.all.map(it => if it is :admin { signed_in(it.name) } else { joined(it.name) })
+  loaded = clients[0].send(Server.catalog.signals())
+  sheets = Map.of(loaded, it => (it.number, Sheet { timing: it.timing }))
+  Desk { ledger: Ledger { sheets }, clients }
+}
+
+fn Desk.send<T: Owned>(self, person: Person, call: ExportCall<T>) -> T {
+  @clients[Int(person)].send(call)
+}
+
+// ## Steps
+
+fn Desk.play(edit self, steps: [Step]) {
+  for step in steps {
+    match step {
+      :ask(ask) => @ask(ask)
+      :visit(visit) => @visit(visit)
+      :next_day => @next_day()
     }
+
+    @compare_open_loans()
+    @compare_sheets()
   }
 
-  lines
+  @compare_register()
 }
 
-fn collide(a: Line, b: Line) -> Bool {
-  if a.signal != b.signal or a.day != b.day { return false }
-  if a.person == b.person {
-    a.is_borrowed and b.is_borrowed
-  } else {
-    a.is_borrowed or b.is_borrowed
+fn Desk.ask(edit self, ask: Ask) {
+  first = @ledger.today + ask.days_ahead
+  card = Card {
+    permit: @ledger.cards.size + 1,
+    person: ask.person,
+    place: ask.place,
+    change: ask.trial.change,
+    first,
+    last: first + ask.extra_days,
+    issued: @ledger.today,
+  }
+
+  call = borrow(card.place.number, card.first, card.last, card.change)
+  refusal = @ledger.book(card)
+  if @answer(card.person, call, refusal) is some(permit) { expect permit == card.permit }
+}
+
+fn Desk.visit(edit self, visit: Visit) {
+  open = @ledger.open_cards()
+  found: Card? = match visit.which {
+    :oldest_open => open.first()
+    :middle_open => open.get(open.size / 2)
+    :newest_open => open.last()
+    :last_issued => @ledger.cards.last()
+  }
+
+  card = found else return
+  person: Person = match visit.who {
+    :borrower => card.person
+    :supervisor => :admin
+    :colleague => if card.person is :ann { :bo } else { :ann }
+  }
+
+  @compare_buttons(card, person)
+  match visit.errand {
+    :keep => @give_back(card, person, true)
+    :restore => @give_back(card, person, false)
+    :cancel => @cancel(card, person)
+    :add_no_days => @extend(card, person, card.last)
+    :add_a_day => @extend(card, person, card.last + 1)
+    :add_three_days => @extend(card, person, card.last + 3)
+    :to_28_days => @extend(card, person, card.first + 27)
+    :to_29_days => @extend(card, person, card.first + 28)
   }
 }
 
-fn Ledger.ask(edit self, engineer: TestClient, ask: Ask) {
-  first = @today + ask.days_ahead
-  last = first + ask.extra_days
-  wanted = @lines_for(ask, first, last)
-  change: Change = if ask.is_cycle { :cycle(150) } else { even_shares }
-  request = borrow(ask.place.number, first, last, change)
-
-  if wanted.any(line => @lines.any(taken => collide(line, taken))) {
-    expect engineer.send(request) fails e and e.message.starts_with("Nothing was booked.")
-  } else {
-    @issued += 1
-    @lines.append(wanted)
-    expect engineer.send(request) == @issued
-  }
+fn terms(card: Card) -> Seen<Terms> {
+  Seen.of(Terms { number: card.permit, dates: in_march(card.first, card.last) })
 }
 
-fn Ledger.end_oldest(edit self, engineers: [TestClient]) {
-  Line { permit, person, .. } = @lines.min_by(line => line.permit) else return
-
-  // Each open loan can be ended in one of these two ways.
-  return_as(engineers[person], permit) catch _ { cancel_as(engineers[person], permit) }
-  @lines.retain(line => line.permit != permit)
+fn Desk.give_back(edit self, card: Card, person: Person, is_kept: Bool) {
+  refusal = @ledger.give_back(card, person, is_kept)
+  _ = @answer(person, Server.counter.give_back(terms(card), is_kept, ""), refusal)
 }
 
-// Whatever was taken yesterday and hasn't come back is taken today too.
-fn Ledger.next_day(edit self) {
+fn Desk.cancel(edit self, card: Card, person: Person) {
+  refusal = @ledger.cancel(card, person)
+  _ = @answer(person, Server.counter.cancel(terms(card)), refusal)
+}
+
+fn Desk.extend(edit self, card: Card, person: Person, last: Int) {
+  refusal = @ledger.extend(card, person, last)
+  _ = @answer(person, Server.counter.extend(terms(card), march(last)), refusal)
+}
+
+fn Desk.next_day(edit self) {
   wait(24h)
-  carried = @lines.filter(line => line.day == @today).map(line => Line { ..line, day: @today + 1 })
-  @lines.append(carried)
-  @today += 1
+  @ledger.today += 1
+
+  // A long run would outlast their sessions.
+  if @ledger.today % 5 == 0 { @clients = Person.all.map(it => signed_in(it.name)) }
 }
 
-test "the server books just what the ledger has room for" (steps: List<Step>) with scenarios {
+// ## Comparing
+
+// The server has to refuse the call just when the clerk did, and for the same reason.
+fn Desk.answer<T: Owned>(edit self, person: Person, call: ExportCall<T>, refusal: Refusal?) -> T? {
+  reason = refusal else return @send(person, call)
+  expect @send(person, call) fails e and e.message.starts_with(reason.opening)
+  _ = @refusals_seen.add(reason)
+  none
+}
+
+fn Desk.compare_entries(edit self, entries: [Entry], cards: [Card]) {
+  expect entries.map(it => it.number) == cards.map(it => it.permit)
+  for entry in entries {
+    card = @ledger.card(entry.number)
+    expect entry.stage == @ledger.stage(card)
+    expect entry.borrower == card.person.shown_as and entry.dates == in_march(card.first, card.last)
+    expect entry.reach.borrowed == card.borrowed() and entry.reach.held == card.held()
+    expect entry.signal == card.place.number and entry.change == card.change
+    expect entry.sheet == (card.stamp?.sheet else @ledger.timing_at(card.place))
+    _ = @stages_seen.add(entry.stage)
+  }
+}
+
+fn Desk.compare_open_loans(edit self) {
+  entries = @send(:ann, Server.permits.open()).loans
+  @compare_entries(entries, @ledger.open_cards().sorted_by(card => card.first))
+}
+
+fn Desk.compare_sheets(self) {
+  signals = @send(:bo, Server.catalog.signals())
+  expect @ledger.sheets == Map.of(signals, it => {
+    (it.number, Sheet { timing: it.timing, revised_under: it.revised_under })
+  })
+}
+
+// A permit offers just what the clerk would agree to.
+fn Desk.compare_buttons(self, card: Card, person: Person) {
+  permit = @send(person, Server.permits.one(card.permit))
+  expect permit.may_extend == (card.refusal_for(person) is none)
+  expect permit.may_cancel == (@ledger.refusal_to_cancel(card, person) is none)
+  expect permit.may_return == (@ledger.refusal_to_return(card, person) is none)
+}
+
+fn Desk.compare_register(edit self) {
+  entries = @send(:cy, Server.permits.ended())
+  @compare_entries(entries, @ledger.cards.filter(card => card.stamp is not none))
+  for card in @ledger.cards {
+    permit = @send(:cy, Server.permits.one(card.permit))
+    expect permit.issued == march(card.issued)
+    expect permit.sign_off
+      == card.stamp.map(it => SignOff { by: it.person.shown_as, day: march(it.day), findings: "" })
+  }
+
+  for place in Place.all {
+    listed = @send(:cy, Server.permits.past_trials(place.number))
+    expect listed.map(it => it.number) == @ledger.past_trials(place)
+  }
+}
+
+// ## Runs
+
+test "the server does just what the ledger does" (steps: Steps) with scenarios {
   set_time_limit(5m)
   play_in_city(() => {
-    names = ["ann", "bo", "cy"]
-    var engineers = names.map(name => joined(name))
-    var ledger = Ledger {}
-    for step in steps {
-      match step {
-        :ask(ask) => ledger.ask(engineers[ask.person], ask)
-        :end_oldest => ledger.end_oldest(engineers)
-        :next_day => {
-          ledger.next_day()
-
-          // A long run would outlast their sessions.
-          if ledger.today % 5 == 0 { engineers = names.map(name => signed_in(name)) }
-        }
-      }
-    }
+    var desk = Desk()
+    desk.play(steps)
   })
+}
+
+// Short runs seldom build up a queue of late loans, or a long history.
+test "the two agree through a busy season, which has every stage and every refusal" with scenarios {
+  set_time_limit(5m)
+  steps = busy_season(each(1, 2, 3))
+  play_in_city(() => {
+    var desk = Desk()
+    desk.play(steps)
+    expect Stage.all.filter(it => not desk.stages_seen.has(it)) == []
+    expect Refusal.all.filter(it => not desk.refusals_seen.has(it)) == []
+  })
+}
+
+fn busy_season(seed: u64) -> List<Step> {
+  var rng = random.new(seed), steps = List<Step>()
+  for _ in 0..800 {
+    steps.push(match rng.below(16) {
+      0 => :next_day
+      1..=6 => :ask(Ask {
+        person: pick(edit rng, Person.all),
+        place: pick(edit rng, Place.all),
+        trial: pick(edit rng, Trial.all),
+        days_ahead: rng.below(3),
+        extra_days: rng.below(3),
+      })
+      else => :visit(Visit {
+        which: pick(edit rng, Which.all),
+        who: pick(edit rng, Who.all),
+        errand: pick(edit rng, Errand.all),
+      })
+    })
+  }
+
+  steps
+}
+
+fn pick<T: Copy + Owned>(edit rng: random.Rng, choices: [T]) -> T {
+  choices[rng.below(choices.size)]
 }

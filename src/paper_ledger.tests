@@ -1,0 +1,220 @@
+// A clerk's paper ledger, which has a card for each permit, and a line for each signal on each day.
+// It's written from NOTES.md. It has its own map, and shares no code with the rules that it checks.
+import ../share/stages { Stage }
+import ../share/timing { Change, Timing }
+
+// `name` is for signing in, and `shown_as` is on their permits.
+pub table Person | shown_as: Str {
+  ann            | "ann"
+  bo             | "bo"
+  cy             | "cy"
+  admin          | "Supervisor"
+}
+
+// Signals from three groups, which are close enough to get in each other's way.
+pub table Place | number: Int | neighbors: [Int] {
+  union_alder   | 301         | [201, 302, 304]
+  union_birch   | 302         | [202, 301, 303, 305]
+  union_cedar   | 303         | [203, 302, 401]
+  mill_alder    | 304         | [301, 305]
+  market_alder  | 201         | [101, 202, 301]
+  market_elm    | 205         | [105, 204, 402]
+  union_elm     | 402         | [205, 401, 404]
+}
+
+table group_of(signal: Int) -> [Int] {
+  201..=205 => [201, 202, 203, 204, 205]
+  301..=305 => [301, 302, 303, 304, 305]
+  else      => [401, 402, 403, 404]
+}
+
+pub data Sheet { timing: Timing, revised_under: Int? = none }
+pub data Stamp { stage: Stage, person: Person, day: Int, sheet: Timing }
+
+// Days count from March 1.
+pub data Card {
+  permit: Int,
+  person: Person,
+  place: Place,
+  change: Change,
+  first: Int,
+  last: Int,
+  issued: Int,
+  stamp: Stamp? = none,
+}
+
+pub fn Card.borrowed(self) -> List<Int> {
+  if @change is :cycle(_) { group_of(@place.number) } else { [@place.number] }
+}
+
+pub fn Card.held(self) -> List<Int> {
+  if @change is :cycle(_) { [] } else { @place.neighbors }
+}
+
+data Line { permit: Int, person: Person, signal: Int, is_borrowed: Bool }
+
+fn Card.lines(self) -> List<Line> {
+  borrowed = @borrowed()
+  (borrowed + @held()).map(signal => {
+    Line { permit: @permit, person: @person, signal, is_borrowed: borrowed.has(signal) }
+  })
+}
+
+fn collide(a: Line, b: Line) -> Bool {
+  if a.signal != b.signal or a.permit == b.permit { return false }
+  if a.person == b.person {
+    a.is_borrowed and b.is_borrowed
+  } else {
+    a.is_borrowed or b.is_borrowed
+  }
+}
+
+// Why the clerk says no, and how the server's message should begin.
+pub table Refusal | opening: Str {
+  same_timing     | "That's the current timing."
+  taken           | "Nothing was booked."
+  not_theirs      | "Only its borrower or a supervisor"
+  ended           | "This loan has already been"
+  under_way       | "This trial is under way"
+  not_started     | "This trial hasn't started"
+  still_held      | "Only its borrower can keep this trial"
+  day_passed      | "That day has already passed."
+  no_later        | "Choose a day after"
+  too_long        | "A loan can last at most 28 days."
+  no_room         | "The loan wasn't extended."
+}
+
+pub data Ledger { sheets: Map<Int, Sheet>, cards: List<Card> = [], today: Int = 1 }
+
+pub fn Ledger.card(self, permit: Int) -> Card { @cards[permit - 1] }
+
+pub fn Ledger.open_cards(self) -> List<Card> { @cards.filter(card => card.stamp is none) }
+
+pub fn Ledger.timing_at(self, place: Place) -> Timing {
+  @sheets.get(place.number)?.timing else panic("there's no such sheet")
+}
+
+// What's booked for a day.
+fn Ledger.booked_lines(self, day: Int) -> List<Line> {
+  @open_cards().filter(card => card.first <= day <= card.last).flat_map(card => card.lines())
+}
+
+// Each morning, the clerk also carries over whatever hasn't come back.
+fn Ledger.all_lines(self, day: Int) -> List<Line> {
+  late = @open_cards().filter(card => card.last < day <= @today)
+  @booked_lines(day) + late.flat_map(card => card.lines())
+}
+
+fn Card.collisions(self, lines: [Line]) -> List<Line> {
+  wanted = @lines()
+  lines.filter(line => wanted.any(it => collide(it, line)))
+}
+
+fn Ledger.in_way_of_booking(self, card: Card) -> List<Line> {
+  var found = List<Line>()
+  for day in card.first..=card.last { found.append(card.collisions(@all_lines(day))) }
+  found
+}
+
+fn Ledger.in_way_of_extending(self, card: Card, last: Int) -> List<Line> {
+  var found = List<Line>()
+  for day in card.last..last { found.append(card.collisions(@booked_lines(day + 1))) }
+  found
+}
+
+pub fn Ledger.stage(self, card: Card) -> Stage {
+  if card.stamp is some(stamp) { return stamp.stage }
+  if @today < card.first { return :booked }
+  if not card.collisions(@all_lines(card.first)).is_empty() { return :waiting }
+  if @today <= card.last { :running } else { :overdue }
+}
+
+// The ten newest permits that borrowed a signal and were returned.
+pub fn Ledger.past_trials(self, place: Place) -> List<Int> {
+  returned = @cards.filter(card => card.stamp?.stage is some(:kept | :restored))
+  var tried = returned.filter(card => card.borrowed().has(place.number)).reversed()
+  tried.truncate(10)
+  tried.map(card => card.permit)
+}
+
+// ## What the clerk can be asked to do
+
+pub fn Ledger.book(edit self, card: Card) -> Refusal? {
+  sheet = @timing_at(card.place)
+  if card.change == :cycle(sheet.cycle) or card.change == :shares(sheet.shares) {
+    return :same_timing
+  }
+
+  if not @in_way_of_booking(card).is_empty() { return :taken }
+  @cards.push(card)
+  none
+}
+
+pub fn Card.refusal_for(self, person: Person) -> Refusal? {
+  if person != @person and person != :admin { return :not_theirs }
+  if @stamp is none { none } else { :ended }
+}
+
+pub fn Ledger.extend(edit self, card: Card, person: Person, last: Int) -> Refusal? {
+  if card.refusal_for(person) is some(refusal) { return refusal }
+  if last < @today { return :day_passed }
+  if last <= card.last { return :no_later }
+  if last >= card.first + 28 { return :too_long }
+  if not @in_way_of_extending(card, last).is_empty() { return :no_room }
+  @cards[card.permit - 1].last = last
+  none
+}
+
+pub fn Ledger.refusal_to_cancel(self, card: Card, person: Person) -> Refusal? {
+  if card.refusal_for(person) is some(refusal) { return refusal }
+  if @today > card.first and @stage(card) != :waiting { :under_way } else { none }
+}
+
+pub fn Ledger.cancel(edit self, card: Card, person: Person) -> Refusal? {
+  if @refusal_to_cancel(card, person) is some(refusal) { return refusal }
+  @stamp(card, :canceled, person)
+  none
+}
+
+pub fn Ledger.refusal_to_return(self, card: Card, person: Person) -> Refusal? {
+  if card.refusal_for(person) is some(refusal) { return refusal }
+  if @stage(card) is :booked | :waiting { :not_started } else { none }
+}
+
+pub fn Ledger.give_back(edit self, card: Card, person: Person, is_kept: Bool) -> Refusal? {
+  if @refusal_to_return(card, person) is some(refusal) { return refusal }
+  if is_kept and @would_spoil_a_trial(card, person) { return :still_held }
+  @stamp(card, if is_kept { :kept } else { :restored }, person)
+  if is_kept { @revise_sheets(card) }
+  none
+}
+
+// Rule 7 is about anyone else's trial, so this looks at them all, though the server needn't.
+fn Ledger.would_spoil_a_trial(self, kept: Card, person: Person) -> Bool {
+  @open_cards().any(other => {
+    other.permit != kept.permit
+      and other.person != person
+      and @stage(other) is :running | :overdue
+      and other.lines().any(line => kept.borrowed().has(line.signal))
+  })
+}
+
+fn Ledger.stamp(edit self, card: Card, stage: Stage, person: Person) {
+  @cards[card.permit - 1].stamp = Stamp {
+    stage,
+    person,
+    day: @today,
+    sheet: @timing_at(card.place),
+  }
+}
+
+fn Ledger.revise_sheets(edit self, card: Card) {
+  for signal in card.borrowed() {
+    edit sheet = @sheets.get(signal) else panic("there's no such sheet")
+    sheet.revised_under = card.permit
+    match card.change {
+      :cycle(cycle) => sheet.timing.cycle = cycle
+      :shares(shares) => sheet.timing.shares = shares
+    }
+  }
+}
