@@ -2,13 +2,14 @@
 import calls { ExportCall, Seen }
 import random
 import server/scenarios { TestClient, wait }
-import ../share/dates { in_march, march }
+import ../share/dates { Dates, in_march, march }
 import ../share/stages { Stage }
 import ../share/timing { Change, Shares }
 import ./account { joined, signed_in }
 import ./catalog { play_in_city }
+import ./clashes { Clash }
 import ./counter { Terms }
-import ./paper_ledger { Card, Ledger, Person, Place, Refusal, Sheet }
+import ./paper_ledger { Card, Ledger, Obstacle, Person, Place, Refusal, Sheet }
 import ./permits { Entry, SignOff }
 import ./requests { borrow }
 
@@ -91,8 +92,13 @@ fn Desk.ask(edit self, ask: Ask) {
   }
 
   call = borrow(card.place.number, card.first, card.last, card.change)
+  obstacles = @ledger.obstacles_to_booking(card)
+  clear = @ledger.put_off_until_clear(card)
+  @compare_availability(card, obstacles, clear)
+
   refusal = @ledger.book(card)
-  if @answer(card.person, call, refusal) is some(permit) { expect permit == card.permit }
+  why = "{@in_words(obstacles)} The first clear dates are {dates_of(clear).label()}."
+  if @answer(card.person, call, refusal, why) is some(permit) { expect permit == card.permit }
 }
 
 fn Desk.visit(edit self, visit: Visit) {
@@ -111,7 +117,7 @@ fn Desk.visit(edit self, visit: Visit) {
     :colleague => if card.person is :ann { :bo } else { :ann }
   }
 
-  @compare_buttons(card, person)
+  @compare_permit(card, person)
   match visit.errand {
     :keep => @give_back(card, person, true)
     :restore => @give_back(card, person, false)
@@ -124,8 +130,10 @@ fn Desk.visit(edit self, visit: Visit) {
   }
 }
 
+fn dates_of(card: Card) -> Dates { in_march(card.first, card.last) }
+
 fn terms(card: Card) -> Seen<Terms> {
-  Seen.of(Terms { number: card.permit, dates: in_march(card.first, card.last) })
+  Seen.of(Terms { number: card.permit, dates: dates_of(card) })
 }
 
 fn Desk.give_back(edit self, card: Card, person: Person, is_kept: Bool) {
@@ -139,8 +147,9 @@ fn Desk.cancel(edit self, card: Card, person: Person) {
 }
 
 fn Desk.extend(edit self, card: Card, person: Person, last: Int) {
+  why = @in_words(@ledger.obstacles_to_extending(card, last))
   refusal = @ledger.extend(card, person, last)
-  _ = @answer(person, Server.counter.extend(terms(card), march(last)), refusal)
+  _ = @answer(person, Server.counter.extend(terms(card), march(last)), refusal, why)
 }
 
 fn Desk.next_day(edit self) {
@@ -153,12 +162,55 @@ fn Desk.next_day(edit self) {
 
 // ## Comparing
 
-// The server has to refuse the call just when the clerk did, and for the same reason.
-fn Desk.answer<T: Owned>(edit self, person: Person, call: ExportCall<T>, refusal: Refusal?) -> T? {
+// The server has to refuse the call just when the clerk did, and for the same reason. If that's a
+// clash, its message has to go on with `why`.
+fn Desk.answer<T: Owned>(
+  edit self,
+  person: Person,
+  call: ExportCall<T>,
+  refusal: Refusal?,
+  why: Str = "",
+) -> T? {
   reason = refusal else return @send(person, call)
-  expect @send(person, call) fails e and e.message.starts_with(reason.opening)
+  if reason is :taken | :no_room {
+    expect @send(person, call) fails e and e.message == "{reason.opening} {why}"
+  } else {
+    expect @send(person, call) fails e and e.message.starts_with(reason.opening)
+  }
+
   _ = @refusals_seen.add(reason)
   none
+}
+
+fn Desk.in_words(self, obstacles: [Obstacle]) -> Text {
+  sentences = obstacles.map(obstacle => {
+    card = obstacle.card
+    lateness = if card.last < @ledger.today { ", not yet returned" } else { "" }
+    when = "{dates_of(card).label()}{lateness}"
+    "{card.person.shown_as} is in the way, with permit {card.permit} ({when})."
+  })
+
+  sentences.join(" ")
+}
+
+fn Desk.as_clash(self, obstacle: Obstacle) -> Clash {
+  Obstacle { card, signals } = obstacle
+  Clash {
+    permit: card.permit,
+    borrower: card.person.shown_as,
+    dates: dates_of(card),
+    is_overdue: card.last < @ledger.today,
+    signals,
+  }
+}
+
+// This is what the form shows before it's sent.
+fn Desk.compare_availability(self, card: Card, obstacles: [Obstacle], clear: Card) {
+  asking = Server.requests.availability(card.place.number, card.change.kind(), dates_of(card))
+  found = @send(card.person, asking)
+  expect found.clashes == obstacles.map(it => @as_clash(it))
+  expect found.overdue == @ledger.late_obstacles(card).map(it => @as_clash(it))
+  expect found.first_clear == dates_of(clear)
 }
 
 fn Desk.compare_entries(edit self, entries: [Entry], cards: [Card]) {
@@ -166,7 +218,7 @@ fn Desk.compare_entries(edit self, entries: [Entry], cards: [Card]) {
   for entry in entries {
     card = @ledger.card(entry.number)
     expect entry.stage == @ledger.stage(card)
-    expect entry.borrower == card.person.shown_as and entry.dates == in_march(card.first, card.last)
+    expect entry.borrower == card.person.shown_as and entry.dates == dates_of(card)
     expect entry.reach.borrowed == card.borrowed() and entry.reach.held == card.held()
     expect entry.signal == card.place.number and entry.change == card.change
     expect entry.sheet == (card.stamp?.sheet else @ledger.timing_at(card.place))
@@ -186,9 +238,12 @@ fn Desk.compare_sheets(self) {
   })
 }
 
-// A permit offers just what the clerk would agree to.
-fn Desk.compare_buttons(self, card: Card, person: Person) {
+// A permit offers just what the clerk would agree to, and says whom it's waiting for.
+fn Desk.compare_permit(self, card: Card, person: Person) {
   permit = @send(person, Server.permits.one(card.permit))
+  expect permit.waits_for.map(it => it.number).sorted()
+    == @ledger.obstacles_to_starting(card).map(it => it.card.permit).sorted()
+  expect permit.entry.is_mine == (person == card.person)
   expect permit.may_extend == (card.refusal_for(person) is none)
   expect permit.may_cancel == (@ledger.refusal_to_cancel(card, person) is none)
   expect permit.may_return == (@ledger.refusal_to_return(card, person) is none)

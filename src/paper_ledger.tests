@@ -137,6 +137,52 @@ pub fn Ledger.past_trials(self, place: Place) -> List<Int> {
   tried.map(card => card.permit)
 }
 
+// ## What the clerk tells someone who has to wait
+
+// Another card, and the signals that both need.
+pub data Obstacle { card: Card, signals: List<Int> }
+
+// The earliest comes first.
+fn Ledger.obstacles(self, lines: [Line]) -> List<Obstacle> {
+  var found = List<Obstacle>()
+  for card in @open_cards().sorted_by(card => card.first) {
+    signals = card.lines().map(line => line.signal).filter(signal => {
+      lines.any(line => line.permit == card.permit and line.signal == signal)
+    })
+
+    if not signals.is_empty() { found.push(Obstacle { card, signals: signals.sorted() }) }
+  }
+
+  found
+}
+
+pub fn Ledger.obstacles_to_booking(self, card: Card) -> List<Obstacle> {
+  @obstacles(@in_way_of_booking(card))
+}
+
+pub fn Ledger.obstacles_to_extending(self, card: Card, last: Int) -> List<Obstacle> {
+  @obstacles(@in_way_of_extending(card, last))
+}
+
+pub fn Ledger.obstacles_to_starting(self, card: Card) -> List<Obstacle> {
+  if @stage(card) is :waiting { @obstacles(card.collisions(@all_lines(card.first))) } else { [] }
+}
+
+pub fn Ledger.late_obstacles(self, card: Card) -> List<Obstacle> {
+  late = @open_cards().filter(other => other.last < @today)
+  @obstacles(card.collisions(late.flat_map(other => other.lines())))
+}
+
+// The clerk turns the pages until there's room. No run gets near the limit of a year ahead.
+pub fn Ledger.put_off_until_clear(self, take card: Card) -> Card {
+  while not @in_way_of_booking(card).is_empty() {
+    card.first += 1
+    card.last += 1
+  }
+
+  card
+}
+
 // ## What the clerk can be asked to do
 
 pub fn Ledger.book(edit self, card: Card) -> Refusal? {
