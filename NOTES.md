@@ -6,6 +6,7 @@
 - **What happens when a loan isn't returned on time?** Its trial timing may still be on the street, so it keeps its signals. A later loan that needs them waits, and its own dates don't move. If they pass meanwhile, its borrower still has to extend or end it.
 - **May someone's own loans overlap?** The brief only keeps out "anyone else". So you may borrow a signal that you hold, but not one that you've already borrowed for those days.
 - **Does "everyone can read the sheets" include the public?** We took it to mean all staff. Accounts are by invitation, since anyone who has one can tie up signals.
+- **Should disabling a supervisor withdraw the invitations that they sent?** It doesn't, since those are other people's accounts. But one could be to a second address of their own, so look over People when you disable someone.
 
 ## Rules that always hold
 An **engineer** reads every sheet and every permit, borrows signals, and cancels or returns their own loans. A **supervisor** can also do that to anyone's loan, loads the catalog, and invites and disables people. A **visitor** sees only the sign-in form.
@@ -18,7 +19,9 @@ An **engineer** reads every sheet and every permit, borrows signals, and cancels
 6. A sheet changes only when a loan that borrowed its signal is returned as kept, and then just as the permit says.
 7. While my trial is running, nobody else changes the sheet of a signal that I've borrowed or hold.
 8. Only a supervisor sees people's email addresses.
-9. A loan's ending names whoever really ended it, on that day, with the sheet as it stood. A trial isn't canceled once it's under way, or returned before it has begun.
+9. A loan's ending names whoever really ended it, on that day, with the sheet as it stood. A running trial isn't canceled after its first day, and no trial is returned before it has begun.
+10. A kept trial revises every sheet that it borrowed, and a group's signals always share one cycle length.
+11. A disabled account can't sign in, or read or change anything, even its own loans.
 
 ## Other rules
 - A day is a day in the city, which keeps US Central time. A loan includes its first and last days.

@@ -1,12 +1,14 @@
 import server/access_test { Customer }
 import server/scenarios { anonymous }
 import server/two_worlds
+import ../share/timing { Shares }
 import ./account { joined, signed_in }
 import ./catalog { play_in_city }
 import ./counter { cancel_as, extend_as, return_as }
 import ./main { play }
 import ./people { invited }
 import ./requests { borrow }
+import ./roles { Role }
 
 // This finds each export by itself, and fails if a user can see or change what's another's, or use
 // what's only for a supervisor. What's meant to be shared is listed.
@@ -37,6 +39,11 @@ test "only a supervisor can tell what someone's email address is" with scenarios
   })
 }
 
+// An export that's added later is in this too.
+const behind_sign_in: Text =
+  "/_calls/* except /_calls/account/join /_calls/account/sign_in /_calls/reset/* "
+    + "/_calls/session /_calls/sign_out"
+
 // This is called for each of two users, on one server. If the test can't make an export work, it
 // prints a line to add here, and a release waits for that.
 fn set_up_users(name: Str) -> Customer {
@@ -44,8 +51,17 @@ fn set_up_users(name: Str) -> Customer {
   expect signed_out.post("/_calls/sign_out", "").status() == 204
   (leaver, leaver_id) = invited("left-{name}", :supervisor)
 
+  // A leaver may keep what's `:shared`, which is the whole desk, so the test notes that it has no
+  // ids to try as them. These two are `refused` instead, which covers every route.
+  disabled = [Role.engineer, :supervisor].map(role => {
+    (client, id) = invited("{role.name}-{name}", role)
+    admin.send(Server.people.set_disabled(id, true))
+    client
+  })
+
   // Each user cancels one loan, returns another, and extends a third.
-  signal = if name == access_test.names[0] { 202 } else { 402 }
+  (signal, with_turn) = if name == access_test.names[0] { (202, 101) } else { (402, 404) }
+  _ = user.send(borrow(with_turn, 20, 21, :shares(Shares { main: 40, turn: 20, cross: 40 })))
   cancel_as(user, user.send(borrow(signal, 1, 5)))
   return_as(user, user.send(borrow(signal, 1, 5)))
   extend_as(user, user.send(borrow(signal, 1, 5)), 6)
@@ -53,7 +69,7 @@ fn set_up_users(name: Str) -> Customer {
     people: [user],
     staff: [copy admin],  // They may see every user's data.
     staff_only: ["/_calls/people/*", "/_calls/catalog/load_sample"],
-    refused: [(signed_out, "/_calls/account/my_name")],
+    refused: (disabled + [signed_out, anonymous()]).map(client => (client, behind_sign_in)),
     leavers: [(leaver, admin.new_call(Server.people.set_disabled(leaver_id, true)))],
   }
 }
