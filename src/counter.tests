@@ -168,6 +168,23 @@ test "a loan can be extended up to the next one that's in its way" {
   })
 }
 
+test "of an extension and a request for the same day that arrive together, exactly one counts" {
+  play_in_city(() => {
+    (ann, bo) = (joined("ann"), joined("bo"))
+    extending = Server.counter.extend(terms(ann, ann.send(borrow(202, 1, 5))), march(8))
+    simulate(only: [], () => {
+      statuses = tasks.map_index(2, i => {
+        if i == 0 { return ann.post_call(extending).status() }
+        bo.post_call(borrow(201, 8, 12)).status()
+      })
+
+      expect statuses.sorted() == [200, 400]
+      last_days = bo.send(Server.permits.open()).loans.map(loan => loan.dates.last.day)
+      expect if statuses[0] == 200 { last_days == [8] } else { last_days == [5, 12] }
+    })
+  })
+}
+
 test "an extension has to add days that are still to come, and stay within 28" {
   play_in_city(() => {
     ann = joined("ann")
