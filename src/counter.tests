@@ -153,6 +153,26 @@ test "a supervisor can keep a trial if its borrower's others are elsewhere, or h
   })
 }
 
+test "a supervisor can keep a trial if its borrower's other one is only waiting" {
+  play_in_city(() => {
+    (ann, bo) = (joined("ann"), joined("bo"))
+    _ = (bo.send(borrow(302, 1, 1)), ann.send(borrow(202, 2, 5)), ann.send(borrow(201, 2, 5)))
+    wait(24h)
+    expect stage_of(ann, 2) == :waiting
+    return_as(signed_in("admin"), 3, is_kept: true)
+    expect revised_sheets(ann).map(it => it.0) == [201]
+  })
+}
+
+test "a sheet lists its ten newest returned trials" {
+  play_in_city(() => {
+    ann = joined("ann")
+    for _ in 0..11 { return_as(ann, ann.send(borrow(202, 1, 5))) }
+    expect ann.send(Server.permits.past_trials(202)).map(it => it.number)
+      == [11, 10, 9, 8, 7, 6, 5, 4, 3, 2]
+  })
+}
+
 pub fn extend_as(user: TestClient, number: Int, last: Int) {
   user.send(Server.counter.extend(terms(user, number), march(last)))
 }
