@@ -32,7 +32,7 @@ An **engineer** reads every sheet and every permit, borrows signals, and cancels
 - The first clear dates are the earliest of the same length, from the requested first day on.
 - An overdue loan is in the way of requests for today, but not of those for later days.
 - A loan can be canceled until its first day is over, and for as long as it's waiting. It can be returned once it's running. Either frees its signals at once.
-- Its borrower or a supervisor can extend an open loan, as long as no other loan is booked in the way.
+- Its borrower or a supervisor can extend an open loan to today or later, as long as no other loan is booked in the way.
 - Green seconds are rounded down, and the main street gets what's left. An offset is a share of the cycle, so it grows with it.
 - A sheet lists its ten newest returned trials, and the register has the rest.
 - Disabling someone leaves their loans open, for a supervisor to end.

@@ -12,7 +12,7 @@ NOTES.md has the rules and the open questions. The city's time zone is in src/ci
 
 ## What's proved
 `stet prove` shows that no mutation can break these, and the server also checks them before each save (src/state.stet). The proofs trust Stet's store, which runs changes one at a time.
-- **While my trial is running or overdue, nobody else changes the sheet of a signal that it borrows or holds** (rule 7). A supervisor can still end that very trial by returning it as kept.
+- **While my trial is running or overdue, nobody else changes the sheet of a signal that it borrows or holds** (rule 7). A supervisor can still end that very trial by returning it as kept. Against colleagues this follows from the bookings, and a supervisor who keeps another of my trials is checked on every call.
 - No two open loans are booked so that one person borrows a signal on a day when another borrows or holds it.
 - A new loan has all the signals that its trial reaches. That's its group, or else its signal and those one block along either street.
 - Nobody books in another's name, or from a day before today. Working out the city's date is only tested.
@@ -25,6 +25,8 @@ NOTES.md has the rules and the open questions. The city's time zone is in src/ci
 - A sheet changes only as a loan that borrowed it says, and only when that loan has started, isn't waiting, and is returned as kept. Such a return revises every sheet that the loan borrowed.
 - A group's signals always share one cycle length, from the sample city on, and an open cycle trial always has the whole group.
 
+The first and the last rest on all the saved rows being valid (src/valid_state.stet), which is proved of a new server and of every change. Rows that an earlier release saved are only checked, as the server starts. The proofs are about the sheets on file, and can't tell what's running on the street.
+
 These are proved of the functions that decide them:
 - Bookings that only share holds don't clash.
 - A request's dates are only refused if they're outside the limits, or if an open loan is in the way.
@@ -32,10 +34,12 @@ These are proved of the functions that decide them:
 - The first clear dates are as long as those asked for, are clear of the bookings that the search is given, and are the earliest in its range. Giving it the right bookings and range is only tested.
 - A timing's phases add up to its cycle, and each has at least six seconds of green.
 
+That only a supervisor can set someone else's name is checked before each save, but isn't proved.
+
 ## What's only tested
 Everything else, by `stet test --scripts`, which needs Node 22.15 or later, Python 3 and Chromium. That includes:
 - That a whole request, extension, cancellation or return is accepted when it should be, and saved as it was asked. src/ledger.tests has engineers and a supervisor take generated steps, and compares the server with a paper ledger: its refusals, stages, sheets and sign-offs, whom a clash names, and the first clear dates.
-- Requests that arrive together, lost replies, crashes, restarts, and screens that are out of date.
+- Requests that arrive together, lost replies, crashes, restarts, and screens that are out of date. Each simulated race tries only about a dozen orders.
 - That visitors and disabled accounts are refused by every query and mutation, apart from those for joining, signing in and choosing a password. A disabled account can't get back in by its password, an old session or an old link.
 - That only supervisors see email addresses. No table is private, since all staff may read every sheet and permit.
 - What the screens show (src/screens/).
