@@ -82,6 +82,34 @@ test "a loan waits for an overdue one, and can't be returned meanwhile" {
   })
 }
 
+// Ann is late with 202, so Bo's only day at 302 goes by while he waits. It's now March 3, and Cy's
+// loan of 305 begins. That needs Bo's signal to hold steady, but only shares a hold with Ann.
+pub fn miss_a_turn() -> (TestClient, TestClient, TestClient) {
+  (ann, bo, cy) = (joined("ann"), joined("bo"), joined("cy"))
+  _ = (ann.send(borrow(202, 1, 1)), bo.send(borrow(302, 2, 2)), cy.send(borrow(305, 3, 7)))
+  wait(48h)
+  (ann, bo, cy)
+}
+
+test "a loan whose days went by while it waited holds nobody up" {
+  play_in_city(() => {
+    (ann, _, cy) = miss_a_turn()
+    if each(false, true) { return_as(ann, 1) }
+    expect stage_of(cy, 3) == :running
+    expect cy.send(borrow(303, 3, 3)) == 4
+  })
+}
+
+test "a loan whose days went by while it waited can be canceled, but not kept" {
+  play_in_city(() => {
+    (ann, bo, _) = miss_a_turn()
+    return_as(ann, 1)
+    expect return_as(bo, 2, is_kept: each(true, false)) fails e
+      and e.message.starts_with("This trial hasn't started")
+    cancel_as(bo, 2)
+  })
+}
+
 test "of a return and a cancellation that arrive together, exactly one counts" {
   play_in_city(() => {
     people = [joined("ann"), signed_in("admin")]
