@@ -71,6 +71,13 @@ pub fn Loan.stage(self, open_loans: [Loan], today: Date) -> Stage {
   // The rules protect the loans that are out, so those are just the ones that are shown as such.
   claim (result is :running | :overdue) == @is_out(open_loans, today)
 
+  // Nobody loses a booked day, except to someone who really has their signals.
+  claim if result is :waiting {
+    any other in open_loans {
+      other.is_out(open_loans, today) and @booking.competes_with(other.booking)
+    }
+  }
+
   match @ending?.outcome {
     some(outcome) => outcome.stage()
     none if today < @booking.dates.first => :booked

@@ -51,6 +51,16 @@ pub fn may_end_as(before: State, loan: Loan, outcome: Outcome, today: Date) -> B
   }
 }
 
+// Whether each loan that's overdue now was already out, and so got its signals on one of its days.
+pub fn starts_nothing_late(before: State, after: State, today: Date) -> Bool {
+  (were_open, open_loans) = (before.open_loans(), after.open_loans())
+  open_loans.all(loan => {
+    today <= loan.booking.dates.last
+      or not loan.is_out(open_loans, today)
+      or loan.is_out(were_open, today)
+  })
+}
+
 // The loan that this change returns as kept, if it was out until now.
 pub fn newly_kept(before: State, after: State, permit: Int, today: Date) -> Loan? {
   loan = try before.loans.get(permit)

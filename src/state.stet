@@ -157,6 +157,11 @@ pub State is saved_state.Stored {
     )
     proved require kept_in_turn
 
+    tx.guard_rule(
+      "no trial starts after its last day",
+      row_rules.starts_nothing_late(before, after, today),
+    )
+
     is_by_permit = signals.all_changes(before.signals, (number, old_signal, new_signal) => {
       was = old_signal else return is_supervisor
       new_signal is some(signal)
