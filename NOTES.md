@@ -3,7 +3,7 @@
 ## Open questions
 - **May a supervisor keep one of my trials, while another of mine is running and holds its signal?** Rule 4 lets them return it, but that would change a sheet under my other trial, against rule 7. We put rule 7 first, so they're refused until the other has ended. They can still return it as not kept. If I've left with two such trials, they can only keep one, and have to borrow the other's signal to file its timing.
 - **Should a cycle trial also hold the signals next to its group?** The brief only says that it borrows the group, so it holds nothing.
-- **What happens when a loan isn't returned on time?** Its trial timing may still be on the street, so it keeps its signals. A later loan that needs them waits, and its own dates don't move. If they pass meanwhile, its borrower still has to extend or end it.
+- **What happens when a loan isn't returned on time?** Its trial timing may still be on the street, so it keeps its signals. A later loan that needs them waits, and its own dates don't move. If they all pass meanwhile, it has lapsed: it has no signals and holds nobody up, and can only be extended or canceled.
 - **May someone's own loans overlap?** The brief only keeps out "anyone else". So you may borrow a signal that you hold, but not one that you've already borrowed for those days.
 - **Does "everyone can read the sheets" include the public?** We took it to mean all staff. Accounts are by invitation, since anyone who has one can tie up signals.
 - **Should disabling a supervisor withdraw the invitations that they sent?** It doesn't, since those are other people's accounts. But one could be to a second address of their own, so look over People when you disable someone.
@@ -22,6 +22,7 @@ An **engineer** reads every sheet and every permit, borrows signals, and cancels
 9. A loan's ending names whoever really ended it, on that day, with the sheet as it stood. A running trial isn't canceled after its first day, and no trial is returned before it has begun.
 10. A kept trial revises every sheet that it borrowed, and a group's signals always share one cycle length.
 11. A disabled account can't sign in, or read or change anything, even its own loans.
+12. My trial only waits for an overdue loan that really has its signals, and never starts after its last day.
 
 ## Other rules
 - A day is a day in the city, which keeps US Central time. A loan includes its first and last days.
@@ -31,8 +32,8 @@ An **engineer** reads every sheet and every permit, borrows signals, and cancels
 - A trial has to differ from the current sheet, and can't add or remove a phase.
 - The first clear dates are the earliest of the same length, from the requested first day on.
 - An overdue loan is in the way of requests for today, but not of those for later days.
-- A loan can be canceled until its first day is over, and for as long as it's waiting. It can be returned once it's running. Either frees its signals at once.
-- Its borrower or a supervisor can extend an open loan to today or later, as long as no other loan is booked in the way.
+- A loan can be canceled until its first day is over, and for as long as it's waiting or lapsed. It can be returned once it's running. Either frees its signals at once.
+- Its borrower or a supervisor can extend an open loan to today or later, as long as no other loan is booked in the way. A lapsed loan's days still count for that, until it's canceled.
 - Green seconds are rounded down, and the main street gets what's left. An offset is a share of the cycle, so it grows with it.
 - A sheet lists its ten newest returned trials, and the register has the rest.
 - Disabling someone leaves their loans open, for a supervisor to end.

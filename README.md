@@ -31,10 +31,13 @@ These are proved of the functions that decide them:
 - Bookings that only share holds don't clash.
 - A request's dates are only refused if they're outside the limits, or if an open loan is in the way.
 - Two loans that were booked without a clash never have conflicting signals out at once, however late one comes back.
+- An open loan is running on each of its days, unless an overdue loan that it conflicts with is out.
 - The first clear dates are as long as those asked for, are clear of the bookings that the search is given, and are the earliest in its range. Giving it the right bookings and range is only tested.
 - A timing's phases add up to its cycle, and each has at least six seconds of green.
 
-That only a supervisor can set someone else's name is checked before each save, but isn't proved.
+These are checked before each save, but aren't proved:
+- Only a supervisor can set someone else's name.
+- No trial starts after its last day.
 
 ## What's only tested
 Everything else, by `stet test --scripts`, which needs Node 22.15 or later, Python 3 and Chromium. That includes:

@@ -1,11 +1,12 @@
 // Where a loan is in its life.
 
-pub table Stage | label: Str | is_open: Bool {
-  booked        | "Booked"   | true
-  waiting       | "Waiting"  | true  // Its first day has come, but an earlier loan still has its signals.
-  running       | "Running"  | true
-  overdue       | "Overdue"  | true
-  kept          | "Kept"     | false
-  restored      | "Restored" | false
-  canceled      | "Canceled" | false
+pub table Stage | label: Str {
+  booked        | "Booked"
+  waiting       | "Waiting"  // Its first day has come, but an earlier loan still has its signals.
+  lapsed        | "Lapsed"   // All of its days went by while it waited.
+  running       | "Running"
+  overdue       | "Overdue"
+  kept          | "Kept"
+  restored      | "Restored"
+  canceled      | "Canceled"
 }

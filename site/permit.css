@@ -37,7 +37,7 @@
 .stamp { place-self: center; margin: .4rem; padding: .15rem .9rem; border: 4px double; border-radius: .4rem; color: var(--typed); font-size: 1.2rem; font-weight: 800; letter-spacing: .15em; text-transform: uppercase; rotate: -4deg }
 .stamp.running, .stamp.kept { color: var(--primary-text) }
 .stamp.overdue, .stamp.canceled { color: var(--clash) }
-.stamp.waiting { color: light-dark(#8a5200, #f0b452) }
+.stamp.waiting, .stamp.lapsed { color: light-dark(#8a5200, #f0b452) }
 
 /* An application's fields are lines to type on. */
 .blank { flex-basis: 8.5rem }

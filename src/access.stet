@@ -41,15 +41,15 @@ fn is_in_charge_of(user: User, saved: Loan) -> Bool {
 
 // Why it's too early or too late for an action, or none if it isn't.
 table stage_refusal(action: LoanAction, stage: Stage, is_first_day: Bool) -> Str? {
-  _          | :canceled            | _     => "This loan has already been canceled."
-  _          | :kept or :restored   | _     => "This loan has already been returned."
-  :cancel    | :running or :overdue | false => "This trial is under way, so return it instead."
-  :give_back | :booked or :waiting  | _     => "This trial hasn't started, so cancel it instead."
-  _          | _                    | _     => none
+  _          | :canceled                      | _     => "This loan has already been canceled."
+  _          | :kept or :restored             | _     => "This loan has already been returned."
+  :cancel    | :running or :overdue           | false => "This trial is under way, so return it instead."
+  :give_back | :booked or :waiting or :lapsed | _     => "This trial hasn't started, so cancel it instead."
+  _          | _                              | _     => none
 }
 
 fn refusal_today(db: State, saved: Loan, action: LoanAction, today: Date) -> Str? {
-  stage_refusal(action, saved.stage(db.open_loans(), today), saved.booking.dates.first == today)
+  stage_refusal(action, saved.stage(db.loans_out(today), today), saved.booking.dates.first == today)
 }
 
 // A permit asks this, so that the page offers only what `loan_to_change` would allow.
@@ -74,23 +74,20 @@ pub fn check_may_keep(db: State, user: User, saved: Loan, today: Date) {
   claim if succeeds
       and is_valid(db)
       and db.loans.row(saved.number) == saved
-      and saved.is_out(db.open_loans(), today) {
-    every other in db.open_loans() {
-      if other.number != saved.number
-          and other.booking.borrower_id != user.id
-          and other.is_out(db.open_loans(), today) {
+      and db.loans_out(today).has(saved) {
+    every other in db.loans_out(today) {
+      if other.number != saved.number and other.booking.borrower_id != user.id {
         every number in saved.booking.reach.borrowed { not other.booking.reach.has(number) }
       }
     }
   }
 
   if is_borrower(user, saved) { return }
-  open_loans = db.open_loans()
-  disturbed = open_loans.first_where(other => {
+  out = db.loans_out(today)
+  disturbed = out.first_where(other => {
     other.number != saved.number
       and other.booking.borrower_id == saved.booking.borrower_id
       and saved.booking.reach.borrowed.any(number => other.booking.reach.has(number))
-      and other.is_out(open_loans, today)
   })
 
   if disturbed is some(other) {

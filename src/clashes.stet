@@ -17,11 +17,12 @@ pub data Clash {
 
 // The earliest comes first.
 pub fn describe(db: State, in_the_way: [Loan], wanted: Booking, today: Date) -> List<Clash> {
+  out = db.loans_out(today)
   in_the_way.sorted_by(loan => loan.booking.dates.first).map(loan => Clash {
     permit: loan.number,
     borrower: account.name_of(db, loan.booking.borrower_id),
     dates: loan.booking.dates,
-    is_overdue: loan.booking.dates.last < today,
+    is_overdue: loan.stage(out, today) is :overdue,
     signals: wanted.contested_with(loan.booking).sorted(),
   })
 }

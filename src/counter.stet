@@ -35,7 +35,7 @@ export mutation extend(user: User, edit db: State, edit tx: Tx, seen: Seen<Terms
   db.loans.put(seen.value.number, loan)
 }
 
-// This goes by the dates that were booked, so a loan that's waiting can make up its lost days.
+// This goes by the dates that were booked, so a loan that has waited can make up its lost days.
 fn check_clear(db: State, loan: Loan, today: Date) {
   claim if succeeds {
     every number: Int {

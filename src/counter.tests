@@ -110,6 +110,28 @@ test "a loan whose days went by while it waited can be canceled, but not kept" {
   })
 }
 
+test "a lapsed loan starts if it's extended, but not over one that has started since" {
+  play_in_city(() => {
+    (ann, bo, cy) = miss_a_turn()
+    return_as(ann, 1)
+    expect extend_as(bo, 2, 3) fails e and e.message.contains("cy is in the way")
+    return_as(cy, 3)
+    extend_as(bo, 2, 3)
+    expect stage_of(bo, 2) == :running
+    wait(24h)
+    expect stage_of(bo, 2) == :overdue
+  })
+}
+
+test "canceling a lapsed loan doesn't take the signals from an overdue one behind it" {
+  play_in_city(() => {
+    (_, bo, cy) = miss_a_turn()
+    wait(120h)
+    cancel_as(bo, 2)
+    expect stage_of(cy, 3) == :overdue
+  })
+}
+
 test "of a return and a cancellation that arrive together, exactly one counts" {
   play_in_city(() => {
     people = [joined("ann"), signed_in("admin")]

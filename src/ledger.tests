@@ -72,6 +72,7 @@ fn Desk.play(edit self, steps: [Step]) {
       :next_day => @next_day()
     }
 
+    @ledger.hand_out_signals()
     @compare_open_loans()
     @compare_sheets()
   }
@@ -185,7 +186,7 @@ fn Desk.answer<T: Owned>(
 fn Desk.in_words(self, obstacles: [Obstacle]) -> Text {
   sentences = obstacles.map(obstacle => {
     card = obstacle.card
-    lateness = if card.last < @ledger.today { ", not yet returned" } else { "" }
+    lateness = if @ledger.stage(card) is :overdue { ", not yet returned" } else { "" }
     when = "{dates_of(card).label()}{lateness}"
     "{card.person.shown_as} is in the way, with permit {card.permit} ({when})."
   })
@@ -199,7 +200,7 @@ fn Desk.as_clash(self, obstacle: Obstacle) -> Clash {
     permit: card.permit,
     borrower: card.person.shown_as,
     dates: dates_of(card),
-    is_overdue: card.last < @ledger.today,
+    is_overdue: @ledger.stage(card) is :overdue,
     signals,
   }
 }
@@ -289,7 +290,8 @@ test "the two agree through a busy season, which has every stage and every refus
 
 fn busy_season(seed: u64) -> List<Step> {
   var rng = random.new(seed), steps = List<Step>()
-  for _ in 0..800 {
+  for count in 0..900 {
+    if count == 800 { steps.append(long_weekend()) }
     steps.push(match rng.below(16) {
       0 => :next_day
       1..=6 => :ask(Ask {
@@ -308,6 +310,19 @@ fn busy_season(seed: u64) -> List<Step> {
   }
 
   steps
+}
+
+// Three engineers queue at each place, and then nobody comes in, so that some of their loans lapse.
+fn long_weekend() -> List<Step> {
+  var steps = List<Step>()
+  for place in Place.all {
+    for days_ahead in 0..=2 {
+      person = Person.all[days_ahead]
+      steps.push(:ask(Ask { person, place, trial: :more_main, days_ahead, extra_days: 0 }))
+    }
+  }
+
+  steps + List.filled(4, Step.next_day)
 }
 
 fn pick<T: Copy + Owned>(edit rng: random.Rng, choices: [T]) -> T {

@@ -38,65 +38,92 @@ pub data Loan {
 
 pub fn Loan.is_open(self) -> Bool { @ending is none }
 
-// A loan that hasn't been returned may still have its timing on the street, however late it is.
-pub fn Loan.waits_for(self, other: Loan) -> Bool {
+pub fn Loan.came_back_late(self) -> Bool {
+  @ending is some(ending) and ending.outcome != :canceled and @booking.dates.last < ending.day
+}
+
+// Whether `other` is booked to have some of its signals first.
+pub fn Loan.is_behind(self, other: Loan) -> Bool {
   other.booking.dates.last < @booking.dates.first and @booking.competes_with(other.booking)
 }
 
-// Whether its borrower has the signals now.
-pub fn Loan.is_out(self, open_loans: [Loan], today: Date) -> Bool {
-  // Once its first day has come, all that holds a trial up is an earlier loan of its signals.
-  claim result
-    == (@ending is none and today >= @booking.dates.first and every other in open_loans {
-      other.booking.dates.last >= @booking.dates.first or not @booking.competes_with(other.booking)
-    })
-
-  @is_open() and @booking.dates.first <= today and not open_loans.any(other => @waits_for(other))
+// Whether all of its days had gone by when a loan that it was behind came back.
+pub fn Loan.has_missed_its_turn(self, late_returns: [Loan], today: Date) -> Bool {
+  last = @booking.dates.last
+  last < today and late_returns.any(other => {
+    other.ending is some(ending) and last < ending.day and @is_behind(other)
+  })
 }
 
-// Keeping the dates apart is enough, even when loans come back late.
-pub proof fn loans_that_are_out_never_compete(open_loans: [Loan], today: Date) {
-  claim every a in open_loans {
-    every b in open_loans {
-      if not a.booking.clashes_with(b.booking)
-          and a.is_out(open_loans, today)
-          and b.is_out(open_loans, today) {
-        not a.booking.competes_with(b.booking)
-      }
+// The loans that are out, which means that their borrowers have the signals now. One stays out
+// until it's returned, however late that is, since its timing may still be on the street.
+pub fn out_on(today: Date, open_loans: [Loan], late_returns: [Loan]) -> List<Loan> {
+  claim every loan in result {
+    open_loans.has(loan)
+      and loan.booking.dates.first <= today
+      and not loan.has_missed_its_turn(late_returns, today)
+  }
+
+  // Keeping the dates apart is enough, even when loans come back late.
+  claim every a in result {
+    every b in result {
+      if a.booking.competes_with(b.booking) { a.booking.clashes_with(b.booking) }
     }
   }
-}
-
-pub fn Loan.stage(self, open_loans: [Loan], today: Date) -> Stage {
-  // The rules protect the loans that are out, so those are just the ones that are shown as such.
-  claim (result is :running | :overdue) == @is_out(open_loans, today)
 
   // Nobody loses a booked day, except to someone who really has their signals.
-  claim if result is :waiting {
-    any other in open_loans {
-      other.is_out(open_loans, today) and @booking.competes_with(other.booking)
+  claim every loan in open_loans {
+    if loan.booking.dates.first <= today and not loan.has_missed_its_turn(late_returns, today) {
+      result.has(loan) or any other in result { loan.is_behind(other) }
     }
   }
 
+  due = open_loans
+    .filter(
+      loan => loan.booking.dates.first <= today
+        and not loan.has_missed_its_turn(late_returns, today)
+    )
+    .sorted_by(loan => loan.booking.dates.first)
+
+  var out = List<Loan>()
+  for done, loan in due {
+    invariant every it in out { due[..done].has(it) }
+    invariant every it in due[..done] {
+      out.has(it) != (any other in out { it.is_behind(other) })
+    }
+
+    if not out.any(other => loan.is_behind(other)) { out.push(loan) }
+  }
+
+  out
+}
+
+pub fn Loan.stage(self, out: [Loan], today: Date) -> Stage {
+  // The rules protect the loans that are out, so those are just the ones that are shown as such.
+  claim (result is :running | :overdue) == (@is_open() and out.has(self))
+
+  is_past = @booking.dates.last < today
   match @ending?.outcome {
     some(outcome) => outcome.stage()
+    none if out.has(self) => if is_past { :overdue } else { :running }
     none if today < @booking.dates.first => :booked
-    none if not @is_out(open_loans, today) => :waiting
-    none if today <= @booking.dates.last => :running
-    none => :overdue
+    none => if is_past { :lapsed } else { :waiting }
   }
 }
 
 // What an open loan takes up, as far as is known today. An overdue one runs on through today.
-pub fn Loan.booking_as_of(self, today: Date) -> Booking {
+pub fn Loan.booking_as_of(self, out: [Loan], today: Date) -> Booking {
+  if not out.has(self) { return @booking }
   Booking { ..@booking, dates: @booking.dates.stretched_to(today) }
 }
 
-pub fn Loan.is_in_way_of(self, wanted: Booking, today: Date) -> Bool {
+pub fn Loan.is_in_way_of(self, wanted: Booking, out: [Loan], today: Date) -> Bool {
   claim if wanted.clashes_with(@booking) { result }
   claim if result and not wanted.clashes_with(@booking) {
-    @booking.dates.last < wanted.dates.first <= today and wanted.competes_with(@booking)
+    out.has(self)
+      and @booking.dates.last < wanted.dates.first <= today
+      and wanted.competes_with(@booking)
   }
 
-  wanted.clashes_with(@booking_as_of(today))
+  wanted.clashes_with(@booking_as_of(out, today))
 }

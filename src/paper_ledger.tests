@@ -40,6 +40,7 @@ pub data Card {
   first: Int,
   last: Int,
   issued: Int,
+  has_started: Bool = false,
   stamp: Stamp? = none,
 }
 
@@ -101,7 +102,7 @@ fn Ledger.booked_lines(self, day: Int) -> List<Line> {
 
 // Each morning, the clerk also carries over whatever hasn't come back.
 fn Ledger.all_lines(self, day: Int) -> List<Line> {
-  late = @open_cards().filter(card => card.last < day <= @today)
+  late = @open_cards().filter(card => card.has_started and card.last < day <= @today)
   @booked_lines(day) + late.flat_map(card => card.lines())
 }
 
@@ -122,10 +123,22 @@ fn Ledger.in_way_of_extending(self, card: Card, last: Int) -> List<Line> {
   found
 }
 
+// Whenever something has happened, the clerk starts each of today's trials whose signals are in.
+pub fn Ledger.hand_out_signals(edit self) {
+  for card in @open_cards() {
+    if card.first <= @today <= card.last and card.collisions(@all_lines(@today)).is_empty() {
+      @cards[card.permit - 1].has_started = true
+    }
+  }
+}
+
 pub fn Ledger.stage(self, card: Card) -> Stage {
   if card.stamp is some(stamp) { return stamp.stage }
   if @today < card.first { return :booked }
-  if not card.collisions(@all_lines(card.first)).is_empty() { return :waiting }
+  if not card.has_started {
+    return if @today <= card.last { :waiting } else { :lapsed }
+  }
+
   if @today <= card.last { :running } else { :overdue }
 }
 
@@ -165,11 +178,11 @@ pub fn Ledger.obstacles_to_extending(self, card: Card, last: Int) -> List<Obstac
 }
 
 pub fn Ledger.obstacles_to_starting(self, card: Card) -> List<Obstacle> {
-  if @stage(card) is :waiting { @obstacles(card.collisions(@all_lines(card.first))) } else { [] }
+  if @stage(card) is :waiting { @obstacles(card.collisions(@all_lines(@today))) } else { [] }
 }
 
 pub fn Ledger.late_obstacles(self, card: Card) -> List<Obstacle> {
-  late = @open_cards().filter(other => other.last < @today)
+  late = @open_cards().filter(other => other.has_started and other.last < @today)
   @obstacles(card.collisions(late.flat_map(other => other.lines())))
 }
 
@@ -213,7 +226,7 @@ pub fn Ledger.extend(edit self, card: Card, person: Person, last: Int) -> Refusa
 
 pub fn Ledger.refusal_to_cancel(self, card: Card, person: Person) -> Refusal? {
   if card.refusal_for(person) is some(refusal) { return refusal }
-  if @today > card.first and @stage(card) != :waiting { :under_way } else { none }
+  if @today > card.first and card.has_started { :under_way } else { none }
 }
 
 pub fn Ledger.cancel(edit self, card: Card, person: Person) -> Refusal? {
@@ -224,7 +237,7 @@ pub fn Ledger.cancel(edit self, card: Card, person: Person) -> Refusal? {
 
 pub fn Ledger.refusal_to_return(self, card: Card, person: Person) -> Refusal? {
   if card.refusal_for(person) is some(refusal) { return refusal }
-  if @stage(card) is :booked | :waiting { :not_started } else { none }
+  if card.has_started { none } else { :not_started }
 }
 
 pub fn Ledger.give_back(edit self, card: Card, person: Person, is_kept: Bool) -> Refusal? {

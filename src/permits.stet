@@ -58,10 +58,10 @@ export query past_trials(user: User, db: State, signal: Int) -> List<Entry> {
 }
 
 export query one(user: User, db: State, now: Now, number: Int) -> Permit {
-  (loan, open_loans, today) =
-    (access.loan(db, user, number), db.open_loans(), city_clock.day_at(now))
-  entry = entry_for(db, user, loan, loan.stage(open_loans, today))
-  ahead = open_loans.filter(other => entry.stage is :waiting and loan.waits_for(other))
+  (loan, today) = (access.loan(db, user, number), city_clock.day_at(now))
+  out = db.loans_out(today)
+  entry = entry_for(db, user, loan, loan.stage(out, today))
+  ahead = out.filter(other => entry.stage is :waiting and loan.is_behind(other))
   Permit {
     entry,
     purpose: loan.purpose,
@@ -79,8 +79,8 @@ export query one(user: User, db: State, now: Now, number: Int) -> Permit {
 }
 
 fn open_entries(db: State, user: User, loans: [Loan], today: Date) -> List<Entry> {
-  open_loans = db.open_loans()
-  loans.map(loan => entry_for(db, user, loan, loan.stage(open_loans, today)))
+  out = db.loans_out(today)
+  loans.map(loan => entry_for(db, user, loan, loan.stage(out, today)))
 }
 
 fn ended_entries(db: State, user: User, loans: [Loan]) -> List<Entry> {

@@ -68,12 +68,11 @@ fn booking_for(db: State, user: User, signal: Int, kind: ChangeKind, dates: Date
 }
 
 fn availability_of(db: State, wanted: Booking, today: Date) -> Availability {
-  open_loans = db.open_loans()
-  in_the_way = open_loans.filter(loan => loan.is_in_way_of(wanted, today))
-  overdue = open_loans.filter(
-    loan => loan.booking.dates.last < today and wanted.competes_with(loan.booking)
-  )
-  taken = open_loans.map(loan => loan.booking_as_of(today))
+  (open_loans, out) = (db.open_loans(), db.loans_out(today))
+  in_the_way = open_loans.filter(loan => loan.is_in_way_of(wanted, out, today))
+  overdue =
+    out.filter(loan => loan.booking.dates.last < today and wanted.competes_with(loan.booking))
+  taken = open_loans.map(loan => loan.booking_as_of(out, today))
   max_delay = max_days_ahead - days_from(today, wanted.dates.first)
   Availability {
     clashes: clashes.describe(db, in_the_way, wanted, today),
@@ -103,11 +102,14 @@ fn check_clear(db: State, wanted: Booking, today: Date) {
   // A server that refused everything would keep that too.
   claim if fails {
     any number: Int {
-      db.loans.row(number) is some(loan) and loan.is_open() and loan.is_in_way_of(wanted, today)
+      db.loans.row(number) is some(loan)
+        and loan.is_open()
+        and loan.is_in_way_of(wanted, db.loans_out(today), today)
     }
   }
 
-  if db.open_loans().any(loan => loan.is_in_way_of(wanted, today)) {
+  out = db.loans_out(today)
+  if db.open_loans().any(loan => loan.is_in_way_of(wanted, out, today)) {
     fail calls.invalid(explain(availability_of(db, wanted, today)))
   }
 }

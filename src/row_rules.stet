@@ -44,7 +44,7 @@ pub fn is_signed_truly(before: State, loan: Loan, user_id: Str, today: Date) -> 
 }
 
 pub fn may_end_as(before: State, loan: Loan, outcome: Outcome, today: Date) -> Bool {
-  is_out = loan.is_out(before.open_loans(), today)
+  is_out = before.loans_out(today).has(loan)
   match outcome {
     :kept | :restored => is_out
     :canceled => not is_out or today == loan.booking.dates.first
@@ -53,19 +53,17 @@ pub fn may_end_as(before: State, loan: Loan, outcome: Outcome, today: Date) -> B
 
 // Whether each loan that's overdue now was already out, and so got its signals on one of its days.
 pub fn starts_nothing_late(before: State, after: State, today: Date) -> Bool {
-  (were_open, open_loans) = (before.open_loans(), after.open_loans())
-  open_loans.all(loan => {
-    today <= loan.booking.dates.last
-      or not loan.is_out(open_loans, today)
-      or loan.is_out(were_open, today)
-  })
+  overdue = after.loans_out(today).filter(loan => loan.booking.dates.last < today)
+  if overdue.is_empty() { return true }
+  were_out = before.loans_out(today)
+  overdue.all(loan => were_out.has(loan))
 }
 
 // The loan that this change returns as kept, if it was out until now.
 pub fn newly_kept(before: State, after: State, permit: Int, today: Date) -> Loan? {
   loan = try before.loans.get(permit)
   is_kept = after.loans.get(permit)?.ending?.outcome == :kept
-  if is_kept and loan.is_out(before.open_loans(), today) { loan } else { none }
+  if is_kept and before.loans_out(today).has(loan) { loan } else { none }
 }
 
 pub fn follows_permit(loan: Loan, number: Int, was: Signal, now: Signal) -> Bool {
@@ -91,13 +89,11 @@ pub fn spares_running_trials(
   user_id: Str,
   today: Date,
 ) -> Bool {
-  open_loans = before.open_loans()
-  open_loans.all(loan => {
+  before.loans_out(today).all(loan => {
     reach = loan.booking.reach
     is_affected = reach.borrowed.has(signal) or reach.held.has(signal)
     if not is_affected or loan.booking.borrower_id == user_id { return true }
-    not loan.is_out(open_loans, today)
-      or (after.signals.get(signal)?.revised_under == loan.number
-        and after.loans.get(loan.number)?.ending?.outcome == :kept)
+    after.signals.get(signal)?.revised_under == loan.number
+      and after.loans.get(loan.number)?.ending?.outcome == :kept
   })
 }

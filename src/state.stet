@@ -1,5 +1,6 @@
 // What the server saves, and the rules that every change has to follow. Rows are held in memory,
 // and each change is synced to a log on disk before the reply is sent.
+import time { Date }
 import server/members
 import server/saved_state
 import server/store
@@ -14,7 +15,11 @@ import ./valid_state { is_valid }
 pub type UserName = Text
   where not it.is_blank() and it.char_count() <= 100, "Enter a name of up to 100 characters."
 
-pub data LoanIndexes { is_open: store.Index<Bool>, tried_at: store.Index<Int> }
+pub data LoanIndexes {
+  is_open: store.Index<Bool>,
+  came_back_late: store.Index<Bool>,
+  tried_at: store.Index<Int>,
+}
 
 pub LoanIndexes is store.Indexes<Int, Loan> {
   fn add_keys(edit self, _number: Int, loan: Loan) {
@@ -22,7 +27,12 @@ pub LoanIndexes is store.Indexes<Int, Loan> {
       @is_open.has(key) == ((old @is_open).has(key) or key == loan.is_open())
     }
 
+    claim every key: Bool {
+      @came_back_late.has(key) == ((old @came_back_late).has(key) or key == loan.came_back_late())
+    }
+
     @is_open.add(loan.is_open())
+    @came_back_late.add(loan.came_back_late())
     if loan.ending?.outcome is some(:kept | :restored) {
       for signal in loan.booking.reach.borrowed { @tried_at.add(signal) }
     }
@@ -51,6 +61,21 @@ pub fn State.open_loans(self) -> List<Loan> {
   }
 
   @loans.all_with_key(it => it.is_open, true).values()
+}
+
+// The loans whose borrowers have their signals now.
+pub fn State.loans_out(self, today: Date) -> List<Loan> {
+  // A trial is running on each of its days, unless another is late with its signals.
+  claim every loan in @open_loans() {
+    if loan.booking.dates.has(today) and not result.has(loan) {
+      any other in result {
+        other.booking.dates.last < today and loan.booking.competes_with(other.booking)
+      }
+    }
+  }
+
+  late_returns = @loans.all_with_key(it => it.came_back_late, true).values()
+  loans.out_on(today, @open_loans(), late_returns)
 }
 
 pub const database = saved_state.Database<State>.new()

@@ -161,6 +161,15 @@ test "a loan is returned only once its trial has begun" {
   expect rule_against_ending(outcome, 8, 12, is_ann_late: true) == ends_in_turn
 }
 
+test "no trial starts after its last day" {
+  (late, lapsed) = (sample_loan(1, "ann", 202, 1, 5), sample_loan(2, "bo", 201, 6, 9))
+  before = city_with([copy late, copy lapsed])
+  expect broken_rule_in(before, "ann", db => db.loans.put(1, ended(late, :restored, "ann"))) is none
+
+  // Another rule would stop Ann's permit from being lost, so this asks the one rule by itself.
+  expect not row_rules.starts_nothing_late(before, city_with([lapsed]), march(10))
+}
+
 test "a permit isn't issued with its ending filled in" {
   loan = ended(sample_loan(2, "bo", 204, 10, 14), each(:kept, :restored, :canceled), "bo")
   expect rule_against("bo", loan) == ends_in_turn

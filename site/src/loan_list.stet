@@ -25,10 +25,10 @@ pub view LoanList(title: Str, loans: [Entry], empty: Str, ...div) {
 pub view StageBadge(stage: Stage) { <span class="badge {tone(stage)}">{stage.label}</span> }
 
 table tone(stage: Stage) -> Literal {
-  :running or :kept => "success"
-  :waiting          => "warning"
-  :overdue          => "danger"
-  else              => ""
+  :running or :kept   => "success"
+  :waiting or :lapsed => "warning"
+  :overdue            => "danger"
+  else                => ""
 }
 
 pub fn change_label(change: Change) -> Text {

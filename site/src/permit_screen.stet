@@ -42,6 +42,11 @@ view PermitScreen(number: Int) at "/permits/{number}" in Shell {
         </p>
         <LoanList id="ahead" title="Waiting for" loans={@permit.waits_for} empty=""/>
       }
+      if @loan.stage is :lapsed {
+        <p class="alert warning">
+          "This loan's days went by while it waited, so it has no signals. It can be extended or canceled."
+        </p>
+      }
       <PermitActions permit={@permit}/>
     </aside>
   </div>

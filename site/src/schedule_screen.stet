@@ -85,7 +85,7 @@ view SignalLine(signal: Signal, loans: [Entry], shown: Dates, today: Date) {
       <b>"{signal.number}"</b> <span class="wide-only">" {signal.name()}"</span>
     </a>
     <div class="days track">
-      for loan in loans if loan.reach.has(signal.number) {
+      for loan in loans if loan.reach.has(signal.number) and loan.stage is not :lapsed {
         visible = loan.dates.stretched_to(today).within(shown) else continue
         use = loan.reach.use_of(signal.number)
         summary = "{use.label} by {loan.borrower}, {loan.dates.label()} ({loan.stage.name})"

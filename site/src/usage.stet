@@ -4,7 +4,7 @@ import ../../src/permits { Entry, OpenLoans }
 
 // A loan keeps its signals until it's returned, even after its last day.
 pub fn started(open: OpenLoans) -> List<Entry> {
-  open.loans.filter(loan => loan.stage is not :booked)
+  open.loans.filter(loan => loan.stage is :waiting | :running | :overdue)
 }
 
 // A loan that's waiting only marks the signals that nobody has yet.

@@ -2,7 +2,8 @@ import test_tabs { css }
 import server/scenarios { TestClient, becomes_true, wait }
 import ../account { signed_in }
 import ../busy_week { play_busy_week }
-import ../counter { return_as, stage_of }
+import ../catalog { play_in_city }
+import ../counter { miss_a_turn, return_as, stage_of }
 import ../requests { borrow }
 
 with scenarios, test_tabs
@@ -127,5 +128,19 @@ test "a supervisor is told why they can't keep a trial yet" {
     tab.click("Kept. Revise the timing on file for 205.")
     tab.click("Record the return")
     expect tab.screen().contains("Only its borrower can keep this trial while permit 3 is running")
+  })
+}
+
+test "a lapsed loan says so, and takes up nothing on the desk or the schedule" {
+  play_in_city(() => {
+    (_, bo, _) = miss_a_turn()
+    tab = bo.open_tab("/permits/2")
+    expect tab.texts(css(".stamp")) == ["Lapsed"] and tab.screen().contains("it has no signals")
+    expect tab.texts(css("#actions button")) == ["Extend", "Cancel the loan"]
+    tab.visit("/")
+    expect tab.texts(css("#mine .badge")) == ["Lapsed"]
+    expect tab.texts(css(".signal.held")) == ["102", "201", "203", "302", "304"]
+    tab.visit("/schedule")
+    expect tab.texts(css("#line-302 .bar")) == ["ann", "cy"]
   })
 }
