@@ -90,3 +90,27 @@ test "someone changes the name that their colleagues see" with scenarios, test_t
     expect supervisor.send(Server.account.my_name()) == "Dana Ortiz"
   })
 }
+
+fn rename_as(user: TestClient, name: UserName) {
+  _ = user.send(Server.account.rename(Edit.of(user.send(Server.account.my_name()), name)))
+}
+
+test "nobody takes a colleague's name, or is invited under it" with scenarios {
+  play(() => {
+    (_, bo, supervisor) = (joined("ann"), joined("bo"), signed_in("admin"))
+    for name in ["ann", " Ann ", "a\u{200b}nn", "\u{202e}nna", "Supervisor"] {
+      expect rename_as(bo, name) fails e and e.kind is :invalid
+      expect supervisor.send(Server.people.invite(name, "cy@example.com", :engineer)) fails e
+        and e.kind is :invalid
+    }
+
+    expect supervisor.send(Server.people.list()).map(it => it.name) == ["Supervisor", "ann", "bo"]
+    rename_as(bo, "Bo")
+  })
+}
+
+test "a name has to show" with scenarios {
+  play(() => {
+    expect rename_as(joined("bo"), each("\u{ad}", "\u{3164}")) fails e and e.kind is :invalid
+  })
+}
