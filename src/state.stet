@@ -7,6 +7,7 @@ import server/store
 import ../share/streets { Signal }
 import ./city_clock
 import ./loans { Loan }
+import ./naming
 import ./roles { Role }
 import ./row_rules
 import ./valid_state { is_valid }
@@ -104,6 +105,13 @@ pub State is saved_state.Stored {
 
     only_own_name = names.all_changes(before.names, (member_id, _, _) => member_id == tx.user_id)
     tx.guard_rule("only a supervisor can set someone else's name", only_own_name or is_supervisor)
+
+    is_distinct = names.all_changes(before.names, (member_id, _, new_name) => {
+      name = new_name else return true
+      naming.is_visible(name) and not naming.is_anothers(after, member_id, name)
+    })
+
+    tx.guard_rule("a new name can be seen, and is nobody else's", is_distinct)
 
     is_whole = loans.all_changes(before.loans, (_, old_loan, new_loan) => {
       old_loan is not none or (new_loan is some(loan) and row_rules.has_full_reach(before, loan))

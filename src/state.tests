@@ -39,6 +39,23 @@ test "only a supervisor can set someone else's name" {
   expect broken_rule("bo", db => db.names.put("ann", "Ann")) is not none
 }
 
+// José has a name already, and Bo takes this one.
+fn rule_against_name(name: UserName) -> Text? {
+  var before = State {}
+  before.names.put("jose", "José Ruiz")
+  broken_rule_in(before, "bo", db => db.names.put("bo", name))
+}
+
+test "a new name can be seen, and is nobody else's" {
+  for name in ["José Ruiz", " JOSÉ\u{a0} ruiz", "Jose\u{301} Ruiz", "José\u{ad} Ruiz", "\u{ad}"] {
+    expect rule_against_name(name) == "a new name can be seen, and is nobody else's"
+  }
+
+  for name in ["José A. Ruiz", "Bo O’Neil-Smith, Jr. ", "山田\u{3000}太郎", "علی\u{200c}رضا"] {
+    expect rule_against_name(name) is none
+  }
+}
+
 test "a borrowed signal is never borrowed or held by anyone else" {
   rule = "a borrowed signal is never borrowed or held by anyone else"
   expect rule_against("bo", sample_loan(2, "bo", 204, 12, 14)) is none
