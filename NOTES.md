@@ -23,6 +23,7 @@ An **engineer** reads every sheet and every permit, borrows signals, and cancels
 10. A kept trial revises every sheet that it borrowed, and a group's signals always share one cycle length.
 11. A disabled account can't sign in, or read or change anything, even its own loans.
 12. My trial only waits for an overdue loan that really has its signals, and never starts after its last day.
+13. Nobody takes a name that someone else has, even a disabled person, or one with invisible characters. Case and spacing don't make a name different.
 
 ## Other rules
 - A day is a day in the city, which keeps US Central time. A loan includes its first and last days.

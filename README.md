@@ -15,12 +15,12 @@ NOTES.md has the rules and the open questions. The city's time zone is in src/ci
 - **While my trial is running or overdue, nobody else changes the sheet of a signal that it borrows or holds** (rule 7). A supervisor can still end that very trial by returning it as kept. Against colleagues this follows from the bookings, and a supervisor who keeps another of my trials is checked on every call.
 - No two open loans are booked so that one person borrows a signal on a day when another borrows or holds it.
 - A new loan has all the signals that its trial reaches. That's its group, or else its signal and those one block along either street.
-- Nobody books in another's name, or from a day before today. Working out the city's date is only tested.
+- Nobody books for another's account, or from a day before today. Working out the city's date is only tested.
 - A loan is never booked or extended past 28 days, or to end before today, and starts at most 365 days ahead. An overdue one can still stay out for longer.
 - A new permit is dated today. Its trial differs from the sheet, and has the same phases.
 - Only its borrower or a supervisor changes a loan.
 - A permit is never removed. It can only be extended or ended, and never changes after that.
-- An ending names the person who made it, that day, and the signal's sheet from just before.
+- An ending records the account that made it, that day, and the signal's sheet from just before.
 - A loan is only returned while it's running or overdue, and can't be canceled then, except on its first day.
 - A sheet changes only as a loan that borrowed it says, and only when that loan has started, isn't waiting, and is returned as kept. Such a return revises every sheet that the loan borrowed.
 - A group's signals always share one cycle length, from the sample city on, and an open cycle trial always has the whole group.
@@ -37,6 +37,7 @@ These are proved of the functions that decide them:
 
 These are checked before each save, but aren't proved:
 - Only a supervisor can set someone else's name.
+- A new name can be seen, and is nobody else's.
 - No trial starts after its last day.
 
 ## What's only tested

@@ -1,4 +1,5 @@
 // Scenes get their users from `joined`, `signed_in` and `join_by_form`, and from people.tests.
+import tasks
 import test_tabs { BrowserTab, open_tab }
 import server/scenarios {
   Checkpoint, Reply, TestClient, anonymous, as_user, becomes_true, checkpoint, last_as_reply,
@@ -85,6 +86,10 @@ test "someone changes the name that their colleagues see" with scenarios, test_t
   play(() => {
     supervisor = signed_in("admin")
     tab = supervisor.open_tab("/account")
+    _ = joined("ann")
+    tab.type("Name on your permits", "Ann")
+    tab.click("Save name")
+    expect tab.is_visible("Someone else has that name. Add an initial to tell them apart.")
     tab.type("Name on your permits", "Dana Ortiz")
     tab.click("Save name")
     expect supervisor.send(Server.account.my_name()) == "Dana Ortiz"
@@ -112,5 +117,19 @@ test "nobody takes a colleague's name, or is invited under it" with scenarios {
 test "a name has to show" with scenarios {
   play(() => {
     expect rename_as(joined("bo"), each("\u{ad}", "\u{3164}")) fails e and e.kind is :invalid
+  })
+}
+
+test "of two people who ask for one name together, exactly one gets it" with scenarios {
+  play(() => {
+    names: [UserName] = ["ann", "bo"]
+    users = names.map(name => joined(name))
+    simulate(only: [], () => {
+      statuses = tasks.map_index(2, i => {
+        users[i].post_call(Server.account.rename(Edit.of(names[i], "Dana"))).status()
+      })
+
+      expect statuses.sorted() == [200, 400]
+    })
   })
 }

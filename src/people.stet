@@ -9,6 +9,7 @@ import server/password_reset
 import ./account
 import ./account { UserName }
 import ./account_mail
+import ./naming
 import ./roles
 import ./roles { Role }
 import ./state { database, State }
@@ -21,7 +22,10 @@ pub fn add_first_supervisor() {
     "ADMIN_PASSWORD",
     database,
     Role.supervisor.rank(),
-    (draft, admin) => { draft.state.names.insert(admin.id, "Supervisor") },
+    (draft, admin) => {
+      name = naming.unused_supervisor_name(draft.state, admin.id)
+      naming.set_name(edit draft.state, admin.id, name)
+    },
   )
 }
 
@@ -61,7 +65,7 @@ Invitation is backend.Change {
   fn save(self, staff: Staff, edit db: State, edit tx: Tx) {
     member = password_reset.invite(edit tx, @email, members.as_staff(staff), database)
     members.set_role(edit tx, member.id, @role.rank(), members.as_staff(staff), database)
-    db.names.put(member.id, @name)
+    naming.set_name(edit db, member.id, @name)
   }
 }
 

@@ -1,5 +1,5 @@
 import test_tabs { open_tab }
-import server/scenarios { TestClient, anonymous, checkpoint }
+import server/scenarios { TestClient, anonymous, checkpoint, kill, start }
 import ./account { mailed_code, signed_in }
 import ./main { play }
 import ./people
@@ -54,5 +54,14 @@ test "a supervisor can disable another, even the first, but not themselves" with
     ann.send(Server.people.set_disabled(id_of(ann, "admin"), true))
     expect first.send(Server.people.list()) fails e and e.kind is :signed_out
     expect ann.send(Server.people.set_disabled(ann_id, true)) fails e and e.kind is :forbidden
+  })
+}
+
+test "a new ADMIN_EMAIL adds a supervisor, under a name of their own" with scenarios {
+  play(() => {
+    kill()
+    start(["ADMIN_EMAIL=next@example.com"])
+    expect signed_in("next").send(Server.people.list()).map(it => it.name)
+      == ["Supervisor", "Supervisor 2"]
   })
 }
