@@ -68,18 +68,14 @@ test "a link that was mailed before an account was disabled doesn't let it back 
   })
 }
 
-test "an invitation that a disabled supervisor sent is still listed, and can be withdrawn" {
+test "a disabled supervisor can't get back in by an invitation that they sent" {
   play_in_city(() => {
     (ann, ann_id) = invited("ann", :supervisor)
     since = checkpoint()
     ann.send(Server.people.invite("Spare", "spare@example.com", :supervisor))
     code = mailed_code("spare", since)
-    supervisor = signed_in("admin")
-    supervisor.send(Server.people.set_disabled(ann_id, true))
+    signed_in("admin").send(Server.people.set_disabled(ann_id, true))
 
-    pending = supervisor.send(Server.people.list()).filter(it => it.is_invited)
-    expect pending.map(it => it.email) == ["spare@example.com"]
-    supervisor.send(Server.people.withdraw(pending[0].id))
     expect anonymous().send(Server.reset.set_password(code, "a-password")) fails _
     expect not can_sign_in("spare")
   })

@@ -65,3 +65,18 @@ test "a new ADMIN_EMAIL adds a supervisor, under a name of their own" with scena
       == ["Supervisor", "Supervisor 2"]
   })
 }
+
+test "an invitation is listed, and another supervisor can withdraw it" with scenarios {
+  play(() => {
+    ((ann, _), supervisor) = (invited("ann", :supervisor), signed_in("admin"))
+    since = checkpoint()
+    ann.send(Server.people.invite("Spare", "spare@example.com", :supervisor))
+    code = mailed_code("spare", since)
+
+    pending = supervisor.send(Server.people.list()).filter(it => it.is_invited)
+    expect pending.map(it => it.email) == ["spare@example.com"]
+    supervisor.send(Server.people.withdraw(pending[0].id))
+    expect anonymous().send(Server.reset.set_password(code, "a-password")) fails _
+    expect anonymous().send(Server.account.sign_in("spare@example.com", "a-password")) fails _
+  })
+}
