@@ -1,0 +1,63 @@
+// Ann sends invitations while the first supervisor takes her role away, and gives it back.
+import server/scenarios { anonymous, checkpoint }
+import ./account { mailed_code, signed_in }
+import ./main { play }
+import ./people { invited }
+import ./reset
+
+type Sender = ann | admin
+type Guest = bo | cy
+type Step = invite(Sender, Guest) | accept(Guest) | disable | enable | demote | promote
+type Steps = List<Step> where it.size <= 12
+
+// The newest link that a guest was mailed.
+data Link { code: Text, sender: Sender, should_work: Bool = true }
+
+test "an invitation works just while its sender stays a supervisor" (steps: Steps) with scenarios {
+  set_time_limit(2m)
+  play(() => take_steps([:invite(:ann, :bo)] + steps))
+}
+
+test "an invitation outlasts its sender once it's accepted, or another has sent it" with scenarios {
+  next: Step = each(:accept(:bo), :invite(:admin, :bo))
+  removal: Step = each(:disable, :demote)
+  play(() => take_steps([:invite(:ann, :bo), :invite(:ann, :cy), next, removal, :enable, :promote]))
+}
+
+fn take_steps(steps: [Step]) {
+  ((_, ann_id), admin) = (invited("ann", :supervisor), signed_in("admin"))
+  var is_disabled = false, is_demoted = false
+  var links = Map<Guest, Link>(), accepted = Set<Guest>()
+  for step in steps + [:accept(:bo), :accept(:cy)] {
+    match step {
+      :invite(sender, guest) => {
+        if accepted.has(guest) or (sender is :ann and (is_disabled or is_demoted)) { continue }
+        (client, since) = (signed_in(sender.name), checkpoint())
+        client.send(Server.people.invite(guest.name, "{guest.name}@example.com", :engineer))
+        links[guest] = Link { code: mailed_code(guest.name, since), sender }
+      }
+      :accept(guest) => {
+        link = links.swap_remove(guest) else continue
+        reply = anonymous().post_call(Server.reset.set_password(link.code, "a-password"))
+        expect reply.status() == if link.should_work { 200 } else { 400 }
+        if link.should_work { _ = accepted.add(guest) }
+      }
+      :disable | :enable => {
+        is_disabled = step is :disable
+        admin.send(Server.people.set_disabled(ann_id, is_disabled))
+      }
+      :demote | :promote => {
+        is_demoted = step is :demote
+        admin.send(Server.people.set_role(ann_id, if is_demoted { :engineer } else { :supervisor }))
+      }
+    }
+
+    for _, edit link in links {
+      if link.sender is :ann and (is_disabled or is_demoted) { link.should_work = false }
+    }
+  }
+
+  for guest in accepted {
+    expect signed_in(guest.name).send(Server.account.my_name()) == guest.name
+  }
+}
