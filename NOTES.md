@@ -6,7 +6,6 @@
 - **What happens when a loan isn't returned on time?** Its trial timing may still be on the street, so it keeps its signals. A later loan that needs them waits, and its own dates don't move. If they all pass meanwhile, it has lapsed: it has no signals and holds nobody up, and can only be extended or canceled.
 - **May someone's own loans overlap?** The brief only keeps out "anyone else". So you may borrow a signal that you hold, but not one that you've already borrowed for those days.
 - **Does "everyone can read the sheets" include the public?** We took it to mean all staff. Accounts are by invitation, since anyone who has one can tie up signals.
-- **Should disabling a supervisor withdraw the invitations that they sent?** It doesn't, since those are other people's accounts. But one could be to a second address of their own, so look over People when you disable someone.
 
 ## Rules that always hold
 An **engineer** reads every sheet and every permit, borrows signals, and cancels or returns their own loans. A **supervisor** can also do that to anyone's loan, loads the catalog, and invites and disables people. A **visitor** sees only the sign-in form.
@@ -21,7 +20,7 @@ An **engineer** reads every sheet and every permit, borrows signals, and cancels
 8. Only a supervisor sees people's email addresses.
 9. A loan's ending names whoever really ended it, on that day, with the sheet as it stood. A running trial isn't canceled after its first day, and no trial is returned before it has begun.
 10. A kept trial revises every sheet that it borrowed, and a group's signals always share one cycle length.
-11. A disabled account can't sign in, or read or change anything, even its own loans.
+11. A disabled account can't sign in, or read or change anything, even its own loans. Disabling or demoting a supervisor withdraws their pending invitations.
 12. My trial only waits for an overdue loan that really has its signals, and never starts after its last day.
 13. Nobody takes a name that someone else has, even a disabled person, or one with invisible characters. Case and spacing don't make a name different.
 

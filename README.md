@@ -44,7 +44,7 @@ These are checked before each save, but aren't proved:
 Everything else, by `stet test --scripts`, which needs Node 22.15 or later, Python 3 and Chromium. That includes:
 - That a whole request, extension, cancellation or return is accepted when it should be, and saved as it was asked. src/ledger.tests has engineers and a supervisor take generated steps, and compares the server with a paper ledger: its refusals, stages, sheets and sign-offs, whom a clash names, and the first clear dates.
 - Requests that arrive together, lost replies, crashes, restarts, and screens that are out of date. Each simulated race tries only about a dozen orders.
-- That visitors and disabled accounts are refused by every query and mutation, apart from those for joining, signing in and choosing a password. A disabled account can't get back in by its password, an old session or an old link.
+- That visitors and disabled accounts are refused by every query and mutation, apart from those for joining, signing in and choosing a password. A disabled account can't get back in by its password, an old session, an old link or a pending invitation that it sent.
 - That only supervisors see email addresses. No table is private, since all staff may read every sheet and permit.
 - What the screens show (src/screens/).
 

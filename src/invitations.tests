@@ -1,4 +1,5 @@
 // Ann sends invitations while the first supervisor takes her role away, and gives it back.
+import tasks
 import server/scenarios { anonymous, checkpoint }
 import ./account { mailed_code, signed_in }
 import ./main { play }
@@ -60,4 +61,20 @@ fn take_steps(steps: [Step]) {
   for guest in accepted {
     expect signed_in(guest.name).send(Server.account.my_name()) == guest.name
   }
+}
+
+test "an invitation that's sent as its sender is disabled doesn't slip through" with scenarios {
+  play(() => {
+    ((ann, ann_id), admin) = (invited("ann", :supervisor), signed_in("admin"))
+    inviting = Server.people.invite("Spare", "spare@example.com", :supervisor)
+    simulate(only: [], () => {
+      statuses = tasks.map_index(2, i => {
+        if i == 0 { return ann.post_call(inviting).status() }
+        admin.post_call(Server.people.set_disabled(ann_id, true)).status()
+      })
+
+      expect (statuses[0], statuses[1]) is (200 | 401, 200)
+      expect admin.send(Server.people.list()).map(it => it.name) == ["Supervisor", "ann"]
+    })
+  })
 }

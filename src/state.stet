@@ -46,6 +46,9 @@ pub type State {
   pub names: store.Table<Text, UserName> = store.Table(),
   pub signals: store.Table<Int, Signal> = store.Table(),                           // by number
   pub loans: store.Table<Int, Loan, store.InMemory, LoanIndexes> = store.Table(),  // by number
+
+  // Who sent each person's latest invitation. Both are user ids.
+  pub inviters: store.Table<Text, Text> = store.Table(),
 }
 
 pub State is store.Tables
@@ -99,7 +102,7 @@ pub State is saved_state.Stored {
   // This runs after every change, and nothing is saved if a rule is broken. Each `proved require`
   // also shows that no mutation can break it.
   fn rules(before: State, after: State, edit tx: saved_state.Tx) {
-    State { names, signals, loans } = after
+    State { names, signals, loans, inviters } = after
     is_supervisor = roles.is_supervisor(tx.role)
     today = city_clock.day_at(tx.now)
 
@@ -112,6 +115,12 @@ pub State is saved_state.Stored {
     })
 
     tx.guard_rule("a new name can be seen, and is nobody else's", is_distinct)
+
+    is_own_invitation = inviters.all_changes(before.inviters, (_, _, inviter) => {
+      is_supervisor and (inviter is none or inviter == tx.user_id)
+    })
+
+    tx.guard_rule("an invitation names the supervisor who sent it", is_own_invitation)
 
     is_whole = loans.all_changes(before.loans, (_, old_loan, new_loan) => {
       old_loan is not none or (new_loan is some(loan) and row_rules.has_full_reach(before, loan))

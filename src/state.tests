@@ -56,6 +56,12 @@ test "a new name can be seen, and is nobody else's" {
   }
 }
 
+test "an invitation names the supervisor who sent it" {
+  rule = "an invitation names the supervisor who sent it"
+  expect broken_rule("sue", db => db.inviters.put("bo", "sue")) is none
+  expect broken_rule(each("sue", "ann"), db => db.inviters.put("bo", "ann")) == rule
+}
+
 test "a borrowed signal is never borrowed or held by anyone else" {
   rule = "a borrowed signal is never borrowed or held by anyone else"
   expect rule_against("bo", sample_loan(2, "bo", 204, 12, 14)) is none

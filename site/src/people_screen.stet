@@ -11,6 +11,7 @@ view PeopleScreen() at "/people" in Shell {
   <ul class="list">
     for person in @everyone { <PersonRow person={person}/> }
   </ul>
+  <p class="muted">"Demoting or disabling a supervisor withdraws their pending invitations."</p>
   <h2>"Invite someone"</h2>
   <form
     class="card short-form"
