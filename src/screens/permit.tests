@@ -144,3 +144,14 @@ test "a lapsed loan says so, and takes up nothing on the desk or the schedule" {
     expect tab.texts(css("#line-302 .bar")) == ["ann", "cy"]
   })
 }
+
+test "findings aren't lost by closing the dialog to look at the permit" {
+  play_busy_week(staff => {
+    tab = staff.ann.open_tab("/permits/1")
+    tab.click("Return the loan")
+    tab.type("Findings (optional)", "Saved 14 seconds")
+    tab.press("escape")
+    tab.click("Return the loan")
+    expect tab.value("Findings (optional)") == "Saved 14 seconds"
+  })
+}
