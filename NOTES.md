@@ -36,4 +36,5 @@ An **engineer** reads every sheet and every permit, borrows signals, and cancels
 - Its borrower or a supervisor can extend an open loan to today or later, as long as no other loan is booked in the way. A lapsed loan's days still count for that, until it's canceled.
 - Green seconds are rounded down, and the main street gets what's left. An offset is a share of the cycle, so it grows with it.
 - A sheet lists its ten newest returned trials, and the register has the rest.
+- Findings that haven't been sent are kept on the device, and offered again on that permit.
 - Disabling someone leaves their loans open, for a supervisor to end.

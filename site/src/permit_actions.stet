@@ -1,5 +1,7 @@
 // What a borrower or a supervisor can do with an open permit.
 import calls
+import drafts
+import editing { Draft }
 import time { Date }
 import widgets/dialog
 import widgets/toasts
@@ -49,10 +51,8 @@ pub view PermitActions(permit: Permit) {
     <ReturnDialog
       loan={@loan}
       on.close={@asking = none}
-      on.report={
-        await Server.counter.give_back(@decision.seen, value.is_kept, value.findings)
-        finish("The loan has been returned.")
-      }
+      on.report={await Server.counter.give_back(@decision.seen, value.is_kept, value.findings)}
+      on.saved={finish("The loan has been returned.")}
     />
   } else if @asking is some(:until_when) {
     <ExtendDialog
@@ -66,9 +66,21 @@ pub view PermitActions(permit: Permit) {
   }
 }
 
-view ReturnDialog(loan: Entry, on.report: Report, on.close) {
+view ReturnDialog(loan: Entry, on.report: Report, on.saved, on.close) {
+  var draft = Draft<Findings>.blank()
+
+  fn report(is_kept: Bool, findings: Findings) { await on.report(Report { is_kept, findings }) }
+
   <dialog.Dialog aria-label="Return permit {loan.number}" on.close={on.close()}>
-    <form on.submit={await on.report(form)}>
+    <form
+      edits={edit @draft}
+      key={loan.number}
+      on.submit={
+        await report(form)
+        form.reset()
+        await on.saved()
+      }
+    >
       <h2>"Return permit {loan.number}"</h2>
       <fieldset name="is_kept">
         <legend>"Was the trial timing kept?"</legend>
@@ -81,7 +93,8 @@ view ReturnDialog(loan: Entry, on.report: Report, on.close) {
           "Not kept. The old timing has been restored."
         </label>
       </fieldset>
-      <label>"Findings (optional)" <textarea name="findings"></textarea></label>
+      <label>"Findings (optional)" <textarea value={edit @draft}></textarea></label>
+      <drafts.Autosave name="findings"/>
       <footer>
         <button type="button" on.click={on.close()}>"Close"</button>
         <button class="primary">"Record the return"</button>
