@@ -18,7 +18,7 @@ NOTES.md has the rules and the open questions. The city's time zone is in src/ci
 - Nobody books for another's account, or from a day before today. Working out the city's date is only tested.
 - A loan is never booked or extended past 28 days, or to end before today, and starts at most 365 days ahead. An overdue one can still stay out for longer.
 - A new permit is dated today. Its trial differs from the sheet, and has the same phases.
-- Only its borrower or a supervisor changes a loan.
+- Only its borrower or a supervisor changes a loan, and only a supervisor sets someone else's name.
 - A permit is never removed. It can only be extended or ended, and never changes after that.
 - An ending records the account that made it, that day, and the signal's sheet from just before.
 - A loan is only returned while it's running or overdue, and can't be canceled then, except on its first day.
@@ -31,14 +31,15 @@ These are proved of the functions that decide them:
 - Bookings that only share holds don't clash.
 - A request's dates are only refused if they're outside the limits, or if an open loan is in the way.
 - Two loans that were booked without a clash never have conflicting signals out at once, however late one comes back.
-- An open loan is running on each of its days, unless an overdue loan that it conflicts with is out.
-- The first clear dates are as long as those asked for, are clear of the bookings that the search is given, and are the earliest in its range. Giving it the right bookings and range is only tested.
+- An open loan is running on each of its days, unless an overdue loan that it conflicts with is out. It only lapses if such a loan isn't back by its last day, and otherwise stays out until it's returned.
+- A request for today is refused while a loan that it conflicts with is out, however late that one is.
+- The first clear dates are as long as those asked for, start within 365 days, and have no open loan in their way. No earlier ones are passed over, from the requested day on.
 - A timing's phases add up to its cycle, and each has at least six seconds of green.
 
 These are checked before each save, but aren't proved:
-- Only a supervisor can set someone else's name.
 - A new name can be seen, and is nobody else's.
-- No trial starts after its last day.
+- No change starts a trial after its last day.
+- An invitation's sender on file is the supervisor who saved it.
 
 ## What's only tested
 Everything else, by `stet test --scripts`, which needs Node 22.15 or later, Python 3 and Chromium. That includes:

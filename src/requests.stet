@@ -68,6 +68,21 @@ fn booking_for(db: State, user: User, signal: Int, kind: ChangeKind, dates: Date
 }
 
 fn availability_of(db: State, wanted: Booking, today: Date) -> Availability {
+  // The dates that are offered aren't too far ahead, and no loan is in their way.
+  claim if result.first_clear is some(dates) {
+    dates.day_count() == wanted.dates.day_count()
+      and days_from(today, dates.first) <= 365
+      and is_free(db, Booking { ..wanted, dates }, today)
+  }
+
+  // No earlier ones that could be booked are passed over.
+  claim every delay in 0..=(365 - days_from(today, wanted.dates.first)) {
+    if wanted.dates.later_by(delay) is some(dates)
+        and is_free(db, Booking { ..wanted, dates }, today) {
+      result.first_clear is some(found) and found.first <= dates.first
+    }
+  }
+
   (open_loans, out) = (db.open_loans(), db.loans_out(today))
   in_the_way = open_loans.filter(loan => loan.is_in_way_of(wanted, out, today))
   overdue =
@@ -79,6 +94,10 @@ fn availability_of(db: State, wanted: Booking, today: Date) -> Availability {
     first_clear: wanted.first_clear_dates(taken, max_delay),
     overdue: clashes.describe(db, overdue, wanted, today),
   }
+}
+
+spec fn is_free(db: State, wanted: Booking, today: Date) -> Bool {
+  every loan in db.open_loans() { not loan.is_in_way_of(wanted, db.loans_out(today), today) }
 }
 
 fn explain(found: Availability) -> Text {
@@ -99,7 +118,12 @@ fn check_clear(db: State, wanted: Booking, today: Date) {
     }
   }
 
-  // A server that refused everything would keep that too.
+  // Nobody is told that they have a signal today while a late trial is still running there.
+  claim if succeeds and wanted.dates.first == today {
+    every loan in db.loans_out(today) { not wanted.competes_with(loan.booking) }
+  }
+
+  // A server that refused everything would keep those too.
   claim if fails {
     any number: Int {
       db.loans.row(number) is some(loan)

@@ -78,8 +78,33 @@ pub fn State.loans_out(self, today: Date) -> List<Loan> {
     }
   }
 
-  late_returns = @loans.all_with_key(it => it.came_back_late, true).values()
-  loans.out_on(today, @open_loans(), late_returns)
+  // A loan only lapses if another had its signals until after its last day.
+  claim every loan in @open_loans() {
+    if loan.booking.dates.last < today and not result.has(loan) {
+      any number: Int {
+        @loans.row(number) is some(other)
+          and loan.is_behind(other)
+          and (result.has(other)
+            or (other.ending is some(ending)
+              and ending.outcome != :canceled
+              and loan.booking.dates.last < ending.day))
+      }
+    }
+  }
+
+  loans.out_on(today, @open_loans(), @late_returns())
+}
+
+fn State.late_returns(self) -> List<Loan> {
+  claim every number: Int {
+    if @loans.row(number) is some(loan) and loan.came_back_late() { result.has(loan) }
+  }
+
+  claim every loan in result {
+    loan.came_back_late() and any number: Int { @loans.row(number) == loan }
+  }
+
+  @loans.all_with_key(it => it.came_back_late, true).values()
 }
 
 pub const database = saved_state.Database<State>.new()
@@ -107,7 +132,9 @@ pub State is saved_state.Stored {
     today = city_clock.day_at(tx.now)
 
     only_own_name = names.all_changes(before.names, (member_id, _, _) => member_id == tx.user_id)
-    tx.guard_rule("only a supervisor can set someone else's name", only_own_name or is_supervisor)
+    kept_own_name =
+      tx.keeps_rule("only a supervisor can set someone else's name", only_own_name or is_supervisor)
+    proved require kept_own_name
 
     is_distinct = names.all_changes(before.names, (member_id, _, new_name) => {
       name = new_name else return true
