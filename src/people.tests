@@ -1,3 +1,4 @@
+import tasks
 import test_tabs { open_tab }
 import server/scenarios { TestClient, anonymous, checkpoint, kill, start }
 import ./account { mailed_code, signed_in }
@@ -78,5 +79,22 @@ test "an invitation is listed, and another supervisor can withdraw it" with scen
     supervisor.send(Server.people.withdraw(pending[0].id))
     expect anonymous().send(Server.reset.set_password(code, "a-password")) fails _
     expect anonymous().send(Server.account.sign_in("spare@example.com", "a-password")) fails _
+  })
+}
+
+test "of two supervisors who remove each other together, one is left" with scenarios {
+  play(() => {
+    ((ann, ann_id), (bo, bo_id)) = (invited("ann", :supervisor), invited("bo", :supervisor))
+    simulate(only: [], () => {
+      statuses = tasks.map_index(2, i => {
+        if i == 0 {
+          return ann.post_call(Server.people.set_role(bo_id, :engineer)).status()
+        }
+
+        bo.post_call(Server.people.set_disabled(ann_id, true)).status()
+      })
+
+      expect statuses.count(status => status == 200) == 1
+    })
   })
 }
