@@ -295,3 +295,20 @@ test "nobody else changes a sheet that a running trial borrows or holds" {
   // This could only happen if two loans that clash had been saved.
   expect rule_against_keeping("bo", sample_loan(2, "bo", 201, 8, 12), running) == rule
 }
+
+// A new release checks every loan like this before it serves anyone. The time limit is the test.
+test "a fully booked year is checked in good time" {
+  set_time_limit(15s)
+  rule = broken_rule_in(city_with([]), "ann", db => {
+    for signal in sample_city.signals() {
+      shares = signal.timing.shares
+      change = Change.shares(Shares { ..shares, main: shares.cross, cross: shares.main })
+      for day in 10..=375 {
+        number = db.loans.size() + 1
+        db.loans.put(number, Loan { ..sample_loan(number, "ann", signal.number, day, day), change })
+      }
+    }
+  })
+
+  expect rule is none
+}
