@@ -278,9 +278,11 @@ pub State is saved_state.Stored {
     kept_numbers = checks.keeps_rule("each permit has a number of its own", is_numbered)
     proved require kept_numbers
 
+    // At a start every loan counts as changed, so these are only read once.
+    open_loans = after.open_loans()
     has_no_clash = after.loans.all_changes(before.loans, (_, _, new_loan) => {
       loan = new_loan else return true
-      not loan.is_open() or row_rules.is_clear(after, loan)
+      not loan.is_open() or row_rules.is_clear(open_loans, loan)
     })
 
     kept_apart =

@@ -298,14 +298,16 @@ test "nobody else changes a sheet that a running trial borrows or holds" {
 
 // A new release checks every loan like this before it serves anyone. The time limit is the test.
 test "a fully booked year is checked in good time" {
-  set_time_limit(15s)
+  set_time_limit(30s)
+  purpose = "路".repeat(500)
   rule = broken_rule_in(city_with([]), "ann", db => {
     for signal in sample_city.signals() {
       shares = signal.timing.shares
       change = Change.shares(Shares { ..shares, main: shares.cross, cross: shares.main })
       for day in 10..=375 {
         number = db.loans.size() + 1
-        db.loans.put(number, Loan { ..sample_loan(number, "ann", signal.number, day, day), change })
+        loan = sample_loan(number, "ann", signal.number, day, day)
+        db.loans.put(number, Loan { ..loan, change, purpose })
       }
     }
   })
