@@ -49,7 +49,7 @@ fn check_clear(db: State, loan: Loan, today: Date) {
   in_the_way = db.open_loans()
     .filter(other => other.number != loan.number and loan.booking.clashes_with(other.booking))
   if in_the_way.is_empty() { return }
-  found = clashes.describe(db, in_the_way, loan.booking, today)
+  found = clashes.describe(db, in_the_way, loan.booking, db.loans_out(today), today)
   fail calls.invalid("The loan wasn't extended. {clashes.in_words(found)}")
 }
 

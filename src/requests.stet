@@ -90,9 +90,9 @@ fn availability_of(db: State, wanted: Booking, today: Date) -> Availability {
   taken = open_loans.map(loan => loan.booking_as_of(out, today))
   max_delay = max_days_ahead - days_from(today, wanted.dates.first)
   Availability {
-    clashes: clashes.describe(db, in_the_way, wanted, today),
+    clashes: clashes.describe(db, in_the_way, wanted, out, today),
     first_clear: wanted.first_clear_dates(taken, max_delay),
-    overdue: clashes.describe(db, overdue, wanted, today),
+    overdue: clashes.describe(db, overdue, wanted, out, today),
   }
 }
 
