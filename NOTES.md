@@ -1,9 +1,13 @@
 # Notes
 
 ## Open questions
-- **May a supervisor keep one of my trials, while another of mine is running and holds its signal?** Rule 4 lets them return it, but that would change a sheet under my other trial, against rule 7. We put rule 7 first, so they're refused until the other has ended. They can still return it as not kept. If I've left with two such trials, they can only keep one, and have to borrow the other's signal to file its timing.
-- **Should a cycle trial also hold the signals next to its group?** The brief only says that it borrows the group, so it holds nothing.
+- **May a supervisor keep one of my trials, while another of mine is running and holds its signal?** Rule 4 lets them return it, but that would change a sheet under my other trial, against rule 7. We put rule 7 first, so they're refused until the other has ended. They can still return it as not kept, though that's the answer that changes the street under my other trial. If I've left with two such trials, they can only keep one, and have to borrow the other's signal to file its timing. The alternative is to let them keep it, with a warning.
+- **Should a cycle trial also hold the signals next to its group?** The brief only says that it borrows the group, so it holds nothing. A colleague can't try green shares next to it, but can change the next group's cycle in mid-trial. Holding would stop that, and allow only two cycle trials at once.
 - **What happens when a loan isn't returned on time?** Its trial timing may still be on the street, so it keeps its signals. A later loan that needs them waits, and its own dates don't move. If they all pass meanwhile, it has lapsed: it has no signals and holds nobody up, and can only be extended or canceled.
+- **Should a borrower have to say that their trial has begun?** It counts as running once its day has come and its signals are free. So someone who was away, or got their signals late, can't cancel after the first day, and has to return a trial that they never ran.
+- **What if someone else keeps a trial before mine starts?** Mine stands, and is compared with the new sheet, even if that's now the same timing. I'm not told.
+- **Should a permit keep the name that it was signed with?** It shows each person's current name. So a rename shows on old permits too, and frees the old name for someone else. Letters that only look alike, such as a Latin and a Cyrillic a, make different names.
+- **Should there be a limit on one person's loans?** There's none, so an engineer can book the whole city for a year. A script can also book and cancel about 50,000 permits before the server refuses it. Those stay for good, and the Permits screen loads them all, which is then 16 MB.
 - **May someone's own loans overlap?** The brief only keeps out "anyone else". So you may borrow a signal that you hold, but not one that you've already borrowed for those days.
 - **Does "everyone can read the sheets" include the public?** We took it to mean all staff. Accounts are by invitation, since anyone who has one can tie up signals.
 
@@ -29,7 +33,7 @@ An **engineer** reads every sheet and every permit, borrows signals, and cancels
 - A loan lasts at most 28 days, and starts at most 365 days from today.
 - A signal's neighbors are the signals one block away along either of its streets.
 - A cycle lasts 60 to 150 seconds. Green shares are whole percentages of the green time, at least 15 each, and add up to 100.
-- A trial has to differ from the current sheet, and can't add or remove a phase.
+- When it's booked, a trial has to differ from the current sheet, and can't add or remove a phase.
 - The first clear dates are the earliest of the same length, from the requested first day on.
 - An overdue loan is in the way of requests for today, but not of those for later days.
 - A loan can be canceled until its first day is over, and for as long as it's waiting or lapsed. It can be returned once it's running. Either frees its signals at once.
@@ -37,4 +41,4 @@ An **engineer** reads every sheet and every permit, borrows signals, and cancels
 - Green seconds are rounded down, and the main street gets what's left. An offset is a share of the cycle, so it grows with it.
 - A sheet lists its ten newest returned trials, and the register has the rest.
 - Findings that haven't been sent are kept on the device, and offered again on that permit.
-- Disabling someone leaves their loans open, for a supervisor to end.
+- Disabling someone leaves their loans open, for a supervisor to end. Accounts whose invitations from them were already accepted stay too.

@@ -47,7 +47,7 @@ Everything else, by `stet test --scripts`, which needs Node 22.15 or later, Pyth
 - Requests that arrive together, lost replies, crashes, restarts, and screens that are out of date. Each simulated race tries only about a dozen orders.
 - That visitors and disabled accounts are refused by every query and mutation, apart from those for joining, signing in and choosing a password. A disabled account can't get back in by its password, an old session, an old link or a pending invitation that it sent.
 - That only supervisors see email addresses. No table is private, since all staff may read every sheet and permit.
-- What the screens show (src/screens/).
+- What the screens show, and that a purpose or findings outlast a closed dialog, Back and a reload (src/screens/).
 
 ## Where things are
 - share/ has what the server and the page both use: timings, dates and a trial's reach.
