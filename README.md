@@ -31,7 +31,7 @@ These are proved of the functions that decide them:
 - Bookings that only share holds don't clash.
 - A request's dates are only refused if they're outside the limits, or if an open loan is in the way.
 - Two loans that were booked without a clash never have conflicting signals out at once, however late one comes back.
-- An open loan is running on each of its days, unless an overdue loan that it conflicts with is out. It only lapses if such a loan isn't back by its last day, and otherwise stays out until it's returned.
+- An open loan is running on each of its days, unless an overdue loan that it conflicts with is out. It only lapses if such a loan isn't back by the last of them, and otherwise stays out until it's returned.
 - A request for today is refused while a loan that it conflicts with is out, however late that one is.
 - The first clear dates are as long as those asked for, start within 365 days, and have no open loan in their way. No earlier ones are passed over, from the requested day on.
 - A timing's phases add up to its cycle, and each has at least six seconds of green.
