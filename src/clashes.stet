@@ -16,7 +16,13 @@ pub data Clash {
 }
 
 // The earliest comes first.
-pub fn describe(db: State, in_the_way: [Loan], wanted: Booking, out: [Loan], today: Date) -> List<Clash> {
+pub fn describe(
+  db: State,
+  in_the_way: [Loan],
+  wanted: Booking,
+  out: [Loan],
+  today: Date,
+) -> List<Clash> {
   in_the_way.sorted_by(loan => loan.booking.dates.first).map(loan => Clash {
     permit: loan.number,
     borrower: account.name_of(db, loan.booking.borrower_id),

@@ -22,7 +22,9 @@ pub fn fits_sheet(db: State, loan: Loan) -> Bool {
 }
 
 pub fn is_clear(open_loans: [Loan], loan: Loan) -> Bool {
-  open_loans.all(other => other.number == loan.number or not loan.booking.clashes_with(other.booking))
+  open_loans.all(
+    other => other.number == loan.number or not loan.booking.clashes_with(other.booking)
+  )
 }
 
 // All that can happen to an open loan is that it's extended or ends.
