@@ -31,7 +31,7 @@ pub fn past_trials(db: State, _reader: User, signal: Int) -> List<Loan> {
 
 // ## Changing a loan
 
-pub type LoanAction = extend | cancel | give_back
+pub type LoanAction = extend | cancel | give_back | add_plan
 
 pub fn is_borrower(user: User, saved: Loan) -> Bool { saved.booking.borrower_id == user.id }
 
@@ -45,6 +45,8 @@ table stage_refusal(action: LoanAction, stage: Stage, is_first_day: Bool) -> Str
   _          | :kept or :restored             | _     => "This loan has already been returned."
   :cancel    | :running or :overdue           | false => "This trial is under way, so return it instead."
   :give_back | :booked or :waiting or :lapsed | _     => "This trial hasn't started, so cancel it instead."
+  :add_plan  | :booked or :waiting or :lapsed | _     => "This trial hasn't started, so its log isn't open."
+  :add_plan  | :overdue                       | _     => "This loan is overdue, so extend it first."
   _          | _                              | _     => none
 }
 

@@ -5,6 +5,8 @@ import ../share/timing { Shares }
 import ./account { joined, signed_in }
 import ./catalog { play_in_city }
 import ./counter { cancel_as, extend_as, return_as }
+import ./field_log { plan }
+import ./loans { shares }
 import ./main { play }
 import ./people { invited }
 import ./requests { borrow }
@@ -59,12 +61,14 @@ fn set_up_users(name: Str) -> Customer {
     client
   })
 
-  // Each user cancels one loan, returns another, and extends a third.
+  // Each user cancels one loan, returns another, and extends a third and writes in its log.
   (signal, with_turn) = if name == access_test.names[0] { (202, 101) } else { (402, 404) }
   _ = user.send(borrow(with_turn, 20, 21, :shares(Shares { main: 40, turn: 20, cross: 40 })))
   cancel_as(user, user.send(borrow(signal, 1, 5)))
   return_as(user, user.send(borrow(signal, 1, 5)))
-  extend_as(user, user.send(borrow(signal, 1, 5)), 6)
+  running = user.send(borrow(signal, 1, 5))
+  extend_as(user, running, 6)
+  _ = user.send(plan(running, shares(55)))
   Customer {
     people: [user],
     staff: [copy admin],  // They may see every user's data.

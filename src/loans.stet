@@ -1,5 +1,6 @@
 // A loan, from its booking to its end.
 import time { Date }
+import ../share/plans { Letter }
 import ../share/stages { Stage }
 import ../share/timing { Change, Timing }
 import ./bookings { Booking }
@@ -26,17 +27,31 @@ pub data Ending {
   sheet: Timing,  // What the trial was measured against, since the sheet itself moves on.
 }
 
+// Who wrote something in a field log, and when.
+pub data Signature { by_id: Text, day: Date }
+
+pub data Plan { change: Change, added: Signature }
+
 pub data Loan {
   number: Int,
   signal: Int,  // The one that the request was made from.
-  change: Change,
+  change: Change,  // Plan A.
   purpose: Purpose,
   booking: Booking,
   issued: Date,
   ending: Ending? = none,
+  later_plans: List<Plan> = [],  // From plan B on.
 }
 
 pub fn Loan.is_open(self) -> Bool { @ending is none }
+
+pub fn Loan.plan(self, letter: Letter) -> Plan? {
+  if letter is not :a { return @later_plans.get(Int(letter) - 1) }
+  Plan { change: @change, added: Signature { by_id: @booking.borrower_id, day: @issued } }
+}
+
+// The plan that stands for the trial in a list.
+pub fn Loan.listed_change(self) -> Change { @later_plans.last()?.change else @change }
 
 pub fn Loan.came_back_late(self) -> Bool {
   @ending is some(ending) and ending.outcome != :canceled and @booking.dates.last < ending.day

@@ -1,10 +1,12 @@
 import ../share/dates { in_march, march }
-import ../share/timing { Cycle, Shares }
+import ../share/timing { Cycle, Share, Shares }
 import ./bookings { booking }
 import ./sample_city { sample_signal }
 
 // A trial that fits any signal with no left-turn phase.
 pub const even_shares: Change = :shares(Shares { main: 50, cross: 50 })
+
+pub fn shares(main: Share) -> Change { :shares(Shares { main, cross: 100 - main }) }
 
 pub fn sample_loan(number: Int, borrower_id: Str, signal: Int, first: Int, last: Int) -> Loan {
   Loan {
@@ -24,6 +26,11 @@ pub fn cycle_loan(number: Int, borrower_id: Str, signal: Int, cycle: Cycle) -> L
     change: :cycle(cycle),
     booking: booking(borrower_id, signal, :cycle, 10, 12),
   }
+}
+
+pub fn with_plan(take loan: Loan, change: Change, by_id: Str = "ann", day: Int = 10) -> Loan {
+  loan.later_plans.push(Plan { change, added: Signature { by_id, day: march(day) } })
+  loan
 }
 
 pub fn ended(loan: Loan, outcome: Outcome, by_id: Str) -> Loan {

@@ -2,13 +2,14 @@
 import time { Date }
 import server/backend { Now, User }
 import ../share/dates { Dates }
+import ../share/plans { Letter }
 import ../share/reach { Reach }
 import ../share/stages { Stage }
 import ../share/timing { Change, Timing }
 import ./access
 import ./account
 import ./city_clock
-import ./loans { Loan }
+import ./loans { Loan, Signature }
 import ./state { State }
 
 // A loan as it's listed. `sheet` is the timing that its trial is compared with.
@@ -19,7 +20,7 @@ pub data Entry {
   borrower: Text,
   is_mine: Bool,
   sheet: Timing,
-  change: Change,
+  change: Change,  // The newest plan.
   reach: Reach,
   dates: Dates,
   stage: Stage,
@@ -27,15 +28,20 @@ pub data Entry {
 
 pub data SignOff { by: Text, day: Date, findings: Text }
 
+pub data Signed { by: Text, day: Date }
+pub data PlanLine { key letter: Letter, change: Change, added: Signed }
+
 pub data Permit {
   entry: Entry,
   purpose: Text,
   issued: Date,
   sign_off: SignOff?,
   waits_for: List<Entry>,
+  plans: List<PlanLine>,
   may_extend: Bool,
   may_cancel: Bool,
   may_return: Bool,
+  may_add_plan: Bool,
 }
 
 // `today` is the city's.
@@ -72,10 +78,22 @@ export query one(user: User, db: State, now: Now, number: Int) -> Permit {
       findings: it.findings,
     }),
     waits_for: open_entries(db, user, ahead, today),
+    plans: plan_lines(db, loan),
     may_extend: access.may(db, user, loan, :extend, today),
     may_cancel: access.may(db, user, loan, :cancel, today),
     may_return: access.may(db, user, loan, :give_back, today),
+    may_add_plan: access.may(db, user, loan, :add_plan, today) and loan.plan(:e) is none,
   }
+}
+
+fn plan_lines(db: State, loan: Loan) -> List<PlanLine> {
+  Letter.all.filter_map(letter => {
+    loan.plan(letter).map(it => PlanLine { letter, change: it.change, added: signed(db, it.added) })
+  })
+}
+
+fn signed(db: State, signature: Signature) -> Signed {
+  Signed { by: account.name_of(db, signature.by_id), day: signature.day }
 }
 
 fn open_entries(db: State, user: User, loans: [Loan], today: Date) -> List<Entry> {
@@ -99,7 +117,7 @@ fn entry_for(db: State, user: User, loan: Loan, stage: Stage) -> Entry {
     borrower: account.name_of(db, loan.booking.borrower_id),
     is_mine: access.is_borrower(user, loan),
     sheet: loan.ending?.sheet else signal.timing,
-    change: loan.change,
+    change: loan.listed_change(),
     reach: loan.booking.reach,
     dates: loan.booking.dates,
     stage,

@@ -138,7 +138,7 @@ fn check_clear(db: State, wanted: Booking, today: Date) {
   }
 }
 
-fn check_change(sheet: Timing, change: Change) {
+pub fn check_change(sheet: Timing, change: Change) {
   trial = sheet.after(change)
   if trial == sheet {
     fail calls.invalid("That's the current timing. Enter the one that you want to try.")

@@ -5,6 +5,7 @@ import ./account
 import ./account_mail
 import ./catalog
 import ./counter
+import ./field_log
 import ./people
 import ./permits
 import ./requests
@@ -23,6 +24,7 @@ pub fn add(edit router: backend.Router) {
   account.add_routes(edit router)
   catalog.add_routes(edit router)
   counter.add_routes(edit router)
+  field_log.add_routes(edit router)
   people.add_routes(edit router)
   permits.add_routes(edit router)
   requests.add_routes(edit router)

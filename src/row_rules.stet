@@ -2,8 +2,9 @@
 import time { Date }
 import ../share/reach { Reach }
 import ../share/streets { Signal }
+import ../share/timing { Change }
 import ./bookings { Booking }
-import ./loans { Loan, Outcome }
+import ./loans { Loan, Outcome, Signature }
 import ./state { State }
 
 pub fn has_full_reach(db: State, loan: Loan) -> Bool {
@@ -12,9 +13,9 @@ pub fn has_full_reach(db: State, loan: Loan) -> Bool {
 }
 
 // A trial differs from the sheet, but has the same phases.
-pub fn fits_sheet(db: State, loan: Loan) -> Bool {
+pub fn fits_sheet(db: State, loan: Loan, change: Change) -> Bool {
   sheet = db.signals.get(loan.signal)?.timing else return false
-  match loan.change {
+  match change {
     :cycle(cycle) => cycle != sheet.cycle
     :shares(shares) =>
       shares != sheet.shares and (shares.turn is none) == (sheet.shares.turn is none)
@@ -27,13 +28,30 @@ pub fn is_clear(open_loans: [Loan], loan: Loan) -> Bool {
   )
 }
 
-// All that can happen to an open loan is that it's extended or ends.
+// All that can happen to an open loan is that it's extended, gains a plan or ends.
 pub fn keeps_terms(was: Loan, now: Loan) -> Bool {
   dates = now.booking.dates
   was.is_open()
     and dates.first == was.booking.dates.first
     and dates.last >= was.booking.dates.last
-    and now == Loan { ..was, booking: Booking { ..was.booking, dates }, ending: now.ending }
+    and now.later_plans.size >= was.later_plans.size
+    and now.later_plans[..was.later_plans.size] == was.later_plans
+    and now == Loan { ..was, booking: Booking { ..was.booking, dates }, ending: now.ending, later_plans: now.later_plans }
+}
+
+// Whether `now` has one more plan than `was`, which this user could add today.
+pub fn adds_fit_plan(before: State, was: Loan, now: Loan, user_id: Str, today: Date) -> Bool {
+  plan = now.later_plans.last() else return false
+  now.later_plans.size == was.later_plans.size + 1
+    and now.later_plans.size <= 4
+    and now == Loan { ..was, later_plans: now.later_plans }
+    and before.loans_out(today).has(was)
+    and today <= was.booking.dates.last
+    and plan.added == Signature { by_id: user_id, day: today }
+    and plan.change.kind() == was.change.kind()
+    and fits_sheet(before, was, plan.change)
+    and plan.change != was.change
+    and was.later_plans.all(earlier => earlier.change != plan.change)
 }
 
 // An ending's sheet is the one from before the change, which a kept trial goes on to revise.

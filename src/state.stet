@@ -184,7 +184,9 @@ pub State is saved_state.Stored {
 
     is_real_trial = loans.all_changes(before.loans, (_, old_loan, new_loan) => {
       old_loan is not none
-        or (new_loan is some(loan) and loan.issued == today and row_rules.fits_sheet(before, loan))
+        or (new_loan is some(loan)
+          and loan.issued == today
+          and row_rules.fits_sheet(before, loan, loan.change))
     })
 
     kept_real_trial =
@@ -206,6 +208,17 @@ pub State is saved_state.Stored {
 
     kept_terms = tx.keeps_rule("a permit is never removed or rewritten", is_not_rewritten)
     proved require kept_terms
+
+    has_fit_plans = loans.all_changes(before.loans, (_, old_loan, new_loan) => {
+      loan = new_loan else return true
+      was = old_loan else return loan.later_plans.is_empty()
+      loan.later_plans.size == was.later_plans.size
+        or row_rules.adds_fit_plan(before, was, loan, tx.user_id, today)
+    })
+
+    kept_fit_plans =
+      tx.keeps_rule("a plan is signed, and is a new timing for a running trial", has_fit_plans)
+    proved require kept_fit_plans
 
     is_signed = loans.all_changes(before.loans, (_, _, new_loan) => {
       loan = new_loan else return true

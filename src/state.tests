@@ -3,7 +3,7 @@
 import ../share/dates { march }
 import ../share/streets { Corner }
 import ../share/timing { Change, Cycle, Shares }
-import ./loans { Ending, Outcome, cycle_loan, ended, even_shares, sample_loan }
+import ./loans { Ending, Outcome, cycle_loan, ended, even_shares, sample_loan, with_plan }
 import ./sample_city { sample_signal }
 
 fn anns_loan() -> Loan { sample_loan(1, "ann", 202, 8, 12) }
@@ -136,6 +136,47 @@ test "a permit is never removed or rewritten" {
   expect rule_against("ann", sample_loan(1, "ann", 202, 8, 11)) == rule
   expect rule_against("ann", sample_loan(1, "ann", 202, 11, 12)) == rule
   expect not row_rules.keeps_terms(ended(anns_loan(), :canceled, "ann"), anns_loan())
+}
+
+fn rule_against_replacing(was: Loan, now: Loan) -> Text? {
+  broken_rule_in(city_with([copy was]), "ann", db => db.loans.put(1, now))
+}
+
+test "a plan is never removed or rewritten" {
+  tuned = with_plan(anns_loan(), loans.shares(55))
+  forged = each(
+    anns_loan(),
+    with_plan(anns_loan(), loans.shares(56)),
+    with_plan(anns_loan(), loans.shares(55), day: 9),
+  )
+  expect rule_against_replacing(tuned, forged) == "a permit is never removed or rewritten"
+}
+
+const fit_plans = "a plan is signed, and is a new timing for a running trial"
+
+test "a plan is signed, fits the sheet and differs from the earlier ones" {
+  tuned = with_plan(anns_loan(), loans.shares(55))
+  expect rule_against_replacing(tuned, with_plan(tuned, loans.shares(52))) is none
+  unfit = each(
+    with_plan(tuned, loans.shares(60)),
+    with_plan(tuned, loans.shares(50)),
+    with_plan(tuned, loans.shares(55)),
+    with_plan(tuned, :cycle(100)),
+    with_plan(tuned, :shares(Shares { main: 40, turn: 20, cross: 40 })),
+    with_plan(tuned, loans.shares(52), by_id: "sue"),
+    with_plan(tuned, loans.shares(52), day: 9),
+    with_plan(with_plan(tuned, loans.shares(60)), loans.shares(52)),
+  )
+  expect rule_against_replacing(tuned, unfit) == fit_plans
+}
+
+test "a plan is only added to a running loan that has room for it" {
+  var full = anns_loan()
+  for main in 51..=54 { full = with_plan(full, loans.shares(main)) }
+  loan = each(full, sample_loan(1, "ann", 202, 8, 9), sample_loan(1, "ann", 202, 11, 12))
+  expect rule_against_replacing(loan, with_plan(loan, loans.shares(55))) == fit_plans
+  expect rule_against("ann", with_plan(sample_loan(2, "ann", 204, 10, 12), loans.shares(55)))
+    == fit_plans
 }
 
 test "an ending has its real signer, day and sheet" {

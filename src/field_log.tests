@@ -1,0 +1,86 @@
+import calls { ExportCall }
+import tasks
+import server/scenarios { TestClient, wait }
+import ../share/dates { march }
+import ../share/timing { Shares }
+import ./account { joined, signed_in }
+import ./catalog { play_in_city }
+import ./counter { extend_as, return_as }
+import ./loans { shares }
+import ./permits { Permit }
+import ./requests { borrow }
+
+with scenarios
+
+pub fn plan(permit: Int, change: Change) -> ExportCall<Letter> {
+  Server.field_log.add_plan(permit, change)
+}
+
+pub fn permit_of(reader: TestClient, number: Int) -> Permit {
+  reader.send(Server.permits.one(number))
+}
+
+test "plans are lettered in order and signed, and the newest is listed" {
+  play_in_city(() => {
+    (ann, bo) = (joined("ann"), joined("bo"))
+    _ = ann.send(borrow(202, 1, 5))
+    wait(48h)
+    expect ann.send(plan(1, shares(55))) == :b
+    expect bo.send(plan(1, shares(52))) fails e and e.kind is :forbidden
+    expect signed_in("admin").send(plan(1, shares(52))) == :c
+    expect permit_of(bo, 1).plans.map(it => (it.letter, it.change, it.added.by, it.added.day)) == [
+      (:a, shares(50), "ann", march(1)),
+      (:b, shares(55), "ann", march(3)),
+      (:c, shares(52), "Supervisor", march(3)),
+    ]
+    expect bo.send(Server.permits.open()).loans.map(it => it.change) == [shares(52)]
+    expect bo.send(Server.catalog.signal(202)).timing.shares.main == 60
+  })
+}
+
+test "a plan has to be a new timing of the same kind, with the same phases" {
+  play_in_city(() => {
+    ann = joined("ann")
+    _ = (ann.send(borrow(202, 1, 5)), ann.send(plan(1, shares(55))))
+    refusals: List<(Change, Text)> = [
+      (shares(60), "That's the current timing."),
+      (shares(50), "That's already one of this permit's plans."),
+      (shares(55), "That's already one of this permit's plans."),
+      (:cycle(100), "A plan has to be the same kind of change as plan A."),
+      (:shares(Shares { main: 40, turn: 20, cross: 40 }), "A trial can't add or remove"),
+    ]
+    for (change, opening) in refusals {
+      expect ann.send(plan(1, change)) fails e and e.message.starts_with(opening)
+    }
+  })
+}
+
+test "an overdue loan has to be extended before it takes more plans, and E is the last" {
+  play_in_city(() => {
+    cy = joined("cy")
+    _ = (cy.send(borrow(203, 1, 2, :cycle(100))), cy.send(plan(1, :cycle(110))))
+    wait(48h)
+    expect cy.send(plan(1, :cycle(120))) fails e
+      and e.message == "This loan is overdue, so extend it first."
+    extend_as(cy, 1, 4)
+    expect [120, 80, 70].map(cycle => cy.send(plan(1, :cycle(cycle)))) == [:c, :d, :e]
+    expect cy.send(plan(1, :cycle(130))) fails e
+      and e.message == "A permit only has room for plans A to E."
+    expect not permit_of(cy, 1).may_add_plan
+  })
+}
+
+test "of two plans that arrive together, both are added unless they're the same" {
+  play_in_city(() => {
+    people = [joined("ann"), signed_in("admin")]
+    _ = people[0].send(borrow(202, 1, 5))
+    mains = [55, each(52, 55)]
+    simulate(only: [], () => {
+      statuses = tasks.map_index(2, i => people[i].post_call(plan(1, shares(mains[i]))).status())
+      plans = permit_of(people[0], 1).plans.map(it => it.change)
+      expect statuses.sorted() == if mains[1] == 55 { [200, 400] } else { [200, 200] }
+      expect plans.size == 1 + statuses.count(it => it == 200)
+      expect mains.all(main => plans.has(shares(main)))
+    })
+  })
+}
