@@ -28,8 +28,9 @@
 .whole-line { flex-basis: 100% }
 .typed { color: var(--typed); font-family: var(--typewriter); overflow-wrap: anywhere; white-space: pre-line }
 .typed a { color: inherit }
+.plan .box { flex-basis: 14rem }
 @media (min-width: 35rem) {
-  .comparison { grid-template: 3rem 3rem / 6.5rem minmax(0, 1fr); padding-top: .9rem }
+  .comparison { grid: auto-flow 3rem / 6.5rem minmax(0, 1fr); padding-top: .9rem }
   .comparison .caption, .comparison p { line-height: 1.75rem }
 }
 .conditions { max-width: none; margin: 0; padding: .6rem .75rem; border-top: 1px solid var(--rule); color: var(--muted-foreground); font: .85rem/1.35 Georgia, "Times New Roman", serif }
@@ -48,4 +49,9 @@
 .choice { display: flex; flex-basis: max(45%, 15rem); align-items: center; gap: .75rem; cursor: pointer }
 .choice small { display: block; color: var(--muted-foreground); font-weight: 400 }
 
-@media print { #actions { display: none } }
+/* A line of a permit that's still being filled in. */
+.entry-form { flex-basis: 100% }
+.entry-form .buttons { display: flex; align-items: center; justify-content: end; gap: .5rem }
+.entry-form .form-error { flex-basis: 100%; max-width: none; margin: 0; padding: .5rem .75rem; border-radius: 0; background: var(--paper) }
+
+@media print { #actions, .entry-form { display: none } }

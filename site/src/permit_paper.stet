@@ -1,8 +1,10 @@
 // The ruled paper that an application and a permit are both printed on. site/permit.css styles it.
 import icons { Icon }
+import ../../share/dates { day_label }
 import ../../share/reach { Reach }
 import ../../share/streets { Signal }
-import ../../share/timing { Timing }
+import ../../share/timing { Change, Timing }
+import ../../src/permits { Signed }
 import ./timing_views { CycleBar }
 
 // An application has no number yet.
@@ -57,17 +59,22 @@ pub fn signal_list(numbers: [Int]) -> Text {
   if numbers.is_empty() { "None" } else { numbers.map(number => "{number}").join(", ") }
 }
 
-// The two timings, drawn to one scale. `trial` is none while what's typed doesn't make one.
-pub view Comparison(signal: Signal, sheet: Timing, trial: Timing?) {
-  live longest = max(sheet.cycle, trial?.cycle else sheet.cycle)
+pub fn signed_label(signed: Signed) -> Text { "{day_label(signed.day)} by {signed.by}" }
+
+// The sheet and each named trial, drawn to one scale. There are no trials while what's typed doesn't
+// make one.
+pub view Comparison(signal: Signal, sheet: Timing, trials: [(Text, Change)]) {
+  live longest = max(sheet.cycle, trials.map(it => sheet.after(it.1).cycle).max() else sheet.cycle)
 
   <div class="box whole-line comparison">
     <span class="caption">"Sheet, {sheet.cycle} s"</span>
     <CycleBar signal={signal} timing={sheet} full_width={@longest}/>
-    if trial is some(timing) {
-      <span class="caption">"Trial, {timing.cycle} s"</span>
+    for (name, change) in trials key name {
+      timing = sheet.after(change)
+      <span class="caption">"{name}, {timing.cycle} s"</span>
       <CycleBar signal={signal} timing={timing} full_width={@longest}/>
-    } else {
+    }
+    if trials.is_empty() {
       <span class="caption">"Trial"</span>
       <p class="muted">"Its seconds of green are drawn here once the figures fit."</p>
     }

@@ -1,12 +1,12 @@
 // A permit that has been issued.
 import ../../share/dates { day_label }
-import ../../share/streets { Signal }
 import ../../src/catalog
-import ../../src/permits { Entry, Permit }
+import ../../src/permits { Permit }
 import ./layout { Shell }
-import ./loan_list { LoanList, shares_label }
+import ./loan_list { LoanList }
 import ./permit_actions { PermitActions }
-import ./permit_paper { Applicant, Filled, Comparison, Paper, Part, ReachBoxes }
+import ./permit_paper { Applicant, Filled, Paper, Part }
+import ./permit_plans { Plans }
 import ./street_diagram { StreetDiagram }
 
 view PermitScreen(number: Int) at "/permits/{number}" in Shell {
@@ -19,7 +19,7 @@ view PermitScreen(number: Int) at "/permits/{number}" in Shell {
     if @signals.first_where(it => it.number == @loan.signal) is some(signal) {
       <Paper title="Signal Timing Trial Permit" number={number}>
         <Applicant name={@loan.borrower} signal={signal}/>
-        <Trial loan={@loan} signal={signal}/>
+        <Plans permit={@permit} signal={signal}/>
         <Part title="Dates and purpose">
           <Filled label="Dates">{@loan.dates.label()}</Filled>
           <Filled label="Length">{@loan.dates.day_count().with_noun("day", "days")}</Filled>
@@ -50,19 +50,6 @@ view PermitScreen(number: Int) at "/permits/{number}" in Shell {
       <PermitActions permit={@permit}/>
     </aside>
   </div>
-}
-
-view Trial(loan: Entry, signal: Signal) {
-  <Part title="What changes">
-    match loan.change {
-      :shares(shares) => <Filled label="Green shares (%)">
-        "{shares_label(loan.sheet.shares)} → {shares_label(shares)}"
-      </Filled>
-      :cycle(cycle) => <Filled label="Cycle length">"{loan.sheet.cycle} s → {cycle} s"</Filled>
-    }
-    <ReachBoxes reach={loan.reach}/>
-    <Comparison signal={signal} sheet={loan.sheet} trial={loan.sheet.after(loan.change)}/>
-  </Part>
 }
 
 view DeskRecord(permit: Permit) {

@@ -3,7 +3,7 @@ import editing { Draft }
 import time { Date }
 import ../../share/dates { Dates }
 import ../../share/streets { Signal }
-import ../../share/timing { Change, ChangeKind, Shares }
+import ../../share/timing { Change, ChangeKind, Cycle, Shares }
 import ./permit_paper { Filled }
 
 pub view ChangeFields(signal: Signal, edit change: Draft<Change>) {
@@ -14,8 +14,7 @@ pub view ChangeFields(signal: Signal, edit change: Draft<Change>) {
     </label>
   }
   if @change.cycle.is_on() {
-    <Filled label="Cycle on the sheet">"{signal.timing.cycle} s"</Filled>
-    <Blank label="Trial cycle (60 to 150 s)" type="number" value={edit @change.cycle} required/>
+    <CycleFields signal={signal} cycle={edit @change.cycle}/>
   } else {
     <ShareFields signal={signal} shares={edit @change.shares}/>
   }
@@ -28,7 +27,12 @@ fn consequence(kind: ChangeKind, signal: Signal) -> Text {
   }
 }
 
-view ShareFields(signal: Signal, edit shares: Draft<Shares>) {
+pub view CycleFields(signal: Signal, edit cycle: Draft<Cycle>) {
+  <Filled label="Cycle on the sheet">"{signal.timing.cycle} s"</Filled>
+  <Blank label="Trial cycle (60 to 150 s)" type="number" value={edit @cycle} required/>
+}
+
+pub view ShareFields(signal: Signal, edit shares: Draft<Shares>) {
   live total = [@shares.turn.text(), @shares.main.text(), @shares.cross.text()].sum(
     typed => i128(typed.to_int() else 0)
   )

@@ -61,7 +61,7 @@ view Application(name: Str, signal: Signal, signals: [Signal], today: Date) {
         <Comparison
           signal={signal}
           sheet={signal.timing}
-          trial={@draft.change.value().map(change => signal.timing.after(change))}
+          trials={if @draft.change.value() is some(change) { [("Trial", change)] } else { [] }}
         />
         <ReachBoxes reach={@reach}/>
       </Part>

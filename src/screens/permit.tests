@@ -16,6 +16,7 @@ test "anyone can read a permit's terms, its reach, and whom it's waiting for" {
       "302 Union St & Birch Ave",
       "Old Town",
       "52 / 48 → 50 / 50",
+      "Mar 1, 2027 by bo",
       "302",
       "202, 301, 303, 305",
       "Mar 3 – Mar 5, 2027",
