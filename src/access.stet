@@ -3,9 +3,10 @@
 import calls
 import time { Date }
 import server/backend { User }
+import ../share/plans { Letter }
 import ../share/stages { Stage }
 import ../share/streets { Signal }
-import ./loans { Loan }
+import ./loans { Loan, Plan }
 import ./roles
 import ./state { State }
 import ./valid_state { is_valid }
@@ -18,6 +19,10 @@ pub fn signal(db: State, _reader: User, number: Int) -> Signal {
 
 pub fn loan(db: State, _reader: User, number: Int) -> Loan {
   db.loans.get(number) else fail calls.not_found("There's no permit {number}.")
+}
+
+pub fn plan_of(saved: Loan, letter: Letter) -> Plan {
+  saved.plan(letter) else fail calls.invalid("{letter.label} isn't on this permit.")
 }
 
 pub fn ended_loans(db: State, _reader: User) -> List<Loan> {

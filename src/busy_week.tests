@@ -23,7 +23,7 @@ pub fn busy_week() -> Engineers {
   _ = bo.send(borrow(302, 3, 5))
   _ = cy.send(borrow(204, 2, 9))
   _ = bo.send(borrow(103, 15, 19, :cycle(130)))
-  return_as(cy, cy.send(borrow(402, 1, 1, :cycle(120))), is_kept: true)
+  return_as(cy, cy.send(borrow(402, 1, 1, :cycle(120))), kept: :a)
   cancel_as(ann, ann.send(borrow(304, 8, 12)))
   wait(48h)
   Engineers { ann, bo, cy }

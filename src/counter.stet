@@ -4,7 +4,9 @@ import time { Date }
 import server/backend { Tx, User }
 import server/store
 import ../share/dates { Dates }
+import ../share/plans { Letter }
 import ../share/streets { Signal }
+import ../share/timing { Change }
 import ./access
 import ./access { LoanAction }
 import ./city_clock
@@ -60,46 +62,66 @@ export mutation cancel(user: User, edit db: State, edit tx: Tx, seen: Seen<Terms
   db.loans.put(seen.value.number, loan)
 }
 
+// `kept` is the plan that stays on the street, if any does.
 export mutation give_back(
   user: User,
   edit db: State,
   edit tx: Tx,
   seen: Seen<Terms>,
-  is_kept: Bool,
+  kept: Letter?,
   findings: Findings,
 ) {
+  // Each borrowed sheet takes the very plan that the caller chose.
+  claim if succeeds and kept is some(chosen) {
+    (old db.loans).row(seen.value.number) is some(was)
+      and was.plan(chosen) is some(choice)
+      and every signal in was.booking.reach.borrowed {
+        if (old db.signals).row(signal) is some(sheet) {
+          db.signals.row(signal)?.timing == sheet.timing.after(choice.change)
+        }
+      }
+  }
+
   (number, today) = (seen.value.number, city_clock.day_at(tx.now))
   var loan = loan_as_seen(db, user, seen, :give_back, today)
-  if is_kept { access.check_may_keep(db, user, loan, today) }
-  loan.ending = ending(db, user, loan, if is_kept { :kept } else { :restored }, findings, today)
+  letter = kept else {
+    loan.ending = ending(db, user, loan, :restored, findings, today)
+    db.loans.put(number, loan)
+    return
+  }
+
+  change = access.plan_of(loan, letter).change
+  access.check_may_keep(db, user, loan, today)
+  loan.ending = Ending { ..ending(db, user, loan, :kept, findings, today), plan: letter }
   db.loans.put(number, loan)
-  if is_kept { revise_sheets(edit db.signals, number, loan) }
+  revise_sheets(edit db.signals, number, loan, change)
 }
 
-fn revise_sheets(edit signals: store.Table<Int, Signal>, permit: Int, loan: Loan) {
+fn revise_sheets(edit signals: store.Table<Int, Signal>, permit: Int, loan: Loan, change: Change) {
   claim every number: Int {
-    signals.row(number) == revised((old signals).row(number), number, permit, loan)
+    signals.row(number) == revised((old signals).row(number), number, permit, loan, change)
   }
 
   numbers = signals.all().keys()
   for done, number in numbers {
     invariant every it: Int {
       was = (old signals).row(it)
-      signals.row(it) == if numbers[..done].has(it) { revised(was, it, permit, loan) } else { was }
+      signals.row(it)
+        == if numbers[..done].has(it) { revised(was, it, permit, loan, change) } else { was }
     }
 
     if not loan.booking.reach.borrowed.has(number) { continue }
     _ = signals.update(number, signal => {
-      signal.timing = signal.timing.after(loan.change)
+      signal.timing = signal.timing.after(change)
       signal.revised_under = permit
     })
   }
 }
 
-spec fn revised(sheet: Signal?, number: Int, permit: Int, loan: Loan) -> Signal? {
+spec fn revised(sheet: Signal?, number: Int, permit: Int, loan: Loan, change: Change) -> Signal? {
   was = try sheet
   if not loan.booking.reach.borrowed.has(number) { return was }
-  Signal { ..was, timing: was.timing.after(loan.change), revised_under: permit }
+  Signal { ..was, timing: was.timing.after(change), revised_under: permit }
 }
 
 fn loan_as_seen(db: State, user: User, seen: Seen<Terms>, action: LoanAction, today: Date) -> Loan {

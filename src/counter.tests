@@ -6,6 +6,7 @@ import ../share/stages { Stage }
 import ../share/timing { Shares, Timing }
 import ./account { joined, signed_in }
 import ./catalog { play_in_city }
+import ./field_log { permit_of, plan }
 import ./permits
 import ./requests { borrow }
 import ./sample_city { sample_signal }
@@ -20,8 +21,8 @@ pub fn cancel_as(user: TestClient, number: Int) {
   user.send(Server.counter.cancel(terms(user, number)))
 }
 
-pub fn return_as(user: TestClient, number: Int, is_kept: Bool = false) {
-  user.send(Server.counter.give_back(terms(user, number), is_kept, ""))
+pub fn return_as(user: TestClient, number: Int, kept: Letter? = none) {
+  user.send(Server.counter.give_back(terms(user, number), kept, ""))
 }
 
 pub fn stage_of(reader: TestClient, number: Int) -> Stage {
@@ -37,7 +38,7 @@ test "only its borrower or a supervisor can cancel or return a loan" {
 
     cancel_as(ann, 1)
     cancel_as(supervisor, 2)
-    return_as(ann, 3, is_kept: true)
+    return_as(ann, 3, kept: :a)
     return_as(supervisor, 4)
     expect [1, 2, 3, 4].map(number => stage_of(bo, number))
       == [:canceled, :canceled, :kept, :restored]
@@ -73,8 +74,7 @@ test "a loan waits for an overdue one, and can't be returned meanwhile" {
     _ = (ann.send(borrow(202, 1, 1)), bo.send(borrow(201, 2, 5)), bo.send(borrow(302, 2, 5)))
     wait(48h)
     expect stage_of(bo, 1) == :overdue and stage_of(bo, 2) == :waiting
-    expect return_as(bo, 2, is_kept: true) fails e
-      and e.message.starts_with("This trial hasn't started")
+    expect return_as(bo, 2, kept: :a) fails e and e.message.starts_with("This trial hasn't started")
     extend_as(bo, 2, 7)
     cancel_as(bo, 3)
     return_as(ann, 1)
@@ -104,7 +104,7 @@ test "a loan whose days went by while it waited can be canceled, but not kept" {
   play_in_city(() => {
     (ann, bo, _) = miss_a_turn()
     return_as(ann, 1)
-    expect return_as(bo, 2, is_kept: each(true, false)) fails e
+    expect return_as(bo, 2, kept: each(:a, none)) fails e
       and e.message.starts_with("This trial hasn't started")
     cancel_as(bo, 2)
   })
@@ -136,7 +136,7 @@ test "of a return and a cancellation that arrive together, exactly one counts" {
   play_in_city(() => {
     people = [joined("ann"), signed_in("admin")]
     seen = terms(people[0], people[0].send(borrow(202, 1, 5)))
-    asks = [Server.counter.give_back(seen, true, ""), Server.counter.cancel(seen)]
+    asks = [Server.counter.give_back(seen, :a, ""), Server.counter.cancel(seen)]
     simulate(only: [], () => {
       is_done = tasks.map_index(2, i => people[i].post_call(asks[i]).status() == 200)
       expect is_done[0] != is_done[1]
@@ -156,7 +156,7 @@ test "green shares that are kept change one sheet, and restoring them changes no
     ann = joined("ann")
     return_as(ann, ann.send(borrow(202, 1, 5)))
     expect revised_sheets(ann).is_empty()
-    return_as(ann, ann.send(borrow(202, 1, 5)), is_kept: true)
+    return_as(ann, ann.send(borrow(202, 1, 5)), kept: :a)
     expect revised_sheets(ann)
       == [(202, Timing { cycle: 90, shares: Shares { main: 50, cross: 50 } })]
   })
@@ -165,8 +165,37 @@ test "green shares that are kept change one sheet, and restoring them changes no
 test "a cycle length that's kept changes the whole group, and no green shares" {
   play_in_city(() => {
     ann = joined("ann")
-    return_as(ann, ann.send(borrow(402, 1, 5, :cycle(120))), is_kept: true)
+    return_as(ann, ann.send(borrow(402, 1, 5, :cycle(120))), kept: :a)
     expect revised_sheets(ann) == [401, 402, 403, 404].map(number => {
+      (number, Timing { cycle: 120, shares: sample_signal(number).timing.shares })
+    })
+  })
+}
+
+test "the sheet and the lists follow the plan that was kept, or else list the newest" {
+  play_in_city(() => {
+    ann = joined("ann")
+    _ = ann.send(borrow(202, 1, 5))
+    for main in [55, 52] { _ = ann.send(plan(1, loans.shares(main))) }
+    expect return_as(ann, 1, kept: :d) fails e and e.message == "Plan D isn't on this permit."
+
+    (kept, on_sheet, listed) =
+      each((some(Letter.a), 50, 50), (some(Letter.b), 55, 55), (none, 60, 52))
+    return_as(ann, 1, kept: kept)
+    expect ann.send(Server.catalog.signal(202)).timing.shares.main == on_sheet
+    expect permit_of(ann, 1).kept_plan == kept
+    expect ann.send(Server.permits.past_trials(202)).map(it => it.change) == [loans.shares(listed)]
+    expect ann.send(Server.permits.ended()).map(it => it.change) == [loans.shares(listed)]
+  })
+}
+
+test "a later plan's cycle length that's kept changes the whole group, and no green shares" {
+  play_in_city(() => {
+    cy = joined("cy")
+    _ = cy.send(borrow(203, 1, 2, :cycle(100)))
+    for cycle in [110, 120, 80, 70] { _ = cy.send(plan(1, :cycle(cycle))) }
+    return_as(cy, 1, kept: :c)
+    expect revised_sheets(cy) == [201, 202, 203, 204, 205].map(number => {
       (number, Timing { cycle: 120, shares: sample_signal(number).timing.shares })
     })
   })
@@ -177,17 +206,17 @@ test "a supervisor can't keep a trial under its borrower's other running trial" 
     (ann, supervisor) = (joined("ann"), signed_in("admin"))
     _ = (ann.send(borrow(202, 1, 1)), ann.send(borrow(201, 1, 5)))
     wait(each(0h, 24h))  // The first is running, or overdue.
-    expect return_as(supervisor, 2, is_kept: true) fails e
+    expect return_as(supervisor, 2, kept: :a) fails e
       and e.message
         == "Only its borrower can keep this trial while permit 1 is running, "
           + "since that holds a signal that this would retime."
     expect revised_sheets(ann).is_empty() and stage_of(ann, 2) == :running
 
     if each(true, false) {
-      return_as(ann, 2, is_kept: true)
+      return_as(ann, 2, kept: :a)
     } else {
       return_as(supervisor, 1)
-      return_as(supervisor, 2, is_kept: true)
+      return_as(supervisor, 2, kept: :a)
     }
 
     expect revised_sheets(ann).map(it => it.0) == [201]
@@ -198,7 +227,7 @@ test "a supervisor can keep a trial if its borrower's others are elsewhere, or h
   play_in_city(() => {
     ann = joined("ann")
     for (signal, first) in [(201, 1), (202, 2), (302, 1)] { _ = ann.send(borrow(signal, first, 5)) }
-    return_as(signed_in("admin"), 1, is_kept: true)
+    return_as(signed_in("admin"), 1, kept: :a)
     expect revised_sheets(ann).map(it => it.0) == [201]
   })
 }
@@ -209,7 +238,7 @@ test "a supervisor can keep a trial if its borrower's other one is only waiting"
     _ = (bo.send(borrow(302, 1, 1)), ann.send(borrow(202, 2, 5)), ann.send(borrow(201, 2, 5)))
     wait(24h)
     expect stage_of(ann, 2) == :waiting
-    return_as(signed_in("admin"), 3, is_kept: true)
+    return_as(signed_in("admin"), 3, kept: :a)
     expect revised_sheets(ann).map(it => it.0) == [201]
   })
 }
@@ -273,7 +302,7 @@ test "a supervisor who saw a loan as overdue doesn't end it if it has been exten
     wait(24h)
     as_overdue = terms(supervisor, 1)
     extend_as(ann, 1, 5)
-    expect supervisor.send(Server.counter.give_back(as_overdue, false, "")) fails e
+    expect supervisor.send(Server.counter.give_back(as_overdue, none, "")) fails e
       and e.code == "changed_elsewhere"
     expect stage_of(ann, 1) == :running
   })

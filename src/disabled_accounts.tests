@@ -33,7 +33,7 @@ test "a disabled account can't read, book or touch its own loan, which stays ope
     expect ann.send(borrow(402, 1, 5)) fails e and e.kind is :signed_out
     expect ann.send(Server.counter.extend(seen, march(6))) fails e and e.kind is :signed_out
     expect ann.send(Server.counter.cancel(seen)) fails e and e.kind is :signed_out
-    expect ann.send(Server.counter.give_back(seen, true, "")) fails e and e.kind is :signed_out
+    expect ann.send(Server.counter.give_back(seen, :a, "")) fails e and e.kind is :signed_out
     expect ann.send(Server.people.set_disabled(ann_id, false)) fails e and e.kind is :signed_out
     expect not can_sign_in("ann")
 

@@ -25,6 +25,7 @@ pub data Ending {
   day: Date,
   findings: Findings,
   sheet: Timing,  // What the trial was measured against, since the sheet itself moves on.
+  plan: Letter = :a,  // The one that was kept, if the outcome says that any was.
 }
 
 // Who wrote something in a field log, and when.
@@ -46,12 +47,23 @@ pub data Loan {
 pub fn Loan.is_open(self) -> Bool { @ending is none }
 
 pub fn Loan.plan(self, letter: Letter) -> Plan? {
+  // The rules and the mutations both call this, so only these claims would notice a wrong letter.
+  claim if letter is :a { result?.change == @change and result?.added.day == @issued }
+  claim every at, later in [Letter.b, :c, :d, :e] { if letter == later { result == @later_plans.get(at) } }
+
   if letter is not :a { return @later_plans.get(Int(letter) - 1) }
   Plan { change: @change, added: Signature { by_id: @booking.borrower_id, day: @issued } }
 }
 
+pub fn Loan.kept_plan(self) -> Letter? {
+  ending = try @ending
+  if ending.outcome is :kept { ending.plan } else { none }
+}
+
+pub fn Loan.kept_change(self) -> Change? { @plan(try @kept_plan())?.change }
+
 // The plan that stands for the trial in a list.
-pub fn Loan.listed_change(self) -> Change { @later_plans.last()?.change else @change }
+pub fn Loan.listed_change(self) -> Change { @kept_change() else @later_plans.last()?.change else @change }
 
 pub fn Loan.came_back_late(self) -> Bool {
   @ending is some(ending) and ending.outcome != :canceled and @booking.dates.last < ending.day

@@ -20,7 +20,7 @@ pub data Entry {
   borrower: Text,
   is_mine: Bool,
   sheet: Timing,
-  change: Change,  // The newest plan.
+  change: Change,  // The plan that was kept, or else the newest.
   reach: Reach,
   dates: Dates,
   stage: Stage,
@@ -38,6 +38,7 @@ pub data Permit {
   sign_off: SignOff?,
   waits_for: List<Entry>,
   plans: List<PlanLine>,
+  kept_plan: Letter?,
   may_extend: Bool,
   may_cancel: Bool,
   may_return: Bool,
@@ -79,6 +80,7 @@ export query one(user: User, db: State, now: Now, number: Int) -> Permit {
     }),
     waits_for: open_entries(db, user, ahead, today),
     plans: plan_lines(db, loan),
+    kept_plan: loan.kept_plan(),
     may_extend: access.may(db, user, loan, :extend, today),
     may_cancel: access.may(db, user, loan, :cancel, today),
     may_return: access.may(db, user, loan, :give_back, today),

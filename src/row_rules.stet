@@ -80,22 +80,23 @@ pub fn starts_nothing_late(before: State, after: State, today: Date) -> Bool {
 
 // The loan that this change returns as kept, if it was out until now.
 pub fn newly_kept(before: State, after: State, permit: Int, today: Date) -> Loan? {
-  loan = try before.loans.get(permit)
-  is_kept = after.loans.get(permit)?.ending?.outcome == :kept
-  if is_kept and before.loans_out(today).has(loan) { loan } else { none }
+  (was, loan) = (try before.loans.get(permit), try after.loans.get(permit))
+  if loan.ending?.outcome == :kept and before.loans_out(today).has(was) { loan } else { none }
 }
 
 pub fn follows_permit(loan: Loan, number: Int, was: Signal, now: Signal) -> Bool {
+  change = loan.kept_change() else return false
   loan.booking.reach.borrowed.has(number)
     and now
-      == Signal { ..was, timing: was.timing.after(loan.change), revised_under: now.revised_under }
+      == Signal { ..was, timing: was.timing.after(change), revised_under: now.revised_under }
 }
 
 pub fn has_revised_all(before: State, after: State, permit: Int, loan: Loan) -> Bool {
+  change = loan.kept_change() else return false
   loan.booking.reach.borrowed.all(number => {
     was = before.signals.get(number) else return true
     after.signals.get(number)
-      == Signal { ..was, timing: was.timing.after(loan.change), revised_under: permit }
+      == Signal { ..was, timing: was.timing.after(change), revised_under: permit }
   })
 }
 

@@ -1,6 +1,7 @@
 // These tests break each rule on purpose. The mutations never do, so nothing else would notice if
 // one were weakened or removed.
 import ../share/dates { march }
+import ../share/plans { Letter }
 import ../share/streets { Corner }
 import ../share/timing { Change, Cycle, Shares }
 import ./loans { Ending, Outcome, cycle_loan, ended, even_shares, sample_loan, with_plan }
@@ -286,6 +287,21 @@ test "a kept trial revises every sheet that it borrowed" {
   (eastgate, left_out) = ([401, 402, 403, 404], each(401..=404))
   expect rule_against_revising(eastgate) is none
   expect rule_against_revising(eastgate.filter(number => number != left_out)) == rule
+}
+
+// Ann's plans are 50/50 and 55/45. She keeps one, and the sheet's main street gets this share.
+fn rule_against_filing(plan: Letter, main: Int) -> Text? {
+  tuned = with_plan(anns_loan(), loans.shares(55))
+  kept = ended(tuned, :kept, "ann")
+  broken_rule_in(city_with([copy tuned]), "ann", db => {
+    db.loans.put(1, Loan { ..kept, ending: kept.ending.map(it => Ending { ..it, plan }) })
+    retime(edit db, 202, loans.shares(main), 1)
+  })
+}
+
+test "a sheet takes just the plan that was kept" {
+  (plan, main) = (each(Letter.a, :b, :c), each(50, 55))
+  expect (rule_against_filing(plan, main) is none) == ((plan, main) is (:a, 50) | (:b, 55))
 }
 
 // Sue adds a signal to Eastgate, whose cycle is 100 seconds.

@@ -6,14 +6,16 @@ import time { Date }
 import widgets/dialog
 import widgets/toasts
 import ../../share/dates { day_label }
+import ../../share/plans { Letter }
 import ../../src/counter { Findings, Terms }
-import ../../src/permits { Entry, Permit }
+import ../../src/permits { Entry, Permit, PlanLine }
 import ./layout { Field }
+import ./loan_list { change_label }
 import ./permit_paper { signal_list }
 
 type Question = how_it_went | until_when
 
-data Report { is_kept: Bool, findings: Findings }
+data Report { kept: Letter?, findings: Findings }
 
 pub view PermitActions(permit: Permit) {
   live loan = permit.entry
@@ -50,8 +52,9 @@ pub view PermitActions(permit: Permit) {
   if @asking is some(:how_it_went) {
     <ReturnDialog
       loan={@loan}
+      plans={permit.plans}
       on.close={@asking = none}
-      on.report={await Server.counter.give_back(@decision.seen, value.is_kept, value.findings)}
+      on.report={await Server.counter.give_back(@decision.seen, value.kept, value.findings)}
       on.saved={finish("The loan has been returned.")}
     />
   } else if @asking is some(:until_when) {
@@ -66,10 +69,10 @@ pub view PermitActions(permit: Permit) {
   }
 }
 
-view ReturnDialog(loan: Entry, on.report: Report, on.saved, on.close) {
+view ReturnDialog(loan: Entry, plans: [PlanLine], on.report: Report, on.saved, on.close) {
   var draft = Draft<Findings>.blank()
 
-  fn report(is_kept: Bool, findings: Findings) { await on.report(Report { is_kept, findings }) }
+  fn report(kept: Letter?, findings: Findings) { await on.report(Report { kept, findings }) }
 
   <dialog.Dialog aria-label="Return permit {loan.number}" on.close={on.close()}>
     <form
@@ -82,14 +85,17 @@ view ReturnDialog(loan: Entry, on.report: Report, on.saved, on.close) {
       }
     >
       <h2>"Return permit {loan.number}"</h2>
-      <fieldset name="is_kept">
-        <legend>"Was the trial timing kept?"</legend>
+      <fieldset name="kept">
+        <legend>"Which plan was kept?"</legend>
+        <small class="muted">"It becomes the timing on file for {signal_list(loan.reach.borrowed)}."</small>
+        for plan in plans {
+          <label>
+            <input type="radio" name="kept" value={plan.letter.name} required/>
+            "{plan.letter.label}: {change_label(plan.change)}"
+          </label>
+        }
         <label>
-          <input type="radio" name="is_kept" value="true" required/>
-          "Kept. Revise the timing on file for {signal_list(loan.reach.borrowed)}."
-        </label>
-        <label>
-          <input type="radio" name="is_kept" value="false" required/>
+          <input type="radio" name="kept" value="" required/>
           "Not kept. The old timing has been restored."
         </label>
       </fieldset>

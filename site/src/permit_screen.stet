@@ -62,6 +62,7 @@ view DeskRecord(permit: Permit) {
         "{day_label(sign_off.day)} by {sign_off.by}"
       </Filled>
     }
+    if permit.kept_plan is some(letter) { <Filled label="Timing kept">{letter.label}</Filled> }
     <div class="box"><strong class="stamp {@stage.name}">{@stage.label}</strong></div>
     if permit.sign_off?.findings is some(findings) and not findings.is_blank() {
       <Filled label="Findings" is_wide={true}>{findings}</Filled>

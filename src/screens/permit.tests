@@ -70,7 +70,7 @@ test "a return has to say whether the timing was kept, and lets the next trial s
     anns.click("Record the return")
     expect stage_of(staff.ann, 1) == :overdue
 
-    anns.click("Kept. Revise the timing on file for 202.")
+    anns.click("Plan A: Green shares to 50 / 50")
     anns.click("Record the return")
     expect anns.texts(css(".stamp")) == ["Kept"] and anns.is_visible("Saved 14 seconds")
     expect becomes_true(5s, () => bos.texts(css(".stamp")) == ["Running"])
@@ -83,7 +83,7 @@ test "a borrower is told if a supervisor returned their loan while they were typ
   play_busy_week(staff => {
     tab = staff.ann.open_tab("/permits/1")
     tab.click("Return the loan")
-    tab.click("Kept. Revise the timing on file for 202.")
+    tab.click("Plan A: Green shares to 50 / 50")
     return_as(signed_in("admin"), 1)
     wait(5s)
     tab.click("Record the return")
@@ -126,7 +126,7 @@ test "a supervisor is told why they can't keep a trial yet" {
   play_busy_week(staff => {
     tab = signed_in("admin").open_tab("/permits/{staff.cy.send(borrow(205, 3, 4))}")
     tab.click("Return the loan")
-    tab.click("Kept. Revise the timing on file for 205.")
+    tab.click("Plan A: Green shares to 50 / 50")
     tab.click("Record the return")
     expect tab.screen().contains("Only its borrower can keep this trial while permit 3 is running")
   })

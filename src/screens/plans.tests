@@ -3,6 +3,7 @@ import server/scenarios
 import ../account { signed_in }
 import ../busy_week { play_busy_week }
 import ../field_log { plan }
+import ../loans { shares }
 import ../requests { borrow }
 
 with scenarios, test_tabs
@@ -55,5 +56,26 @@ test "a plan is only offered on a running loan, to its borrower or a supervisor"
     }
 
     expect not staff.bo.open_tab("/permits/3").is_visible("Add a plan")
+  })
+}
+
+test "a return offers each plan, and the permit then says which was kept" {
+  play_busy_week(staff => {
+    for main in [55, 52] { _ = staff.cy.send(plan(3, shares(main))) }
+    tab = staff.cy.open_tab("/permits/3")
+    tab.click("Return the loan")
+    expect tab.is_visible("It becomes the timing on file for 204.")
+    expect tab.texts(css("fieldset label")) == [
+      "Plan A: Green shares to 50 / 50",
+      "Plan B: Green shares to 55 / 45",
+      "Plan C: Green shares to 52 / 48",
+      "Not kept. The old timing has been restored.",
+    ]
+    tab.click("Plan B: Green shares to 55 / 45")
+    tab.click("Record the return")
+    expect tab.texts(css(".stamp")) == ["Kept"] and tab.is_visible(css(".typed", text: "Plan B"))
+    tab.visit("/signals/204")
+    expect tab.texts(css(".cycle-bar .green")) == ["44", "35"]
+    expect tab.has_text(css("#past"), "Green shares to 55 / 45")
   })
 }
