@@ -15,6 +15,10 @@ pub fn Dates.between(first: Date, last: Date) -> Dates? {
 
 pub fn days_from(start: Date, end: Date) -> Int { end.day_number() - start.day_number() }
 
+pub fn later_of(one: Date, other: Date) -> Date {
+  if one < other { other } else { one }
+}
+
 pub fn Dates.day_count(self) -> Int { days_from(@first, @last) + 1 }
 
 pub fn Dates.has(self, day: Date) -> Bool { @first <= day <= @last }

@@ -31,6 +31,7 @@ export mutation extend(user: User, edit db: State, edit tx: Tx, seen: Seen<Terms
     fail calls.invalid("Choose a day after the loan's current last day.", field: "last")
   }
 
+  if loan.stage(db.loans_out(today), today) is :lapsed { loan.revived = today }
   loan.booking.dates = Dates { first: loan.booking.dates.first, last }
   requests.check_length(loan.booking.dates)
   check_clear(db, loan, today)

@@ -139,7 +139,11 @@ fn terms(card: Card) -> Seen<Terms> {
 
 fn Desk.give_back(edit self, card: Card, person: Person, is_kept: Bool) {
   refusal = @ledger.give_back(card, person, is_kept)
-  _ = @answer(person, Server.counter.give_back(terms(card), if is_kept { :a } else { none }, ""), refusal)
+  _ = @answer(
+    person,
+    Server.counter.give_back(terms(card), if is_kept { :a } else { none }, ""),
+    refusal,
+  )
 }
 
 fn Desk.cancel(edit self, card: Card, person: Person) {

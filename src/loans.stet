@@ -24,7 +24,7 @@ pub data Ending {
   by_id: Text,
   day: Date,
   findings: Findings,
-  sheet: Timing,  // What the trial was measured against, since the sheet itself moves on.
+  sheet: Timing,      // What the trial was measured against, since the sheet itself moves on.
   plan: Letter = :a,  // The one that was kept, if the outcome says that any was.
 }
 
@@ -35,13 +35,14 @@ pub data Plan { change: Change, added: Signature }
 
 pub data Loan {
   number: Int,
-  signal: Int,  // The one that the request was made from.
+  signal: Int,     // The one that the request was made from.
   change: Change,  // Plan A.
   purpose: Purpose,
   booking: Booking,
   issued: Date,
   ending: Ending? = none,
   later_plans: List<Plan> = [],  // From plan B on.
+  revived: Date? = none,         // The latest day that it was extended after it had lapsed.
 }
 
 pub fn Loan.is_open(self) -> Bool { @ending is none }
@@ -49,7 +50,9 @@ pub fn Loan.is_open(self) -> Bool { @ending is none }
 pub fn Loan.plan(self, letter: Letter) -> Plan? {
   // The rules and the mutations both call this, so only these claims would notice a wrong letter.
   claim if letter is :a { result?.change == @change and result?.added.day == @issued }
-  claim every at, later in [Letter.b, :c, :d, :e] { if letter == later { result == @later_plans.get(at) } }
+  claim every at, later in [Letter.b, :c, :d, :e] {
+    if letter == later { result == @later_plans.get(at) }
+  }
 
   if letter is not :a { return @later_plans.get(Int(letter) - 1) }
   Plan { change: @change, added: Signature { by_id: @booking.borrower_id, day: @issued } }
@@ -63,7 +66,14 @@ pub fn Loan.kept_plan(self) -> Letter? {
 pub fn Loan.kept_change(self) -> Change? { @plan(try @kept_plan())?.change }
 
 // The plan that stands for the trial in a list.
-pub fn Loan.listed_change(self) -> Change { @kept_change() else @later_plans.last()?.change else @change }
+pub fn Loan.listed_change(self) -> Change {
+  @kept_change() else @later_plans.last()?.change else @change
+}
+
+pub fn Loan.returned_on(self) -> Date? {
+  ending = try @ending
+  if ending.outcome is :canceled { none } else { ending.day }
+}
 
 pub fn Loan.came_back_late(self) -> Bool {
   @ending is some(ending) and ending.outcome != :canceled and @booking.dates.last < ending.day

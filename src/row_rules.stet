@@ -36,7 +36,13 @@ pub fn keeps_terms(was: Loan, now: Loan) -> Bool {
     and dates.last >= was.booking.dates.last
     and now.later_plans.size >= was.later_plans.size
     and now.later_plans[..was.later_plans.size] == was.later_plans
-    and now == Loan { ..was, booking: Booking { ..was.booking, dates }, ending: now.ending, later_plans: now.later_plans }
+    and now == Loan {
+      ..was,
+      booking: Booking { ..was.booking, dates },
+      ending: now.ending,
+      later_plans: now.later_plans,
+      revived: now.revived,
+    }
 }
 
 // Whether `now` has one more plan than `was`, which this user could add today.
@@ -52,6 +58,11 @@ pub fn adds_fit_plan(before: State, was: Loan, now: Loan, user_id: Str, today: D
     and fits_sheet(before, was, plan.change)
     and plan.change != was.change
     and was.later_plans.all(earlier => earlier.change != plan.change)
+}
+
+// Whether the change extends a loan that had lapsed.
+pub fn revives(before: State, was: Loan, now: Loan, today: Date) -> Bool {
+  was.booking.dates.last < today <= now.booking.dates.last and not before.loans_out(today).has(was)
 }
 
 // An ending's sheet is the one from before the change, which a kept trial goes on to revise.
@@ -87,8 +98,7 @@ pub fn newly_kept(before: State, after: State, permit: Int, today: Date) -> Loan
 pub fn follows_permit(loan: Loan, number: Int, was: Signal, now: Signal) -> Bool {
   change = loan.kept_change() else return false
   loan.booking.reach.borrowed.has(number)
-    and now
-      == Signal { ..was, timing: was.timing.after(change), revised_under: now.revised_under }
+    and now == Signal { ..was, timing: was.timing.after(change), revised_under: now.revised_under }
 }
 
 pub fn has_revised_all(before: State, after: State, permit: Int, loan: Loan) -> Bool {

@@ -4,6 +4,7 @@ import time { Date }
 import server/members
 import server/saved_state
 import server/store
+import ../share/dates { later_of }
 import ../share/streets { Signal }
 import ./city_clock
 import ./loans { Loan }
@@ -20,6 +21,7 @@ pub data LoanIndexes {
   is_open: store.Index<Bool>,
   came_back_late: store.Index<Bool>,
   tried_at: store.Index<Int>,
+  returned_on: store.Index<Date>,
 }
 
 pub LoanIndexes is store.Indexes<Int, Loan> {
@@ -32,9 +34,14 @@ pub LoanIndexes is store.Indexes<Int, Loan> {
       @came_back_late.has(key) == ((old @came_back_late).has(key) or key == loan.came_back_late())
     }
 
+    claim every key: Date {
+      @returned_on.has(key) == ((old @returned_on).has(key) or loan.returned_on() == key)
+    }
+
     @is_open.add(loan.is_open())
     @came_back_late.add(loan.came_back_late())
-    if loan.ending?.outcome is some(:kept | :restored) {
+    if loan.returned_on() is some(day) {
+      @returned_on.add(day)
       for signal in loan.booking.reach.borrowed { @tried_at.add(signal) }
     }
   }
@@ -105,6 +112,34 @@ fn State.late_returns(self) -> List<Loan> {
   }
 
   @loans.all_with_key(it => it.came_back_late, true).values()
+}
+
+// The day on which a loan that's out got its signals. It has had them ever since, so any loan that
+// competes with it was returned by then.
+pub fn State.first_day_out(self, loan: Loan) -> Date {
+  // It isn't a day before the loan was due, or that it spent lapsed or waiting for its signals.
+  claim loan.booking.dates.first <= result
+  claim if loan.revived is some(day) { day <= result }
+  claim every number: Int {
+    if @loans.row(number) is some(other)
+        and other.ending is some(ending)
+        and ending.outcome != :canceled
+        and loan.booking.competes_with(other.booking) {
+      ending.day <= result
+    }
+  }
+
+  // Nor is it any later than those make it.
+  claim result == loan.booking.dates.first or loan.revived == result or any number: Int {
+    @loans.row(number) is some(other)
+      and other.returned_on() == result
+      and loan.booking.competes_with(other.booking)
+  }
+
+  due = later_of(loan.booking.dates.first, loan.revived else loan.booking.dates.first)
+  returns = @loans.all_by(it => it.returned_on).from(due).values()
+  rivals = returns.filter(other => loan.booking.competes_with(other.booking))
+  rivals.filter_map(other => other.returned_on()).max() else due
 }
 
 pub const database = saved_state.Database<State>.new()
@@ -219,6 +254,16 @@ pub State is saved_state.Stored {
     kept_fit_plans =
       tx.keeps_rule("a plan is signed, and is a new timing for a running trial", has_fit_plans)
     proved require kept_fit_plans
+
+    notes_revival = loans.all_changes(before.loans, (_, old_loan, new_loan) => {
+      loan = new_loan else return true
+      was = old_loan else return loan.revived is none
+      loan.revived
+        == if row_rules.revives(before, was, loan, today) { some(today) } else { was.revived }
+    })
+
+    kept_revival = tx.keeps_rule("a lapsed loan records the day that it's extended", notes_revival)
+    proved require kept_revival
 
     is_signed = loans.all_changes(before.loans, (_, _, new_loan) => {
       loan = new_loan else return true

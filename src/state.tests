@@ -180,6 +180,37 @@ test "a plan is only added to a running loan that has room for it" {
     == fit_plans
 }
 
+test "a lapsed loan records the day that it's extended" {
+  rule = "a lapsed loan records the day that it's extended"
+  before = city_with([sample_loan(1, "ann", 202, 1, 5), sample_loan(2, "bo", 201, 6, 9)])
+  revived = each(none, some(march(9)), some(march(10)))
+  extended = Loan { ..sample_loan(2, "bo", 201, 6, 12), revived }
+  broken = broken_rule_in(before, "bo", db => db.loans.put(2, extended))
+  expect if revived == march(10) { broken is none } else { broken == rule }
+
+  // One that was only overdue has had its signals all along.
+  restarted = Loan { ..sample_loan(1, "ann", 202, 1, 12), revived: march(10) }
+  expect rule_against_replacing(sample_loan(1, "ann", 202, 1, 5), restarted) == rule
+}
+
+test "a loan began on its first day, or when it was revived, or when its signals came back" {
+  loan = sample_loan(2, "bo", 201, 6, 12)
+  (near, far) = (sample_loan(1, "ann", 202, 1, 5), sample_loan(1, "ann", 204, 1, 5))
+  expect city_with([ended(far, :restored, "ann")]).first_day_out(loan) == march(6)
+  expect city_with([ended(near, :canceled, "ann")]).first_day_out(loan) == march(6)
+
+  back_on_the_tenth = city_with([ended(near, each(:kept, :restored), "ann")])
+  expect back_on_the_tenth.first_day_out(loan) == march(10)
+  expect back_on_the_tenth.first_day_out(Loan { ..loan, revived: march(9) }) == march(10)
+  expect back_on_the_tenth.first_day_out(Loan { ..loan, revived: march(11) }) == march(11)
+  expect back_on_the_tenth.first_day_out(sample_loan(2, "bo", 201, 11, 12)) == march(11)
+}
+
+test "a loan that an earlier release revived began no sooner than any rival's return" {
+  on_time = ended(sample_loan(3, "cy", 301, 8, 12), :restored, "cy")
+  expect city_with([on_time]).first_day_out(sample_loan(2, "bo", 201, 6, 12)) == march(10)
+}
+
 test "an ending has its real signer, day and sheet" {
   rule = "an ending has its real signer, day and sheet"
   sheet = sample_signal(202).timing

@@ -87,7 +87,9 @@ view ReturnDialog(loan: Entry, plans: [PlanLine], on.report: Report, on.saved, o
       <h2>"Return permit {loan.number}"</h2>
       <fieldset name="kept">
         <legend>"Which plan was kept?"</legend>
-        <small class="muted">"It becomes the timing on file for {signal_list(loan.reach.borrowed)}."</small>
+        <small class="muted">
+          "It becomes the timing on file for {signal_list(loan.reach.borrowed)}."
+        </small>
         for plan in plans {
           <label>
             <input type="radio" name="kept" value={plan.letter.name} required/>

@@ -61,8 +61,8 @@ pub fn signal_list(numbers: [Int]) -> Text {
 
 pub fn signed_label(signed: Signed) -> Text { "{day_label(signed.day)} by {signed.by}" }
 
-// The sheet and each named trial, drawn to one scale. There are no trials while what's typed doesn't
-// make one.
+// The sheet and each named trial, drawn to one scale. There are no trials while what's typed
+// doesn't make one.
 pub view Comparison(signal: Signal, sheet: Timing, trials: [(Text, Change)]) {
   live longest = max(sheet.cycle, trials.map(it => sheet.after(it.1).cycle).max() else sheet.cycle)
 

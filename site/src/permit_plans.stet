@@ -41,7 +41,9 @@ view PlanBoxes(plan: PlanLine, sheet: Timing) {
         "{sheet.cycle} s → {cycle} s"
       </Filled>
     }
-    <Filled label={if plan.letter is :a { "Booked" } else { "Added" }}>{signed_label(plan.added)}</Filled>
+    <Filled label={if plan.letter is :a { "Booked" } else { "Added" }}>
+      {signed_label(plan.added)}
+    </Filled>
   </div>
 }
 
