@@ -54,8 +54,8 @@ pub fn Dates.from_monday(day: Date, weeks: Int, day_count: Int) -> Dates {
 // The server's refusals name dates too, so both sides write them with these.
 pub fn day_label(day: Date) -> Text { zone.format("%b %-d, %Y", day.start_of_day()) }
 
-pub fn Dates.label(self) -> Text {
+pub fn Dates.label(self, dash: Str = "–") -> Text {
   if @first == @last { return day_label(@first) }
-  if @first.year != @last.year { return "{day_label(@first)} – {day_label(@last)}" }
-  "{zone.format("%b %-d", @first.start_of_day())} – {day_label(@last)}"
+  if @first.year != @last.year { return "{day_label(@first)} {dash} {day_label(@last)}" }
+  "{zone.format("%b %-d", @first.start_of_day())} {dash} {day_label(@last)}"
 }

@@ -8,6 +8,7 @@ import ../share/stages { Stage }
 import ../share/streets { Signal }
 import ./loans { Loan, Plan }
 import ./roles
+import ./runs { Run }
 import ./state { State }
 import ./valid_state { is_valid }
 
@@ -25,6 +26,11 @@ pub fn plan_of(saved: Loan, letter: Letter) -> Plan {
   saved.plan(letter) else fail calls.invalid("{letter.label} isn't on this permit.")
 }
 
+// A permit's runs with their numbers, in the order that they were logged.
+pub fn runs_of(db: State, _reader: User, permit: Int) -> List<(Int, Run)> {
+  db.runs.all().under(permit).map(row => (row.key().1, row.value()))
+}
+
 pub fn ended_loans(db: State, _reader: User) -> List<Loan> {
   db.loans.all_with_key(it => it.is_open, false).values()
 }
@@ -36,7 +42,7 @@ pub fn past_trials(db: State, _reader: User, signal: Int) -> List<Loan> {
 
 // ## Changing a loan
 
-pub type LoanAction = extend | cancel | give_back | add_plan
+pub type LoanAction = extend | cancel | give_back | add_plan | log_run
 
 pub fn is_borrower(user: User, saved: Loan) -> Bool { saved.booking.borrower_id == user.id }
 
@@ -46,13 +52,13 @@ fn is_in_charge_of(user: User, saved: Loan) -> Bool {
 
 // Why it's too early or too late for an action, or none if it isn't.
 table stage_refusal(action: LoanAction, stage: Stage, is_first_day: Bool) -> Str? {
-  _          | :canceled                      | _     => "This loan has already been canceled."
-  _          | :kept or :restored             | _     => "This loan has already been returned."
-  :cancel    | :running or :overdue           | false => "This trial is under way, so return it instead."
-  :give_back | :booked or :waiting or :lapsed | _     => "This trial hasn't started, so cancel it instead."
-  :add_plan  | :booked or :waiting or :lapsed | _     => "This trial hasn't started, so its log isn't open."
-  :add_plan  | :overdue                       | _     => "This loan is overdue, so extend it first."
-  _          | _                              | _     => none
+  _                     | :canceled                      | _     => "This loan has already been canceled."
+  _                     | :kept or :restored             | _     => "This loan has already been returned."
+  :cancel               | :running or :overdue           | false => "This trial is under way, so return it instead."
+  :give_back            | :booked or :waiting or :lapsed | _     => "This trial hasn't started, so cancel it instead."
+  :add_plan or :log_run | :booked or :waiting or :lapsed | _     => "This trial hasn't started, so its log isn't open."
+  :add_plan             | :overdue                       | _     => "This loan is overdue, so extend it first."
+  _                     | _                              | _     => none
 }
 
 fn refusal_today(db: State, saved: Loan, action: LoanAction, today: Date) -> Str? {

@@ -5,7 +5,7 @@ import ../share/timing { Shares }
 import ./account { joined, signed_in }
 import ./catalog { play_in_city }
 import ./counter { cancel_as, extend_as, return_as }
-import ./field_log { plan }
+import ./field_log { plan, run }
 import ./loans { shares }
 import ./main { play }
 import ./people { invited }
@@ -61,14 +61,24 @@ fn set_up_users(name: Str) -> Customer {
     client
   })
 
-  // Each user cancels one loan, returns another, and extends a third and writes in its log.
+  // Each user cancels a loan, restores one, keeps each of the plans, and extends their last loan.
   (signal, with_turn) = if name == access_test.names[0] { (202, 101) } else { (402, 404) }
   _ = user.send(borrow(with_turn, 20, 21, :shares(Shares { main: 40, turn: 20, cross: 40 })))
   cancel_as(user, user.send(borrow(signal, 1, 5)))
   return_as(user, user.send(borrow(signal, 1, 5)))
+  for letter in Letter.all {
+    tuned = user.send(borrow(signal, 1, 5, shares(30 + Int(letter))))
+    for at in 0..Int(letter) {
+      _ = user.send(plan(tuned, shares(60 + 4 * Int(letter) + at)))
+    }
+
+    _ = user.send(run(tuned, 1, on: letter))
+    return_as(user, tuned, kept: letter)
+  }
+
   running = user.send(borrow(signal, 1, 5))
   extend_as(user, running, 6)
-  _ = user.send(plan(running, shares(55)))
+  _ = (user.send(plan(running, shares(55))), user.send(run(running, 1)))
   Customer {
     people: [user],
     staff: [copy admin],  // They may see every user's data.

@@ -1,12 +1,16 @@
 // Writing in a permit's field log.
 import calls
+import time { Date }
 import server/backend { Tx, User }
+import ../share/dates { Dates, later_of }
+import ../share/measurements { Measurement }
 import ../share/plans { Letter }
 import ../share/timing { Change }
 import ./access
 import ./city_clock
-import ./loans { Plan, Signature }
+import ./loans { Loan, Plan, Signature }
 import ./requests
+import ./runs { Run, max_runs }
 import ./state { State }
 
 // Returns the new plan's letter.
@@ -33,4 +37,42 @@ export mutation add_plan(
   loan.later_plans.push(Plan { change, added: Signature { by_id: user.id, day: today } })
   db.loans.put(permit, loan)
   letter
+}
+
+// Returns the run's number in the log.
+export mutation log_run(
+  user: User,
+  edit db: State,
+  edit tx: Tx,
+  permit: Int,
+  measured: Measurement,
+) -> Int {
+  today = city_clock.day_at(tx.now)
+  loan = access.loan_to_change(db, user, permit, :log_run, today)
+  number = db.runs.count_under(permit) + 1
+  if number > max_runs {
+    fail calls.invalid("A permit only has room for {max_runs} runs, counting struck ones.")
+  }
+
+  check_day(db, loan, measured, today)
+  db.runs.insert((permit, number), Run {
+    measured,
+    logged: Signature { by_id: user.id, day: today },
+  })
+
+  number
+}
+
+fn check_day(db: State, loan: Loan, measured: Measurement, today: Date) {
+  var first = db.first_day_out(loan)
+  if measured.plan is some(letter) {
+    first = later_of(first, access.plan_of(loan, letter).added.day)
+  }
+
+  // There's always a day to choose, unless the server's clock has been put back.
+  allowed =
+    Dates.between(first, today) else fail calls.invalid("No day can be logged yet.", field: "day")
+  if allowed.has(measured.day) { return }
+  days = if first == today { allowed.label() } else { "from {allowed.label(dash: "to")}" }
+  fail calls.invalid("The day has to be {days}.", field: "day")
 }

@@ -2,6 +2,7 @@ import calls { ExportCall }
 import tasks
 import server/scenarios { TestClient, wait }
 import ../share/dates { march }
+import ../share/measurements { Direction, Period, Seconds }
 import ../share/timing { Shares }
 import ./account { joined, signed_in }
 import ./catalog { play_in_city }
@@ -14,6 +15,23 @@ with scenarios
 
 pub fn plan(permit: Int, change: Change) -> ExportCall<Letter> {
   Server.field_log.add_plan(permit, change)
+}
+
+pub fn run(
+  permit: Int,
+  day: Int,
+  seconds: Seconds = 120,
+  on: Letter? = none,
+  period: Period = :am_peak,
+  direction: Direction = :eastbound,
+) -> ExportCall<Int> {
+  Server.field_log.log_run(permit, Measurement {
+    day: march(day),
+    plan: on,
+    period,
+    direction,
+    seconds,
+  })
 }
 
 pub fn permit_of(reader: TestClient, number: Int) -> Permit {
@@ -55,14 +73,16 @@ test "a plan has to be a new timing of the same kind, with the same phases" {
   })
 }
 
-test "an overdue loan has to be extended before it takes more plans, and E is the last" {
+test "an overdue loan takes runs, but no plans until it's extended, and E is the last" {
   play_in_city(() => {
     cy = joined("cy")
     _ = (cy.send(borrow(203, 1, 2, :cycle(100))), cy.send(plan(1, :cycle(110))))
     wait(48h)
     expect cy.send(plan(1, :cycle(120))) fails e
       and e.message == "This loan is overdue, so extend it first."
+    expect cy.send(run(1, 3)) == 1
     extend_as(cy, 1, 4)
+    expect cy.send(run(1, 1)) == 2  // He has had the signals all along.
     expect [120, 80, 70].map(cycle => cy.send(plan(1, :cycle(cycle)))) == [:c, :d, :e]
     expect cy.send(plan(1, :cycle(130))) fails e
       and e.message == "A permit only has room for plans A to E."
@@ -82,5 +102,74 @@ test "of two plans that arrive together, both are added unless they're the same"
       expect plans.size == 1 + statuses.count(it => it == 200)
       expect mains.all(main => plans.has(shares(main)))
     })
+  })
+}
+
+test "a run is dated from the loan's first day, or its plan's, through today" {
+  play_in_city(() => {
+    ann = joined("ann")
+    _ = ann.send(borrow(202, 1, 5))
+    wait(48h)
+    _ = ann.send(plan(1, shares(55)))
+    expect [run(1, 1), run(1, 1, on: :a), run(1, 3, on: :b)].map(it => ann.send(it)) == [1, 2, 3]
+    for day in [2, 4] {
+      expect ann.send(run(1, day, on: :b)) fails e and e.message == "The day has to be Mar 3, 2027."
+    }
+
+    for day in [0, 4, 900_000] {
+      expect ann.send(run(1, day)) fails e
+        and e.message == "The day has to be from Mar 1 to Mar 3, 2027."
+    }
+
+    expect ann.send(run(1, 3, on: :c)) fails e and e.message == "Plan C isn't on this permit."
+  })
+}
+
+test "a loan that waited takes runs from the day that its signals came back" {
+  play_in_city(() => {
+    (ann, bo) = (joined("ann"), joined("bo"))
+    _ = (ann.send(borrow(202, 1, 2)), bo.send(borrow(302, 3, 7)))
+    for _ in 0..2 {  // It's booked, and then it's waiting.
+      expect bo.send(run(2, 3)) fails e and e.message.starts_with("This trial hasn't started")
+      expect bo.send(plan(2, shares(55))) fails e
+        and e.message.starts_with("This trial hasn't started")
+      wait(48h)
+    }
+
+    return_as(ann, 1)
+    wait(24h)
+    expect bo.send(run(2, 5)) == 1 and bo.send(run(2, 6)) == 2
+    expect bo.send(run(2, 4)) fails e
+      and e.message == "The day has to be from Mar 5 to Mar 6, 2027."
+  })
+}
+
+test "a loan that lapsed takes runs from the day that it was first extended" {
+  play_in_city(() => {
+    (ann, bo) = (joined("ann"), joined("bo"))
+    _ = (ann.send(borrow(202, 1, 1)), bo.send(borrow(302, 2, 2)))
+    wait(48h)
+    return_as(ann, 1)
+    expect bo.send(run(2, 3)) fails e and e.message.starts_with("This trial hasn't started")
+    for last in [8, 9] {
+      wait(48h)
+      extend_as(bo, 2, last)
+    }
+
+    expect bo.send(run(2, 5)) == 1
+    expect bo.send(run(2, 4)) fails e
+      and e.message == "The day has to be from Mar 5 to Mar 7, 2027."
+  })
+}
+
+test "a lapsed loan that's extended and has to wait again begins when its signals come back" {
+  play_in_city(() => {
+    (ann, bo) = (joined("ann"), joined("bo"))
+    _ = (ann.send(borrow(202, 1, 1)), bo.send(borrow(302, 2, 2)))
+    wait(48h)
+    extend_as(bo, 2, 8)
+    wait(24h)
+    return_as(ann, 1)
+    expect bo.send(run(2, 3)) fails e and e.message == "The day has to be Mar 4, 2027."
   })
 }

@@ -2,6 +2,7 @@
 import time { Date }
 import server/backend { Now, User }
 import ../share/dates { Dates }
+import ../share/measurements { Measurement }
 import ../share/plans { Letter }
 import ../share/reach { Reach }
 import ../share/stages { Stage }
@@ -10,6 +11,7 @@ import ./access
 import ./account
 import ./city_clock
 import ./loans { Loan, Signature }
+import ./runs { max_runs }
 import ./state { State }
 
 // A loan as it's listed. `sheet` is the timing that its trial is compared with.
@@ -30,6 +32,7 @@ pub data SignOff { by: Text, day: Date, findings: Text }
 
 pub data Signed { by: Text, day: Date }
 pub data PlanLine { key letter: Letter, change: Change, added: Signed }
+pub data RunLine { key number: Int, measured: Measurement, logged: Signed }
 
 pub data Permit {
   entry: Entry,
@@ -39,10 +42,12 @@ pub data Permit {
   waits_for: List<Entry>,
   plans: List<PlanLine>,
   kept_plan: Letter?,
+  runs: List<RunLine>,
   may_extend: Bool,
   may_cancel: Bool,
   may_return: Bool,
   may_add_plan: Bool,
+  may_log_run: Bool,
 }
 
 // `today` is the city's.
@@ -69,6 +74,7 @@ export query one(user: User, db: State, now: Now, number: Int) -> Permit {
   out = db.loans_out(today)
   entry = entry_for(db, user, loan, loan.stage(out, today))
   ahead = out.filter(other => entry.stage is :waiting and loan.is_behind(other))
+  lines = run_lines(db, user, number)
   Permit {
     entry,
     purpose: loan.purpose,
@@ -81,16 +87,26 @@ export query one(user: User, db: State, now: Now, number: Int) -> Permit {
     waits_for: open_entries(db, user, ahead, today),
     plans: plan_lines(db, loan),
     kept_plan: loan.kept_plan(),
+    runs: lines,
     may_extend: access.may(db, user, loan, :extend, today),
     may_cancel: access.may(db, user, loan, :cancel, today),
     may_return: access.may(db, user, loan, :give_back, today),
     may_add_plan: access.may(db, user, loan, :add_plan, today) and loan.plan(:e) is none,
+    may_log_run: access.may(db, user, loan, :log_run, today) and lines.size < max_runs,
   }
 }
 
 fn plan_lines(db: State, loan: Loan) -> List<PlanLine> {
   Letter.all.filter_map(letter => {
     loan.plan(letter).map(it => PlanLine { letter, change: it.change, added: signed(db, it.added) })
+  })
+}
+
+fn run_lines(db: State, user: User, permit: Int) -> List<RunLine> {
+  access.runs_of(db, user, permit).map(((number, run)) => RunLine {
+    number,
+    measured: run.measured,
+    logged: signed(db, run.logged),
   })
 }
 

@@ -1,5 +1,6 @@
 // What the rules in state.stet ask of each row that changes. The mutations don't call these.
 import time { Date }
+import ../share/measurements { Measurement }
 import ../share/reach { Reach }
 import ../share/streets { Signal }
 import ../share/timing { Change }
@@ -63,6 +64,18 @@ pub fn adds_fit_plan(before: State, was: Loan, now: Loan, user_id: Str, today: D
 // Whether the change extends a loan that had lapsed.
 pub fn revives(before: State, was: Loan, now: Loan, today: Date) -> Bool {
   was.booking.dates.last < today <= now.booking.dates.last and not before.loans_out(today).has(was)
+}
+
+pub fn had_signals_for(before: State, permit: Int, measured: Measurement, today: Date) -> Bool {
+  loan = before.loans.get(permit) else return false
+  had_plan = match measured.plan {
+    some(letter) => loan.plan(letter) is some(plan) and plan.added.day <= measured.day
+    none => true
+  }
+
+  had_plan
+    and before.loans_out(today).has(loan)
+    and before.first_day_out(loan) <= measured.day <= today
 }
 
 // An ending's sheet is the one from before the change, which a kept trial goes on to revise.

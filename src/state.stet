@@ -7,10 +7,11 @@ import server/store
 import ../share/dates { later_of }
 import ../share/streets { Signal }
 import ./city_clock
-import ./loans { Loan }
+import ./loans { Loan, Signature }
 import ./naming
 import ./roles { Role }
 import ./row_rules
+import ./runs { Run }
 import ./valid_state { is_valid }
 
 // A form shows the message that follows a `where`.
@@ -53,6 +54,9 @@ pub type State {
   pub names: store.Table<Text, UserName> = store.Table(),
   pub signals: store.Table<Int, Signal> = store.Table(),                           // by number
   pub loans: store.Table<Int, Loan, store.InMemory, LoanIndexes> = store.Table(),  // by number
+
+  // By permit, and then by the run's number in its log, from 1.
+  pub runs: store.Table<(Int, Int), Run> = store.Table(),
 
   // Who sent each person's latest invitation. Both are user ids.
   pub inviters: store.Table<Text, Text> = store.Table(),
@@ -162,9 +166,10 @@ pub State is saved_state.Stored {
   // This runs after every change, and nothing is saved if a rule is broken. Each `proved require`
   // also shows that no mutation can break it.
   fn rules(before: State, after: State, edit tx: saved_state.Tx) {
-    State { names, signals, loans, inviters } = after
+    State { names, signals, loans, runs, inviters } = after
     is_supervisor = roles.is_supervisor(tx.role)
     today = city_clock.day_at(tx.now)
+    signature = Signature { by_id: tx.user_id, day: today }
 
     only_own_name = names.all_changes(before.names, (member_id, _, _) => member_id == tx.user_id)
     kept_own_name =
@@ -288,6 +293,42 @@ pub State is saved_state.Stored {
       "no trial starts after its last day",
       row_rules.starts_nothing_late(before, after, today),
     )
+
+    has_true_runs = runs.all_changes(before.runs, (key, old_run, new_run) => {
+      run = new_run else return true
+      old_run is not none or row_rules.had_signals_for(before, key.0, run.measured, today)
+    })
+
+    kept_true_runs = tx.keeps_rule(
+      "a run is dated on a day when its loan had its signals and its plan",
+      has_true_runs,
+    )
+    proved require kept_true_runs
+
+    has_signed_runs = runs.all_changes(before.runs, (key, old_run, new_run) => {
+      run = new_run else return true
+      old_run is not none
+        or (1 <= key.1 <= 500 and run == Run { measured: run.measured, logged: signature })
+    })
+
+    kept_signed_runs =
+      tx.keeps_rule("a run is signed, and is one of its permit's 500", has_signed_runs)
+    proved require kept_signed_runs
+
+    has_fixed_runs = runs.all_old_rows(before.runs, _ => false)
+    kept_fixed_runs = tx.keeps_rule("a run is never removed or rewritten", has_fixed_runs)
+    proved require kept_fixed_runs
+
+    only_own_open_logs = runs.all_changes(before.runs, (key, _, _) => {
+      loan = loans.get(key.0) else return false
+      loan.is_open() and (is_supervisor or loan.booking.borrower_id == tx.user_id)
+    })
+
+    kept_own_logs = tx.keeps_rule(
+      "only its borrower or a supervisor writes in a log, and only while it's open",
+      only_own_open_logs,
+    )
+    proved require kept_own_logs
 
     is_by_permit = signals.all_changes(before.signals, (number, old_signal, new_signal) => {
       was = old_signal else return is_supervisor

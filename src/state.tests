@@ -1,6 +1,7 @@
 // These tests break each rule on purpose. The mutations never do, so nothing else would notice if
 // one were weakened or removed.
 import ../share/dates { march }
+import ../share/measurements { Measurement }
 import ../share/plans { Letter }
 import ../share/streets { Corner }
 import ../share/timing { Change, Cycle, Shares }
@@ -382,6 +383,76 @@ test "nobody else changes a sheet that a running trial borrows or holds" {
 
   // This could only happen if two loans that clash had been saved.
   expect rule_against_keeping("bo", sample_loan(2, "bo", 201, 8, 12), running) == rule
+}
+
+fn signed_by(by_id: Str, day: Int = 10) -> Signature { Signature { by_id, day: march(day) } }
+
+fn sample_run(day: Int = 10, plan: Letter? = none, by_id: Str = "ann") -> Run {
+  Run {
+    measured: Measurement {
+      day: march(day),
+      plan,
+      period: :am_peak,
+      direction: :eastbound,
+      seconds: 120,
+    },
+    logged: signed_by(by_id),
+  }
+}
+
+// Ann logs a run on permit 1.
+fn rule_against_run(run: Run, saved: [Loan], number: Int = 1) -> Text? {
+  broken_rule_in(city_with(saved), "ann", db => db.runs.put((1, number), run))
+}
+
+test "a run is dated on a day when its loan had its signals and its plan" {
+  rule = "a run is dated on a day when its loan had its signals and its plan"
+  tuned = [with_plan(anns_loan(), loans.shares(55), day: 9)]
+  for run in [sample_run(8), sample_run(10, :a), sample_run(9, :b)] {
+    expect rule_against_run(run, tuned) is none
+  }
+
+  for run in [sample_run(7), sample_run(11), sample_run(8, :b), sample_run(10, :c)] {
+    expect rule_against_run(run, tuned) == rule
+  }
+
+  late = sample_loan(2, "bo", 201, 1, 5)
+  expect rule_against_run(sample_run(), [anns_loan(), copy late]) == rule
+  expect rule_against_run(sample_run(9), [anns_loan(), ended(late, :restored, "bo")]) == rule
+  expect rule_against_run(sample_run(), []) == rule
+}
+
+test "a run is signed, and is one of its permit's 500" {
+  rule = "a run is signed, and is one of its permit's 500"
+  expect rule_against_run(sample_run(), [anns_loan()], number: 500) is none
+  expect rule_against_run(sample_run(), [anns_loan()], number: each(0, 501)) == rule
+  forged = Run { ..sample_run(), logged: each(signed_by("sue"), signed_by("ann", 9)) }
+  expect rule_against_run(forged, [anns_loan()]) == rule
+}
+
+fn city_with_run(loan: Loan, run: Run) -> State {
+  var db = city_with([copy loan])
+  db.runs.put((loan.number, 1), run)
+  db
+}
+
+const fixed_runs = "a run is never removed or rewritten"
+
+test "a run is never removed or rewritten" {
+  before = city_with_run(anns_loan(), sample_run())
+  expect broken_rule_in(before, "ann", db => db.runs.remove((1, 1))) == fixed_runs
+  expect broken_rule_in(before, "ann", db => db.runs.put((1, 1), sample_run(9))) == fixed_runs
+}
+
+const own_logs = "only its borrower or a supervisor writes in a log, and only while it's open"
+
+test "only its borrower or a supervisor logs a run, and not as the loan ends" {
+  expect broken_rule("sue", db => db.runs.put((1, 1), sample_run(by_id: "sue"))) is none
+  expect broken_rule("bo", db => db.runs.put((1, 1), sample_run(by_id: "bo"))) == own_logs
+  expect own_logs == broken_rule("ann", db => {
+    db.loans.put(1, ended(anns_loan(), :restored, "ann"))
+    db.runs.put((1, 1), sample_run())
+  })
 }
 
 // A new release checks every loan like this before it serves anyone. The time limit is the test.

@@ -1,0 +1,8 @@
+// A travel time run, as it's saved.
+import ../share/measurements { Measurement }
+import ./loans { Signature }
+
+// This is for each permit.
+pub const max_runs = 500
+
+pub data Run { measured: Measurement, logged: Signature }
