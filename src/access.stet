@@ -42,7 +42,7 @@ pub fn past_trials(db: State, _reader: User, signal: Int) -> List<Loan> {
 
 // ## Changing a loan
 
-pub type LoanAction = extend | cancel | give_back | add_plan | log_run
+pub type LoanAction = extend | cancel | give_back | add_plan | log_run | strike
 
 pub fn is_borrower(user: User, saved: Loan) -> Bool { saved.booking.borrower_id == user.id }
 
@@ -62,7 +62,16 @@ table stage_refusal(action: LoanAction, stage: Stage, is_first_day: Bool) -> Str
 }
 
 fn refusal_today(db: State, saved: Loan, action: LoanAction, today: Date) -> Str? {
-  stage_refusal(action, saved.stage(db.loans_out(today), today), saved.booking.dates.first == today)
+  stage = saved.stage(db.loans_out(today), today)
+  if stage_refusal(action, stage, saved.booking.dates.first == today) is some(reason) {
+    return reason
+  }
+
+  if action is :cancel and db.has_unstruck_run(saved.number) {
+    return "This trial has runs that aren't struck, so return it instead."
+  }
+
+  none
 }
 
 // A permit asks this, so that the page offers only what `loan_to_change` would allow.

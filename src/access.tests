@@ -1,7 +1,7 @@
 import server/access_test { Customer }
 import server/scenarios { anonymous }
 import server/two_worlds
-import ../share/timing { Shares }
+import ../share/timing { Change, Shares }
 import ./account { joined, signed_in }
 import ./catalog { play_in_city }
 import ./counter { cancel_as, extend_as, return_as }
@@ -61,7 +61,7 @@ fn set_up_users(name: Str) -> Customer {
     client
   })
 
-  // Each user cancels a loan, restores one, keeps each of the plans, and extends their last loan.
+  // Each user cancels, restores and keeps loans with every sort of plan, and leaves one running.
   (signal, with_turn) = if name == access_test.names[0] { (202, 101) } else { (402, 404) }
   _ = user.send(borrow(with_turn, 20, 21, :shares(Shares { main: 40, turn: 20, cross: 40 })))
   cancel_as(user, user.send(borrow(signal, 1, 5)))
@@ -76,9 +76,17 @@ fn set_up_users(name: Str) -> Customer {
     return_as(user, tuned, kept: letter)
   }
 
+  turns = [25, 30].map(turn => Change.shares(Shares { main: 40, turn, cross: 60 - turn }))
+  for changes in [turns, [:cycle(80), :cycle(85)]] {
+    tuned = user.send(borrow(with_turn, 1, 1, changes[0]))
+    _ = user.send(plan(tuned, changes[1]))
+    cancel_as(user, tuned)
+  }
+
   running = user.send(borrow(signal, 1, 5))
   extend_as(user, running, 6)
   _ = (user.send(plan(running, shares(55))), user.send(run(running, 1)))
+  user.send(Server.field_log.strike(running, user.send(run(running, 1))))
   Customer {
     people: [user],
     staff: [copy admin],  // They may see every user's data.

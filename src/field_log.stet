@@ -76,3 +76,12 @@ fn check_day(db: State, loan: Loan, measured: Measurement, today: Date) {
   days = if first == today { allowed.label() } else { "from {allowed.label(dash: "to")}" }
   fail calls.invalid("The day has to be {days}.", field: "day")
 }
+
+// A run never changes before it's struck, so its number is enough to say what the caller saw.
+export mutation strike(user: User, edit db: State, edit tx: Tx, permit: Int, number: Int) {
+  today = city_clock.day_at(tx.now)
+  _ = access.loan_to_change(db, user, permit, :strike, today)
+  saved = db.runs.get((permit, number)) else fail calls.not_found("There's no run {number}.")
+  if saved.struck is not none { fail calls.invalid("That run has already been struck.") }
+  db.runs.put((permit, number), Run { ..saved, struck: Signature { by_id: user.id, day: today } })
+}

@@ -1,14 +1,14 @@
 import calls { ExportCall }
 import tasks
-import server/scenarios { TestClient, wait }
+import server/scenarios { TestClient, kill, start, wait }
 import ../share/dates { march }
 import ../share/measurements { Direction, Period, Seconds }
 import ../share/timing { Shares }
 import ./account { joined, signed_in }
 import ./catalog { play_in_city }
-import ./counter { extend_as, return_as }
+import ./counter { cancel_as, extend_as, terms, return_as }
 import ./loans { shares }
-import ./permits { Permit }
+import ./permits { Permit, Signed }
 import ./requests { borrow }
 
 with scenarios
@@ -171,5 +171,90 @@ test "a lapsed loan that's extended and has to wait again begins when its signal
     wait(24h)
     return_as(ann, 1)
     expect bo.send(run(2, 3)) fails e and e.message == "The day has to be Mar 4, 2027."
+  })
+}
+
+test "a colleague reads the log, but only its borrower or a supervisor writes in it" {
+  play_in_city(() => {
+    (ann, bo, supervisor) = (joined("ann"), joined("bo"), signed_in("admin"))
+    _ = (ann.send(borrow(202, 1, 5)), ann.send(run(1, 1)))
+    wait(24h)
+    expect bo.send(run(1, 1)) fails e and e.kind is :forbidden
+    expect bo.send(Server.field_log.strike(1, 1)) fails e and e.kind is :forbidden
+    _ = supervisor.send(run(1, 1))
+    supervisor.send(Server.field_log.strike(1, 1))
+    expect ann.send(Server.field_log.strike(1, 1)) fails e
+      and e.message == "That run has already been struck."
+
+    kill()
+    start([])
+    by_supervisor = Signed { by: "Supervisor", day: march(2) }
+    lines = permit_of(bo, 1).runs
+    expect lines.map(it => it.logged) == [Signed { by: "ann", day: march(1) }, by_supervisor]
+    expect lines.map(it => it.struck) == [some(by_supervisor), none]
+  })
+}
+
+test "a loan can't be canceled until its runs are struck, and they stay on its permit" {
+  play_in_city(() => {
+    ann = joined("ann")
+    _ = (ann.send(borrow(202, 1, 5)), ann.send(borrow(402, 1, 5)), ann.send(run(2, 1)))
+    for number in [ann.send(run(1, 1, 3_600)), ann.send(run(1, 1, 3_600))] {
+      expect not permit_of(ann, 1).may_cancel
+      expect cancel_as(ann, 1) fails e and e.message.starts_with("This trial has runs")
+      ann.send(Server.field_log.strike(1, number))
+    }
+
+    cancel_as(ann, 1)
+    expect permit_of(ann, 1).runs.map(it => it.measured.seconds) == [3_600, 3_600]
+  })
+}
+
+test "nobody writes in the log of a loan that has ended" {
+  play_in_city(() => {
+    ann = joined("ann")
+    _ = (ann.send(borrow(202, 1, 5)), ann.send(run(1, 1)))
+    return_as(ann, 1, kept: each(:a, none))
+    for user in [ann, signed_in("admin")] {
+      refusal = "This loan has already been returned."
+      expect user.send(plan(1, shares(55))) fails e and e.message == refusal
+      expect user.send(run(1, 1)) fails e and e.message == refusal
+      expect user.send(Server.field_log.strike(1, 1)) fails e and e.message == refusal
+    }
+  })
+}
+
+test "of a run and a cancellation that arrive together, exactly one counts" {
+  play_in_city(() => {
+    (ann, supervisor) = (joined("ann"), signed_in("admin"))
+    canceling = Server.counter.cancel(terms(ann, ann.send(borrow(202, 1, 5))))
+    simulate(only: [], () => {
+      statuses = tasks.map_index(2, i => {
+        if i == 0 { return ann.post_call(run(1, 1)).status() }
+        supervisor.post_call(canceling).status()
+      })
+
+      permit = permit_of(ann, 1)
+      expect (statuses[0], statuses[1], permit.runs.size, permit.entry.stage) is (
+        200,
+        400,
+        1,
+        :running,
+      ) | (400, 200, 0, :canceled)
+    })
+  })
+}
+
+test "a permit takes 500 runs, counting struck ones, even if the last two arrive together" {
+  set_time_limit(2m)
+  play_in_city(() => {
+    people = [joined("ann"), signed_in("admin")]
+    _ = people[0].send(borrow(202, 1, 5))
+    for _ in 0..499 { _ = people[0].send(run(1, 1)) }
+    people[0].send(Server.field_log.strike(1, 7))
+    statuses = tasks.map_index(2, i => people[i].post_call(run(1, 1)).status())
+    permit = permit_of(people[0], 1)
+    expect statuses.sorted() == [200, 400] and permit.runs.size == 500
+    expect permit.may_strike and not permit.may_log_run
   })
 }

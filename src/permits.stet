@@ -32,7 +32,7 @@ pub data SignOff { by: Text, day: Date, findings: Text }
 
 pub data Signed { by: Text, day: Date }
 pub data PlanLine { key letter: Letter, change: Change, added: Signed }
-pub data RunLine { key number: Int, measured: Measurement, logged: Signed }
+pub data RunLine { key number: Int, measured: Measurement, logged: Signed, struck: Signed? }
 
 pub data Permit {
   entry: Entry,
@@ -48,6 +48,7 @@ pub data Permit {
   may_return: Bool,
   may_add_plan: Bool,
   may_log_run: Bool,
+  may_strike: Bool,
 }
 
 // `today` is the city's.
@@ -93,6 +94,7 @@ export query one(user: User, db: State, now: Now, number: Int) -> Permit {
     may_return: access.may(db, user, loan, :give_back, today),
     may_add_plan: access.may(db, user, loan, :add_plan, today) and loan.plan(:e) is none,
     may_log_run: access.may(db, user, loan, :log_run, today) and lines.size < max_runs,
+    may_strike: access.may(db, user, loan, :strike, today),
   }
 }
 
@@ -107,6 +109,7 @@ fn run_lines(db: State, user: User, permit: Int) -> List<RunLine> {
     number,
     measured: run.measured,
     logged: signed(db, run.logged),
+    struck: run.struck.map(it => signed(db, it)),
   })
 }
 

@@ -146,6 +146,14 @@ pub fn State.first_day_out(self, loan: Loan) -> Date {
   rivals.filter_map(other => other.returned_on()).max() else due
 }
 
+pub fn State.has_unstruck_run(self, permit: Int) -> Bool {
+  claim result == any number: Int {
+    @runs.row((permit, number)) is some(run) and run.struck is none
+  }
+
+  @runs.all().under(permit).values().any(run => run.struck is none)
+}
+
 pub const database = saved_state.Database<State>.new()
 
 // Users sign in with an email address that they've shown is theirs. Their session is in a cookie.
@@ -315,8 +323,12 @@ pub State is saved_state.Stored {
       tx.keeps_rule("a run is signed, and is one of its permit's 500", has_signed_runs)
     proved require kept_signed_runs
 
-    has_fixed_runs = runs.all_old_rows(before.runs, _ => false)
-    kept_fixed_runs = tx.keeps_rule("a run is never removed or rewritten", has_fixed_runs)
+    has_fixed_runs = runs.all_changes(before.runs, (_, old_run, new_run) => {
+      was = old_run else return true
+      was.struck is none and new_run == Run { ..was, struck: signature }
+    })
+
+    kept_fixed_runs = tx.keeps_rule("a run can only be struck, and stays that way", has_fixed_runs)
     proved require kept_fixed_runs
 
     only_own_open_logs = runs.all_changes(before.runs, (key, _, _) => {
@@ -329,6 +341,14 @@ pub State is saved_state.Stored {
       only_own_open_logs,
     )
     proved require kept_own_logs
+
+    spares_runs = loans.all_changes(before.loans, (_, _, new_loan) => {
+      loan = new_loan else return true
+      loan.ending?.outcome != :canceled or not after.has_unstruck_run(loan.number)
+    })
+
+    kept_runs = tx.keeps_rule("a loan is only canceled once all its runs are struck", spares_runs)
+    proved require kept_runs
 
     is_by_permit = signals.all_changes(before.signals, (number, old_signal, new_signal) => {
       was = old_signal else return is_supervisor

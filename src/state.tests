@@ -436,7 +436,7 @@ fn city_with_run(loan: Loan, run: Run) -> State {
   db
 }
 
-const fixed_runs = "a run is never removed or rewritten"
+const fixed_runs = "a run can only be struck, and stays that way"
 
 test "a run is never removed or rewritten" {
   before = city_with_run(anns_loan(), sample_run())
@@ -453,6 +453,46 @@ test "only its borrower or a supervisor logs a run, and not as the loan ends" {
     db.loans.put(1, ended(anns_loan(), :restored, "ann"))
     db.runs.put((1, 1), sample_run())
   })
+}
+
+fn struck_run(by_id: Str = "ann", day: Int = 10) -> Run {
+  Run { ..sample_run(), struck: signed_by(by_id, day) }
+}
+
+fn rule_against_striking(user_id: Str, loan: Loan, was: Run, now: Run) -> Text? {
+  broken_rule_in(city_with_run(loan, was), user_id, db => db.runs.put((1, 1), now))
+}
+
+test "a strike is signed, and isn't undone or signed again" {
+  expect rule_against_striking("sue", anns_loan(), sample_run(), struck_run("sue")) is none
+  (was, now) = each(
+    (sample_run(), struck_run("ann")),
+    (sample_run(), struck_run("sue", 9)),
+    (sample_run(9), struck_run("sue")),
+    (struck_run(), sample_run()),
+    (struck_run(), struck_run("sue")),
+  )
+  expect rule_against_striking("sue", anns_loan(), was, now) == fixed_runs
+}
+
+test "only its borrower or a supervisor strikes a run, and not once the loan has ended" {
+  expect rule_against_striking("bo", anns_loan(), sample_run(), struck_run("bo")) == own_logs
+  returned = ended(anns_loan(), :restored, "ann")
+  expect rule_against_striking("ann", returned, sample_run(), struck_run()) == own_logs
+}
+
+test "a loan is only canceled once all its runs are struck" {
+  (loan, run) = (sample_loan(1, "ann", 202, 10, 12), each(sample_run(), struck_run()))
+  rule = broken_rule_in(
+    city_with_run(loan, run),
+    "ann",
+    db => db.loans.put(1, ended(loan, :canceled, "ann")),
+  )
+  expect if run.struck is none {
+    rule == "a loan is only canceled once all its runs are struck"
+  } else {
+    rule is none
+  }
 }
 
 // A new release checks every loan like this before it serves anyone. The time limit is the test.
