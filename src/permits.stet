@@ -11,7 +11,8 @@ import ./access
 import ./account
 import ./city_clock
 import ./loans { Loan, Signature }
-import ./runs { max_runs }
+import ./results { Study }
+import ./runs { Run, max_runs }
 import ./state { State }
 
 // A loan as it's listed. `sheet` is the timing that its trial is compared with.
@@ -43,6 +44,7 @@ pub data Permit {
   plans: List<PlanLine>,
   kept_plan: Letter?,
   runs: List<RunLine>,
+  results: List<Study>,
   may_extend: Bool,
   may_cancel: Bool,
   may_return: Bool,
@@ -75,7 +77,7 @@ export query one(user: User, db: State, now: Now, number: Int) -> Permit {
   out = db.loans_out(today)
   entry = entry_for(db, user, loan, loan.stage(out, today))
   ahead = out.filter(other => entry.stage is :waiting and loan.is_behind(other))
-  lines = run_lines(db, user, number)
+  log = access.runs_of(db, user, number)
   Permit {
     entry,
     purpose: loan.purpose,
@@ -88,12 +90,13 @@ export query one(user: User, db: State, now: Now, number: Int) -> Permit {
     waits_for: open_entries(db, user, ahead, today),
     plans: plan_lines(db, loan),
     kept_plan: loan.kept_plan(),
-    runs: lines,
+    runs: log.map(((at, run)) => run_line(db, at, run)),
+    results: results.studies(log.map(it => it.1)),
     may_extend: access.may(db, user, loan, :extend, today),
     may_cancel: access.may(db, user, loan, :cancel, today),
     may_return: access.may(db, user, loan, :give_back, today),
     may_add_plan: access.may(db, user, loan, :add_plan, today) and loan.plan(:e) is none,
-    may_log_run: access.may(db, user, loan, :log_run, today) and lines.size < max_runs,
+    may_log_run: access.may(db, user, loan, :log_run, today) and log.size < max_runs,
     may_strike: access.may(db, user, loan, :strike, today),
   }
 }
@@ -104,13 +107,13 @@ fn plan_lines(db: State, loan: Loan) -> List<PlanLine> {
   })
 }
 
-fn run_lines(db: State, user: User, permit: Int) -> List<RunLine> {
-  access.runs_of(db, user, permit).map(((number, run)) => RunLine {
+fn run_line(db: State, number: Int, run: Run) -> RunLine {
+  RunLine {
     number,
     measured: run.measured,
     logged: signed(db, run.logged),
     struck: run.struck.map(it => signed(db, it)),
-  })
+  }
 }
 
 fn signed(db: State, signature: Signature) -> Signed {
