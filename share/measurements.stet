@@ -2,6 +2,9 @@
 import time { Date }
 import ./plans { Letter }
 
+// This is for each permit, and counts its struck runs too.
+pub const max_runs = 500
+
 pub table Period | label: Str {
   am_peak        | "AM peak"
   midday         | "Midday"

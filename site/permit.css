@@ -10,6 +10,7 @@
   counter-reset: part;
   print-color-adjust: exact;
 }
+.paper.continued { counter-reset: none }
 
 .letterhead { display: flex; flex-wrap: wrap; align-items: center; gap: .5rem 1rem; padding: 1rem }
 .letterhead > div { flex: 1 1 12rem }
@@ -43,8 +44,8 @@
 /* An application's fields are lines to type on. */
 .blank { flex-basis: 8.5rem }
 .box label { gap: .1rem }
-.blank input, .box textarea { width: 100%; padding-inline: .3rem; border: 0; border-radius: 0; box-shadow: none; color: var(--typed); font-family: var(--typewriter) }
-.blank input { border-bottom: 1px solid var(--rule); background: color-mix(in srgb, var(--typed) 6%, transparent) }
+.blank :is(input, select), .box textarea { width: 100%; padding-inline: .3rem; border: 0; border-radius: 0; box-shadow: none; color: var(--typed); font-family: var(--typewriter) }
+.blank :is(input, select) { border-bottom: 1px solid var(--rule); background-color: color-mix(in srgb, var(--typed) 6%, transparent) }
 .box textarea { min-height: 4.8rem; padding-block: 0; background: linear-gradient(transparent calc(100% - 1px), var(--rule) 0) 0 0 / 100% 1.6rem local color-mix(in srgb, var(--typed) 6%, transparent); line-height: 1.6rem; resize: none }
 .choice { display: flex; flex-basis: max(45%, 15rem); align-items: center; gap: .75rem; cursor: pointer }
 .choice small { display: block; color: var(--muted-foreground); font-weight: 400 }
@@ -54,4 +55,11 @@
 .entry-form .buttons { display: flex; align-items: center; justify-content: end; gap: .5rem }
 .entry-form .form-error { flex-basis: 100%; max-width: none; margin: 0; padding: .5rem .75rem; border-radius: 0; background: var(--paper) }
 
-@media print { #actions, .entry-form { display: none } }
+/* The field log's tables are ruled like its boxes. */
+.ruled { --border: var(--rule); --row-background: var(--paper); grid-template-columns: minmax(0, 1fr); gap: .5rem }
+.ruled td { color: var(--typed) }
+.ruled :is(td, th) { min-width: 0; padding-inline: .3rem }
+.ruled td small { display: block; color: var(--muted-foreground); overflow-wrap: anywhere }
+.ruled del { color: var(--muted-foreground); text-decoration: line-through 2px var(--clash) }
+
+@media print { #actions, .entry-form, .to-log, #runs td button { display: none } }

@@ -3,14 +3,14 @@ import calls
 import time { Date }
 import server/backend { Tx, User }
 import ../share/dates { Dates, later_of }
-import ../share/measurements { Measurement }
+import ../share/measurements { Measurement, max_runs }
 import ../share/plans { Letter }
 import ../share/timing { Change }
 import ./access
 import ./city_clock
 import ./loans { Loan, Plan, Signature }
 import ./requests
-import ./runs { Run, max_runs }
+import ./runs { Run }
 import ./state { State }
 
 // Returns the new plan's letter.

@@ -2,7 +2,7 @@
 import time { Date }
 import server/backend { Now, User }
 import ../share/dates { Dates }
-import ../share/measurements { Measurement }
+import ../share/measurements { Measurement, max_runs }
 import ../share/plans { Letter }
 import ../share/reach { Reach }
 import ../share/stages { Stage }
@@ -12,7 +12,7 @@ import ./account
 import ./city_clock
 import ./loans { Loan, Signature }
 import ./results { Study }
-import ./runs { Run, max_runs }
+import ./runs { Run }
 import ./state { State }
 
 // A loan as it's listed. `sheet` is the timing that its trial is compared with.
@@ -37,6 +37,7 @@ pub data RunLine { key number: Int, measured: Measurement, logged: Signed, struc
 
 pub data Permit {
   entry: Entry,
+  today: Date,
   purpose: Text,
   issued: Date,
   sign_off: SignOff?,
@@ -80,6 +81,7 @@ export query one(user: User, db: State, now: Now, number: Int) -> Permit {
   log = access.runs_of(db, user, number)
   Permit {
     entry,
+    today,
     purpose: loan.purpose,
     issued: loan.issued,
     sign_off: loan.ending.map(it => SignOff {

@@ -7,6 +7,7 @@ import ./loan_list { LoanList }
 import ./permit_actions { PermitActions }
 import ./permit_paper { Applicant, Filled, Paper, Part }
 import ./permit_plans { Plans }
+import ./permit_runs { RunForm, Runs }
 import ./street_diagram { StreetDiagram }
 
 view PermitScreen(number: Int) at "/permits/{number}" in Shell {
@@ -15,6 +16,9 @@ view PermitScreen(number: Int) at "/permits/{number}" in Shell {
   live loan = @permit.entry
 
   <title>"Permit {number}"</title>
+  if @permit.may_log_run {
+    <a class="button narrow-only to-log" href="#field-log">"Go to the field log"</a>
+  }
   <div class="with-side wide-side">
     if @signals.first_where(it => it.number == @loan.signal) is some(signal) {
       <Paper title="Signal Timing Trial Permit" number={number}>
@@ -49,6 +53,12 @@ view PermitScreen(number: Int) at "/permits/{number}" in Shell {
       }
       <PermitActions permit={@permit}/>
     </aside>
+
+    // The log is on a second page, so that on a phone it doesn't bury the buttons.
+    <div id="field-log" class="paper continued">
+      if @permit.may_log_run { <Part title="New run"><RunForm permit={@permit}/></Part> }
+      <Runs permit={@permit}/>
+    </div>
   </div>
 }
 

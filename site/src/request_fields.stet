@@ -53,6 +53,12 @@ pub view DateFields(today: Date, edit dates: Draft<Dates>) {
   </Filled>
 }
 
-view Blank(label: Str, ...input) {
+pub view Blank(label: Str, ...input) {
   <div class="box blank"><label><span class="caption">{label}</span><input .../></label></div>
+}
+
+pub view Pick(label: Str, children: view(), ...select) {
+  <div class="box blank">
+    <label><span class="caption">{label}</span><select ...>children()</select></label>
+  </div>
 }

@@ -1,0 +1,98 @@
+import test_tabs { BrowserTab, css }
+import server/scenarios { becomes_true, wait }
+import ../account { signed_in }
+import ../busy_week { play_busy_week }
+import ../counter { return_as }
+import ../field_log { permit_of, run }
+
+with scenarios, test_tabs
+
+fn log_time(tab: BrowserTab, seconds: Str) {
+  tab.type("Travel time (s)", seconds)
+  tab.click("Log the run")
+}
+
+fn rows(tab: BrowserTab) -> List<Text> {
+  tab.texts(css("#runs :is(.written, td small)")).chunks(3).map(cells => cells.join("; "))
+}
+
+test "after a save, the form keeps everything but the time" {
+  play_busy_week(staff => {
+    tab = staff.cy.open_tab("/permits/3")
+    expect tab.is_visible("No runs have been logged.") and tab.value("Day") == "2027-03-03"
+    log_time(tab, "120")
+    tab.type("Day", "2027-03-02")
+    tab.type("On the street", "Plan A")
+    tab.type("Period", "PM peak")
+    tab.type("Direction", "Southbound")
+    for _ in 0..2 {
+      log_time(tab, "3600")
+      expect tab.value("Travel time (s)") == "" and tab.count(css(".field-error")) == 0
+    }
+
+    expect rows(tab) == [
+      "Plan A, PM peak, southbound, Mar 2, 2027; Logged Mar 3, 2027 by cy; 3600 s",
+      "Plan A, PM peak, southbound, Mar 2, 2027; Logged Mar 3, 2027 by cy; 3600 s",
+      "Sheet, AM peak, eastbound, Mar 3, 2027; Logged Mar 3, 2027 by cy; 120 s",
+    ]
+  })
+}
+
+test "a time has to be 1 to 3,600 whole seconds, and a wrong day is told the right ones" {
+  play_busy_week(staff => {
+    tab = staff.cy.open_tab("/permits/3")
+    for seconds in ["0", "90.5", "3601", ""] {
+      log_time(tab, seconds)
+      expect tab.count(css(".field-error")) == 1
+    }
+
+    tab.type("Day", "2027-03-01")
+    log_time(tab, "90")
+    expect tab.texts(css(".field-error")) == ["The day has to be from Mar 2 to Mar 3, 2027."]
+    expect tab.value("Travel time (s)") == "90" and permit_of(staff.cy, 3).runs.is_empty()
+  })
+}
+
+test "a run whose reply is lost is logged once" {
+  play_busy_week(staff => {
+    tab = staff.ann.open_tab("/permits/1")
+    tab.set_network(:lost_reply(1))
+    log_time(tab, "120")
+    expect becomes_true(30s, () => tab.value("Travel time (s)") == "")
+    expect permit_of(staff.ann, 1).runs.size == 1
+  })
+}
+
+test "a strike asks first, and then everyone sees the run crossed out and signed" {
+  play_busy_week(staff => {
+    for seconds in [300, 110] { _ = staff.cy.send(run(3, 2, seconds, on: :a)) }
+    (tab, bos) = (signed_in("admin").open_tab("/permits/3"), staff.bo.open_tab("/permits/3"))
+    tab.click("Strike run 1")
+    tab.click("Keep it")
+    expect tab.count(css("del")) == 0
+    tab.click("Strike run 1")
+    tab.click("Strike it")
+    expect becomes_true(5s, () => bos.is_visible("Struck Mar 3, 2027 by Supervisor"))
+    expect bos.texts(css("del")) == ["Plan A, AM peak, eastbound, Mar 2, 2027", "300 s"]
+    expect not bos.is_visible("Log the run") and not bos.is_visible("Strike run 2")
+    expect tab.is_visible("Strike run 2") and not tab.is_visible("Strike run 1")
+
+    return_as(staff.cy, 3)
+    wait(5s)
+    expect rows(tab).size == 2 and tab.count(css(".paper button")) == 0
+  })
+}
+
+test "the last run fills the log, which is in pages, and its oldest run can still be reached" {
+  set_time_limit(2m)
+  play_busy_week(staff => {
+    for seconds in 101..=599 { _ = staff.cy.send(run(3, 3, seconds)) }
+    tab = staff.cy.open_tab("/permits/3")
+    log_time(tab, "600")
+    expect tab.is_visible("This log is full, with 500 runs.") and not tab.is_visible("Log the run")
+    expect rows(tab).size == 25
+    tab.click(css("#runs button", text: "20"))
+    expect rows(tab).last()
+      == "Sheet, AM peak, eastbound, Mar 3, 2027; Logged Mar 3, 2027 by cy; 101 s"
+  })
+}
