@@ -10,7 +10,7 @@
   counter-reset: part;
   print-color-adjust: exact;
 }
-.paper.continued { counter-reset: none }
+.paper.continued { counter-reset: none; scroll-margin-top: 4.5rem }
 
 .letterhead { display: flex; flex-wrap: wrap; align-items: center; gap: .5rem 1rem; padding: 1rem }
 .letterhead > div { flex: 1 1 12rem }
@@ -58,8 +58,11 @@
 /* The field log's tables are ruled like its boxes. */
 .ruled { --border: var(--rule); --row-background: var(--paper); grid-template-columns: minmax(0, 1fr); gap: .5rem }
 .ruled td { color: var(--typed) }
-.ruled :is(td, th) { min-width: 0; padding-inline: .3rem }
+:is(.ruled, .study) :is(td, th) { min-width: 0; padding-inline: .3rem }
 .ruled td small { display: block; color: var(--muted-foreground); overflow-wrap: anywhere }
 .ruled del { color: var(--muted-foreground); text-decoration: line-through 2px var(--clash) }
+.study { min-width: 0 }
+.study h3 { margin: .4rem .3rem 0; color: var(--foreground) }
+.study td:last-child { width: 45% }
 
 @media print { #actions, .entry-form, .to-log, #runs td button { display: none } }

@@ -9,9 +9,11 @@ import ../../share/dates { day_label }
 import ../../share/plans { Letter }
 import ../../src/counter { Findings, Terms }
 import ../../src/permits { Entry, Permit, PlanLine }
+import ../../src/results { Study }
 import ./layout { Field }
 import ./loan_list { change_label }
 import ./permit_paper { signal_list }
+import ./permit_results { Results }
 
 type Question = how_it_went | until_when
 
@@ -53,6 +55,7 @@ pub view PermitActions(permit: Permit) {
     <ReturnDialog
       loan={@loan}
       plans={permit.plans}
+      results={permit.results}
       on.close={@asking = none}
       on.report={await Server.counter.give_back(@decision.seen, value.kept, value.findings)}
       on.saved={finish("The loan has been returned.")}
@@ -69,7 +72,14 @@ pub view PermitActions(permit: Permit) {
   }
 }
 
-view ReturnDialog(loan: Entry, plans: [PlanLine], on.report: Report, on.saved, on.close) {
+view ReturnDialog(
+  loan: Entry,
+  plans: [PlanLine],
+  results: [Study],
+  on.report: Report,
+  on.saved,
+  on.close,
+) {
   var draft = Draft<Findings>.blank()
 
   fn report(kept: Letter?, findings: Findings) { await on.report(Report { kept, findings }) }
@@ -85,6 +95,7 @@ view ReturnDialog(loan: Entry, plans: [PlanLine], on.report: Report, on.saved, o
       }
     >
       <h2>"Return permit {loan.number}"</h2>
+      <Results studies={results}/>
       <fieldset name="kept">
         <legend>"Which plan was kept?"</legend>
         <small class="muted">

@@ -7,6 +7,7 @@ import ./loan_list { LoanList }
 import ./permit_actions { PermitActions }
 import ./permit_paper { Applicant, Filled, Paper, Part }
 import ./permit_plans { Plans }
+import ./permit_results { Results }
 import ./permit_runs { RunForm, Runs }
 import ./street_diagram { StreetDiagram }
 
@@ -57,6 +58,9 @@ view PermitScreen(number: Int) at "/permits/{number}" in Shell {
     // The log is on a second page, so that on a phone it doesn't bury the buttons.
     <div id="field-log" class="paper continued">
       if @permit.may_log_run { <Part title="New run"><RunForm permit={@permit}/></Part> }
+      <Part title="Results">
+        <div id="results" class="box whole-line ruled"><Results studies={@permit.results}/></div>
+      </Part>
       <Runs permit={@permit}/>
     </div>
   </div>
