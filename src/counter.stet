@@ -20,6 +20,9 @@ pub type Findings = loans.Findings
 // A loan as someone saw it when they decided what to do with it.
 pub data Terms { number: Int, dates: Dates }
 
+// A return is decided on the log too.
+pub data Review { number: Int, dates: Dates, log_entries: Int }
+
 export mutation extend(user: User, edit db: State, edit tx: Tx, seen: Seen<Terms>, last: Date) {
   today = city_clock.day_at(tx.now)
   var loan = loan_as_seen(db, user, seen, :extend, today)
@@ -68,7 +71,7 @@ export mutation give_back(
   user: User,
   edit db: State,
   edit tx: Tx,
-  seen: Seen<Terms>,
+  seen: Seen<Review>,
   kept: Letter?,
   findings: Findings,
 ) {
@@ -84,7 +87,13 @@ export mutation give_back(
   }
 
   (number, today) = (seen.value.number, city_clock.day_at(tx.now))
-  var loan = loan_as_seen(db, user, seen, :give_back, today)
+  var loan = access.loan_to_change(db, user, number, :give_back, today)
+  seen.check_unchanged(Review {
+    number,
+    dates: loan.booking.dates,
+    log_entries: db.log_entries(loan),
+  })
+
   letter = kept else {
     loan.ending = ending(db, user, loan, :restored, findings, today)
     db.loans.put(number, loan)

@@ -6,7 +6,7 @@ import ../share/stages { Stage }
 import ../share/timing { Shares, Timing }
 import ./account { joined, signed_in }
 import ./catalog { play_in_city }
-import ./field_log { permit_of, plan }
+import ./field_log { permit_of, plan, run }
 import ./permits
 import ./requests { borrow }
 import ./sample_city { sample_signal }
@@ -17,12 +17,17 @@ pub fn terms(reader: TestClient, number: Int) -> Seen<Terms> {
   Seen.of(Terms { number, dates: reader.send(Server.permits.one(number)).entry.dates })
 }
 
+pub fn review(reader: TestClient, number: Int) -> Seen<Review> {
+  permit = permit_of(reader, number)
+  Seen.of(Review { number, dates: permit.entry.dates, log_entries: permit.log_entries })
+}
+
 pub fn cancel_as(user: TestClient, number: Int) {
   user.send(Server.counter.cancel(terms(user, number)))
 }
 
 pub fn return_as(user: TestClient, number: Int, kept: Letter? = none) {
-  user.send(Server.counter.give_back(terms(user, number), kept, ""))
+  user.send(Server.counter.give_back(review(user, number), kept, ""))
 }
 
 pub fn stage_of(reader: TestClient, number: Int) -> Stage {
@@ -136,7 +141,7 @@ test "of a return and a cancellation that arrive together, exactly one counts" {
   play_in_city(() => {
     people = [joined("ann"), signed_in("admin")]
     seen = terms(people[0], people[0].send(borrow(202, 1, 5)))
-    asks = [Server.counter.give_back(seen, :a, ""), Server.counter.cancel(seen)]
+    asks = [Server.counter.give_back(review(people[0], 1), :a, ""), Server.counter.cancel(seen)]
     simulate(only: [], () => {
       is_done = tasks.map_index(2, i => people[i].post_call(asks[i]).status() == 200)
       expect is_done[0] != is_done[1]
@@ -300,10 +305,27 @@ test "a supervisor who saw a loan as overdue doesn't end it if it has been exten
     (ann, supervisor) = (joined("ann"), signed_in("admin"))
     _ = ann.send(borrow(202, 1, 1))
     wait(24h)
-    as_overdue = terms(supervisor, 1)
+    as_overdue = review(supervisor, 1)
     extend_as(ann, 1, 5)
     expect supervisor.send(Server.counter.give_back(as_overdue, none, "")) fails e
       and e.code == "changed_elsewhere"
     expect stage_of(ann, 1) == :running
+  })
+}
+
+test "a loan isn't returned on a log that has changed since it was seen" {
+  play_in_city(() => {
+    (ann, supervisor) = (joined("ann"), signed_in("admin"))
+    _ = (ann.send(borrow(202, 1, 5)), ann.send(run(1, 1)))
+    seen = review(supervisor, 1)
+    match each("plan", "run", "strike") {
+      "plan" => _ = ann.send(plan(1, loans.shares(55)))
+      "run" => _ = ann.send(run(1, 1))
+      else => ann.send(Server.field_log.strike(1, 1))
+    }
+
+    expect supervisor.send(Server.counter.give_back(seen, :a, "")) fails e
+      and e.code == "changed_elsewhere"
+    return_as(supervisor, 1, kept: :a)
   })
 }

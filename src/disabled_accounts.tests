@@ -6,7 +6,7 @@ import server/scenarios { TestClient, anonymous, becomes_true, checkpoint, kill,
 import ../share/dates { march }
 import ./account { mailed_code, signed_in }
 import ./catalog { play_in_city }
-import ./counter { return_as, stage_of, terms }
+import ./counter { return_as, review, stage_of, terms }
 import ./people { invited }
 import ./requests { borrow }
 import ./permits
@@ -33,7 +33,8 @@ test "a disabled account can't read, book or touch its own loan, which stays ope
     expect ann.send(borrow(402, 1, 5)) fails e and e.kind is :signed_out
     expect ann.send(Server.counter.extend(seen, march(6))) fails e and e.kind is :signed_out
     expect ann.send(Server.counter.cancel(seen)) fails e and e.kind is :signed_out
-    expect ann.send(Server.counter.give_back(seen, :a, "")) fails e and e.kind is :signed_out
+    expect ann.send(Server.counter.give_back(review(supervisor, 1), :a, "")) fails e
+      and e.kind is :signed_out
     expect ann.send(Server.people.set_disabled(ann_id, false)) fails e and e.kind is :signed_out
     expect not can_sign_in("ann")
 

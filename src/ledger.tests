@@ -8,7 +8,7 @@ import ../share/timing { Change, Shares }
 import ./account { joined, signed_in }
 import ./catalog { play_in_city }
 import ./clashes { Clash }
-import ./counter { Terms }
+import ./counter { Review, Terms }
 import ./paper_ledger { Card, Ledger, Obstacle, Person, Place, Refusal, Sheet }
 import ./permits { Entry, SignOff }
 import ./requests { borrow }
@@ -137,11 +137,15 @@ fn terms(card: Card) -> Seen<Terms> {
   Seen.of(Terms { number: card.permit, dates: dates_of(card) })
 }
 
+fn review(card: Card) -> Seen<Review> {
+  Seen.of(Review { number: card.permit, dates: dates_of(card), log_entries: 0 })
+}
+
 fn Desk.give_back(edit self, card: Card, person: Person, is_kept: Bool) {
   refusal = @ledger.give_back(card, person, is_kept)
   _ = @answer(
     person,
-    Server.counter.give_back(terms(card), if is_kept { :a } else { none }, ""),
+    Server.counter.give_back(review(card), if is_kept { :a } else { none }, ""),
     refusal,
   )
 }

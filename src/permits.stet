@@ -46,6 +46,7 @@ pub data Permit {
   kept_plan: Letter?,
   runs: List<RunLine>,
   results: List<Study>,
+  log_entries: Int,
   may_extend: Bool,
   may_cancel: Bool,
   may_return: Bool,
@@ -94,6 +95,7 @@ export query one(user: User, db: State, now: Now, number: Int) -> Permit {
     kept_plan: loan.kept_plan(),
     runs: log.map(((at, run)) => run_line(db, at, run)),
     results: results.studies(log.map(it => it.1)),
+    log_entries: db.log_entries(loan),
     may_extend: access.may(db, user, loan, :extend, today),
     may_cancel: access.may(db, user, loan, :cancel, today),
     may_return: access.may(db, user, loan, :give_back, today),

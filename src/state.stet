@@ -154,6 +154,12 @@ pub fn State.has_unstruck_run(self, permit: Int) -> Bool {
   @runs.all().under(permit).values().any(run => run.struck is none)
 }
 
+// How many plans, runs and strikes have been written in a log. Every change to it adds one.
+pub fn State.log_entries(self, loan: Loan) -> Int {
+  log = @runs.all().under(loan.number).values()
+  loan.later_plans.size + log.size + log.count(run => run.struck is not none)
+}
+
 pub const database = saved_state.Database<State>.new()
 
 // Users sign in with an email address that they've shown is theirs. Their session is in a cookie.

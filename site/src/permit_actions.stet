@@ -7,7 +7,7 @@ import widgets/dialog
 import widgets/toasts
 import ../../share/dates { day_label }
 import ../../share/plans { Letter }
-import ../../src/counter { Findings, Terms }
+import ../../src/counter { Findings, Review, Terms }
 import ../../src/permits { Entry, Permit, PlanLine }
 import ../../src/results { Study }
 import ./layout { Field }
@@ -22,6 +22,12 @@ data Report { kept: Letter?, findings: Findings }
 pub view PermitActions(permit: Permit) {
   live loan = permit.entry
   live decision = calls.deciding_on(Terms { number: @loan.number, dates: @loan.dates })
+  live review = calls.deciding_on(Review {
+    number: @loan.number,
+    dates: @loan.dates,
+    log_entries: permit.log_entries,
+  })
+
   var asking: Question? = none
 
   fn finish(news: Str) {
@@ -57,7 +63,7 @@ pub view PermitActions(permit: Permit) {
       plans={permit.plans}
       results={permit.results}
       on.close={@asking = none}
-      on.report={await Server.counter.give_back(@decision.seen, value.kept, value.findings)}
+      on.report={await Server.counter.give_back(@review.seen, value.kept, value.findings)}
       on.saved={finish("The loan has been returned.")}
     />
   } else if @asking is some(:until_when) {

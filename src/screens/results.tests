@@ -63,3 +63,31 @@ test "whoever returns a loan sees its results, and they stay on the permit" {
     expect tab.texts(css(".stamp")) == ["Kept"] and figures(tab) == shown
   })
 }
+
+test "a return is stopped once if someone else has changed the results" {
+  play_in_city(() => {
+    ann = begin_measuring()
+    tab = signed_in("admin").open_tab("/permits/1")
+    tab.click("Return the loan")
+    tab.click("Plan A: Green shares to 50 / 50")
+    _ = ann.send(run(1, 2, 300, on: :a))
+    expect figures(tab, "dialog")[1] == "Plan A; 3; 174.0 s; 48.7 s and 38.8% slower"
+    for stamp in ["Running", "Kept"] {
+      tab.click("Record the return")
+      wait(5s)
+      expect tab.texts(css(".stamp")) == [stamp]
+    }
+  })
+}
+
+test "a return isn't stopped by one's own runs" {
+  play_in_city(() => {
+    tab = begin_measuring().open_tab("/permits/1")
+    tab.type("Travel time (s)", "115")
+    tab.click("Log the run")
+    tab.click("Return the loan")
+    tab.click("Plan A: Green shares to 50 / 50")
+    tab.click("Record the return")
+    expect tab.texts(css(".stamp")) == ["Kept"]
+  })
+}
