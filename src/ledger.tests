@@ -3,14 +3,17 @@ import calls { ExportCall, Seen }
 import random
 import server/scenarios { TestClient, wait }
 import ../share/dates { Dates, in_march, march }
+import ../share/plans { Letter }
 import ../share/stages { Stage }
 import ../share/timing { Change, Shares }
 import ./account { joined, signed_in }
 import ./catalog { play_in_city }
 import ./clashes { Clash }
 import ./counter { Review, Terms }
-import ./paper_ledger { Card, Ledger, Obstacle, Person, Place, Refusal, Sheet }
-import ./permits { Entry, SignOff }
+import ./field_log
+import ./loans
+import ./paper_ledger { Card, Initials, Ledger, Obstacle, Person, Place, Refusal, Sheet, Timed }
+import ./permits { Entry, Permit, SignOff, Signed }
 import ./requests { borrow }
 
 // With so few, someone soon asks for a timing that has already been kept.
@@ -41,8 +44,14 @@ type Errand =
 
 data Visit { which: Which, who: Who, errand: Errand }
 
-type Step = ask(Ask) | visit(Visit) | next_day
-type Steps = List<Step> where it.size <= 40
+// Work on a loan's log. `unwritten` is the plan after its newest.
+type Choice = booked | middle | newest | unwritten
+type When = before_first | first | yesterday | today | tomorrow
+type Chore = add(Trial) | add_five | time(Choice?, When) | strike_newest | strike_all | keep(Choice)
+data Fieldwork { which: Which, who: Who, chore: Chore }
+
+type Step = ask(Ask) | visit(Visit) | work(Fieldwork) | next_day
+type Steps = List<Step> where it.size <= 54
 
 type Desk {
   ledger: Ledger,
@@ -69,10 +78,12 @@ fn Desk.play(edit self, steps: [Step]) {
     match step {
       :ask(ask) => @ask(ask)
       :visit(visit) => @visit(visit)
+      :work(work) => @work(work)
       :next_day => @next_day()
     }
 
     @ledger.hand_out_signals()
+    if step is :next_day { @compare_days_out() }
     @compare_open_loans()
     @compare_sheets()
   }
@@ -102,26 +113,31 @@ fn Desk.ask(edit self, ask: Ask) {
   if @answer(card.person, call, refusal, why) is some(permit) { expect permit == card.permit }
 }
 
-fn Desk.visit(edit self, visit: Visit) {
+fn Desk.find(self, which: Which, who: Who) -> (Card, Person)? {
   open = @ledger.open_cards()
-  found: Card? = match visit.which {
+  found: Card? = match which {
     :oldest_open => open.first()
     :middle_open => open.get(open.size / 2)
     :newest_open => open.last()
     :last_issued => @ledger.cards.last()
   }
 
-  card = found else return
-  person: Person = match visit.who {
+  card = try found
+  person: Person = match who {
     :borrower => card.person
     :supervisor => :admin
     :colleague => if card.person is :ann { :bo } else { :ann }
   }
 
+  (card, person)
+}
+
+fn Desk.visit(edit self, visit: Visit) {
+  (card, person) = @find(visit.which, visit.who) else return
   @compare_permit(card, person)
   match visit.errand {
-    :keep => @give_back(card, person, true)
-    :restore => @give_back(card, person, false)
+    :keep => @give_back(card, person, 0)
+    :restore => @give_back(card, person, none)
     :cancel => @cancel(card, person)
     :add_no_days => @extend(card, person, card.last)
     :add_a_day => @extend(card, person, card.last + 1)
@@ -131,6 +147,66 @@ fn Desk.visit(edit self, visit: Visit) {
   }
 }
 
+fn Desk.work(edit self, work: Fieldwork) {
+  (card, person) = @find(work.which, work.who) else return
+  @compare_permit(card, person)
+  match work.chore {
+    :add(trial) => @add_plan(card, person, trial.change)
+    :add_five => for step in 41..=45 {
+      change: Change = if card.change is :cycle(_) { :cycle(3 * step) } else { loans.shares(step) }
+      @add_plan(@ledger.card(card.permit), person, change)
+    }
+    :time(choice, when) =>
+      @log_run(card, person, choice.map(it => plan_at(card, it)), @day_at(card, when))
+    :strike_newest => if not card.runs.is_empty() { @strike(card, person, card.runs.size - 1) }
+    :strike_all => for at in 0..card.runs.size { @strike(card, person, at) }
+    :keep(choice) => @give_back(card, person, plan_at(card, choice))
+  }
+}
+
+fn plan_at(card: Card, choice: Choice) -> Int {
+  match choice {
+    :booked => 0
+    :middle => card.plans().size / 2
+    :newest => card.added.size
+    :unwritten => min(card.added.size + 1, 4)
+  }
+}
+
+fn Desk.day_at(self, card: Card, when: When) -> Int {
+  match when {
+    :before_first => card.first - 1
+    :first => card.first
+    :yesterday => @ledger.today - 1
+    :today => @ledger.today
+    :tomorrow => @ledger.today + 1
+  }
+}
+
+fn Desk.add_plan(edit self, card: Card, person: Person, change: Change) {
+  refusal = @ledger.add_plan(card, person, change)
+  _ = @answer(person, field_log.plan(card.permit, change), refusal)
+}
+
+fn Desk.log_run(edit self, card: Card, person: Person, plan: Int?, day: Int) {
+  run = Timed { day, plan, seconds: 100 + card.runs.size, logged: @ledger.initials(person) }
+  why: Text = match card.days_for(plan) {
+    [] => ""
+    [only] => "{in_march(only, only).label()}."
+    [first, .., last] => "from {in_march(first, last).label(dash: "to")}."
+  }
+
+  refusal = @ledger.log_run(card, run)
+  _ = @answer(person, field_log.run(card.permit, day, run.seconds, on: letter(plan)), refusal, why)
+}
+
+fn Desk.strike(edit self, card: Card, person: Person, at: Int) {
+  refusal = @ledger.strike(card, person, at)
+  _ = @answer(person, Server.field_log.strike(card.permit, at + 1), refusal)
+}
+
+fn letter(plan: Int?) -> Letter? { plan.map(at => Letter.all[at]) }
+
 fn dates_of(card: Card) -> Dates { in_march(card.first, card.last) }
 
 fn terms(card: Card) -> Seen<Terms> {
@@ -138,16 +214,13 @@ fn terms(card: Card) -> Seen<Terms> {
 }
 
 fn review(card: Card) -> Seen<Review> {
-  Seen.of(Review { number: card.permit, dates: dates_of(card), log_entries: 0 })
+  log_entries = card.added.size + card.runs.sum(run => if run.struck is none { 1 } else { 2 })
+  Seen.of(Review { number: card.permit, dates: dates_of(card), log_entries })
 }
 
-fn Desk.give_back(edit self, card: Card, person: Person, is_kept: Bool) {
-  refusal = @ledger.give_back(card, person, is_kept)
-  _ = @answer(
-    person,
-    Server.counter.give_back(review(card), if is_kept { :a } else { none }, ""),
-    refusal,
-  )
+fn Desk.give_back(edit self, card: Card, person: Person, kept: Int?) {
+  refusal = @ledger.give_back(card, person, kept)
+  _ = @answer(person, Server.counter.give_back(review(card), letter(kept), ""), refusal)
 }
 
 fn Desk.cancel(edit self, card: Card, person: Person) {
@@ -172,7 +245,7 @@ fn Desk.next_day(edit self) {
 // ## Comparing
 
 // The server has to refuse the call just when the clerk did, and for the same reason. If that's a
-// clash, its message has to go on with `why`.
+// clash or a wrong day, its message has to go on with `why`.
 fn Desk.answer<T: Owned>(
   edit self,
   person: Person,
@@ -181,7 +254,7 @@ fn Desk.answer<T: Owned>(
   why: Str = "",
 ) -> T? {
   reason = refusal else return @send(person, call)
-  if reason is :taken | :no_room {
+  if reason is :taken | :no_room | :wrong_day {
     expect @send(person, call) fails e and e.message == "{reason.opening} {why}"
   } else {
     expect @send(person, call) fails e and e.message.starts_with(reason.opening)
@@ -229,7 +302,7 @@ fn Desk.compare_entries(edit self, entries: [Entry], cards: [Card]) {
     expect entry.stage == @ledger.stage(card)
     expect entry.borrower == card.person.shown_as and entry.dates == dates_of(card)
     expect entry.reach.borrowed == card.borrowed() and entry.reach.held == card.held()
-    expect entry.signal == card.place.number and entry.change == card.change
+    expect entry.signal == card.place.number and entry.change == card.listed()
     expect entry.sheet == (card.stamp?.sheet else @ledger.timing_at(card.place))
     _ = @stages_seen.add(entry.stage)
   }
@@ -256,6 +329,31 @@ fn Desk.compare_permit(self, card: Card, person: Person) {
   expect permit.may_extend == (card.refusal_for(person) is none)
   expect permit.may_cancel == (@ledger.refusal_to_cancel(card, person) is none)
   expect permit.may_return == (@ledger.refusal_to_return(card, person) is none)
+  expect permit.may_add_plan == (@ledger.refusal_to_plan(card, person) is none)
+  expect permit.may_log_run == (card.refusal_to_log(person) is none)
+  expect permit.may_strike == (card.refusal_for(person) is none)
+}
+
+// The refusal of a run for tomorrow names all the days that a loan has had its signals.
+fn Desk.compare_days_out(edit self) {
+  for card in @ledger.open_cards() { @log_run(card, :admin, none, @ledger.today + 1) }
+}
+
+fn signed(initials: Initials) -> Signed {
+  Signed { by: initials.person.shown_as, day: march(initials.day) }
+}
+
+fn compare_log(permit: Permit, card: Card) {
+  expect permit.kept_plan == letter(card.kept)
+  expect permit.plans.map(it => (it.change, it.added))
+    == card.plans().map(it => (it.0, signed(it.1)))
+  expect permit.runs.size == card.runs.size
+  for at, run in card.runs {
+    line = permit.runs[at]
+    expect line.measured.day == march(run.day) and line.measured.plan == letter(run.plan)
+    expect line.measured.seconds == run.seconds and line.logged == signed(run.logged)
+    expect line.struck == run.struck.map(it => signed(it))
+  }
 }
 
 fn Desk.compare_register(edit self) {
@@ -263,6 +361,7 @@ fn Desk.compare_register(edit self) {
   @compare_entries(entries, @ledger.cards.filter(card => card.stamp is not none))
   for card in @ledger.cards {
     permit = @send(:cy, Server.permits.one(card.permit))
+    compare_log(permit, card)
     expect permit.issued == march(card.issued)
     expect permit.sign_off
       == card.stamp.map(it => SignOff { by: it.person.shown_as, day: march(it.day), findings: "" })
@@ -297,9 +396,10 @@ test "the two agree through a busy season, which has every stage and every refus
 }
 
 fn busy_season(seed: u64) -> List<Step> {
-  var rng = random.new(seed), steps = List<Step>()
+  var rng = random.new(seed), field_rng = random.new(seed + 100), steps = first_morning()
   for count in 0..900 {
     if count == 800 { steps.append(long_weekend()) }
+    if count % 2 == 0 { steps.append(fieldwork(edit field_rng)) }
     steps.push(match rng.below(16) {
       0 => :next_day
       1..=6 => :ask(Ask {
@@ -315,6 +415,41 @@ fn busy_season(seed: u64) -> List<Step> {
         errand: pick(edit rng, Errand.all),
       })
     })
+  }
+
+  steps
+}
+
+// Chance seldom brings about these two refusals. A supervisor tries to keep one of Ann's
+// neighboring trials, and she tries to cancel it after a run.
+fn first_morning() -> List<Step> {
+  asks = [Place.union_alder, :union_birch].map(place => {
+    Step.ask(Ask { person: :ann, place, trial: :more_main, days_ahead: 0, extra_days: 0 })
+  })
+
+  asks + [
+    Step.visit(Visit { which: :newest_open, who: :supervisor, errand: :keep }),
+    :work(Fieldwork { which: :newest_open, who: :borrower, chore: :time(none, :today) }),
+    :visit(Visit { which: :newest_open, who: :borrower, errand: :cancel }),
+  ]
+}
+
+// Someone does a few things with one loan's log.
+fn fieldwork(edit rng: random.Rng) -> List<Step> {
+  (which, who) = (pick(edit rng, Which.all), pick(edit rng, Who.all))
+  var steps = List<Step>()
+  for _ in 0..rng.below(4) {
+    chore: Chore = match rng.below(16) {
+      0..=3 => :add(pick(edit rng, Trial.all))
+      4 => :add_five
+      5..=8 => :time(none, pick(edit rng, When.all))
+      9..=12 => :time(pick(edit rng, Choice.all), pick(edit rng, When.all))
+      13 => :strike_newest
+      14 => :strike_all
+      else => :keep(pick(edit rng, Choice.all))
+    }
+
+    steps.push(:work(Fieldwork { which, who, chore }))
   }
 
   steps

@@ -31,6 +31,11 @@ table group_of(signal: Int) -> [Int] {
 pub data Sheet { timing: Timing, revised_under: Int? = none }
 pub data Stamp { stage: Stage, person: Person, day: Int, sheet: Timing }
 
+pub data Initials { person: Person, day: Int }
+
+// Plans count from 0, which is A. The sheet's timing is none.
+pub data Timed { day: Int, plan: Int?, seconds: Int, logged: Initials, struck: Initials? = none }
+
 // Days count from March 1.
 pub data Card {
   permit: Int,
@@ -41,6 +46,10 @@ pub data Card {
   last: Int,
   issued: Int,
   has_started: Bool = false,
+  days_out: List<Int> = [],  // The clerk ticks each day that it has its signals.
+  added: List<(Change, Initials)> = [],
+  runs: List<Timed> = [],
+  kept: Int? = none,
   stamp: Stamp? = none,
 }
 
@@ -51,6 +60,12 @@ pub fn Card.borrowed(self) -> List<Int> {
 pub fn Card.held(self) -> List<Int> {
   if @change is :cycle(_) { [] } else { @place.neighbors }
 }
+
+pub fn Card.plans(self) -> List<(Change, Initials)> {
+  [(@change, Initials { person: @person, day: @issued })] + @added
+}
+
+pub fn Card.listed(self) -> Change { @plans()[@kept else @added.size].0 }
 
 data Line { permit: Int, person: Person, signal: Int, is_borrowed: Bool }
 
@@ -83,6 +98,14 @@ pub table Refusal | opening: Str {
   no_later        | "Choose a day after"
   too_long        | "A loan can last at most 28 days."
   no_room         | "The loan wasn't extended."
+  has_runs        | "This trial has runs"
+  overdue         | "This loan is overdue"
+  past_e          | "A permit only has room for plans"
+  other_kind      | "A plan has to be the same kind"
+  same_plan       | "That's already one of this permit's plans."
+  no_such_plan    | "Plan "
+  wrong_day       | "The day has to be"
+  struck_already  | "That run has already been struck."
 }
 
 pub data Ledger { sheets: Map<Int, Sheet>, cards: List<Card> = [], today: Int = 1 }
@@ -129,6 +152,9 @@ pub fn Ledger.hand_out_signals(edit self) {
     if card.first <= @today <= card.last and card.collisions(@all_lines(@today)).is_empty() {
       @cards[card.permit - 1].has_started = true
     }
+
+    edit filed = @cards[card.permit - 1]
+    if filed.has_started and not filed.days_out.has(@today) { filed.days_out.push(@today) }
   }
 }
 
@@ -226,7 +252,8 @@ pub fn Ledger.extend(edit self, card: Card, person: Person, last: Int) -> Refusa
 
 pub fn Ledger.refusal_to_cancel(self, card: Card, person: Person) -> Refusal? {
   if card.refusal_for(person) is some(refusal) { return refusal }
-  if @today > card.first and card.has_started { :under_way } else { none }
+  if @today > card.first and card.has_started { return :under_way }
+  if card.runs.any(run => run.struck is none) { :has_runs } else { none }
 }
 
 pub fn Ledger.cancel(edit self, card: Card, person: Person) -> Refusal? {
@@ -240,11 +267,14 @@ pub fn Ledger.refusal_to_return(self, card: Card, person: Person) -> Refusal? {
   if card.has_started { none } else { :not_started }
 }
 
-pub fn Ledger.give_back(edit self, card: Card, person: Person, is_kept: Bool) -> Refusal? {
+pub fn Ledger.give_back(edit self, card: Card, person: Person, kept: Int?) -> Refusal? {
   if @refusal_to_return(card, person) is some(refusal) { return refusal }
+  if kept is some(plan) and plan > card.added.size { return :no_such_plan }
+  is_kept = kept is not none
   if is_kept and @would_spoil_a_trial(card, person) { return :still_held }
   @stamp(card, if is_kept { :kept } else { :restored }, person)
-  if is_kept { @revise_sheets(card) }
+  @cards[card.permit - 1].kept = kept
+  if kept is some(plan) { @revise_sheets(card, card.plans()[plan].0) }
   none
 }
 
@@ -267,13 +297,60 @@ fn Ledger.stamp(edit self, card: Card, stage: Stage, person: Person) {
   }
 }
 
-fn Ledger.revise_sheets(edit self, card: Card) {
+fn Ledger.revise_sheets(edit self, card: Card, change: Change) {
   for signal in card.borrowed() {
     edit sheet = @sheets.get(signal) else panic("there's no such sheet")
     sheet.revised_under = card.permit
-    match card.change {
+    match change {
       :cycle(cycle) => sheet.timing.cycle = cycle
       :shares(shares) => sheet.timing.shares = shares
     }
   }
+}
+
+// ## The field log
+
+pub fn Ledger.initials(self, person: Person) -> Initials { Initials { person, day: @today } }
+
+// No run of steps gets near the limit of 500.
+pub fn Card.refusal_to_log(self, person: Person) -> Refusal? {
+  if @refusal_for(person) is some(refusal) { return refusal }
+  if @has_started { none } else { :not_started }
+}
+
+pub fn Ledger.refusal_to_plan(self, card: Card, person: Person) -> Refusal? {
+  if card.refusal_to_log(person) is some(refusal) { return refusal }
+  if card.last < @today { return :overdue }
+  if card.plans().size == 5 { :past_e } else { none }
+}
+
+pub fn Ledger.add_plan(edit self, card: Card, person: Person, change: Change) -> Refusal? {
+  if @refusal_to_plan(card, person) is some(refusal) { return refusal }
+  if (change is :cycle(_)) != (card.change is :cycle(_)) { return :other_kind }
+  sheet = @timing_at(card.place)
+  if change == :cycle(sheet.cycle) or change == :shares(sheet.shares) { return :same_timing }
+  if card.plans().any(plan => plan.0 == change) { return :same_plan }
+  @cards[card.permit - 1].added.push((change, @initials(person)))
+  none
+}
+
+// The days that a run of this plan may be dated.
+pub fn Card.days_for(self, plan: Int?) -> List<Int> {
+  (_, added) = @plans().get(plan else 0) else return []
+  @days_out.filter(day => day >= added.day)
+}
+
+pub fn Ledger.log_run(edit self, card: Card, run: Timed) -> Refusal? {
+  if card.refusal_to_log(run.logged.person) is some(refusal) { return refusal }
+  if run.plan is some(plan) and plan > card.added.size { return :no_such_plan }
+  if not card.days_for(run.plan).has(run.day) { return :wrong_day }
+  @cards[card.permit - 1].runs.push(run)
+  none
+}
+
+pub fn Ledger.strike(edit self, card: Card, person: Person, at: Int) -> Refusal? {
+  if card.refusal_for(person) is some(refusal) { return refusal }
+  if card.runs[at].struck is not none { return :struck_already }
+  @cards[card.permit - 1].runs[at].struck = @initials(person)
+  none
 }
