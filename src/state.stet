@@ -22,7 +22,7 @@ pub data LoanIndexes {
   is_open: store.Index<Bool>,
   came_back_late: store.Index<Bool>,
   tried_at: store.Index<Int>,
-  returned_on: store.Index<Date>,
+  returned_on: store.Index<Int>,  // by day number
 }
 
 pub LoanIndexes is store.Indexes<Int, Loan> {
@@ -35,17 +35,23 @@ pub LoanIndexes is store.Indexes<Int, Loan> {
       @came_back_late.has(key) == ((old @came_back_late).has(key) or key == loan.came_back_late())
     }
 
-    claim every key: Date {
-      @returned_on.has(key) == ((old @returned_on).has(key) or loan.returned_on() == key)
+    claim every key: Int {
+      @returned_on.has(key)
+        == ((old @returned_on).has(key) or loan.returned_on()?.day_number() == key)
     }
 
     @is_open.add(loan.is_open())
     @came_back_late.add(loan.came_back_late())
     if loan.returned_on() is some(day) {
-      @returned_on.add(day)
-      for signal in loan.booking.reach.borrowed { @tried_at.add(signal) }
+      @returned_on.add(day.day_number())
+      add_each(edit @tried_at, loan.booking.reach.borrowed)
     }
   }
+}
+
+// A proof can't follow a walk of `returned_on` if `add_keys` itself has a loop.
+fn add_each(edit index: store.Index<Int>, keys: [Int]) {
+  for key in keys { index.add(key) }
 }
 
 // All staff may read all of these rows, so none is private.
@@ -141,9 +147,24 @@ pub fn State.first_day_out(self, loan: Loan) -> Date {
   }
 
   due = later_of(loan.booking.dates.first, loan.revived else loan.booking.dates.first)
-  returns = @loans.all_by(it => it.returned_on).from(due).values()
-  rivals = returns.filter(other => loan.booking.competes_with(other.booking))
+  rivals = @returns_since(due).filter(other => loan.booking.competes_with(other.booking))
   rivals.filter_map(other => other.returned_on()).max() else due
+}
+
+fn State.returns_since(self, first: Date) -> List<Loan> {
+  claim every number: Int {
+    if @loans.row(number) is some(loan) and loan.returned_on() is some(day) and first <= day {
+      result.has(loan)
+    }
+  }
+
+  claim every loan in result {
+    loan.returned_on() is some(day)
+      and first <= day
+      and any number: Int { @loans.row(number) == loan }
+  }
+
+  @loans.all_by(it => it.returned_on).from(first.day_number()).values()
 }
 
 pub fn State.has_unstruck_run(self, permit: Int) -> Bool {
@@ -151,7 +172,10 @@ pub fn State.has_unstruck_run(self, permit: Int) -> Bool {
     @runs.row((permit, number)) is some(run) and run.struck is none
   }
 
-  @runs.all().under(permit).values().any(run => run.struck is none)
+  @runs.all()
+    .under(permit)
+    .keys()
+    .any(key => @runs.get((permit, key.1)) is some(run) and run.struck is none)
 }
 
 // How many plans, runs and strikes have been written in a log. Every change to it adds one.
@@ -405,14 +429,22 @@ pub State is saved_state.Stored {
 
     // At a start every loan counts as changed, so these are only read once.
     open_loans = after.open_loans()
-    has_no_clash = after.loans.all_changes(before.loans, (_, _, new_loan) => {
+    has_no_clash = after.loans.all_changes(before.loans, (_, old_loan, new_loan) => {
       loan = new_loan else return true
-      not loan.is_open() or row_rules.is_clear(open_loans, loan)
+      was_booked_so = old_loan is some(was) and was.is_open() and was.booking == loan.booking
+      not loan.is_open() or was_booked_so or row_rules.is_clear(open_loans, loan)
     })
 
     kept_apart =
       checks.keeps_rule("a borrowed signal is never borrowed or held by anyone else", has_no_clash)
     proved require kept_apart
+
+    has_one_kind = after.loans.all_changes(before.loans, (_, _, new_loan) => {
+      loan = new_loan else return true
+      loan.later_plans.all(plan => plan.change.kind() == loan.change.kind())
+    })
+
+    checks.guard_rule("a permit's plans are all one kind of change", has_one_kind)
 
     // These read every sheet, so they only run at a start, whose `before` is empty, and when a
     // sheet changes.

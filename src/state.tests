@@ -181,6 +181,12 @@ test "a plan is only added to a running loan that has room for it" {
     == fit_plans
 }
 
+test "a permit's plans are all one kind of change" {
+  mixed = with_plan(anns_loan(), :cycle(100))
+  expect rule_against_replacing(mixed, ended(mixed, :restored, "ann"))
+    == "a permit's plans are all one kind of change"
+}
+
 test "a lapsed loan records the day that it's extended" {
   rule = "a lapsed loan records the day that it's extended"
   before = city_with([sample_loan(1, "ann", 202, 1, 5), sample_loan(2, "bo", 201, 6, 9)])

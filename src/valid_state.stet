@@ -9,6 +9,7 @@ pub spec fn is_valid(db: State) -> Bool {
     and cycle_trials_have_their_groups(db)
     and has_permits_in_place(db)
     and has_no_clashes(db)
+    and plans_are_of_one_kind(db)
 }
 
 pub proof fn a_new_server_is_valid() { claim is_valid(State {}) }
@@ -60,6 +61,15 @@ spec fn has_no_clashes(db: State) -> Bool {
       if db.loans.row(one) is some(a) and db.loans.row(other) is some(b) and one != other {
         not (a.ending is none and b.ending is none and a.booking.clashes_with(b.booking))
       }
+    }
+  }
+}
+
+// Otherwise a loan of one signal could be kept with a cycle length that its group doesn't have.
+spec fn plans_are_of_one_kind(db: State) -> Bool {
+  every permit: Int {
+    if db.loans.row(permit) is some(loan) {
+      every plan in loan.later_plans { plan.change.kind() == loan.change.kind() }
     }
   }
 }

@@ -29,6 +29,7 @@ pub view Runs(permit: Permit) {
 pub view RunForm(permit: Permit) {
   var seconds = ""
 
+  // allow(unchecked-edit): This only adds a run, and the day is just a suggestion.
   <form
     class="boxes entry-form"
     key={permit.entry.number}
