@@ -1,5 +1,5 @@
 #!/usr/bin/env python3
-"""Fills a year with one-day loans on the built server, sending each request twice at once."""
+"""Fills a field log, and then a year with loans, by several calls at once to the built server."""
 import datetime
 import json
 import os
@@ -40,9 +40,34 @@ def wait_for_server():
     raise SystemExit("The server didn't start.")
 
 
+def fill_log():
+    today = call("permits/open")[1]["today"]
+    dates = {"first": today, "last": str(datetime.date.fromisoformat(today) + datetime.timedelta(1))}
+    request = {"change": {"cycle": 100}, "dates": dates, "purpose": "Runs"}
+    permit = call("requests/book", signal=201, request=request)[1]
+    for cycle in [110, 120, 130, 140]:
+        assert call("field_log/add_plan", permit=permit, change={"cycle": cycle})[0] == 200
+
+    def log(plan, seconds):
+        trip = {"day": today, "period": "midday", "direction": "eastbound"}
+        measured = {**trip, "plan": plan, "seconds": seconds}
+        return call("field_log/log_run", permit=permit, measured=measured)[0]
+
+    assert [log(None, seconds) for seconds in [0, 90.5, 3601]] == [400] * 3
+    with ThreadPoolExecutor(4) as pool:
+        statuses = list(pool.map(lambda run: log(*run), [(None, 1), ("e", 3600)] * 255))
+    assert sorted(statuses) == [200] * 500 + [400] * 10
+
+    shown = call("permits/one", number=permit)[1]
+    assert [run["number"] for run in shown["runs"]] == list(range(1, 501))
+    gap = shown["results"][0]["plans"][0]["effect"]["slower"]
+    assert (float(gap["seconds"]), float(gap["percent"])) == (3599, 359900), gap
+    seen = {"number": permit, "dates": dates, "log_entries": 504}
+    answer = call("counter/give_back", seen=seen, kept="e", findings="")
+    assert answer[0] == 200, answer
+
+
 def fill_year():
-    call("account/sign_in", email="sue@example.com", password="a-long-password")
-    call("catalog/load_sample")
     today = datetime.date.fromisoformat(call("permits/open")[1]["today"])
 
     def book(signal, days_ahead):
@@ -65,6 +90,9 @@ with open("server.log", "w") as log:
     server = subprocess.Popen([os.environ["PROGRAM"]], env={**os.environ, **settings}, stderr=log)
     try:
         wait_for_server()
+        call("account/sign_in", email="sue@example.com", password="a-long-password")
+        call("catalog/load_sample")
+        fill_log()
         fill_year()
     finally:
         server.terminate()
