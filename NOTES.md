@@ -1,16 +1,16 @@
 # Notes
 
 ## Open questions
-There are none.
+- **Should overlapping loans be transferred together?** One engineer may borrow 202 and its neighbor 201 for the same days, but two may not (rule 1). So for now neither loan can be transferred until the other has ended, though the ticket lets any open loan be transferred. The refusal names the other permit.
 
 ## Rules that always hold
-An **engineer** reads every sheet and every permit, borrows signals, keeps the field log of their own loans, and cancels or returns them. A **supervisor** can also do that to anyone's loan, loads the catalog, and invites and disables people. A **visitor** sees only the sign-in form.
+An **engineer** reads every sheet and every permit, borrows signals, keeps the field log of their own loans, and transfers, cancels or returns them. A **supervisor** can also do that to anyone's loan, loads the catalog, and invites and disables people. A **visitor** sees only the sign-in form. A loan is its current borrower's, whoever booked it.
 
 1. A signal that I've borrowed is never borrowed or held by anyone else on the same day, even if our requests arrive together. Holds may overlap.
 2. A booking takes all of its signals or none. A trial of green shares borrows its signal and holds the neighbors. A trial of the cycle length borrows the whole coordinated group.
 3. Nobody books in my name, or for a day that has passed.
-4. Only I or a supervisor can cancel or return my loan, add a plan to it, or log or strike its runs. Each plan, run and strike names whoever really did it, on that day.
-5. A permit is never removed or rewritten, though its last day can be put off and its log added to. One that's canceled or returned stays that way.
+4. Only I or a supervisor can transfer, cancel or return my loan, add a plan to it, or log or strike its runs. Each plan, run and strike names whoever really did it, on that day.
+5. A permit is never removed or rewritten, though it can be transferred, its last day put off and its log added to. One that's canceled or returned stays that way.
 6. A sheet changes only when a loan that borrowed its signal is returned as kept, and then just as the kept plan says.
 7. While my trial is running, nobody else changes the sheet of a signal that I've borrowed or hold.
 8. Only a supervisor sees people's email addresses.
@@ -21,6 +21,8 @@ An **engineer** reads every sheet and every permit, borrows signals, keeps the f
 13. Nobody takes a name that someone else has, even a disabled person, or one with invisible characters. Case and spacing don't make a name different.
 14. Every run is dated on a day when its loan really had its signals. README.md gives the limit for loans from before the field log.
 15. No plan or run is ever removed or rewritten, a struck run stays struck, and an ended permit's log and results never change.
+16. A permit always shows who really booked it, and every transfer since. None is ever removed or rewritten.
+17. A transfer changes no dates, signals, sheets, plans or runs.
 
 ## Other rules
 ### Loans
@@ -55,7 +57,15 @@ An **engineer** reads every sheet and every permit, borrows signals, keeps the f
 - Any plan may be kept, with or without runs. A list shows the kept plan, or else the newest.
 - If someone else changes the log while I'm returning the loan, I'm stopped once, so that I see the results that I'm deciding on.
 
+### Transfers
+- Any open loan can be transferred, any number of times, to anyone but its borrower who has joined and isn't disabled. They don't have to accept. A supervisor may transfer one to themselves.
+- A transfer is refused if the loan conflicts with another open loan of the same borrower, and either they're booked for the same day or both have their signals now (rule 1). A lapsed loan's days count for that, as they do for an extension.
+- A transfer doesn't change the past. A loan that has its signals keeps them, and the day that it began. One that has lapsed stays lapsed.
+- From then on, conflicts go by the new borrower. So a loan that was only waiting over a hold starts that day if both loans are now one person's, and a later loan of the earlier borrower's may have to wait.
+- Plan A names whoever booked the loan.
+- If someone else transfers a loan while I'm transferring, extending, canceling or returning it, and I still may, I'm stopped once, so that I see whose it is.
+
 ### People
 - Only staff read the sheets, and not the public. Accounts are by invitation.
-- A permit and its log show each person's current name. So a rename shows on old permits too, and frees the old name for someone else. Letters that only look alike, such as a Latin and a Cyrillic a, make different names.
-- Disabling someone leaves their loans open, for a supervisor to end. Accounts whose invitations from them were already accepted stay too.
+- A permit, its log and its transfers show each person's current name. So a rename shows on old permits too, and frees the old name for someone else. Letters that only look alike, such as a Latin and a Cyrillic a, make different names.
+- Disabling someone leaves their loans open, for a supervisor to transfer or end. Accounts whose invitations from them were already accepted stay too.
