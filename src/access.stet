@@ -3,6 +3,7 @@
 import calls
 import time { Date }
 import server/backend { User }
+import server/members { Member }
 import ../share/plans { Letter }
 import ../share/stages { Stage }
 import ../share/streets { Signal }
@@ -42,7 +43,7 @@ pub fn past_trials(db: State, _reader: User, signal: Int) -> List<Loan> {
 
 // ## Changing a loan
 
-pub type LoanAction = extend | cancel | give_back | add_plan | log_run | strike
+pub type LoanAction = extend | cancel | give_back | add_plan | log_run | strike | transfer
 
 pub fn is_borrower(user: User, saved: Loan) -> Bool { saved.booking.borrower_id == user.id }
 
@@ -87,6 +88,19 @@ pub fn loan_to_change(db: State, user: User, number: Int, action: LoanAction, to
 
   if refusal_today(db, saved, action, today) is some(reason) { fail calls.invalid(reason) }
   saved
+}
+
+// Why a loan can't be transferred to someone, or none if it can.
+fn recipient_refusal(saved: Loan, member: Member) -> Str? {
+  if member.id == saved.booking.borrower_id { return "That's already this loan's borrower." }
+  if member.disabled { return "That colleague's account has been disabled." }
+  if member.invited { return "That colleague hasn't joined yet." }
+  none
+}
+
+pub fn check_recipient(saved: Loan, found: Member?) {
+  member = found else fail calls.invalid("There's no such colleague.", field: "to_id")
+  if recipient_refusal(saved, member) is some(reason) { fail calls.invalid(reason, field: "to_id") }
 }
 
 // One person's loans may overlap, so keeping one can retime a signal that they hold for another.

@@ -1,4 +1,5 @@
-// What's done at the counter once a permit has been issued: extending, canceling and returning it.
+// What's done at the counter once a permit has been issued: extending, transferring, canceling and
+// returning it.
 import calls { Seen }
 import time { Date }
 import server/backend { Tx, User }
@@ -11,7 +12,7 @@ import ./access
 import ./access { LoanAction }
 import ./city_clock
 import ./clashes
-import ./loans { Ending, Loan, Outcome }
+import ./loans { Ending, Loan, Outcome, Signature, Transfer }
 import ./requests
 import ./state { State }
 
@@ -37,12 +38,12 @@ export mutation extend(user: User, edit db: State, edit tx: Tx, seen: Seen<Terms
   if loan.stage(db.loans_out(today), today) is :lapsed { loan.revived = today }
   loan.booking.dates = Dates { first: loan.booking.dates.first, last }
   requests.check_length(loan.booking.dates)
-  check_clear(db, loan, today)
+  check_clear(db, loan, today, "The loan wasn't extended.")
   db.loans.put(seen.value.number, loan)
 }
 
 // This goes by the dates that were booked, so a loan that has waited can make up its lost days.
-fn check_clear(db: State, loan: Loan, today: Date) {
+fn check_clear(db: State, loan: Loan, today: Date, refusal: Str) {
   claim if succeeds {
     every number: Int {
       if db.loans.row(number) is some(other) and other.is_open() and other.number != loan.number {
@@ -54,9 +55,40 @@ fn check_clear(db: State, loan: Loan, today: Date) {
 
   in_the_way = db.open_loans()
     .filter(other => other.number != loan.number and loan.booking.clashes_with(other.booking))
+  refuse_for(db, in_the_way, loan, today, refusal)
+}
+
+fn refuse_for(db: State, in_the_way: [Loan], loan: Loan, today: Date, refusal: Str) {
   if in_the_way.is_empty() { return }
   found = clashes.describe(db, in_the_way, loan.booking, db.loans_out(today), today)
-  fail calls.invalid("The loan wasn't extended. {clashes.in_words(found)}")
+  fail calls.invalid("{refusal} {clashes.in_words(found)}")
+}
+
+export mutation transfer(user: User, edit db: State, edit tx: Tx, seen: Seen<Terms>, to_id: Text) {
+  today = city_clock.day_at(tx.now)
+  was = loan_as_seen(db, user, seen, :transfer, today)
+  access.check_recipient(was, tx.members.get(to_id))
+
+  var loan = copy was
+  loan.booking.borrower_id = to_id
+  loan.transfers.push(Transfer {
+    from_id: was.booking.borrower_id,
+    to_id,
+    made: Signature { by_id: user.id, day: today },
+  })
+
+  // One person may borrow a signal that they hold, but two may not. An overdue loan can have its
+  // signals along with another of its borrower's, though their dates don't meet.
+  refusal = "The loan wasn't transferred, since two people would then need the same signals."
+  check_clear(db, loan, today, refusal)
+  out = db.loans_out(today)
+  if out.has(was) {
+    rivals =
+      out.filter(other => other.number != loan.number and loan.booking.competes_with(other.booking))
+    refuse_for(db, rivals, loan, today, refusal)
+  }
+
+  db.loans.put(seen.value.number, loan)
 }
 
 export mutation cancel(user: User, edit db: State, edit tx: Tx, seen: Seen<Terms>) {

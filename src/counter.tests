@@ -7,6 +7,7 @@ import ../share/timing { Shares, Timing }
 import ./account { joined, signed_in }
 import ./catalog { play_in_city }
 import ./field_log { permit_of, plan, run }
+import ./people { id_of }
 import ./permits
 import ./requests { borrow }
 import ./sample_city { sample_signal }
@@ -28,6 +29,10 @@ pub fn cancel_as(user: TestClient, number: Int) {
 
 pub fn return_as(user: TestClient, number: Int, kept: Letter? = none) {
   user.send(Server.counter.give_back(review(user, number), kept, ""))
+}
+
+pub fn transfer_as(user: TestClient, number: Int, to: Str) {
+  user.send(Server.counter.transfer(terms(user, number), id_of(signed_in("admin"), to)))
 }
 
 pub fn stage_of(reader: TestClient, number: Int) -> Stage {

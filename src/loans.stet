@@ -28,10 +28,12 @@ pub data Ending {
   plan: Letter = :a,  // The one that was kept, if the outcome says that any was.
 }
 
-// Who wrote something in a field log, and when.
+// Who wrote something on a permit or in its log, and when.
 pub data Signature { by_id: Text, day: Date }
 
 pub data Plan { change: Change, added: Signature }
+
+pub data Transfer { from_id: Text, to_id: Text, made: Signature }
 
 pub data Loan {
   number: Int,
@@ -43,9 +45,12 @@ pub data Loan {
   ending: Ending? = none,
   later_plans: List<Plan> = [],  // From plan B on.
   revived: Date? = none,         // The latest day that it was extended after it had lapsed.
+  transfers: List<Transfer> = [],  // Oldest first. `booking` has the current borrower.
 }
 
 pub fn Loan.is_open(self) -> Bool { @ending is none }
+
+pub fn Loan.booker_id(self) -> Text { @transfers.first()?.from_id else @booking.borrower_id }
 
 pub fn Loan.plan(self, letter: Letter) -> Plan? {
   // The rules and the mutations both call this, so only these claims would notice a wrong letter.
@@ -55,7 +60,7 @@ pub fn Loan.plan(self, letter: Letter) -> Plan? {
   }
 
   if letter is not :a { return @later_plans.get(Int(letter) - 1) }
-  Plan { change: @change, added: Signature { by_id: @booking.borrower_id, day: @issued } }
+  Plan { change: @change, added: Signature { by_id: @booker_id(), day: @issued } }
 }
 
 pub fn Loan.kept_plan(self) -> Letter? {

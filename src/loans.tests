@@ -33,6 +33,13 @@ pub fn with_plan(take loan: Loan, change: Change, by_id: Str = "ann", day: Int =
   loan
 }
 
+pub fn transferred(take loan: Loan, to_id: Str, by_id: Str = "ann", day: Int = 10) -> Loan {
+  made = Signature { by_id, day: march(day) }
+  loan.transfers.push(Transfer { from_id: loan.booking.borrower_id, to_id, made })
+  loan.booking.borrower_id = to_id
+  loan
+}
+
 pub fn ended(loan: Loan, outcome: Outcome, by_id: Str) -> Loan {
   sheet = sample_signal(loan.signal).timing
   Loan { ..loan, ending: Ending { outcome, by_id, day: march(10), findings: "", sheet } }

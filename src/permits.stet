@@ -34,12 +34,15 @@ pub data SignOff { by: Text, day: Date, findings: Text }
 pub data Signed { by: Text, day: Date }
 pub data PlanLine { key letter: Letter, change: Change, added: Signed }
 pub data RunLine { key number: Int, measured: Measurement, logged: Signed, struck: Signed? }
+pub data TransferLine { from: Text, to: Text, made: Signed }
 
 pub data Permit {
   entry: Entry,
   today: Date,
   purpose: Text,
   issued: Date,
+  booked_by: Text,
+  transfers: List<TransferLine>,
   sign_off: SignOff?,
   waits_for: List<Entry>,
   plans: List<PlanLine>,
@@ -85,6 +88,12 @@ export query one(user: User, db: State, now: Now, number: Int) -> Permit {
     today,
     purpose: loan.purpose,
     issued: loan.issued,
+    booked_by: account.name_of(db, loan.booker_id()),
+    transfers: loan.transfers.map(it => TransferLine {
+      from: account.name_of(db, it.from_id),
+      to: account.name_of(db, it.to_id),
+      made: signed(db, it.made),
+    }),
     sign_off: loan.ending.map(it => SignOff {
       by: account.name_of(db, it.by_id),
       day: it.day,

@@ -5,7 +5,7 @@ import ../share/reach { Reach }
 import ../share/streets { Signal }
 import ../share/timing { Change }
 import ./bookings { Booking }
-import ./loans { Loan, Outcome, Signature }
+import ./loans { Loan, Outcome, Signature, Transfer }
 import ./state { State }
 
 pub fn has_full_reach(db: State, loan: Loan) -> Bool {
@@ -29,7 +29,7 @@ pub fn is_clear(open_loans: [Loan], loan: Loan) -> Bool {
   )
 }
 
-// All that can happen to an open loan is that it's extended, gains a plan or ends.
+// All that can happen to an open loan is that it's extended, gains a plan, is transferred or ends.
 pub fn keeps_terms(was: Loan, now: Loan) -> Bool {
   dates = now.booking.dates
   was.is_open()
@@ -37,12 +37,29 @@ pub fn keeps_terms(was: Loan, now: Loan) -> Bool {
     and dates.last >= was.booking.dates.last
     and now.later_plans.size >= was.later_plans.size
     and now.later_plans[..was.later_plans.size] == was.later_plans
+    and now.transfers.size >= was.transfers.size
+    and now.transfers[..was.transfers.size] == was.transfers
+    and now.booker_id() == was.booker_id()
     and now == Loan {
       ..was,
-      booking: Booking { ..was.booking, dates },
+      booking: Booking { ..was.booking, dates, borrower_id: now.booking.borrower_id },
       ending: now.ending,
       later_plans: now.later_plans,
       revived: now.revived,
+      transfers: now.transfers,
+    }
+}
+
+// Whether `now` has a new borrower and a true record of that, and is otherwise just as it was.
+pub fn is_handed_over(was: Loan, now: Loan, signature: Signature) -> Bool {
+  (from_id, to_id) = (was.booking.borrower_id, now.booking.borrower_id)
+  from_id != to_id
+    and now.transfers.size == was.transfers.size + 1
+    and now.transfers.last() == Transfer { from_id, to_id, made: signature }
+    and now == Loan {
+      ..was,
+      booking: Booking { ..was.booking, borrower_id: to_id },
+      transfers: now.transfers,
     }
 }
 
@@ -99,7 +116,7 @@ pub fn starts_nothing_late(before: State, after: State, today: Date) -> Bool {
   overdue = after.loans_out(today).filter(loan => loan.booking.dates.last < today)
   if overdue.is_empty() { return true }
   were_out = before.loans_out(today)
-  overdue.all(loan => were_out.has(loan))
+  overdue.all(loan => were_out.any(was => was.number == loan.number))
 }
 
 // The loan that this change returns as kept, if it was out until now.

@@ -236,8 +236,8 @@ pub State is saved_state.Stored {
 
     is_own_and_ahead = loans.all_new_values(
       before.loans,
-      loan => (loan.booking.borrower_id, loan.booking.dates.first),
-      ((borrower_id, first)) => borrower_id == tx.user_id and today <= first,
+      loan => (loan.booker_id(), loan.booking.dates.first),
+      ((booker_id, first)) => booker_id == tx.user_id and today <= first,
     )
     kept_own_and_ahead = tx.keeps_rule(
       "nobody books in another's name, or for a day that has passed",
@@ -286,6 +286,20 @@ pub State is saved_state.Stored {
 
     kept_terms = tx.keeps_rule("a permit is never removed or rewritten", is_not_rewritten)
     proved require kept_terms
+
+    has_true_transfers = loans.all_changes(before.loans, (_, old_loan, new_loan) => {
+      loan = new_loan else return true
+      was = old_loan else return loan.transfers.is_empty()
+      (loan.booking.borrower_id == was.booking.borrower_id
+          and loan.transfers.size == was.transfers.size)
+        or row_rules.is_handed_over(was, loan, signature)
+    })
+
+    kept_transfers = tx.keeps_rule(
+      "a loan only changes hands by a signed transfer, which changes nothing else",
+      has_true_transfers,
+    )
+    proved require kept_transfers
 
     has_fit_plans = loans.all_changes(before.loans, (_, old_loan, new_loan) => {
       loan = new_loan else return true

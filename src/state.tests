@@ -5,7 +5,9 @@ import ../share/measurements { Measurement }
 import ../share/plans { Letter }
 import ../share/streets { Corner }
 import ../share/timing { Change, Cycle, Shares }
-import ./loans { Ending, Outcome, cycle_loan, ended, even_shares, sample_loan, with_plan }
+import ./loans {
+  Ending, Outcome, cycle_loan, ended, even_shares, sample_loan, transferred, with_plan,
+}
 import ./sample_city { sample_signal }
 
 fn anns_loan() -> Loan { sample_loan(1, "ann", 202, 8, 12) }
@@ -152,6 +154,61 @@ test "a plan is never removed or rewritten" {
     with_plan(anns_loan(), loans.shares(55), day: 9),
   )
   expect rule_against_replacing(tuned, forged) == "a permit is never removed or rewritten"
+}
+
+const true_transfers = "a loan only changes hands by a signed transfer, which changes nothing else"
+
+fn rule_against_transfer(user_id: Str, was: Loan, now: Loan) -> Text? {
+  broken_rule_in(city_with([copy was]), user_id, db => db.loans.put(1, now))
+}
+
+test "only its current borrower or a supervisor transfers a loan, and only while it's open" {
+  (bos, user_id) = (transferred(anns_loan(), "bo"), each("ann", "bo", "cy", "sue"))
+  broken = rule_against_transfer(user_id, bos, transferred(bos, "cy", by_id: user_id))
+  expect if user_id is "bo" | "sue" {
+    broken is none
+  } else {
+    broken == "only its borrower or a supervisor changes a loan"
+  }
+
+  returned = ended(anns_loan(), :restored, "ann")
+  expect rule_against_transfer("ann", returned, transferred(returned, "bo"))
+    == "a permit is never removed or rewritten"
+}
+
+test "a transfer is signed, and changes nothing but the borrower" {
+  bos = transferred(anns_loan(), "bo")
+  forged = each(
+    Loan { ..transferred(bos, "cy", by_id: "bo"), transfers: bos.transfers },
+    Loan { ..transferred(bos, "cy", by_id: "bo"), booking: bos.booking },
+    Loan { ..transferred(bos, "di", by_id: "bo"), booking: transferred(bos, "cy").booking },
+    transferred(Loan { ..bos, booking: anns_loan().booking }, "cy", by_id: "bo"),
+    transferred(bos, "bo", by_id: "bo"),
+    transferred(bos, "cy", by_id: "sue"),
+    transferred(bos, "cy", by_id: "bo", day: 9),
+    transferred(transferred(bos, "di", by_id: "bo"), "cy", by_id: "bo"),
+    transferred(transferred(sample_loan(1, "ann", 202, 8, 13), "bo"), "cy", by_id: "bo"),
+    transferred(with_plan(bos, loans.shares(55), by_id: "bo"), "cy", by_id: "bo"),
+  )
+  expect rule_against_transfer("bo", bos, forged) == true_transfers
+}
+
+test "a transfer is never removed or rewritten, and nor is who booked the loan" {
+  bos = transferred(anns_loan(), "bo")
+  forged = each(
+    anns_loan(),
+    sample_loan(1, "bo", 202, 8, 12),
+    transferred(anns_loan(), "cy"),
+    transferred(anns_loan(), "bo", day: 9),
+  )
+  expect rule_against_transfer("bo", bos, forged) is not none
+  expect not row_rules.keeps_terms(bos, forged)
+  expect not row_rules.keeps_terms(anns_loan(), sample_loan(1, "bo", 202, 8, 12))
+}
+
+test "a permit isn't issued with a transfer" {
+  expect rule_against("ann", transferred(sample_loan(2, "ann", 204, 10, 12), "bo"))
+    == true_transfers
 }
 
 const fit_plans = "a plan is signed, and is a new timing for a running trial"

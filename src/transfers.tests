@@ -1,0 +1,176 @@
+// Transferring a loan to a colleague.
+import tasks
+import server/scenarios { TestClient, kill, start, wait }
+import ../share/dates { in_march, march }
+import ../share/timing { Shares }
+import ./account { joined, signed_in }
+import ./catalog { play_in_city }
+import ./counter { cancel_as, extend_as, return_as, stage_of, terms, transfer_as }
+import ./field_log { permit_of, plan, run }
+import ./loans { shares }
+import ./people { id_of }
+import ./permits { Signed, TransferLine }
+import ./requests { borrow }
+import ./results { Gap }
+
+with scenarios
+
+fn signed(by: Str, day: Int) -> Signed { Signed { by, day: march(day) } }
+
+fn line(from: Str, to: Str, by: Str, day: Int) -> TransferLine {
+  TransferLine { from, to, made: signed(by, day) }
+}
+
+fn own_loans(user: TestClient) -> List<Int> {
+  user.send(Server.permits.open()).loans.filter(it => it.is_mine).map(it => it.number)
+}
+
+fn disable(name: Str) {
+  supervisor = signed_in("admin")
+  supervisor.send(Server.people.set_disabled(id_of(supervisor, name), true))
+}
+
+test "the colleague becomes the borrower, and whoever booked it has no more say" {
+  play_in_city(() => {
+    (ann, bo, cy) = (joined("ann"), joined("bo"), joined("cy"))
+    transfer_as(ann, ann.send(borrow(202, 8, 12)), "bo")
+    permit = permit_of(cy, 1)
+    expect permit.entry.borrower == "bo" and own_loans(bo) == [1] and own_loans(ann).is_empty()
+    expect permit.booked_by == "ann" and permit.issued == march(1)
+    expect permit.transfers == [line("ann", "bo", "ann", 1)]
+    expect extend_as(ann, 1, 13) fails e and e.kind is :forbidden
+    expect cancel_as(ann, 1) fails e and e.kind is :forbidden
+    expect transfer_as(ann, 1, "ann") fails e and e.kind is :forbidden
+
+    expect cy.send(borrow(203, 8, 9, :shares(Shares { main: 40, turn: 20, cross: 40 }))) fails e
+      and e.message
+        == "Nothing was booked. bo is in the way, with permit 1 (Mar 8 – Mar 12, 2027). "
+          + "The first clear dates are Mar 13 – Mar 14, 2027."
+    cancel_as(bo, 1)
+    for user in [bo, signed_in("admin")] {
+      expect transfer_as(user, 1, "cy") fails e
+        and e.message == "This loan has already been canceled."
+    }
+
+    expect permit_of(cy, 1).transfers == permit.transfers
+  })
+}
+
+test "a colleague finishes a trial on the same permit, and everything keeps its name" {
+  play_in_city(() => {
+    (ann, bo, _) = (joined("ann"), joined("bo"), joined("cy"))
+    _ = ann.send(borrow(202, 1, 5))
+    wait(24h)
+    for seconds in [120, 126, 130, 300] { _ = ann.send(run(1, 2, seconds)) }
+    _ = ann.send(plan(1, shares(55)))
+    wait(24h)
+    transfer_as(ann, 1, "bo")
+    expect ann.send(run(1, 3)) fails e and e.kind is :forbidden
+    bo.send(Server.field_log.strike(1, 4))
+    for seconds in [110, 112, 115] { _ = bo.send(run(1, 2, seconds, on: :b)) }
+
+    permit = permit_of(ann, 1)
+    expect permit.results.map(it => it.sheet_mean) == [some(125.3)]
+    expect permit.results[0].plans.map(it => (it.letter, it.mean, it.effect))
+      == [(:b, 112.3, :faster(Gap { seconds: 13.0, percent: 10.4 }))]
+    expect permit.plans.map(it => it.added) == [signed("ann", 1), signed("ann", 2)]
+    expect permit.runs.map(it => it.logged)
+      == List.filled(4, signed("ann", 2)) + List.filled(3, signed("bo", 3))
+    expect permit.runs.filter_map(it => it.struck) == [signed("bo", 3)]
+
+    return_as(bo, 1, kept: :b)
+    expect :shares(ann.send(Server.catalog.signal(202)).timing.shares) == shares(55)
+    expect ann.send(Server.permits.past_trials(202)).map(it => it.borrower) == ["bo"]
+    for user in [ann, bo, signed_in("admin")] { expect transfer_as(user, 1, "cy") fails _ }
+    expect permit_of(ann, 1).transfers == [line("ann", "bo", "ann", 3)]
+  })
+}
+
+test "a supervisor transfers a disabled borrower's overdue loan, and it's transferred again" {
+  play_in_city(() => {
+    (ann, _, cy) = (joined("ann"), joined("bo"), joined("cy"))
+    _ = cy.send(borrow(203, 1, 2, :cycle(100)))
+    wait(48h)
+    disable("cy")
+    transfer_as(signed_in("admin"), 1, "ann")
+    expect stage_of(ann, 1) == :overdue
+    extend_as(ann, 1, 4)
+    wait(24h)
+    transfer_as(ann, 1, "bo")
+    kill()
+    start([])
+
+    permit = permit_of(ann, 1)
+    expect permit.booked_by == "cy" and permit.entry.borrower == "bo"
+    expect permit.entry.dates == in_march(1, 4)
+    expect permit.transfers == [line("cy", "ann", "Supervisor", 3), line("ann", "bo", "ann", 4)]
+  })
+}
+
+test "a loan only goes to someone else who has joined and isn't disabled" {
+  play_in_city(() => {
+    (ann, bo, _) = (joined("ann"), joined("bo"), joined("cy"))
+    _ = ann.send(borrow(202, 1, 5))
+    disable("cy")
+    signed_in("admin").send(Server.people.invite("di", "di@example.com", :engineer))
+    before = permit_of(ann, 1)
+    expect transfer_as(ann, 1, "ann") fails e
+      and e.message == "That's already this loan's borrower."
+    expect transfer_as(ann, 1, "cy") fails e
+      and e.message == "That colleague's account has been disabled."
+    expect transfer_as(ann, 1, "di") fails e and e.message == "That colleague hasn't joined yet."
+    expect transfer_as(bo, 1, "bo") fails e and e.kind is :forbidden
+    expect ann.send(Server.counter.transfer(terms(ann, 1), "")) fails e
+      and e.message == "There's no such colleague."
+    expect permit_of(ann, 1) == before and before.transfers.is_empty()
+
+    transfer_as(signed_in("admin"), 1, "admin")
+    expect permit_of(ann, 1).transfers == [line("ann", "Supervisor", "Supervisor", 1)]
+  })
+}
+
+const not_transferred =
+  "The loan wasn't transferred, since two people would then need the same signals."
+
+test "a loan isn't parted from its borrower's other one that holds its signal on the same day" {
+  play_in_city(() => {
+    (ann, _) = (joined("ann"), joined("bo"))
+    _ = (ann.send(borrow(202, 8, 12)), ann.send(borrow(201, 12, 14)), ann.send(borrow(302, 13, 14)))
+    expect transfer_as(ann, 1, "bo") fails e
+      and e.message == "{not_transferred} ann is in the way, with permit 2 (Mar 12 – Mar 14, 2027)."
+    expect own_loans(ann) == [1, 2, 3]
+    cancel_as(ann, 2)
+    transfer_as(ann, 1, "bo")
+  })
+}
+
+test "nor are two parted while both have their signals, because one is overdue" {
+  play_in_city(() => {
+    (ann, _) = (joined("ann"), joined("bo"))
+    _ = (ann.send(borrow(202, 1, 1)), ann.send(borrow(201, 2, 2)))
+    wait(each(24h, 48h))  // The second is running, or overdue too.
+    expect transfer_as(ann, 1, "bo") fails e and e.message.contains("with permit 2")
+    expect transfer_as(ann, 2, "bo") fails e
+      and e.message
+        == "{not_transferred} ann is in the way, with permit 1 (Mar 1, 2027, not yet returned)."
+  })
+}
+
+test "of a transfer and a request next door that arrive together, exactly one counts" {
+  play_in_city(() => {
+    (ann, _) = (joined("ann"), joined("bo"))
+    seen = terms(ann, ann.send(borrow(202, 1, 5)))
+    (handing_over, laptop) =
+      (Server.counter.transfer(seen, id_of(signed_in("admin"), "bo")), signed_in("ann"))
+    simulate(only: [], () => {
+      statuses = tasks.map_index(2, i => {
+        if i == 0 { return ann.post_call(handing_over).status() }
+        laptop.post_call(borrow(201, 1, 5)).status()
+      })
+
+      expect statuses.sorted() == [200, 400]
+      borrowers = ann.send(Server.permits.open()).loans.map(it => it.borrower)
+      expect if statuses[0] == 200 { borrowers == ["bo"] } else { borrowers == ["ann", "ann"] }
+    })
+  })
+}
