@@ -14,6 +14,7 @@ import ./city_clock
 import ./clashes
 import ./loans { Ending, Loan, Outcome, Signature, Transfer }
 import ./requests
+import ./standings { Standing }
 import ./state { State }
 
 pub type Findings = loans.Findings
@@ -88,7 +89,18 @@ export mutation transfer(user: User, edit db: State, edit tx: Tx, seen: Seen<Ter
     refuse_for(db, rivals, loan, today, refusal)
   }
 
+  for (permit, standing) in standings_today(db, today) { db.standings.put(permit, standing) }
   db.loans.put(seen.value.number, loan)
+}
+
+// A transfer can bear on other loans too, so this has each open one whose first day has come.
+fn standings_today(db: State, today: Date) -> List<(Int, Standing)> {
+  out = db.loans_out(today)
+  db.open_loans().filter(loan => loan.booking.dates.first <= today).map(loan => {
+    standing: Standing =
+      if out.has(loan) { :out_since(db.first_day_out(loan)) } else { :not_before(today) }
+    (loan.number, standing)
+  })
 }
 
 export mutation cancel(user: User, edit db: State, edit tx: Tx, seen: Seen<Terms>) {

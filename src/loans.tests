@@ -1,3 +1,4 @@
+import server/store
 import ../share/dates { in_march, march }
 import ../share/timing { Cycle, Share, Shares }
 import ./bookings { booking }
@@ -46,7 +47,7 @@ pub fn ended(loan: Loan, outcome: Outcome, by_id: Str) -> Loan {
 }
 
 fn stages_on(day: Int, open_loans: [Loan], late_returns: [Loan] = []) -> List<Stage> {
-  out = out_on(march(day), open_loans, late_returns)
+  out = out_on(march(day), open_loans, late_returns, store.Table())
   open_loans.map(loan => loan.stage(out, march(day)))
 }
 

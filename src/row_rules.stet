@@ -6,6 +6,7 @@ import ../share/streets { Signal }
 import ../share/timing { Change }
 import ./bookings { Booking }
 import ./loans { Loan, Outcome, Signature, Transfer }
+import ./standings { Standing }
 import ./state { State }
 
 pub fn has_full_reach(db: State, loan: Loan) -> Bool {
@@ -61,6 +62,24 @@ pub fn is_handed_over(was: Loan, now: Loan, signature: Signature) -> Bool {
       booking: Booking { ..was.booking, borrower_id: to_id },
       transfers: now.transfers,
     }
+}
+
+pub fn stands_so(before: State, permit: Int, standing: Standing, today: Date) -> Bool {
+  loan = before.loans.get(permit) else return false
+  is_out = before.loans_out(today).has(loan)
+  match standing {
+    :out_since(day) => is_out and day == before.first_day_out(loan)
+    :not_before(day) => not is_out and day == today
+  }
+}
+
+// Whether each loan that was out still is, from the same day, and any other that's out began today.
+pub fn keeps_days_out(before: State, after: State, today: Date) -> Bool {
+  (were_out, out) = (before.loans_out(today), after.loans_out(today))
+  were_out.all(was => out.any(loan => loan.number == was.number)) and out.all(loan => {
+    was = were_out.first_where(it => it.number == loan.number)
+    after.first_day_out(loan) == (was.map(it => before.first_day_out(it)) else today)
+  })
 }
 
 // Whether `now` has one more plan than `was`, which this user could add today.

@@ -12,6 +12,7 @@ import ./naming
 import ./roles { Role }
 import ./row_rules
 import ./runs { Run }
+import ./standings { Standings }
 import ./valid_state { is_valid }
 
 // A form shows the message that follows a `where`.
@@ -64,6 +65,8 @@ pub type State {
   // By permit, and then by the run's number in its log, from 1.
   pub runs: store.Table<(Int, Int), Run> = store.Table(),
 
+  pub standings: Standings = store.Table(),
+
   // Who sent each person's latest invitation. Both are user ids.
   pub inviters: store.Table<Text, Text> = store.Table(),
 }
@@ -95,21 +98,23 @@ pub fn State.loans_out(self, today: Date) -> List<Loan> {
     }
   }
 
-  // A loan only lapses if another had its signals until after its last day.
+  // A loan only lapses if another had its signals until after its last day. A transfer since may
+  // have hidden which, and then `standings` says that it had lapsed.
   claim every loan in @open_loans() {
     if loan.booking.dates.last < today and not result.has(loan) {
-      any number: Int {
-        @loans.row(number) is some(other)
-          and loan.is_behind(other)
-          and (result.has(other)
-            or (other.ending is some(ending)
-              and ending.outcome != :canceled
-              and loan.booking.dates.last < ending.day))
-      }
+      (@standings.row(loan.number) is some(:not_before(day)) and loan.booking.dates.last < day)
+        or any number: Int {
+          @loans.row(number) is some(other)
+            and loan.is_behind(other)
+            and (result.has(other)
+              or (other.ending is some(ending)
+                and ending.outcome != :canceled
+                and loan.booking.dates.last < ending.day))
+        }
     }
   }
 
-  loans.out_on(today, @open_loans(), @late_returns())
+  loans.out_on(today, @open_loans(), @late_returns(), @standings)
 }
 
 fn State.late_returns(self) -> List<Loan> {
@@ -124,9 +129,17 @@ fn State.late_returns(self) -> List<Loan> {
   @loans.all_with_key(it => it.came_back_late, true).values()
 }
 
-// The day on which a loan that's out got its signals. It has had them ever since, so any loan that
-// competes with it was returned by then.
+// The day on which a loan that's out got its signals.
 pub fn State.first_day_out(self, loan: Loan) -> Date {
+  match @standings.get(loan.number) {
+    some(:out_since(day)) => day
+    some(:not_before(day)) => later_of(day, @first_day_by_returns(loan))
+    none => @first_day_by_returns(loan)
+  }
+}
+
+// It has had them ever since, so any loan that competes with it was returned by then.
+fn State.first_day_by_returns(self, loan: Loan) -> Date {
   // It isn't a day before the loan was due, or that it spent lapsed or waiting for its signals.
   claim loan.booking.dates.first <= result
   claim if loan.revived is some(day) { day <= result }
@@ -204,7 +217,7 @@ pub State is saved_state.Stored {
   // This runs after every change, and nothing is saved if a rule is broken. Each `proved require`
   // also shows that no mutation can break it.
   fn rules(before: State, after: State, edit tx: saved_state.Tx) {
-    State { names, signals, loans, runs, inviters } = after
+    State { names, signals, loans, runs, standings, inviters } = after
     is_supervisor = roles.is_supervisor(tx.role)
     today = city_clock.day_at(tx.now)
     signature = Signature { by_id: tx.user_id, day: today }
@@ -300,6 +313,24 @@ pub State is saved_state.Stored {
       has_true_transfers,
     )
     proved require kept_transfers
+
+    has_true_standings = standings.all_changes(before.standings, (permit, _, new_standing) => {
+      standing = new_standing else return false
+      row_rules.stands_so(before, permit, standing, today)
+    })
+
+    kept_standings =
+      tx.keeps_rule("a loan's standing is written down as it was", has_true_standings)
+    proved require kept_standings
+
+    has_no_transfer = loans.all_changes(before.loans, (_, old_loan, new_loan) => {
+      old_loan is none or old_loan?.booking.borrower_id == new_loan?.booking.borrower_id
+    })
+
+    tx.guard_rule(
+      "a transfer takes no loan's signals, and doesn't change the day that any began",
+      has_no_transfer or row_rules.keeps_days_out(before, after, today),
+    )
 
     has_fit_plans = loans.all_changes(before.loans, (_, old_loan, new_loan) => {
       loan = new_loan else return true

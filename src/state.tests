@@ -9,6 +9,7 @@ import ./loans {
   Ending, Outcome, cycle_loan, ended, even_shares, sample_loan, transferred, with_plan,
 }
 import ./sample_city { sample_signal }
+import ./standings { Standing }
 
 fn anns_loan() -> Loan { sample_loan(1, "ann", 202, 8, 12) }
 
@@ -209,6 +210,40 @@ test "a transfer is never removed or rewritten, and nor is who booked the loan" 
 test "a permit isn't issued with a transfer" {
   expect rule_against("ann", transferred(sample_loan(2, "ann", 204, 10, 12), "bo"))
     == true_transfers
+}
+
+// Ann's loan is running, and Bo's is waiting for Cy's.
+fn rule_against_standing(permit: Int, standing: Standing) -> Text? {
+  saved = [anns_loan(), sample_loan(2, "cy", 402, 1, 5), sample_loan(3, "bo", 404, 8, 12)]
+  broken_rule_in(city_with(saved), "ann", db => db.standings.put(permit, standing))
+}
+
+test "a loan's standing is written down as it was" {
+  rule = "a loan's standing is written down as it was"
+  expect rule_against_standing(1, :out_since(march(8))) is none
+  expect rule_against_standing(3, :not_before(march(10))) is none
+  (permit, forged) = each(
+    (1, Standing.out_since(march(9))),
+    (1, Standing.not_before(march(10))),
+    (3, Standing.out_since(march(8))),
+    (3, Standing.not_before(march(9))),
+    (4, Standing.not_before(march(10))),
+  )
+  expect rule_against_standing(permit, forged) == rule
+
+  var noted = city_with([anns_loan()])
+  noted.standings.put(1, :out_since(march(8)))
+  expect broken_rule_in(noted, "sue", db => db.standings.remove(1)) == rule
+}
+
+test "a transfer takes no loan's signals, and doesn't change the day that any began" {
+  // Her loan would lose its signals, seem to have begun later, and seem to have begun sooner.
+  (late, bos) = (sample_loan(2, "ann", 201, 1, 5), sample_loan(2, "bo", 201, 1, 5))
+  other = each(late, ended(late, :restored, "ann"), bos)
+  handing_over = transferred(anns_loan(), "bo")
+  expect broken_rule_in(city_with([anns_loan(), copy other]), "ann", db => {
+    db.loans.put(1, handing_over)
+  }) == "a transfer takes no loan's signals, and doesn't change the day that any began"
 }
 
 const fit_plans = "a plan is signed, and is a new timing for a running trial"

@@ -5,7 +5,7 @@ import ../share/dates { in_march, march }
 import ../share/timing { Shares }
 import ./account { joined, signed_in }
 import ./catalog { play_in_city }
-import ./counter { cancel_as, extend_as, return_as, stage_of, terms, transfer_as }
+import ./counter { cancel_as, extend_as, miss_a_turn, return_as, stage_of, terms, transfer_as }
 import ./field_log { permit_of, plan, run }
 import ./loans { shares }
 import ./people { id_of }
@@ -172,5 +172,76 @@ test "of a transfer and a request next door that arrive together, exactly one co
       borrowers = ann.send(Server.permits.open()).loans.map(it => it.borrower)
       expect if statuses[0] == 200 { borrowers == ["bo"] } else { borrowers == ["ann", "ann"] }
     })
+  })
+}
+
+// ## A transfer doesn't change the past
+
+// The refusal of a run for a later day names all the days that a loan has had its signals.
+fn days_out(permit: Int) -> Text {
+  _ = signed_in("admin").send(run(permit, 99)) catch e { return e.message }
+  panic("a run was logged for June")
+}
+
+test "a loan keeps its signals and its first day, though its borrower's other came back since" {
+  play_in_city(() => {
+    (ann, bo) = (joined("ann"), joined("bo"))
+    _ = (ann.send(borrow(202, 1, 1)), ann.send(borrow(201, 2, 3)))
+    wait(72h)
+    return_as(ann, 1)
+    transfer_as(ann, 2, "bo")
+    expect stage_of(bo, 2) == :overdue
+    expect days_out(2) == "The day has to be from Mar 2 to Mar 4, 2027."
+  })
+}
+
+test "a loan that waited gains no days by going to the colleague that it waited for" {
+  play_in_city(() => {
+    (ann, bo) = (joined("ann"), joined("bo"))
+    _ = (ann.send(borrow(202, 1, 1)), bo.send(borrow(201, 2, 5)))
+    wait(48h)
+    return_as(ann, 1)
+    wait(24h)
+    transfer_as(bo, 2, "ann")
+    expect days_out(2) == "The day has to be from Mar 3 to Mar 4, 2027."
+  })
+}
+
+test "a loan that was only waiting over a hold starts on the day that both become one person's" {
+  play_in_city(() => {
+    (ann, bo) = (joined("ann"), joined("bo"))
+    _ = (ann.send(borrow(202, 1, 1)), bo.send(borrow(201, 2, 5)))
+    wait(48h)
+    if each(true, false) { transfer_as(ann, 1, "bo") } else { transfer_as(bo, 2, "ann") }
+    wait(24h)
+    expect stage_of(bo, 1) == :overdue and stage_of(bo, 2) == :running
+    expect days_out(2) == "The day has to be from Mar 3 to Mar 4, 2027."
+  })
+}
+
+test "a lapsed loan stays lapsed until it's extended, whoever has it or the one that it waited for" {
+  play_in_city(() => {
+    (ann, bo, cy) = miss_a_turn()
+    supervisor = signed_in("admin")
+    cancel_as(cy, 3)
+    if each(true, false) { transfer_as(ann, 1, "bo") } else { transfer_as(bo, 2, "ann") }
+    expect stage_of(cy, 2) == :lapsed
+    if each(true, false) { return_as(supervisor, 1) } else { extend_as(supervisor, 1, 9) }
+    wait(24h)
+    expect stage_of(cy, 2) == :lapsed
+    extend_as(supervisor, 2, 4)
+    expect days_out(2) == "The day has to be Mar 4, 2027."
+  })
+}
+
+test "a later loan of the earlier borrower's waits for one that they've handed over" {
+  play_in_city(() => {
+    (ann, bo) = (joined("ann"), joined("bo"))
+    _ = (ann.send(borrow(202, 1, 1)), ann.send(borrow(201, 2, 5)))
+    transfer_as(ann, 1, "bo")
+    wait(48h)
+    expect stage_of(ann, 2) == :waiting
+    return_as(bo, 1)
+    expect days_out(2) == "The day has to be Mar 3, 2027."
   })
 }
