@@ -19,11 +19,12 @@ import ./state { State }
 
 pub type Findings = loans.Findings
 
-// A loan as someone saw it when they decided what to do with it.
-pub data Terms { number: Int, dates: Dates }
+// A loan as someone saw it when they decided what to do with it. A tab from before there were
+// transfers doesn't send their count.
+pub data Terms { number: Int, dates: Dates, transfers: Int = 0 }
 
 // A return is decided on the log too.
-pub data Review { number: Int, dates: Dates, log_entries: Int }
+pub data Review { number: Int, dates: Dates, transfers: Int = 0, log_entries: Int }
 
 export mutation extend(user: User, edit db: State, edit tx: Tx, seen: Seen<Terms>, last: Date) {
   today = city_clock.day_at(tx.now)
@@ -97,8 +98,12 @@ export mutation transfer(user: User, edit db: State, edit tx: Tx, seen: Seen<Ter
 fn standings_today(db: State, today: Date) -> List<(Int, Standing)> {
   out = db.loans_out(today)
   db.open_loans().filter(loan => loan.booking.dates.first <= today).map(loan => {
-    standing: Standing =
-      if out.has(loan) { :out_since(db.first_day_out(loan)) } else { :not_before(today) }
+    standing: Standing = if out.has(loan) {
+      :out_since(db.first_day_out(loan))
+    } else {
+      :not_before(today)
+    }
+
     (loan.number, standing)
   })
 }
@@ -135,6 +140,7 @@ export mutation give_back(
   seen.check_unchanged(Review {
     number,
     dates: loan.booking.dates,
+    transfers: loan.transfers.size,
     log_entries: db.log_entries(loan),
   })
 
@@ -180,7 +186,12 @@ spec fn revised(sheet: Signal?, number: Int, permit: Int, loan: Loan, change: Ch
 
 fn loan_as_seen(db: State, user: User, seen: Seen<Terms>, action: LoanAction, today: Date) -> Loan {
   loan = access.loan_to_change(db, user, seen.value.number, action, today)
-  seen.check_unchanged(Terms { number: loan.number, dates: loan.booking.dates })
+  seen.check_unchanged(Terms {
+    number: loan.number,
+    dates: loan.booking.dates,
+    transfers: loan.transfers.size,
+  })
+
   loan
 }
 

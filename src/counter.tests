@@ -15,12 +15,18 @@ import ./sample_city { sample_signal }
 with scenarios
 
 pub fn terms(reader: TestClient, number: Int) -> Seen<Terms> {
-  Seen.of(Terms { number, dates: reader.send(Server.permits.one(number)).entry.dates })
+  permit = permit_of(reader, number)
+  Seen.of(Terms { number, dates: permit.entry.dates, transfers: permit.transfers.size })
 }
 
 pub fn review(reader: TestClient, number: Int) -> Seen<Review> {
   permit = permit_of(reader, number)
-  Seen.of(Review { number, dates: permit.entry.dates, log_entries: permit.log_entries })
+  Seen.of(Review {
+    number,
+    dates: permit.entry.dates,
+    transfers: permit.transfers.size,
+    log_entries: permit.log_entries,
+  })
 }
 
 pub fn cancel_as(user: TestClient, number: Int) {

@@ -5,7 +5,9 @@ import ../share/dates { in_march, march }
 import ../share/timing { Shares }
 import ./account { joined, signed_in }
 import ./catalog { play_in_city }
-import ./counter { cancel_as, extend_as, miss_a_turn, return_as, stage_of, terms, transfer_as }
+import ./counter {
+  cancel_as, extend_as, miss_a_turn, return_as, review, stage_of, terms, transfer_as,
+}
 import ./field_log { permit_of, plan, run }
 import ./loans { shares }
 import ./people { id_of }
@@ -171,6 +173,41 @@ test "of a transfer and a request next door that arrive together, exactly one co
       expect statuses.sorted() == [200, 400]
       borrowers = ann.send(Server.permits.open()).loans.map(it => it.borrower)
       expect if statuses[0] == 200 { borrowers == ["bo"] } else { borrowers == ["ann", "ann"] }
+    })
+  })
+}
+
+test "a supervisor doesn't decide on a loan that has changed hands since they saw it" {
+  play_in_city(() => {
+    (ann, _, supervisor) = (joined("ann"), joined("bo"), signed_in("admin"))
+    _ = ann.send(borrow(202, 1, 5))
+    (seen, reviewed) = (terms(supervisor, 1), review(supervisor, 1))
+    transfer_as(ann, 1, "bo")
+    for call in [
+      Server.counter.transfer(seen, id_of(supervisor, "admin")),
+      Server.counter.extend(seen, march(6)),
+      Server.counter.cancel(seen),
+      Server.counter.give_back(reviewed, none, ""),
+    ] {
+      expect supervisor.send(call) fails e and e.code == "changed_elsewhere"
+    }
+
+    return_as(supervisor, 1)
+  })
+}
+
+test "of two transfers that arrive together, exactly one counts" {
+  play_in_city(() => {
+    people = [joined("ann"), signed_in("admin")]
+    _ = (joined("bo"), joined("cy"))
+    seen = terms(people[0], people[0].send(borrow(202, 1, 5)))
+    asks = ["bo", "cy"].map(name => Server.counter.transfer(seen, id_of(people[1], name)))
+    simulate(only: [], () => {
+      is_done = tasks.map_index(2, i => people[i].post_call(asks[i]).status() == 200)
+      expect is_done[0] != is_done[1]
+      expect permit_of(people[0], 1).transfers == [
+        if is_done[0] { line("ann", "bo", "ann", 1) } else { line("ann", "cy", "Supervisor", 1) },
+      ]
     })
   })
 }

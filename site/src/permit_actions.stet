@@ -21,10 +21,11 @@ data Report { kept: Letter?, findings: Findings }
 
 pub view PermitActions(permit: Permit) {
   live loan = permit.entry
-  live decision = calls.deciding_on(Terms { number: @loan.number, dates: @loan.dates })
+  live decision = calls.deciding_on(Terms { number: @loan.number, dates: @loan.dates, transfers: permit.transfers.size })
   live review = calls.deciding_on(Review {
     number: @loan.number,
     dates: @loan.dates,
+    transfers: permit.transfers.size,
     log_entries: permit.log_entries,
   })
 
