@@ -29,6 +29,7 @@
 .whole-line { flex-basis: 100% }
 .typed { color: var(--typed); font-family: var(--typewriter); overflow-wrap: anywhere; white-space: pre-line }
 .typed a { color: inherit }
+.typed ol { margin: 0; padding: 0; list-style-position: inside }
 .plan .box { flex-basis: 14rem }
 @media (min-width: 35rem) {
   .comparison { grid: auto-flow 3rem / 6.5rem minmax(0, 1fr); padding-top: .9rem }

@@ -10,7 +10,7 @@ import ../share/streets { Signal }
 import ./loans { Loan, Plan }
 import ./roles
 import ./runs { Run }
-import ./state { State }
+import ./state { State, database }
 import ./valid_state { is_valid }
 
 pub fn signals(db: State, _reader: User) -> List<Signal> { db.signals.all().values() }
@@ -96,6 +96,12 @@ fn recipient_refusal(saved: Loan, member: Member) -> Str? {
   if member.disabled { return "That colleague's account has been disabled." }
   if member.invited { return "That colleague hasn't joined yet." }
   none
+}
+
+// The ids of those to whom a loan can be transferred.
+pub fn recipient_ids(_reader: User, saved: Loan) -> List<Text> {
+  everyone = database.members().list().items
+  everyone.filter(member => recipient_refusal(saved, member) is none).map(member => member.id)
 }
 
 pub fn check_recipient(saved: Loan, found: Member?) {

@@ -4,11 +4,11 @@ import server/two_worlds
 import ../share/timing { Change, Shares }
 import ./account { joined, signed_in }
 import ./catalog { play_in_city }
-import ./counter { cancel_as, extend_as, return_as }
+import ./counter { cancel_as, extend_as, return_as, terms }
 import ./field_log { plan, run }
 import ./loans { shares }
 import ./main { play }
-import ./people { invited }
+import ./people { id_of, invited }
 import ./requests { borrow }
 import ./roles { Role }
 
@@ -51,6 +51,7 @@ const behind_sign_in: Text =
 fn set_up_users(name: Str) -> Customer {
   (user, signed_out, admin) = (joined(name), joined("old-{name}"), signed_in("admin"))
   expect signed_out.post("/_calls/sign_out", "").status() == 204
+  admin_id = id_of(admin, "admin")
   (leaver, leaver_id) = invited("left-{name}", :supervisor)
 
   // A leaver may keep what's `:shared`, which is the whole desk, so the test notes that it has no
@@ -61,7 +62,8 @@ fn set_up_users(name: Str) -> Customer {
     client
   })
 
-  // Each user cancels, restores and keeps loans with every sort of plan, and leaves one running.
+  // Each user cancels, restores and keeps loans with every sort of plan, transfers one, and
+  // leaves one running.
   (signal, with_turn) = if name == access_test.names[0] { (202, 101) } else { (402, 404) }
   _ = user.send(borrow(with_turn, 20, 21, :shares(Shares { main: 40, turn: 20, cross: 40 })))
   cancel_as(user, user.send(borrow(signal, 1, 5)))
@@ -82,6 +84,9 @@ fn set_up_users(name: Str) -> Customer {
     _ = user.send(plan(tuned, changes[1]))
     cancel_as(user, tuned)
   }
+
+  handed_over = user.send(borrow(signal, 25, 26))
+  user.send(Server.counter.transfer(terms(user, handed_over), admin_id))
 
   running = user.send(borrow(signal, 1, 5))
   extend_as(user, running, 6)

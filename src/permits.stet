@@ -1,5 +1,6 @@
 // Reading loans.
 import time { Date }
+import unicode
 import server/backend { Now, User }
 import ../share/dates { Dates }
 import ../share/measurements { Measurement, max_runs }
@@ -13,7 +14,7 @@ import ./city_clock
 import ./loans { Loan, Signature }
 import ./results { Study }
 import ./runs { Run }
-import ./state { State }
+import ./state { State, database }
 
 // A loan as it's listed. `sheet` is the timing that its trial is compared with.
 pub data Entry {
@@ -51,6 +52,7 @@ pub data Permit {
   results: List<Study>,
   log_entries: Int,
   may_extend: Bool,
+  may_transfer: Bool,
   may_cancel: Bool,
   may_return: Bool,
   may_add_plan: Bool,
@@ -106,12 +108,23 @@ export query one(user: User, db: State, now: Now, number: Int) -> Permit {
     results: results.studies(log.map(it => it.1)),
     log_entries: db.log_entries(loan),
     may_extend: access.may(db, user, loan, :extend, today),
+    may_transfer: access.may(db, user, loan, :transfer, today),
     may_cancel: access.may(db, user, loan, :cancel, today),
     may_return: access.may(db, user, loan, :give_back, today),
     may_add_plan: access.may(db, user, loan, :add_plan, today) and loan.plan(:e) is none,
     may_log_run: access.may(db, user, loan, :log_run, today) and log.size < max_runs,
     may_strike: access.may(db, user, loan, :strike, today),
   }
+}
+
+pub data Colleague { key id: Text, name: Text }
+
+// Those to whom a loan can be transferred, by name.
+export query colleagues(user: User, number: Int) -> List<Colleague> {
+  db = database.state()
+  access.recipient_ids(user, access.loan(db, user, number))
+    .map(id => Colleague { id, name: account.name_of(db, id) })
+    .sorted_by(colleague => unicode.lower(colleague.name))
 }
 
 fn plan_lines(db: State, loan: Loan) -> List<PlanLine> {

@@ -27,7 +27,7 @@ fn own_loans(user: TestClient) -> List<Int> {
   user.send(Server.permits.open()).loans.filter(it => it.is_mine).map(it => it.number)
 }
 
-fn disable(name: Str) {
+pub fn disable(name: Str) {
   supervisor = signed_in("admin")
   supervisor.send(Server.people.set_disabled(id_of(supervisor, name), true))
 }
@@ -115,6 +115,7 @@ test "a loan only goes to someone else who has joined and isn't disabled" {
     _ = ann.send(borrow(202, 1, 5))
     disable("cy")
     signed_in("admin").send(Server.people.invite("di", "di@example.com", :engineer))
+    expect ann.send(Server.permits.colleagues(1)).map(it => it.name) == ["bo", "Supervisor"]
     before = permit_of(ann, 1)
     expect transfer_as(ann, 1, "ann") fails e
       and e.message == "That's already this loan's borrower."

@@ -2,7 +2,9 @@
 import calls
 import drafts
 import editing { Draft }
+import text_search
 import time { Date }
+import widgets/combobox
 import widgets/dialog
 import widgets/toasts
 import ../../share/dates { day_label }
@@ -15,7 +17,7 @@ import ./loan_list { change_label }
 import ./permit_paper { signal_list }
 import ./permit_results { Results }
 
-type Question = how_it_went | until_when
+type Question = how_it_went | until_when | to_whom
 
 data Report { kept: Letter?, findings: Findings }
 
@@ -54,6 +56,7 @@ pub view PermitActions(permit: Permit) {
       <button class="primary" on.click={@asking = :how_it_went}>"Return the loan"</button>
     }
     if permit.may_extend { <button on.click={@asking = :until_when}>"Extend"</button> }
+    if permit.may_transfer { <button on.click={@asking = :to_whom}>"Transfer"</button> }
     if permit.may_cancel {
       <button on.click={await cancel()}>"Cancel the loan"</button>
     }
@@ -74,6 +77,15 @@ pub view PermitActions(permit: Permit) {
       on.extend={
         await Server.counter.extend(@decision.seen, value.last)
         finish("The loan has been extended.")
+      }
+    />
+  } else if @asking is some(:to_whom) {
+    <TransferDialog
+      loan={@loan}
+      on.close={@asking = none}
+      on.transfer={
+        await Server.counter.transfer(@decision.seen, value.to_id)
+        finish("The loan has been transferred.")
       }
     />
   }
@@ -140,6 +152,43 @@ view ExtendDialog(loan: Entry, on.extend: Extension, on.close) {
       <footer>
         <button type="button" on.click={on.close()}>"Close"</button>
         <button class="primary">"Extend the loan"</button>
+      </footer>
+    </form>
+  </dialog.Dialog>
+}
+
+data Handover { to_id: Text }
+
+view TransferDialog(loan: Entry, on.transfer: Handover, on.close) {
+  var typed = ""
+  live colleagues = Server.permits.colleagues(loan.number)
+  live options = @colleagues.map(everyone => {
+    everyone.filter(it => text_search.contains(it.name, @typed))
+      .map(it => combobox.Option { value: it.id, label: it.name })
+  })
+
+  <dialog.Dialog aria-label="Transfer permit {loan.number}" on.close={on.close()}>
+    <form on.submit={await on.transfer(form)}>
+      <h2>"Transfer permit {loan.number}"</h2>
+      <p class="muted">
+        "Its borrower is now {loan.borrower}. Whoever you choose takes it over at once."
+      </p>
+      <div>
+        <label>
+          "New borrower"
+          <combobox.SearchableSelect
+            name="to_id"
+            options={@options}
+            no_options="No colleague to choose."
+            not_an_option="Choose a colleague from the list."
+            on.search={@typed = value}
+            required
+          />
+        </label>
+      </div>
+      <footer>
+        <button type="button" on.click={on.close()}>"Close"</button>
+        <button class="primary">"Transfer the loan"</button>
       </footer>
     </form>
   </dialog.Dialog>

@@ -5,7 +5,7 @@ import ../../src/permits { Permit }
 import ./layout { Shell }
 import ./loan_list { LoanList }
 import ./permit_actions { PermitActions }
-import ./permit_paper { Applicant, Filled, Paper, Part }
+import ./permit_paper { Applicant, Filled, Paper, Part, signed_label }
 import ./permit_plans { Plans }
 import ./permit_results { Results }
 import ./permit_runs { RunForm, Runs }
@@ -71,6 +71,7 @@ view DeskRecord(permit: Permit) {
 
   <Part title="Desk record">
     <Filled label="Issued">{day_label(permit.issued)}</Filled>
+    <Filled label="Booked by">{permit.booked_by}</Filled>
     if permit.sign_off is some(sign_off) {
       <Filled label={if @stage is :canceled { "Canceled" } else { "Returned" }}>
         "{day_label(sign_off.day)} by {sign_off.by}"
@@ -78,6 +79,15 @@ view DeskRecord(permit: Permit) {
     }
     if permit.kept_plan is some(letter) { <Filled label="Timing kept">{letter.label}</Filled> }
     <div class="box"><strong class="stamp {@stage.name}">{@stage.label}</strong></div>
+    if not permit.transfers.is_empty() {
+      <Filled label="Transfers" is_wide={true}>
+        <ol id="transfers">
+          for at, transfer in permit.transfers key at {
+            <li>"From {transfer.from} to {transfer.to}, on {signed_label(transfer.made)}"</li>
+          }
+        </ol>
+      </Filled>
+    }
     if permit.sign_off?.findings is some(findings) and not findings.is_blank() {
       <Filled label="Findings" is_wide={true}>{findings}</Filled>
     }

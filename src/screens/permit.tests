@@ -23,6 +23,7 @@ test "anyone can read a permit's terms, its reach, and whom it's waiting for" {
       "3 days",
       "Travel time runs",
       "Mar 1, 2027",
+      "bo",
     ]
     expect tab.texts(css(".signal.borrowed")) == ["302"]
     expect tab.texts(css(".signal.held")) == ["202", "301", "303", "305"]
@@ -56,8 +57,8 @@ fn buttons(user: TestClient, permit: Int) -> List<Text> {
 
 test "a permit offers its borrower and a supervisor just what can be done" {
   play_busy_week(staff => {
-    expect buttons(staff.ann, 1) == ["Return the loan", "Extend"]
-    expect buttons(signed_in("admin"), 2) == ["Extend", "Cancel the loan"]
+    expect buttons(staff.ann, 1) == ["Return the loan", "Extend", "Transfer"]
+    expect buttons(signed_in("admin"), 2) == ["Extend", "Transfer", "Cancel the loan"]
     expect buttons(staff.bo, 1).is_empty() and buttons(staff.cy, 5).is_empty()
   })
 }
@@ -137,7 +138,7 @@ test "a lapsed loan says so, and takes up nothing on the desk or the schedule" {
     (_, bo, _) = miss_a_turn()
     tab = bo.open_tab("/permits/2")
     expect tab.texts(css(".stamp")) == ["Lapsed"] and tab.screen().contains("it has no signals")
-    expect tab.texts(css("#actions button")) == ["Extend", "Cancel the loan"]
+    expect tab.texts(css("#actions button")) == ["Extend", "Transfer", "Cancel the loan"]
     tab.visit("/")
     expect tab.texts(css("#mine .badge")) == ["Lapsed"]
     expect tab.texts(css(".signal.held")) == ["102", "201", "203", "302", "304"]
