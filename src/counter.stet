@@ -10,6 +10,7 @@ import ../share/streets { Signal }
 import ../share/timing { Change }
 import ./access
 import ./access { LoanAction }
+import ./bookings { Booking }
 import ./city_clock
 import ./clashes
 import ./loans { Ending, Loan, Outcome, Signature, Transfer }
@@ -40,12 +41,12 @@ export mutation extend(user: User, edit db: State, edit tx: Tx, seen: Seen<Terms
   if loan.stage(db.loans_out(today), today) is :lapsed { loan.revived = today }
   loan.booking.dates = Dates { first: loan.booking.dates.first, last }
   requests.check_length(loan.booking.dates)
-  check_clear(db, loan, today, "The loan wasn't extended.")
+  check_clear(db, loan, today)
   db.loans.put(seen.value.number, loan)
 }
 
 // This goes by the dates that were booked, so a loan that has waited can make up its lost days.
-fn check_clear(db: State, loan: Loan, today: Date, refusal: Str) {
+fn check_clear(db: State, loan: Loan, today: Date) {
   claim if succeeds {
     every number: Int {
       if db.loans.row(number) is some(other) and other.is_open() and other.number != loan.number {
@@ -57,13 +58,9 @@ fn check_clear(db: State, loan: Loan, today: Date, refusal: Str) {
 
   in_the_way = db.open_loans()
     .filter(other => other.number != loan.number and loan.booking.clashes_with(other.booking))
-  refuse_for(db, in_the_way, loan, today, refusal)
-}
-
-fn refuse_for(db: State, in_the_way: [Loan], loan: Loan, today: Date, refusal: Str) {
   if in_the_way.is_empty() { return }
   found = clashes.describe(db, in_the_way, loan.booking, db.loans_out(today), today)
-  fail calls.invalid("{refusal} {clashes.in_words(found)}")
+  fail calls.invalid("The loan wasn't extended. {clashes.in_words(found)}")
 }
 
 export mutation transfer(user: User, edit db: State, edit tx: Tx, seen: Seen<Terms>, to_id: Text) {
@@ -79,19 +76,28 @@ export mutation transfer(user: User, edit db: State, edit tx: Tx, seen: Seen<Ter
     made: Signature { by_id: user.id, day: today },
   })
 
-  // One person may borrow a signal that they hold, but two may not. An overdue loan can have its
-  // signals along with another of its borrower's, though their dates don't meet.
-  refusal = "The loan wasn't transferred, since two people would then need the same signals."
-  check_clear(db, loan, today, refusal)
-  out = db.loans_out(today)
-  if out.has(was) {
-    rivals =
-      out.filter(other => other.number != loan.number and loan.booking.competes_with(other.booking))
-    refuse_for(db, rivals, loan, today, refusal)
-  }
-
+  check_can_part(db, was, loan.booking, today)
   for (permit, standing) in standings_today(db, today) { db.standings.put(permit, standing) }
   db.loans.put(seen.value.number, loan)
+}
+
+// One person may borrow a signal that they hold, but two may not. An overdue loan can have its
+// signals along with another of its borrower's, though their dates don't meet.
+fn check_can_part(db: State, was: Loan, wanted: Booking, today: Date) {
+  out = db.loans_out(today)
+  is_out = out.has(was)
+  in_the_way = db.open_loans().filter(other => {
+    other.number != was.number
+      and wanted.competes_with(other.booking)
+      and (wanted.dates.overlaps(other.booking.dates) or (is_out and out.has(other)))
+  })
+
+  if in_the_way.is_empty() { return }
+  found = clashes.describe(db, in_the_way, wanted, out, today)
+  fail calls.invalid(
+    "The loan wasn't transferred, since two people would then need the same signals. "
+      + clashes.in_words(found)
+  )
 }
 
 // A transfer can bear on other loans too, so this has each open one whose first day has come.

@@ -13,7 +13,8 @@ import ./counter { Review, Terms }
 import ./field_log
 import ./loans
 import ./paper_ledger { Card, Initials, Ledger, Obstacle, Person, Place, Refusal, Sheet, Timed }
-import ./permits { Entry, Permit, SignOff, Signed }
+import ./people { id_of }
+import ./permits { Entry, Permit, SignOff, Signed, TransferLine }
 import ./requests { borrow }
 
 // With so few, someone soon asks for a timing that has already been kept.
@@ -50,7 +51,9 @@ type When = before_first | first | yesterday | today | tomorrow
 type Chore = add(Trial) | add_five | time(Choice?, When) | strike_newest | strike_all | keep(Choice)
 data Fieldwork { which: Which, who: Who, chore: Chore }
 
-type Step = ask(Ask) | visit(Visit) | work(Fieldwork) | next_day
+data Transfer { which: Which, who: Who, to: Person }
+
+type Step = ask(Ask) | visit(Visit) | work(Fieldwork) | transfer(Transfer) | next_day
 type Steps = List<Step> where it.size <= 54
 
 type Desk {
@@ -79,11 +82,12 @@ fn Desk.play(edit self, steps: [Step]) {
       :ask(ask) => @ask(ask)
       :visit(visit) => @visit(visit)
       :work(work) => @work(work)
+      :transfer(transfer) => @transfer(transfer)
       :next_day => @next_day()
     }
 
     @ledger.hand_out_signals()
-    if step is :next_day { @compare_days_out() }
+    if step is :next_day | :transfer(_) { @compare_days_out() }
     @compare_open_loans()
     @compare_sheets()
   }
@@ -96,6 +100,7 @@ fn Desk.ask(edit self, ask: Ask) {
   card = Card {
     permit: @ledger.cards.size + 1,
     person: ask.person,
+    booker: ask.person,
     place: ask.place,
     change: ask.trial.change,
     first,
@@ -164,6 +169,15 @@ fn Desk.work(edit self, work: Fieldwork) {
   }
 }
 
+fn Desk.transfer(edit self, transfer: Transfer) {
+  (card, person) = @find(transfer.which, transfer.who) else return
+  @compare_permit(card, person)
+  to_id = id_of(@clients[Int(Person.admin)], transfer.to.name)
+  why = @in_words(@ledger.obstacles_to_transfer(card, transfer.to))
+  refusal = @ledger.transfer(card, person, transfer.to)
+  _ = @answer(person, Server.counter.transfer(terms(card), to_id), refusal, why)
+}
+
 fn plan_at(card: Card, choice: Choice) -> Int {
   match choice {
     :booked => 0
@@ -210,12 +224,17 @@ fn letter(plan: Int?) -> Letter? { plan.map(at => Letter.all[at]) }
 fn dates_of(card: Card) -> Dates { in_march(card.first, card.last) }
 
 fn terms(card: Card) -> Seen<Terms> {
-  Seen.of(Terms { number: card.permit, dates: dates_of(card) })
+  Seen.of(Terms { number: card.permit, dates: dates_of(card), transfers: card.handovers.size })
 }
 
 fn review(card: Card) -> Seen<Review> {
   log_entries = card.added.size + card.runs.sum(run => if run.struck is none { 1 } else { 2 })
-  Seen.of(Review { number: card.permit, dates: dates_of(card), log_entries })
+  Seen.of(Review {
+    number: card.permit,
+    dates: dates_of(card),
+    transfers: card.handovers.size,
+    log_entries,
+  })
 }
 
 fn Desk.give_back(edit self, card: Card, person: Person, kept: Int?) {
@@ -254,7 +273,7 @@ fn Desk.answer<T: Owned>(
   why: Str = "",
 ) -> T? {
   reason = refusal else return @send(person, call)
-  if reason is :taken | :no_room | :wrong_day {
+  if reason is :taken | :no_room | :inseparable | :wrong_day {
     expect @send(person, call) fails e and e.message == "{reason.opening} {why}"
   } else {
     expect @send(person, call) fails e and e.message.starts_with(reason.opening)
@@ -327,6 +346,7 @@ fn Desk.compare_permit(self, card: Card, person: Person) {
     == @ledger.obstacles_to_starting(card).map(it => it.card.permit).sorted()
   expect permit.entry.is_mine == (person == card.person)
   expect permit.may_extend == (card.refusal_for(person) is none)
+  expect permit.may_transfer == (card.refusal_for(person) is none)
   expect permit.may_cancel == (@ledger.refusal_to_cancel(card, person) is none)
   expect permit.may_return == (@ledger.refusal_to_return(card, person) is none)
   expect permit.may_add_plan == (@ledger.refusal_to_plan(card, person) is none)
@@ -362,7 +382,11 @@ fn Desk.compare_register(edit self) {
   for card in @ledger.cards {
     permit = @send(:cy, Server.permits.one(card.permit))
     compare_log(permit, card)
-    expect permit.issued == march(card.issued)
+    expect permit.issued == march(card.issued) and permit.booked_by == card.booker.shown_as
+    expect permit.transfers == card.handovers.map(it => {
+      TransferLine { from: it.from.shown_as, to: it.to.shown_as, made: signed(it.made) }
+    })
+
     expect permit.sign_off
       == card.stamp.map(it => SignOff { by: it.person.shown_as, day: march(it.day), findings: "" })
   }
@@ -397,9 +421,11 @@ test "the two agree through a busy season, which has every stage and every refus
 
 fn busy_season(seed: u64) -> List<Step> {
   var rng = random.new(seed), field_rng = random.new(seed + 100), steps = first_morning()
+  var transfer_rng = random.new(seed + 200)
   for count in 0..900 {
     if count == 800 { steps.append(long_weekend()) }
     if count % 2 == 0 { steps.append(fieldwork(edit field_rng)) }
+    if count % 8 == 0 { steps.push(any_transfer(edit transfer_rng)) }
     steps.push(match rng.below(16) {
       0 => :next_day
       1..=6 => :ask(Ask {
@@ -413,6 +439,52 @@ fn busy_season(seed: u64) -> List<Step> {
         which: pick(edit rng, Which.all),
         who: pick(edit rng, Who.all),
         errand: pick(edit rng, Errand.all),
+      })
+    })
+  }
+
+  steps
+}
+
+fn any_transfer(edit rng: random.Rng) -> Step {
+  Step.transfer(Transfer {
+    which: pick(edit rng, Which.all),
+    who: pick(edit rng, Who.all),
+    to: pick(edit rng, Person.all),
+  })
+}
+
+// A transfer is likeliest to go wrong among neighbors that are late, waiting or lapsed.
+test "the two agree while loans on one street keep changing hands" with scenarios {
+  set_time_limit(5m)
+  steps = crowded_street(each(0..12))
+  play_in_city(() => {
+    var desk = Desk()
+    desk.play(steps)
+  })
+}
+
+fn crowded_street(seed: Int) -> List<Step> {
+  var rng = random.new(u64(seed)), steps = List<Step>()
+  for _ in 0..150 {
+    steps.push(match rng.below(16) {
+      0..=2 => :next_day
+      3..=6 => :ask(Ask {
+        person: pick(edit rng, [Person.ann, :bo]),
+        place: pick(edit rng, [Place.union_alder, :union_birch, :union_cedar]),
+        trial: :more_main,
+        days_ahead: rng.below(3),
+        extra_days: rng.below(3),
+      })
+      7..=11 => :transfer(Transfer {
+        which: pick(edit rng, Which.all),
+        who: :borrower,
+        to: pick(edit rng, [Person.ann, :bo]),
+      })
+      else => :visit(Visit {
+        which: pick(edit rng, Which.all),
+        who: :borrower,
+        errand: pick(edit rng, [Errand.restore, :cancel, :add_three_days]),
       })
     })
   }

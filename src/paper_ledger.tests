@@ -36,10 +36,13 @@ pub data Initials { person: Person, day: Int }
 // Plans count from 0, which is A. The sheet's timing is none.
 pub data Timed { day: Int, plan: Int?, seconds: Int, logged: Initials, struck: Initials? = none }
 
+pub data Handover { from: Person, to: Person, made: Initials }
+
 // Days count from March 1.
 pub data Card {
   permit: Int,
   person: Person,
+  booker: Person,
   place: Place,
   change: Change,
   first: Int,
@@ -49,6 +52,7 @@ pub data Card {
   days_out: List<Int> = [],  // The clerk ticks each day that it has its signals.
   added: List<(Change, Initials)> = [],
   runs: List<Timed> = [],
+  handovers: List<Handover> = [],
   kept: Int? = none,
   stamp: Stamp? = none,
 }
@@ -62,7 +66,7 @@ pub fn Card.held(self) -> List<Int> {
 }
 
 pub fn Card.plans(self) -> List<(Change, Initials)> {
-  [(@change, Initials { person: @person, day: @issued })] + @added
+  [(@change, Initials { person: @booker, day: @issued })] + @added
 }
 
 pub fn Card.listed(self) -> Change { @plans()[@kept else @added.size].0 }
@@ -106,6 +110,8 @@ pub table Refusal | opening: Str {
   no_such_plan    | "Plan "
   wrong_day       | "The day has to be"
   struck_already  | "That run has already been struck."
+  same_borrower   | "That's already this loan's borrower."
+  inseparable     | "The loan wasn't transferred, since two people would then need the same signals."
 }
 
 pub data Ledger { sheets: Map<Int, Sheet>, cards: List<Card> = [], today: Int = 1 }
@@ -203,6 +209,13 @@ pub fn Ledger.obstacles_to_extending(self, card: Card, last: Int) -> List<Obstac
   @obstacles(@in_way_of_extending(card, last))
 }
 
+// The clerk writes in the new name, and looks over each of its days and whatever is out with it.
+pub fn Ledger.obstacles_to_transfer(self, card: Card, to: Person) -> List<Obstacle> {
+  var lines = @open_cards().filter(it => card.has_started and it.has_started).flat_map(it => it.lines())
+  for day in card.first..=card.last { lines.append(@booked_lines(day)) }
+  @obstacles(Card { ..card, person: to }.collisions(lines))
+}
+
 pub fn Ledger.obstacles_to_starting(self, card: Card) -> List<Obstacle> {
   if @stage(card) is :waiting { @obstacles(card.collisions(@all_lines(@today))) } else { [] }
 }
@@ -247,6 +260,16 @@ pub fn Ledger.extend(edit self, card: Card, person: Person, last: Int) -> Refusa
   if last >= card.first + 28 { return :too_long }
   if not @in_way_of_extending(card, last).is_empty() { return :no_room }
   @cards[card.permit - 1].last = last
+  none
+}
+
+// Everyone in this ledger has joined, and nobody is disabled.
+pub fn Ledger.transfer(edit self, card: Card, person: Person, to: Person) -> Refusal? {
+  if card.refusal_for(person) is some(refusal) { return refusal }
+  if to == card.person { return :same_borrower }
+  if not @obstacles_to_transfer(card, to).is_empty() { return :inseparable }
+  @cards[card.permit - 1].handovers.push(Handover { from: card.person, to, made: @initials(person) })
+  @cards[card.permit - 1].person = to
   none
 }
 
