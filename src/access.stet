@@ -91,8 +91,8 @@ pub fn loan_to_change(db: State, user: User, number: Int, action: LoanAction, to
 }
 
 // Why a loan can't be transferred to someone, or none if it can.
-fn recipient_refusal(saved: Loan, member: Member) -> Str? {
-  if member.id == saved.booking.borrower_id { return "That's already this loan's borrower." }
+fn recipient_refusal(saved: Loan, id: Str, member: Member) -> Str? {
+  if id == saved.booking.borrower_id { return "That's already this loan's borrower." }
   if member.disabled { return "That colleague's account has been disabled." }
   if member.invited { return "That colleague hasn't joined yet." }
   none
@@ -101,12 +101,22 @@ fn recipient_refusal(saved: Loan, member: Member) -> Str? {
 // The ids of those to whom a loan can be transferred.
 pub fn recipient_ids(_reader: User, saved: Loan) -> List<Text> {
   everyone = database.members().list().items
-  everyone.filter(member => recipient_refusal(saved, member) is none).map(member => member.id)
+  everyone
+    .filter(member => recipient_refusal(saved, member.id, member) is none)
+    .map(member => member.id)
 }
 
-pub fn check_recipient(saved: Loan, found: Member?) {
+pub fn check_recipient(saved: Loan, id: Str, found: Member?) {
+  claim succeeds
+    == (id != saved.booking.borrower_id
+      and found is some(it)
+      and not it.invited
+      and not it.disabled)
+
   member = found else fail calls.invalid("There's no such colleague.", field: "to_id")
-  if recipient_refusal(saved, member) is some(reason) { fail calls.invalid(reason, field: "to_id") }
+  if recipient_refusal(saved, id, member) is some(reason) {
+    fail calls.invalid(reason, field: "to_id")
+  }
 }
 
 // One person's loans may overlap, so keeping one can retime a signal that they hold for another.

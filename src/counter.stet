@@ -15,8 +15,9 @@ import ./city_clock
 import ./clashes
 import ./loans { Ending, Loan, Outcome, Signature, Transfer }
 import ./requests
-import ./standings { Standing }
+import ./standings
 import ./state { State }
+import ./valid_state { is_valid }
 
 pub type Findings = loans.Findings
 
@@ -64,9 +65,17 @@ fn check_clear(db: State, loan: Loan, today: Date) {
 }
 
 export mutation transfer(user: User, edit db: State, edit tx: Tx, seen: Seen<Terms>, to_id: Text) {
+  // It goes to the very colleague who was chosen, and they can sign in to use it.
+  claim if succeeds {
+    db.loans.row(seen.value.number)?.booking.borrower_id == to_id
+      and (old tx).members.get(to_id) is some(member)
+      and not member.invited
+      and not member.disabled
+  }
+
   today = city_clock.day_at(tx.now)
   was = loan_as_seen(db, user, seen, :transfer, today)
-  access.check_recipient(was, tx.members.get(to_id))
+  access.check_recipient(was, to_id, tx.members.get(to_id))
 
   var loan = copy was
   loan.booking.borrower_id = to_id
@@ -77,13 +86,42 @@ export mutation transfer(user: User, edit db: State, edit tx: Tx, seen: Seen<Ter
   })
 
   check_can_part(db, was, loan.booking, today)
-  for (permit, standing) in standings_today(db, today) { db.standings.put(permit, standing) }
+  notes = standings.as_of(db, today)
+  standings.write_down(edit db.standings, notes)
+  spec saved = loan
   db.loans.put(seen.value.number, loan)
+  proof if is_valid(old db) { standings.keep_the_past(old db, db, was, saved, today) }
 }
 
 // One person may borrow a signal that they hold, but two may not. An overdue loan can have its
 // signals along with another of its borrower's, though their dates don't meet.
 fn check_can_part(db: State, was: Loan, wanted: Booking, today: Date) {
+  claim if succeeds {
+    every number: Int {
+      if db.loans.row(number) is some(other) and other.is_open() and other.number != was.number {
+        not wanted.clashes_with(other.booking) and not other.booking.clashes_with(wanted)
+      }
+    }
+  }
+
+  // Two people aren't left with conflicting signals out at once.
+  claim if succeeds and db.loans_out(today).has(was) {
+    every other in db.loans_out(today) {
+      other.number == was.number or not wanted.competes_with(other.booking)
+    }
+  }
+
+  // A server that refused every transfer would keep those too.
+  claim if fails {
+    any other in db.open_loans() {
+      other.number != was.number
+        and (wanted.clashes_with(other.booking)
+          or (wanted.competes_with(other.booking)
+            and db.loans_out(today).has(was)
+            and db.loans_out(today).has(other)))
+    }
+  }
+
   out = db.loans_out(today)
   is_out = out.has(was)
   in_the_way = db.open_loans().filter(other => {
@@ -98,20 +136,6 @@ fn check_can_part(db: State, was: Loan, wanted: Booking, today: Date) {
     "The loan wasn't transferred, since two people would then need the same signals. "
       + clashes.in_words(found)
   )
-}
-
-// A transfer can bear on other loans too, so this has each open one whose first day has come.
-fn standings_today(db: State, today: Date) -> List<(Int, Standing)> {
-  out = db.loans_out(today)
-  db.open_loans().filter(loan => loan.booking.dates.first <= today).map(loan => {
-    standing: Standing = if out.has(loan) {
-      :out_since(db.first_day_out(loan))
-    } else {
-      :not_before(today)
-    }
-
-    (loan.number, standing)
-  })
 }
 
 export mutation cancel(user: User, edit db: State, edit tx: Tx, seen: Seen<Terms>) {

@@ -51,11 +51,17 @@ pub data Loan {
 
 pub fn Loan.is_open(self) -> Bool { @ending is none }
 
-pub fn Loan.booker_id(self) -> Text { @transfers.first()?.from_id else @booking.borrower_id }
+pub fn Loan.booker_id(self) -> Text {
+  // The rule against booking in another's name goes by this.
+  claim if @transfers.is_empty() { result == @booking.borrower_id }
+
+  @transfers.first()?.from_id else @booking.borrower_id
+}
 
 pub fn Loan.plan(self, letter: Letter) -> Plan? {
   // The rules and the mutations both call this, so only these claims would notice a wrong letter.
   claim if letter is :a { result?.change == @change and result?.added.day == @issued }
+  claim if letter is :a { result?.added.by_id == @booker_id() }
   claim every at, later in [Letter.b, :c, :d, :e] {
     if letter == later { result == @later_plans.get(at) }
   }

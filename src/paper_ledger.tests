@@ -211,7 +211,8 @@ pub fn Ledger.obstacles_to_extending(self, card: Card, last: Int) -> List<Obstac
 
 // The clerk writes in the new name, and looks over each of its days and whatever is out with it.
 pub fn Ledger.obstacles_to_transfer(self, card: Card, to: Person) -> List<Obstacle> {
-  var lines = @open_cards().filter(it => card.has_started and it.has_started).flat_map(it => it.lines())
+  var lines =
+    @open_cards().filter(it => card.has_started and it.has_started).flat_map(it => it.lines())
   for day in card.first..=card.last { lines.append(@booked_lines(day)) }
   @obstacles(Card { ..card, person: to }.collisions(lines))
 }
@@ -268,7 +269,12 @@ pub fn Ledger.transfer(edit self, card: Card, person: Person, to: Person) -> Ref
   if card.refusal_for(person) is some(refusal) { return refusal }
   if to == card.person { return :same_borrower }
   if not @obstacles_to_transfer(card, to).is_empty() { return :inseparable }
-  @cards[card.permit - 1].handovers.push(Handover { from: card.person, to, made: @initials(person) })
+  @cards[card.permit - 1].handovers.push(Handover {
+    from: card.person,
+    to,
+    made: @initials(person),
+  })
+
   @cards[card.permit - 1].person = to
   none
 }

@@ -73,12 +73,18 @@ pub fn stands_so(before: State, permit: Int, standing: Standing, today: Date) ->
   }
 }
 
-// Whether each loan that was out still is, from the same day, and any other that's out began today.
+// Whether each loan that was out still is, from the same day, and any other that's out hadn't
+// lapsed, and began no sooner than today.
 pub fn keeps_days_out(before: State, after: State, today: Date) -> Bool {
   (were_out, out) = (before.loans_out(today), after.loans_out(today))
   were_out.all(was => out.any(loan => loan.number == was.number)) and out.all(loan => {
-    was = were_out.first_where(it => it.number == loan.number)
-    after.first_day_out(loan) == (was.map(it => before.first_day_out(it)) else today)
+    was = before.loans.get(loan.number) else return false
+    began = after.first_day_out(loan)
+    if were_out.has(was) {
+      began == before.first_day_out(was)
+    } else {
+      today <= began and today <= loan.booking.dates.last
+    }
   })
 }
 

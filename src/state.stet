@@ -131,6 +131,14 @@ fn State.late_returns(self) -> List<Loan> {
 
 // The day on which a loan that's out got its signals.
 pub fn State.first_day_out(self, loan: Loan) -> Date {
+  // The rules and the mutations both call this, so only this claim would notice a day ignored.
+  spec by_returns = @first_day_by_returns(loan)
+  claim match @standings.row(loan.number) {
+    some(:out_since(day)) => result == day
+    some(:not_before(day)) => result == if day < by_returns { by_returns } else { day }
+    none => result == by_returns
+  }
+
   match @standings.get(loan.number) {
     some(:out_since(day)) => day
     some(:not_before(day)) => later_of(day, @first_day_by_returns(loan))
@@ -314,6 +322,16 @@ pub State is saved_state.Stored {
     )
     proved require kept_transfers
 
+    has_no_transfer = loans.all_changes(before.loans, (_, old_loan, new_loan) => {
+      old_loan is none or old_loan?.booking.borrower_id == new_loan?.booking.borrower_id
+    })
+
+    spares_the_rest = has_no_transfer
+      or (signals.all_changes(before.signals, (_, _, _) => false)
+        and runs.all_changes(before.runs, (_, _, _) => false))
+    kept_the_rest = tx.keeps_rule("a transfer changes no sheet or run", spares_the_rest)
+    proved require kept_the_rest
+
     has_true_standings = standings.all_changes(before.standings, (permit, _, new_standing) => {
       standing = new_standing else return false
       row_rules.stands_so(before, permit, standing, today)
@@ -323,13 +341,10 @@ pub State is saved_state.Stored {
       tx.keeps_rule("a loan's standing is written down as it was", has_true_standings)
     proved require kept_standings
 
-    has_no_transfer = loans.all_changes(before.loans, (_, old_loan, new_loan) => {
-      old_loan is none or old_loan?.booking.borrower_id == new_loan?.booking.borrower_id
-    })
-
+    keeps_the_past = has_no_transfer or row_rules.keeps_days_out(before, after, today)
     tx.guard_rule(
       "a transfer takes no loan's signals, and doesn't change the day that any began",
-      has_no_transfer or row_rules.keeps_days_out(before, after, today),
+      keeps_the_past,
     )
 
     has_fit_plans = loans.all_changes(before.loans, (_, old_loan, new_loan) => {
@@ -460,6 +475,7 @@ pub State is saved_state.Stored {
     if not tx.skips_proof {
       proved require if is_valid(before) { is_valid(after) }
       proved require if is_valid(before) { spares_trials }
+      proved require if is_valid(before) { keeps_the_past }
     }
   }
 

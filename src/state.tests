@@ -212,6 +212,18 @@ test "a permit isn't issued with a transfer" {
     == true_transfers
 }
 
+test "a transfer changes no sheet or run" {
+  is_run = each(true, false)
+  expect "a transfer changes no sheet or run" == broken_rule("sue", db => {
+    db.loans.put(1, transferred(anns_loan(), "bo", by_id: "sue"))
+    if is_run {
+      db.runs.put((1, 1), sample_run(by_id: "sue"))
+    } else {
+      retime(edit db, 202, even_shares, 1)
+    }
+  })
+}
+
 // Ann's loan is running, and Bo's is waiting for Cy's.
 fn rule_against_standing(permit: Int, standing: Standing) -> Text? {
   saved = [anns_loan(), sample_loan(2, "cy", 402, 1, 5), sample_loan(3, "bo", 404, 8, 12)]

@@ -49,13 +49,13 @@ pub spec fn is_group_of(db: State, member: Int, numbers: [Int]) -> Bool {
   }
 }
 
-spec fn has_permits_in_place(db: State) -> Bool {
+pub spec fn has_permits_in_place(db: State) -> Bool {
   every permit: Int {
     if db.loans.row(permit) is some(loan) { loan.number == permit }
   }
 }
 
-spec fn has_no_clashes(db: State) -> Bool {
+pub spec fn has_no_clashes(db: State) -> Bool {
   every one: Int {
     every other: Int {
       if db.loans.row(one) is some(a) and db.loans.row(other) is some(b) and one != other {

@@ -23,7 +23,12 @@ data Report { kept: Letter?, findings: Findings }
 
 pub view PermitActions(permit: Permit) {
   live loan = permit.entry
-  live decision = calls.deciding_on(Terms { number: @loan.number, dates: @loan.dates, transfers: permit.transfers.size })
+  live decision = calls.deciding_on(Terms {
+    number: @loan.number,
+    dates: @loan.dates,
+    transfers: permit.transfers.size,
+  })
+
   live review = calls.deciding_on(Review {
     number: @loan.number,
     dates: @loan.dates,
@@ -163,11 +168,13 @@ view TransferDialog(loan: Entry, on.transfer: Handover, on.close) {
   var typed = ""
   live colleagues = Server.permits.colleagues(loan.number)
   live options = @colleagues.map(everyone => {
-    everyone.filter(it => text_search.contains(it.name, @typed))
+    everyone
+      .filter(it => text_search.contains(it.name, @typed))
       .map(it => combobox.Option { value: it.id, label: it.name })
   })
 
   <dialog.Dialog aria-label="Transfer permit {loan.number}" on.close={on.close()}>
+    // allow(unchecked-edit): the field starts blank, and the call takes a Seen of the loan.
     <form on.submit={await on.transfer(form)}>
       <h2>"Transfer permit {loan.number}"</h2>
       <p class="muted">
