@@ -1,4 +1,4 @@
-// Starts this build on rows that were saved before permits had a field log.
+// Starts this build on rows that were saved before permits had a field log or transfers.
 import time { Date }
 import server/rules
 import server/saved_state
@@ -7,8 +7,9 @@ import server/store
 import ../share/dates { march }
 import ../share/streets { Signal }
 import ../share/timing { Change, Timing }
-import ./account { signed_in }
+import ./account { joined, signed_in }
 import ./bookings { Booking, booking }
+import ./counter { transfer_as }
 import ./field_log { permit_of, plan, run }
 import ./loans { Findings, Outcome, Purpose, even_shares, shares }
 import ./main
@@ -78,10 +79,21 @@ fn upgraded() -> u8 {
   main.main()
 }
 
+fn play_upgraded(scene: fn()) {
+  settings: [Str] = [
+    "ADMIN_EMAIL=admin@example.com",
+    "ADMIN_PASSWORD=a-password",
+    "SMTP={scenarios.mail_relay_address("smtp")}",
+    "MAIL_FROM=app@example.com",
+    "SITE_URL=https://app.example",
+  ]
+
+  scenarios.run(upgraded, settings: settings, scene)
+}
+
 test "permits on file have plan A alone, and one that's running takes runs and plans"
     with scenarios {
-  settings: [Str] = ["ADMIN_EMAIL=admin@example.com", "ADMIN_PASSWORD=a-password"]
-  scenarios.run(upgraded, settings: settings, () => {
+  play_upgraded(() => {
     supervisor = signed_in("admin")
     kept = permit_of(supervisor, 1)
     expect kept.kept_plan == :a and kept.plans.map(it => it.change) == [even_shares]
@@ -90,6 +102,21 @@ test "permits on file have plan A alone, and one that's running takes runs and p
 
     expect supervisor.send(plan(2, shares(55))) == :b and supervisor.send(run(2, -1, on: :a)) == 1
     expect supervisor.send(run(2, -2)) fails e
+      and e.message == "The day has to be from Feb 27 to Mar 1, 2027."
+  })
+}
+
+test "permits on file were booked by their borrowers, and an open one can be transferred"
+    with scenarios {
+  play_upgraded(() => {
+    cy = joined("cy")
+    on_file = [1, 2].map(number => permit_of(cy, number))
+    expect on_file.map(it => (it.booked_by, it.transfers.size)) == [("ann", 0), ("bo", 0)]
+
+    transfer_as(signed_in("admin"), 2, "cy")
+    permit = permit_of(cy, 2)
+    expect permit.entry.is_mine and permit.booked_by == "bo" and permit.plans == on_file[1].plans
+    expect cy.send(run(2, -2)) fails e
       and e.message == "The day has to be from Feb 27 to Mar 1, 2027."
   })
 }
