@@ -1,8 +1,9 @@
 #!/usr/bin/env python3
-"""Fills a field log, and then a year with loans, by several calls at once to the built server."""
+"""Fills a field log, fills a year with loans and passes one back and forth, on the built server."""
 import datetime
 import json
 import os
+import re
 import subprocess
 import time
 import urllib.error
@@ -13,10 +14,11 @@ from concurrent.futures import ThreadPoolExecutor
 URL = os.environ["URL"]
 GROUPS = [101, 201, 301, 401]
 DAYS = 365
+TRANSFERS = 200
 session = {}
 
 
-def call(name, **arguments):
+def call(name, /, **arguments):
     headers = {"Content-Type": "application/json", "Origin": URL, **session}
     headers["Idempotency-Key"] = str(uuid.uuid4())
     body = json.dumps(arguments).encode()
@@ -85,7 +87,37 @@ def fill_year():
     assert len(call("permits/open")[1]["loans"]) == DAYS * len(GROUPS)
 
 
-settings = {"ADMIN_EMAIL": "sue@example.com", "ADMIN_PASSWORD": "a-long-password"}
+def invite_ann():
+    call("people/invite", name="Ann", email="ann@example.com", role="engineer")
+    for _ in range(300):
+        with open("server.log") as printed:
+            if link := re.search(r'/reset#([^"\s]+)', printed.read()):
+                sues = dict(session)
+                answer = call("reset/set_password", code=link[1], password="a-long-password")
+                assert answer[0] == 200, answer
+                return session.update(sues)
+        time.sleep(0.1)
+    raise SystemExit("The invitation wasn't printed.")
+
+
+def pass_around():
+    loan = call("permits/open")[1]["loans"][0]
+    number = loan["number"]
+    with ThreadPoolExecutor(4) as pool:
+        for count in range(TRANSFERS):
+            [colleague] = call("permits/colleagues", number=number)[1]
+            seen = {"number": number, "dates": loan["dates"], "transfers": count}
+            asks = [{"seen": seen, "to_id": colleague["id"]}] * 2
+            answers = pool.map(lambda ask: call("counter/transfer", **ask), asks)
+            done, stopped = sorted(answers, key=lambda answer: answer[0])
+            assert done[0] == 200 and stopped[1]["code"] == "changed_elsewhere", (done, stopped)
+
+    shown = call("permits/one", number=number)[1]
+    assert shown["booked_by"] == "Supervisor"
+    assert [line["to"] for line in shown["transfers"]] == ["Ann", "Supervisor"] * (TRANSFERS // 2)
+
+
+settings = {"ADMIN_EMAIL": "sue@example.com", "ADMIN_PASSWORD": "a-long-password", "SMTP": "log"}
 with open("server.log", "w") as log:
     server = subprocess.Popen([os.environ["PROGRAM"]], env={**os.environ, **settings}, stderr=log)
     try:
@@ -94,6 +126,8 @@ with open("server.log", "w") as log:
         call("catalog/load_sample")
         fill_log()
         fill_year()
+        invite_ann()
+        pass_around()
     finally:
         server.terminate()
         server.wait()
