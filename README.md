@@ -16,42 +16,63 @@ Permits from before transfers have none, and show their borrower as whoever book
 **For a loan that was already running when the field log came in, the day that it began goes by the returns on record.** That's its first day, or else the latest return of a loan that it conflicts with. Earlier releases didn't save the day of an extension. So if such a loan had lapsed and been extended, it accepts runs from that return on, even for days when it was still lapsed.
 
 ## What's proved
-`stet prove` shows that no mutation can break these, and the server also checks them before each save (src/state.stet). The proofs trust Stet's store, which runs changes one at a time.
-- **While my trial is running or overdue, nobody else changes the sheet of a signal that it borrows or holds** (rule 7). A supervisor can still end that very trial by returning it as kept. Against colleagues this follows from the bookings, and a supervisor who keeps another of my trials is checked on every call.
-- No two open loans are booked so that one person borrows a signal on a day when another borrows or holds it.
-- A new loan has all the signals that its trial reaches. That's its group, or else its signal and those one block along either street.
-- Nobody books for another's account, or from a day before today. Working out the city's date is only tested.
-- A loan is never booked or extended past 28 days, or to end before today, and starts at most 365 days ahead. An overdue one can still stay out for longer.
+The proofs are about the records on file, and can't tell what's running on the street. They trust Stet's sign-in, and its store, which runs changes one at a time. Four things that the rules below depend on are only tested:
+- Working out today's date in the city.
+- Saving just what was entered, such as a run's time or the answer "Not kept".
+- Putting names to accounts, and all else that the screens show.
+- Accepting whatever should be accepted, except where a rule says "only refused".
+
+A loan *has its signals* while it's running or overdue. Two loans *conflict* if both borrow a signal, or if one person borrows a signal that another holds.
+
+### Of every change
+`stet prove` shows that no change can break these, and the server also checks them before each save (src/state.stet).
+
+Bookings:
+- **No two open loans that conflict are booked for the same day.**
+- A new loan takes every signal that its trial reaches: its whole group, or else its signal and those one block along either street.
+- Nobody books for someone else, or from a day before today.
+- A loan starts at most 365 days ahead. It's never booked or extended to last over 28 days, or to end before today. An overdue one can still stay out for longer.
 - A new permit is dated today. Its trial differs from the sheet, and has the same phases.
-- Only its current borrower or a supervisor transfers or otherwise changes a loan, and only a supervisor sets someone else's name.
-- A permit is never removed. It can only be extended, given a plan, transferred or ended, and never changes after it has ended.
-- **Who booked a permit never changes, and no transfer is removed or rewritten.** A loan only changes hands by a transfer that records from whom, to whom, the account that made it and that day. Putting names to those accounts is only tested.
+
+Permits:
+- Only its current borrower or a supervisor changes a loan, or writes in its log.
+- A permit is never removed. It can only be extended, given a plan, transferred or ended. Once it has ended, neither it nor its log changes.
+- Each plan, run, strike, transfer and ending records the account that made it, and that day. An ending also records the signal's sheet from just before.
+- A loan is only returned while it has its signals. It can't be canceled then, except on its first booked day. It's never canceled while it has a run that isn't struck.
+- Only a supervisor sets someone else's name.
+
+Transfers:
+- **Who booked a permit never changes, and no transfer is removed or rewritten.** A loan only changes hands by a transfer, which records from whom and to whom.
 - A transfer changes nothing else on its permit, and no sheet or run.
-- **A transfer takes no loan's signals, and doesn't change the day that any began.** A lapsed loan stays lapsed, and one that the transfer lets start gains no earlier days.
-- **No plan or run is removed or rewritten, a struck run stays struck, and an ended permit's log never changes.**
-- Only its borrower or a supervisor adds a plan, logs a run or strikes one, and each records that account and that day. A permit has at most five plans and 500 runs.
+- **After a transfer, every loan that had its signals still has them, and began on the same day.** A lapsed loan stays lapsed, and one that the transfer lets start gains no earlier days. A loan that isn't due yet may have to wait because of a transfer.
+
+The field log:
+- **No plan or run is removed or rewritten, and a struck run stays struck.** A permit has at most five plans and 500 runs.
 - A plan is only added while its loan is running. It's the same kind of change as plan A, has the sheet's phases, and differs from the sheet and from each earlier plan.
-- **A run is only logged while its loan has its signals.** It isn't dated after today, or before the day that its plan was added or its loan began. A loan began no sooner than its first day, the day that it was extended after lapsing, the return of any loan that it conflicts with, or any transfer that found it waiting. Once it's running, transfers leave that day as it was.
-- An ending records the account that made it, that day, and the signal's sheet from just before.
-- A loan is only returned while it's running or overdue, and can't be canceled then, except on its first day. It's never canceled while it has a run that isn't struck.
-- A sheet changes only to the kept plan of a loan that borrowed it, and only when that loan has started, isn't waiting, and is returned as kept. Such a return revises every sheet that the loan borrowed.
-- A group's signals always share one cycle length, from the sample city on, and an open cycle trial always has the whole group.
+- **A run is only logged while its loan has its signals.** It isn't dated after today, before its plan was added, or before its loan began.
+- A loan never counts as having begun before its first booked day, the return of a loan that it waited for, or the day that it was extended after lapsing. See "Data from earlier releases" for the limit on older loans.
 
-The first, the last and the one on a transfer taking no signals rest on all the saved rows being valid (src/valid_state.stet), which is proved of a new server and of every change. Rows that an earlier release saved are only checked, as the server starts. The proofs are about the sheets on file, and can't tell what's running on the street.
+Sheets:
+- **While my loan has its signals, nobody else changes the sheet of one that it borrows or holds.** The one exception is a supervisor who returns that very loan as kept.
+- A sheet only changes when a loan that borrowed its signal is returned as kept. Every sheet that the loan borrowed then takes the kept plan.
+- A group's signals always share one cycle length, and an open cycle trial always has the whole group.
 
-These are proved of the functions that decide them:
-- Bookings that only share holds don't clash.
+Some of these proofs need the saved data to be valid to begin with (src/valid_state.stet). That's proved of a new server, and every change keeps it so. Data from an earlier release is only checked, as the server starts.
+
+### Of the functions that decide them
+- Loans that only share holds don't clash.
 - A request's dates are only refused if they're outside the limits, or if an open loan is in the way.
-- Two loans that were booked without a clash never have conflicting signals out at once, however late one comes back.
-- An open loan is running on each of its days, unless an overdue loan that it conflicts with is out. It only lapses if such a loan isn't back by the last of them, or had already lapsed when a transfer was made, and otherwise stays out until it's returned.
-- A request for today is refused while a loan that it conflicts with is out, however late that one is.
-- The first clear dates are as long as those asked for, start within 365 days, and have no open loan in their way. No earlier ones are passed over, from the requested day on.
-- A transfer gives the loan to the very colleague who was chosen, who has joined and isn't disabled. It's only refused over signals if another open loan would conflict on a booked day, or while both are out.
-- A return leaves each borrowed sheet with the very plan that the caller chose.
-- Given the runs' counts and totals, each mean and change is the exact figure rounded to one decimal, with halves away from zero. A plan is only called faster or slower if its exact mean is, and "Too few runs" is the answer just when either side has under three. Picking out and adding up the runs is only tested.
-- A timing's phases add up to its cycle, and each has at least six seconds of green.
+- A request for today is refused while a loan that it conflicts with has its signals, however late that one is.
+- The first clear dates are the earliest of the same length, from the requested day on, that have no open loan in their way and start within 365 days. An overdue loan only counts as in the way today, so a trial on those dates may still have to wait for it.
+- Two loans that conflict never have their signals at once, however late one comes back.
+- An open loan has its signals on each of its days, unless it's waiting for an overdue loan that it conflicts with. It only lapses if such a loan isn't back by the last of them. Otherwise it keeps them until it's ended.
+- A transfer gives the loan to the colleague who was chosen, who has joined and isn't disabled. It's only refused over signals if the loan would then conflict with another open one, either on a booked day or while both have their signals.
+- If a return keeps a plan, each borrowed sheet takes the very plan that was chosen.
+- Each mean and change is the exact figure rounded to one decimal, with halves away from zero. A plan is only called faster or slower if its exact mean is. "Too few runs" is the answer just when the sheet or the plan has under three. Picking out and adding up the runs is only tested.
+- A timing's phases add up to its cycle, and each has at least six seconds of green. That those seconds follow the green shares is only tested.
 
-These are checked before each save, but aren't proved:
+### Checked, but not proved
+The server checks these before each save:
 - A new name can be seen, and is nobody else's.
 - No change starts a trial after its last day.
 - An invitation's sender on file is the supervisor who saved it.
