@@ -40,3 +40,32 @@ README.md or NOTES.md names each of these, so they aren't counted as bugs. I tri
 6. **A name can be passed off.** Once Ann renames herself, Bo can take "ann". He can take "аnn", with a Cyrillic а, at any time. A transfer's colleague is chosen by name alone.
 7. **One engineer can book the whole city for a year,** with 56 requests.
 8. **A loan that lapsed and was extended before the field log came in counts as out too early.** On a made-up row of that kind, its first day for runs was the earlier loan's return, whenever it was really extended.
+
+## January 8, 2027, second review, of f70d5de
+
+The code is as it was for the review above, so its three bugs are still open. I looked where it didn't.
+
+### What I tried
+- **Upgrades** from builds of e2e2ccc, 7153f10 and f955528, each with a return half filled in on the old page. Permits and sheets came through unchanged, and the old page was told to reload. The last two builds refuse to start on data that has a transfer, and leave it whole.
+- **The data folder:** its files cut short, damaged or missing, and a second server on it. Each time, the server either had every loan or refused to start.
+- **Accounts and mail:** repeated, withdrawn and disabled invitations, odd addresses, restarts with another ADMIN_EMAIL, and a mail relay that's down or refuses an address.
+- **Size:** 20,000 returned permits and 4,745 open ones. The screens that list them, and the application, each opened within two seconds.
+- **Chromium:** runs typed in a batch with replies up to three seconds late, the register's sorting and search while loans change, printing, two people on one device, a session that ends in mid-return, and plain HTTP under a local name.
+- **Scenes:** a run sent offline or with its reply lost, odd ways to write a time, and an application or a return that a colleague's change overtakes.
+
+I found one bug, and no lost record. I couldn't try out/backup, since this toolchain can't run `stet deploy docker`. The upgrades all ran within one day, so none had an overdue or lapsed loan.
+
+### Bug
+**1. After an upgrade, a disabled supervisor gets back in by an invitation that they sent before it.**
+- Input: on a build of e2e2ccc, the supervisor Max invites a second address of his own as a supervisor, and leaves the link unused. Start today's build on that data. Sue, another supervisor, disables Max. He then opens the link and chooses a password.
+- Right answer: the link is refused. Rule 11 of NOTES.md and the People screen both say that disabling or demoting a supervisor withdraws their pending invitations. README.md's "Data from earlier releases" makes no exception.
+- What it did: the invitation stayed, and its link worked. From the new account, Max enabled his old one and disabled Sue, who was signed out. The link also works if he's demoted instead.
+- It takes an invitation from that early release that's still good, and one lasts a week. With data from 7153f10 or f955528, the link was refused.
+
+### For the owner to decide
+These aren't counted as bugs, and aren't in the list above. I tried each.
+
+1. **A trial's sheet can change before it starts, with no word to its borrower,** as NOTES.md says. Ann books 202 at 50/50 for Mar 2–5, and Bo keeps 50/50 there on Mar 1. Her permit then reads "50 / 50 → 50 / 50", and no longer shows the 60/40 that she meant to compare with. With three runs of each, it called plan A "9.1% faster" than the same timing.
+2. **The register can't be searched for all of a signal's trials,** though NOTES.md sends people there for those past the sheet's ten. A search for 401 misses a cycle trial that borrowed it, which is listed as "Eastgate group". A search for 0001, as the permit prints its number, finds nothing.
+3. **A supervisor isn't told that an invitation couldn't be mailed.** When the relay refused the address, the invitation was accepted as usual, and only the server's log said that it had given up.
+4. **Two people who shared a name on e2e2ccc still do after an upgrade.** The transfer dialog then offers "Bo" and "Bo", with nothing to tell them apart.
