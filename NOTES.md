@@ -1,7 +1,7 @@
 # Notes
 
 ## Open questions
-- **Should overlapping loans be transferred together?** One engineer may borrow 202 and its neighbor 201 for the same days, but two may not (rule 1). So for now neither loan can be transferred until the other has ended, though the ticket lets any open loan be transferred. The refusal names the other permit.
+None.
 
 ## Rules that always hold
 An **engineer** reads every sheet and every permit, borrows signals, keeps the field log of their own loans, and transfers, cancels or returns them. A **supervisor** can also do that to anyone's loan, loads the catalog, and invites and disables people. A **visitor** sees only the sign-in form. A loan is its current borrower's, whoever booked it.
@@ -59,7 +59,7 @@ An **engineer** reads every sheet and every permit, borrows signals, keeps the f
 
 ### Transfers
 - Any open loan can be transferred, any number of times, to anyone but its borrower who has joined and isn't disabled. They don't have to accept. A supervisor may transfer one to themselves.
-- A transfer is refused if the loan conflicts with another open loan of the same borrower, and either they're booked for the same day or both have their signals now (rule 1). A lapsed loan's days count for that, as they do for an extension.
+- A transfer is refused if the loan conflicts with another open loan of the same borrower, and either they're booked for the same day or both have their signals now (rule 1). A lapsed loan's days count for that, as they do for an extension. The refusal names the other permit. Such loans aren't transferred together, so one has to end first.
 - A transfer doesn't change the past. A loan that has its signals keeps them, and the day that it began. One that has lapsed stays lapsed.
 - From then on, conflicts go by the new borrower. So a loan that was only waiting over a hold starts that day if both loans are now one person's, and a later loan of the earlier borrower's may have to wait.
 - Plan A names whoever booked the loan.
