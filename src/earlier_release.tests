@@ -12,7 +12,7 @@ import ./bookings { Booking, booking }
 import ./counter { transfer_as }
 import ./field_log { permit_of, plan, run }
 import ./loans { Findings, Outcome, Purpose, even_shares, shares }
-import ./main
+import ./main { play_from }
 import ./sample_city { sample_signal }
 import ./state { UserName }
 import ./catalog
@@ -79,17 +79,7 @@ fn upgraded() -> u8 {
   main.main()
 }
 
-fn play_upgraded(scene: fn()) {
-  settings: [Str] = [
-    "ADMIN_EMAIL=admin@example.com",
-    "ADMIN_PASSWORD=a-password",
-    "SMTP={scenarios.mail_relay_address("smtp")}",
-    "MAIL_FROM=app@example.com",
-    "SITE_URL=https://app.example",
-  ]
-
-  scenarios.run(upgraded, settings: settings, scene)
-}
+fn play_upgraded(scene: fn()) { play_from(upgraded, scene) }
 
 test "permits on file have plan A alone, and one that's running takes runs and plans"
     with scenarios {

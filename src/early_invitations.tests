@@ -1,0 +1,140 @@
+// Starts this build on the accounts of release e2e2ccc, which didn't save who sent an invitation.
+import tasks
+import server/members
+import server/password_reset
+import server/rules
+import server/saved_state
+import server/scenarios { Checkpoint, TestClient, anonymous, checkpoint, kill, start, wait }
+import server/store
+import ./account { mailed_code, signed_in }
+import ./account_mail
+import ./main { play_from }
+import ./people { id_of }
+import ./reset
+import ./roles { Role }
+import ./state { UserName, store_options }
+
+with scenarios
+
+type State { names: store.Table<Text, UserName> = store.Table() }
+
+State is store.Tables
+
+State is saved_state.Stored {
+  keeps_members = true
+  keeps_jobs = true
+
+  fn rules(_before: State, _after: State, edit _tx: saved_state.Tx) {}
+}
+
+pub type Status = invited | joined | disabled
+pub data EarlyAccount { name: UserName, role: Role, status: Status }
+
+// Saves the accounts as that release did, and mails the invitations.
+fn run_early_release(accounts: [EarlyAccount]) {
+  database = saved_state.Database<State>.new()
+  with saved_state.Store = database.open(store_options) {
+    password = members.hash_password("a-password", database)
+    database.change(rules.no_caller(), (edit db, edit tx) => {
+      allowed = members.allowed_by_app()
+      for account in accounts {
+        email: Text = "{account.name}@example.com"
+        id: Text = if account.status is :invited {
+          password_reset.invite(edit tx, email, allowed, database).id
+        } else {
+          added = members.add_account(edit tx, email, password, database)
+          members.confirm_address(edit tx, added.id, email, allowed, database)
+          added.id
+        }
+
+        members.set_role(edit tx, id, account.role.rank(), allowed, database)
+        if account.status is :disabled { members.disable(edit tx, id, allowed, database) }
+        db.names.put(id, account.name)
+      }
+    })
+
+    _ = tasks.within(1s, () => account_mail.send_links(database))
+  }
+}
+
+fn upgraded(accounts: [EarlyAccount]) -> u8 {
+  if Env.get("RESTARTED") is none {
+    run_early_release(accounts) catch e { panic("the early release failed: {e}") }
+  }
+
+  main.main()
+}
+
+// Plays a scene that begins just after the upgrade.
+pub fn play_after_early_release(accounts: [EarlyAccount], scene: fn()) {
+  play_from(() => upgraded(accounts), scene)
+}
+
+pub fn restart() {
+  kill()
+  start(["RESTARTED=1"])
+}
+
+// The code that the early release mailed. Ask before they're sent another.
+pub fn early_code(name: Str) -> Text { mailed_code(name, Checkpoint {}) }
+
+// Returns the code in their link.
+fn invite(sender: TestClient, name: Str) -> Text {
+  since = checkpoint()
+  sender.send(Server.people.invite(name, "{name}@example.com", :engineer))
+  mailed_code(name, since)
+}
+
+fn gets_in(name: Str, code: Str) -> Bool {
+  chosen = anonymous().post_call(Server.reset.set_password(code, "a-password"))
+  entered = anonymous().post_call(Server.account.sign_in("{name}@example.com", "a-password"))
+  expect (chosen.status() == 200) == (entered.status() == 200)
+  entered.status() == 200
+}
+
+fn reset_code(name: Str) -> Text {
+  wait(1h)  // Nobody is mailed two links within ten minutes.
+  since = checkpoint()
+  anonymous().send(Server.reset.send_link("{name}@example.com"))
+  mailed_code(name, since)
+}
+
+type Fate = disabled | demoted | disabled_before_the_upgrade | left_as_he_was
+
+test "nobody joins by an invitation with no sender on file, until they're invited again" {
+  fate = each(Fate.all)
+  accounts = [
+    EarlyAccount { name: "ann", role: :engineer, status: :joined },
+    EarlyAccount { name: "sue", role: :supervisor, status: :joined },
+    EarlyAccount {
+      name: "max",
+      role: :supervisor,
+      status: if fate is :disabled_before_the_upgrade { :disabled } else { :joined },
+    },
+    EarlyAccount { name: "spare", role: :supervisor, status: :invited },
+    EarlyAccount { name: "di", role: :engineer, status: :invited },
+  ]
+
+  play_after_early_release(accounts, () => {
+    (sue, spares, dis) = (signed_in("sue"), early_code("spare"), early_code("di"))
+    if fate is :disabled {
+      sue.send(Server.people.set_disabled(id_of(sue, "max"), true))
+    }
+
+    if fate is :demoted {
+      sue.send(Server.people.set_role(id_of(sue, "max"), :engineer))
+    }
+
+    expect not gets_in("spare", spares) and not gets_in("di", dis)
+    expect not gets_in("spare", reset_code("spare"))
+    dis_reset = reset_code("di")
+    expect not gets_in("di", dis_reset)
+    expect signed_in("ann").send(Server.account.my_name()) == "ann"
+    expect gets_in("ann", reset_code("ann"))
+
+    (dis_new, eds) = (invite(sue, "di"), invite(sue, "ed"))
+    restart()
+    expect not gets_in("di", dis) and not gets_in("di", dis_reset)
+    expect gets_in("di", dis_new) and gets_in("ed", eds)
+  })
+}
