@@ -1,22 +1,46 @@
 // Ann sends invitations while the first supervisor takes her role away, and gives it back.
 import tasks
-import server/scenarios { anonymous, checkpoint }
+import server/scenarios { anonymous, checkpoint, wait }
 import ./account { mailed_code, signed_in }
+import ./early_invitations { EarlyAccount, early_code, play_after_early_release, restart }
 import ./main { play }
 import ./people { invited }
 import ./reset
 
 type Sender = ann | admin
 type Guest = bo | cy
-type Step = invite(Sender, Guest) | accept(Guest) | disable | enable | demote | promote
+
+type Step =
+  | invite(Sender, Guest)
+  | ask_for_link(Guest)
+  | accept(Guest)
+  | disable
+  | enable
+  | demote
+  | promote
+  | restart
+
 type Steps = List<Step> where it.size <= 12
 
-// The newest link that a guest was mailed.
-data Link { code: Text, sender: Sender, should_work: Bool = true }
+// The newest link that a guest was mailed. `sender` is none if the desk has no record of one.
+data Link { code: Text, sender: Sender?, should_work: Bool = true }
 
 test "an invitation works just while its sender stays a supervisor" (steps: Steps) with scenarios {
   set_time_limit(2m)
   play(() => take_steps([:invite(:ann, :bo)] + steps))
+}
+
+test "after an upgrade, a link only works if it's from a known supervisor" (steps: Steps)
+    with scenarios {
+  set_time_limit(2m)
+  accounts = Guest.all.map(it => EarlyAccount { name: it.name, role: :engineer, status: :invited })
+  play_after_early_release(accounts, () => {
+    links = Map.of(Guest.all, guest => {
+      (guest, Link { code: early_code(guest.name), sender: none, should_work: false })
+    })
+
+    take_steps(steps, links)
+  })
 }
 
 test "an invitation outlasts its sender once it's accepted, or another has sent it" with scenarios {
@@ -25,10 +49,10 @@ test "an invitation outlasts its sender once it's accepted, or another has sent 
   play(() => take_steps([:invite(:ann, :bo), :invite(:ann, :cy), next, removal, :enable, :promote]))
 }
 
-fn take_steps(steps: [Step]) {
+fn take_steps(steps: [Step], take links: Map<Guest, Link> = Map()) {
   ((_, ann_id), admin) = (invited("ann", :supervisor), signed_in("admin"))
   var is_disabled = false, is_demoted = false
-  var links = Map<Guest, Link>(), accepted = Set<Guest>()
+  var accepted = Set<Guest>()
   for step in steps + [:accept(:bo), :accept(:cy)] {
     match step {
       :invite(sender, guest) => {
@@ -36,6 +60,16 @@ fn take_steps(steps: [Step]) {
         (client, since) = (signed_in(sender.name), checkpoint())
         client.send(Server.people.invite(guest.name, "{guest.name}@example.com", :engineer))
         links[guest] = Link { code: mailed_code(guest.name, since), sender }
+      }
+      :ask_for_link(guest) => {
+        edit link = links.get(guest) else continue
+        wait(11m)  // Nobody is mailed two links within ten minutes.
+        since = checkpoint()
+        anonymous().send(Server.reset.send_link("{guest.name}@example.com"))
+        wait(20s)
+        if link.should_work or not since.outgoing_calls("MAIL").is_empty() {
+          link.code = mailed_code(guest.name, since)
+        }
       }
       :accept(guest) => {
         link = links.swap_remove(guest) else continue
@@ -51,10 +85,11 @@ fn take_steps(steps: [Step]) {
         is_demoted = step is :demote
         admin.send(Server.people.set_role(ann_id, if is_demoted { :engineer } else { :supervisor }))
       }
+      :restart => restart()
     }
 
     for _, edit link in links {
-      if link.sender is :ann and (is_disabled or is_demoted) { link.should_work = false }
+      if link.sender == :ann and (is_disabled or is_demoted) { link.should_work = false }
     }
   }
 
