@@ -16,7 +16,7 @@ An **engineer** reads every sheet and every permit, borrows signals, keeps the f
 8. Only a supervisor sees people's email addresses.
 9. A loan's ending names whoever really ended it, on that day, with the sheet as it stood. A running trial isn't canceled after its first day, or while it has a run that isn't struck, and no trial is returned before it has begun.
 10. A kept trial leaves every sheet that it borrowed with exactly the plan that was chosen, and a group's signals always share one cycle length.
-11. A disabled account can't sign in, or read or change anything, even its own loans. Disabling or demoting a supervisor withdraws their pending invitations.
+11. A disabled account can't sign in, or read or change anything, even its own loans. Disabling or demoting a supervisor withdraws their pending invitations. Nobody joins by such an invitation, whichever release sent it, or by one whose sender isn't on file.
 12. My trial only waits for an overdue loan that really has its signals, and never starts after its last day.
 13. Nobody takes a name that someone else has, even a disabled person, or one with invisible characters. Case and spacing don't make a name different.
 14. Every run is dated on a day when its loan really had its signals. README.md gives the limit for loans from before the field log.

@@ -13,6 +13,8 @@ NOTES.md has the rules. The city's time zone is in src/city_clock.stet.
 ## Data from earlier releases
 Permits from before transfers have none, and show their borrower as whoever booked them. Those from before the field log have plan A alone, and no runs. Back the data up before upgrading, since an earlier release can't read what this one saves.
 
+**Nobody can join by a pending invitation whose sender isn't on file,** whether or not anyone has been disabled. That's every one from release e2e2ccc or earlier. Its link is refused, and so is one from "Forgot your password?". **People** still lists the person as invited, and inviting their address again sends a link that works. Accounts that have already joined stay, so look through **People** for any that shouldn't be there.
+
 **For a loan that was already running when the field log came in, the day that it began goes by the returns on record.** That's its first day, or else the latest return of a loan that it conflicts with. Earlier releases didn't save the day of an extension. So if such a loan had lapsed and been extended, it accepts runs from that return on, even for days when it was still lapsed.
 
 ## What's proved
@@ -86,6 +88,7 @@ Everything else, by `stet test --scripts`, which needs Node 22.15 or later, Pyth
 - That permits from before the field log and transfers still open (src/earlier_release.tests).
 - Requests that arrive together, lost replies, crashes, restarts, and screens that are out of date. Each simulated race tries only about a dozen orders.
 - That visitors and disabled accounts are refused by every query and mutation, apart from those for joining, signing in and choosing a password. A disabled account can't get back in by its password, an old session, an old link or a pending invitation that it sent.
+- That nobody joins by an invitation whose sender isn't on file (src/early_invitations.tests).
 - That only supervisors see email addresses. No table is private, since all staff may read every sheet and permit.
 - What the screens show, and that a purpose or findings outlast a closed dialog, Back and a reload (src/screens/).
 

@@ -1,6 +1,7 @@
 // Who may see and do what. Queries and mutations get their rows from these functions, and don't
 // test the user themselves. All staff may read everything, so reading only takes a `User`.
 import calls
+import error
 import time { Date }
 import server/backend { User }
 import server/members { Member }
@@ -147,5 +148,16 @@ pub fn check_may_keep(db: State, user: User, saved: Loan, today: Date) {
       "Only its borrower can keep this trial while permit {other.number} is running, "
         + "since that holds a signal that this would retime."
     )
+  }
+}
+
+// ## Joining
+
+// An invitation is withdrawn when its sender stops being a supervisor, which takes knowing who that
+// was. So one with no sender on file is no good. `account` is from before the link was used.
+pub fn check_may_set_password(db: State, id: Str, account: Member?) {
+  has_joined = account is some(it) and not it.invited
+  if not has_joined and not db.inviters.has(id) {
+    fail error.new(400, "This invitation no longer works. Ask a supervisor to invite you again.")
   }
 }

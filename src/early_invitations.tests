@@ -1,5 +1,6 @@
 // Starts this build on the accounts of release e2e2ccc, which didn't save who sent an invitation.
 import tasks
+import test_tabs { open_tab }
 import server/members
 import server/password_reset
 import server/rules
@@ -99,6 +100,8 @@ fn reset_code(name: Str) -> Text {
   mailed_code(name, since)
 }
 
+const invited_di = EarlyAccount { name: "di", role: :engineer, status: :invited }
+
 type Fate = disabled | demoted | disabled_before_the_upgrade | left_as_he_was
 
 test "nobody joins by an invitation with no sender on file, until they're invited again" {
@@ -112,7 +115,7 @@ test "nobody joins by an invitation with no sender on file, until they're invite
       status: if fate is :disabled_before_the_upgrade { :disabled } else { :joined },
     },
     EarlyAccount { name: "spare", role: :supervisor, status: :invited },
-    EarlyAccount { name: "di", role: :engineer, status: :invited },
+    invited_di,
   ]
 
   play_after_early_release(accounts, () => {
@@ -136,5 +139,38 @@ test "nobody joins by an invitation with no sender on file, until they're invite
     restart()
     expect not gets_in("di", dis) and not gets_in("di", dis_reset)
     expect gets_in("di", dis_new) and gets_in("ed", eds)
+  })
+}
+
+test "someone whose invitation has no sender on file is told what to do" with test_tabs {
+  play_after_early_release([invited_di], () => {
+    tab = open_tab("/reset#{early_code("di")}")
+    tab.type("Password", "a-password")
+    if each(false, true) {
+      tab.set_network(:lost_reply(1))
+      tab.click("Set password")
+      wait(30s)
+      expect tab.is_visible("The server didn't answer. Please try again.")
+    }
+
+    tab.click("Set password")
+    expect tab.is_visible("This invitation no longer works. Ask a supervisor to invite you again.")
+  })
+}
+
+test "an old link that's used as its address is invited again doesn't slip through" {
+  play_after_early_release([invited_di], () => {
+    (admin, code) = (signed_in("admin"), early_code("di"))
+    simulate(only: [], () => {
+      statuses = tasks.map_index(2, i => {
+        if i == 0 {
+          return anonymous().post_call(Server.reset.set_password(code, "a-password")).status()
+        }
+
+        admin.post_call(Server.people.invite("di", "di@example.com", :engineer)).status()
+      })
+
+      expect statuses == [400, 200]
+    })
   })
 }

@@ -67,7 +67,7 @@ pub type State {
 
   pub standings: Standings = store.Table(),
 
-  // Who sent each person's latest invitation. Both are user ids.
+  // Who sent each person's latest invitation. Both are user ids. The first releases saved none.
   pub inviters: store.Table<Text, Text> = store.Table(),
 }
 
