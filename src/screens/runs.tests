@@ -1,9 +1,11 @@
 import test_tabs { BrowserTab, css }
 import server/scenarios { becomes_true, wait }
-import ../account { signed_in }
+import ../account { joined, signed_in }
 import ../busy_week { play_busy_week }
+import ../catalog { play_in_city }
 import ../counter { return_as }
 import ../field_log { permit_of, run }
+import ../requests { borrow }
 
 with scenarios, test_tabs
 
@@ -34,6 +36,28 @@ test "after a save, the form keeps everything but the time" {
       "Plan A, PM peak, southbound, Mar 2, 2027; Logged Mar 3, 2027 by cy; 3600 s",
       "Plan A, PM peak, southbound, Mar 2, 2027; Logged Mar 3, 2027 by cy; 3600 s",
       "Sheet, AM peak, eastbound, Mar 3, 2027; Logged Mar 3, 2027 by cy; 120 s",
+    ]
+  })
+}
+
+test "at midnight, a day that was set stays, and one that wasn't follows today" {
+  is_set = each(true, false)
+  play_in_city(() => {
+    ann = joined("ann")
+    _ = ann.send(borrow(202, 1, 9))
+    wait(68h + 55m)  // It's now 23:55 on March 3 in the city.
+    tab = ann.open_tab("/permits/1")
+    if is_set { tab.type("Day", "2027-03-02") }
+    log_time(tab, "100")
+    tab.type("Travel time (s)", "110")
+    wait(10m)
+    expect tab.value("Day") == if is_set { "2027-03-02" } else { "2027-03-04" }
+
+    tab.click("Log the run")
+    (first, second) = if is_set { (2, 2) } else { (3, 4) }
+    expect rows(tab) == [
+      "Sheet, AM peak, eastbound, Mar {second}, 2027; Logged Mar 4, 2027 by ann; 110 s",
+      "Sheet, AM peak, eastbound, Mar {first}, 2027; Logged Mar 3, 2027 by ann; 100 s",
     ]
   })
 }
