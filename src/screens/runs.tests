@@ -1,9 +1,10 @@
 import test_tabs { BrowserTab, css }
-import server/scenarios { becomes_true, wait }
+import server/scenarios { becomes_true, move_clock, wait }
+import ../../share/dates { march }
 import ../account { joined, signed_in }
 import ../busy_week { play_busy_week }
 import ../catalog { play_in_city }
-import ../counter { return_as }
+import ../counter { return_as, transfer_as }
 import ../field_log { permit_of, run }
 import ../requests { borrow }
 
@@ -41,6 +42,7 @@ test "after a save, the form keeps everything but the time" {
 }
 
 test "at midnight, a day that was set stays, and one that wasn't follows today" {
+  set_time_limit(2m)
   is_set = each(true, false)
   play_in_city(() => {
     ann = joined("ann")
@@ -59,6 +61,59 @@ test "at midnight, a day that was set stays, and one that wasn't follows today" 
       "Sheet, AM peak, eastbound, Mar {second}, 2027; Logged Mar 4, 2027 by ann; 110 s",
       "Sheet, AM peak, eastbound, Mar {first}, 2027; Logged Mar 3, 2027 by ann; 100 s",
     ]
+  })
+}
+
+type Step = set_first_day | set_today | log | next_day | lend_to_bo | leave
+type Steps = List<Step> where it.size <= 10
+
+test "a run is saved under the day that was last set, or else today" (steps: Steps) {
+  set_time_limit(3m)
+  take_steps([:set_today] + steps)
+}
+
+test "a day that was set outlasts all but leaving, even if it was today" {
+  set_time_limit(2m)
+  setting: Step = each(:set_first_day, :set_today)
+  take_steps([:next_day, setting, :log, :next_day, :log, :lend_to_bo, :log, :leave])
+}
+
+fn take_steps(steps: [Step]) {
+  play_in_city(() => {
+    (ann, bo) = (joined("ann"), joined("bo"))
+    tab = ann.open_tab("/permits/{ann.send(borrow(202, 1, 28))}")
+    var today = 1, chosen: Int? = none
+    for step in steps + [:log, :next_day, :log] {
+      match step {
+        :set_first_day | :set_today => {
+          day = if step is :set_today { today } else { 1 }
+          tab.type("Day", "{march(day)}")
+          chosen = day
+        }
+        :log => {
+          log_time(tab, "100")
+          expect permit_of(ann, 1).runs.last()?.measured.day == march(chosen else today)
+        }
+        :next_day => {
+          move_clock(24h)  // Waiting that long with a page open is slow.
+          wait(2m)
+          today += 1
+        }
+        :lend_to_bo => {
+          transfer_as(ann, 1, "bo")
+          expect becomes_true(1m, () => not tab.is_visible("Log the run"))
+          transfer_as(bo, 1, "ann")
+          expect becomes_true(1m, () => tab.is_visible("Log the run"))
+        }
+        :leave => {
+          tab.click("Permits")
+          tab.click("202 Market St & Birch Ave")
+          chosen = none
+        }
+      }
+
+      expect tab.value("Day") == "{march(chosen else today)}"
+    }
   })
 }
 
