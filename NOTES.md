@@ -23,6 +23,7 @@ An **engineer** reads every sheet and every permit, borrows signals, keeps the f
 15. No plan or run is ever removed or rewritten, a struck run stays struck, and an ended permit's log and results never change.
 16. A permit always shows who really booked it, and every transfer since. None is ever removed or rewritten.
 17. A transfer changes no dates, signals, sheets, plans or runs.
+18. A run is saved under the day that I chose.
 
 ## Other rules
 ### Loans
@@ -50,6 +51,7 @@ An **engineer** reads every sheet and every permit, borrows signals, keeps the f
 - The timing that was booked is plan A. Plans B to E are added in order, and only while the loan is running, so an overdue one has to be extended first. Each is the same kind of change as A, passes a booking's timing checks, and differs from each earlier plan.
 - A running or overdue loan takes up to 500 runs, counting struck ones, of 1 to 3,600 whole seconds each. Two that are alike both count.
 - A run is dated from the day that its loan began running through today, and not before its plan was added. A loan that waited began on the day that its signals came back. One that lapsed began when it was extended, or when they came back if that was later. The day of a handover counts for both loans.
+- The run form's Day follows today until I set it. Then it stays until I change it or leave the permit. After a run has been saved, a reload counts as leaving, and starts the whole form afresh.
 - The log lists the newest run first, 25 to a page.
 - Striking a run asks first, and can't be undone or done again. Only runs stop a cancellation, and plans don't.
 - A result always lists the sheet, with no mean if it has no runs there. A change takes three runs each of the sheet and the plan.

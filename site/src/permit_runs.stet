@@ -25,8 +25,9 @@ pub view Runs(permit: Permit) {
   </Part>
 }
 
-// Runs come in batches, so a save clears nothing but the time.
-pub view RunForm(permit: Permit) {
+// Runs come in batches, so a save clears nothing but the time. After a save a field follows its
+// default again, so once Day has been set, its default is `chosen_day` and no longer today.
+pub view RunForm(permit: Permit, edit chosen_day: Text?) {
   var seconds = ""
 
   // allow(unchecked-edit): This only adds a run, and the day is just a suggestion.
@@ -39,7 +40,14 @@ pub view RunForm(permit: Permit) {
       @seconds = ""
     }
   >
-    <Blank label="Day" name="day" type="date" value="{permit.today}" required/>
+    <Blank
+      label="Day"
+      name="day"
+      type="date"
+      value={@chosen_day else "{permit.today}"}
+      on.input={@chosen_day = value}
+      required
+    />
     <Pick label="On the street" name="plan">
       <option value="">"Sheet"</option>
       for plan in permit.plans {

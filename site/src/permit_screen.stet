@@ -15,6 +15,7 @@ view PermitScreen(number: Int) at "/permits/{number}" in Shell {
   live permit = await Server.permits.one(number)
   live signals = await Server.catalog.signals()
   live loan = @permit.entry
+  var run_day: Text? = none  // It's here to outlast the run form, which a transfer can hide.
 
   <title>"Permit {number}"</title>
   if @permit.may_log_run {
@@ -57,7 +58,9 @@ view PermitScreen(number: Int) at "/permits/{number}" in Shell {
 
     // The log is on a second page, so that on a phone it doesn't bury the buttons.
     <div id="field-log" class="paper continued">
-      if @permit.may_log_run { <Part title="New run"><RunForm permit={@permit}/></Part> }
+      if @permit.may_log_run {
+        <Part title="New run"><RunForm permit={@permit} chosen_day={edit @run_day}/></Part>
+      }
       <Part title="Results">
         <div id="results" class="box whole-line ruled"><Results studies={@permit.results}/></div>
       </Part>
