@@ -1,7 +1,10 @@
-import test_tabs { css }
-import server/scenarios
+import test_tabs { BrowserTab, css }
+import server/scenarios { wait }
+import ../account { joined }
 import ../busy_week { play_busy_week }
+import ../catalog { play_in_city }
 import ../counter { return_as }
+import ../loans { shares }
 import ../requests { borrow }
 
 with scenarios, test_tabs
@@ -49,5 +52,35 @@ test "the newest past trial comes first" {
   play_busy_week(staff => {
     return_as(staff.ann, staff.ann.send(borrow(403, 3, 4)))
     expect staff.ann.open_tab("/signals/403").texts(css("#past .badge")) == ["Restored", "Kept"]
+  })
+}
+
+fn past_links(tab: BrowserTab) -> List<Text> {
+  List.filled_by(tab.count(css("#past a")), at => {
+    tab.attribute(css("#past li:nth-child({at + 1}) a"), "href") else ""
+  })
+}
+
+test "a trial that was booked first and returned last comes before ten others" {
+  play_in_city(() => {
+    (ann, bo) = (joined("ann"), joined("bo"))
+    _ = ann.send(borrow(202, 25, 26))
+    for _ in 0..10 { return_as(bo, bo.send(borrow(202, 1, 2))) }
+    wait(24 * 24h)
+    return_as(ann, 1, kept: :a)
+    expect past_links(ann.open_tab("/signals/202"))
+      == [1, 11, 10, 9, 8, 7, 6, 5, 4, 3].map(number => "/permits/{number}")
+  })
+}
+
+test "of two trials that are returned on one day, the one that began later comes first" {
+  play_in_city(() => {
+    (ann, bo) = (joined("ann"), joined("bo"))
+    _ = (ann.send(borrow(202, 3, 4)), bo.send(borrow(202, 1, 2, shares(70))))
+    wait(48h)
+    return_as(bo, 2, kept: :a)
+    return_as(ann, 1, kept: :a)
+    expect ann.send(Server.catalog.signal(202)).timing.shares.main == 50
+    expect past_links(ann.open_tab("/signals/202")) == ["/permits/1", "/permits/2"]
   })
 }
