@@ -240,6 +240,7 @@ fn review(card: Card) -> Seen<Review> {
 fn Desk.give_back(edit self, card: Card, person: Person, kept: Int?) {
   refusal = @ledger.give_back(card, person, kept)
   _ = @answer(person, Server.counter.give_back(review(card), letter(kept), ""), refusal)
+  if refusal is none { @compare_past_trials(card.place) }
 }
 
 fn Desk.cancel(edit self, card: Card, person: Person) {
@@ -391,10 +392,12 @@ fn Desk.compare_register(edit self) {
       == card.stamp.map(it => SignOff { by: it.person.shown_as, day: march(it.day), findings: "" })
   }
 
-  for place in Place.all {
-    listed = @send(:cy, Server.permits.past_trials(place.number))
-    expect listed.map(it => it.number) == @ledger.past_trials(place)
-  }
+  for place in Place.all { @compare_past_trials(place) }
+}
+
+fn Desk.compare_past_trials(self, place: Place) {
+  listed = @send(:cy, Server.permits.past_trials(place.number))
+  expect listed.map(it => it.number) == @ledger.past_trials(place)
 }
 
 // ## Runs

@@ -174,12 +174,22 @@ pub fn Ledger.stage(self, card: Card) -> Stage {
   if @today <= card.last { :running } else { :overdue }
 }
 
-// The ten newest permits that borrowed a signal and were returned.
+// The clerk goes back through the days until ten trials of a signal have turned up. Of those that
+// were returned on one day, the later first day comes first, and then the higher permit.
 pub fn Ledger.past_trials(self, place: Place) -> List<Int> {
   returned = @cards.filter(card => card.stamp?.stage is some(:kept | :restored))
-  var tried = returned.filter(card => card.borrowed().has(place.number)).reversed()
-  tried.truncate(10)
-  tried.map(card => card.permit)
+  tried = returned.filter(card => card.borrowed().has(place.number))
+  var found = List<Int>()
+  for day in reverse 1..=@today {
+    for first in reverse 1..=day {
+      for card in reverse tried {
+        if card.stamp?.day == day and card.first == first { found.push(card.permit) }
+        if found.size == 10 { return found }
+      }
+    }
+  }
+
+  found
 }
 
 // ## What the clerk tells someone who has to wait
