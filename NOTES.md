@@ -24,6 +24,7 @@ An **engineer** reads every sheet and every permit, borrows signals, keeps the f
 16. A permit always shows who really booked it, and every transfer since. None is ever removed or rewritten.
 17. A transfer changes no dates, signals, sheets, plans or runs.
 18. A run is saved under the day that I chose.
+19. A sheet lists its ten most recently returned trials, latest first.
 
 ## Other rules
 ### Loans
@@ -37,7 +38,7 @@ An **engineer** reads every sheet and every permit, borrows signals, keeps the f
 - A loan can be canceled until its first day is over, and for as long as it's waiting or lapsed. It can be returned once it's running. Either frees its signals at once.
 - Its borrower or a supervisor can extend an open loan to today or later, as long as no other loan is booked in the way. A lapsed loan's days still count for that, until it's canceled.
 - Green seconds are rounded down, and the main street gets what's left. An offset is a share of the cycle, so it grows with it.
-- A sheet lists its ten newest returned trials, and the register has the rest.
+- Of a sheet's trials that were returned on one day, the later first day comes first, and then the higher permit number. The register has those past its ten.
 - Findings that haven't been sent are kept on the device, and offered again on that permit.
 - A cycle trial holds nothing outside its group. A colleague can't try green shares next to it, but can change the next group's cycle meanwhile.
 - My own loans may overlap. I may borrow a signal that I hold, but not one that I've already borrowed for those days.

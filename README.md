@@ -81,7 +81,7 @@ The server checks these before each save:
 
 ## What's only tested
 Everything else, by `stet test --scripts`, which needs Node 22.15 or later, Python 3 and Chromium. That includes:
-- That a whole request, extension, plan, run, strike, transfer, cancellation or return is accepted when it should be, and saved as it was asked. src/ledger.tests has engineers and a supervisor take generated steps, and compares the server with a paper ledger: its refusals, stages, sheets, logs, transfers and sign-offs, whom a clash names, and the first clear dates.
+- That a whole request, extension, plan, run, strike, transfer, cancellation or return is accepted when it should be, and saved as it was asked. src/ledger.tests has engineers and a supervisor take generated steps, and compares the server with a paper ledger: its refusals, stages, sheets, logs, transfers and sign-offs, whom a clash names, the first clear dates, and each sheet's latest trials.
 - That the days allowed for a run are exactly those on which its loan had its signals. The paper ledger ticks them off as they pass.
 - That a struck run counts in no result, that the results are in order, and that a return leaves them as they were.
 - That a transfer offers just the colleagues who could take the loan.

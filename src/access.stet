@@ -37,9 +37,9 @@ pub fn ended_loans(db: State, _reader: User) -> List<Loan> {
   db.loans.all_with_key(it => it.is_open, false).values()
 }
 
-// The newest loans that borrowed a signal and were returned.
+// Of the loans that borrowed a signal, the ten that were returned last, latest first.
 pub fn past_trials(db: State, _reader: User, signal: Int) -> List<Loan> {
-  db.loans.all_with_key(it => it.tried_at, signal).reversed().limit(10).values()
+  db.loans.all_by(it => it.tried_at).under(signal).reversed().limit(10).values()
 }
 
 // ## Changing a loan

@@ -13,6 +13,7 @@ import ./counter { transfer_as }
 import ./field_log { permit_of, plan, run }
 import ./loans { Findings, Outcome, Purpose, even_shares, shares }
 import ./main { play_from }
+import ./permits
 import ./sample_city { sample_signal }
 import ./state { UserName }
 import ./catalog
@@ -54,6 +55,7 @@ fn old_sheets() -> List<Signal> {
 }
 
 // Ann kept her trial of 202 on February 27, which was late. Bo had waited for it since the 25th.
+// His own trial of 202 was booked last, and was over by the 21st.
 fn save_old_rows() {
   database = saved_state.Database<State>.new()
   ending = Ending {
@@ -70,6 +72,8 @@ fn save_old_rows() {
       for sheet in old_sheets() { db.signals.put(sheet.number, sheet) }
       db.loans.put(1, Loan { ..old_loan(1, "ann", 202, -5, -4), ending })
       db.loans.put(2, old_loan(2, "bo", 302, -3, 5))
+      restored = Ending { ..ending, outcome: :restored, by_id: "bo", day: march(-7) }
+      db.loans.put(3, Loan { ..old_loan(3, "bo", 202, -8, -7), ending: restored })
     })
   }
 }
@@ -108,5 +112,11 @@ test "permits on file were booked by their borrowers, and an open one can be tra
     expect permit.entry.is_mine and permit.booked_by == "bo" and permit.plans == on_file[1].plans
     expect cy.send(run(2, -2)) fails e
       and e.message == "The day has to be from Feb 27 to Mar 1, 2027."
+  })
+}
+
+test "a sheet lists the trials on file by their day of return" with scenarios {
+  play_upgraded(() => {
+    expect signed_in("admin").send(Server.permits.past_trials(202)).map(it => it.number) == [1, 3]
   })
 }

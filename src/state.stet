@@ -6,6 +6,7 @@ import server/saved_state
 import server/store
 import ../share/dates { later_of }
 import ../share/streets { Signal }
+import ./bookings { Booking }
 import ./city_clock
 import ./loans { Loan, Signature }
 import ./naming
@@ -22,8 +23,8 @@ pub type UserName = Text
 pub data LoanIndexes {
   is_open: store.Index<Bool>,
   came_back_late: store.Index<Bool>,
-  tried_at: store.Index<Int>,
-  returned_on: store.Index<Int>,  // by day number
+  tried_at: store.Index<(Int, Date, Date)>,  // by signal, day of return and first day
+  returned_on: store.Index<Int>,             // by day number
 }
 
 pub LoanIndexes is store.Indexes<Int, Loan> {
@@ -45,14 +46,14 @@ pub LoanIndexes is store.Indexes<Int, Loan> {
     @came_back_late.add(loan.came_back_late())
     if loan.returned_on() is some(day) {
       @returned_on.add(day.day_number())
-      add_each(edit @tried_at, loan.booking.reach.borrowed)
+      add_trial(edit @tried_at, loan.booking, day)
     }
   }
 }
 
 // A proof can't follow a walk of `returned_on` if `add_keys` itself has a loop.
-fn add_each(edit index: store.Index<Int>, keys: [Int]) {
-  for key in keys { index.add(key) }
+fn add_trial(edit index: store.Index<(Int, Date, Date)>, booking: Booking, returned: Date) {
+  for signal in booking.reach.borrowed { index.add((signal, returned, booking.dates.first)) }
 }
 
 // All staff may read all of these rows, so none is private.
