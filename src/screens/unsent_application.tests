@@ -1,8 +1,11 @@
 // An application has to stay as it was left, until its permit is issued.
 import test_tabs { BrowserTab }
 import server/scenarios { wait }
+import ../../share/dates { march }
 import ../account { joined }
 import ../catalog { play_in_city }
+import ../counter { return_as }
+import ../loans { shares }
 import ../requests { borrow }
 
 with scenarios, test_tabs
@@ -62,4 +65,89 @@ test "an application outlasts a reload after 25 hours" {
     tab.reload()
     expect tab.value("Purpose") == "Clear the Birch queue"
   })
+}
+
+// ## Any way of filling it in, and any way of leaving it
+
+type Entry = green_shares | cycle | only_the_kind | dates | clear_dates | purpose
+type Meanwhile = nothing | a_day | a_week | new_sheet
+type WayBack = back | link | reload | new_tab
+data Round { entry: Entry, meanwhile: Meanwhile, way_back: WayBack }
+type Rounds = List<Round> where 1 <= it.size <= 3
+
+test "an application comes back as it was left" (rounds: Rounds) {
+  set_time_limit(3m)
+  play_rounds(rounds)
+}
+
+test "any one entry is enough to keep an application" {
+  set_time_limit(3m)
+  entry = each(Entry.all)
+  way_back = WayBack.all[Int(entry) % WayBack.all.size]
+  play_rounds([Meanwhile.nothing, :new_sheet, :a_week].map(meanwhile => Round {
+    entry,
+    meanwhile,
+    way_back,
+  }))
+}
+
+fn play_rounds(rounds: [Round]) {
+  play_in_city(() => {
+    (ann, bo) = (joined("ann"), joined("bo"))
+    _ = bo.send(borrow(202, 23, 50))
+    var tab = ann.open_tab("/signals/202/request"), today = 1, may_take_a_press = false
+    for at, round in rounds {
+      enter(tab, round.entry, at)
+      left = shown(tab)
+      match round.way_back {
+        :back => tab.click("Schedule")
+        :link => tab.click("202 Market St & Birch Ave")
+        :reload => {}
+        :new_tab => tab.close()
+      }
+
+      match round.meanwhile {
+        :nothing => {}
+        :a_day | :a_week => {
+          days = if round.meanwhile is :a_day { 1 } else { 7 }
+          wait(days * 24h + 1h, jumps: 2)
+          today += days
+        }
+        :new_sheet => return_as(bo, bo.send(borrow(202, today, today, shares(70 + at))), kept: :a)
+      }
+
+      match round.way_back {
+        :back => tab.back()
+        :link => tab.click("Borrow this signal")
+        :reload => tab.reload()
+        :new_tab => tab = ann.open_tab("/signals/202/request")
+      }
+
+      if round.meanwhile is :a_week | :new_sheet { may_take_a_press = true }
+      if may_take_a_press and tab.is_visible("Continue here") { tab.click("Continue here") }
+      expect shown(tab) == left
+    }
+  })
+}
+
+// What's entered is different in each round.
+fn enter(tab: BrowserTab, entry: Entry, round: Int) {
+  match entry {
+    :green_shares => {
+      tab.click("Green shares")
+      tab.type("Market St (%)", "{10 + round}")  // It's kept even though it doesn't fit yet.
+    }
+    :cycle => {
+      tab.click("Cycle length")
+      tab.type(cycle_field, "{100 + round}")
+    }
+    :only_the_kind => tab.click("Cycle length")
+    :dates => tab.type("Last day", "{march(20 + round)}")
+    :clear_dates => {
+      tab.type("Last day", "{march(30 + round)}")
+      tab.type("First day", "{march(30)}")
+      tab.click("Use them")
+    }
+    :purpose => tab.type("Purpose", "Clear queue {round}")
+  }
 }
