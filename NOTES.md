@@ -40,6 +40,8 @@ An **engineer** reads every sheet and every permit, borrows signals, keeps the f
 - Green seconds are rounded down, and the main street gets what's left. An offset is a share of the cycle, so it grows with it.
 - Of a sheet's trials that were returned on one day, the later first day comes first, and then the higher permit number. The register has those past its ten.
 - Findings that haven't been sent are kept on the device, and offered again on that permit.
+- So is an application, for that person and signal, with its kind of change, timing, dates and purpose. Either stays until it's sent or discarded, or nobody has opened it for six months.
+- If the sheet or the suggested dates have changed since an application was begun, or it's open in another tab, **Continue here** brings it back. Once its permit is issued, the next one starts afresh.
 - A cycle trial holds nothing outside its group. A colleague can't try green shares next to it, but can change the next group's cycle meanwhile.
 - My own loans may overlap. I may borrow a signal that I hold, but not one that I've already borrowed for those days.
 - A supervisor can't keep one of my trials while another of mine is running and holds its signal (rule 7). They can return it as not kept.

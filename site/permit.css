@@ -51,6 +51,12 @@
 .choice { display: flex; flex-basis: max(45%, 15rem); align-items: center; gap: .75rem; cursor: pointer }
 .choice small { display: block; color: var(--muted-foreground); font-weight: 400 }
 
+/* The note above an application that was begun earlier. */
+.application > .draft { display: flex; flex-wrap: wrap; align-items: center; gap: .5rem; padding: .75rem; border-radius: var(--radius); background: var(--muted) }
+.application > .draft > * { margin: 0 }
+.application > .draft p { flex-grow: 1 }
+.application > .draft dl { flex-basis: 100% }
+
 /* A line of a permit that's still being filled in. */
 .entry-form { flex-basis: 100% }
 .entry-form .buttons { display: flex; align-items: center; justify-content: end; gap: .5rem }

@@ -1,4 +1,5 @@
 // The application for a loan. Its reach and its clashes are shown as it's filled in.
+import drafts
 import editing { Draft }
 import router
 import time { Date }
@@ -54,30 +55,33 @@ view Application(name: Str, signal: Signal, signals: [Signal], today: Date) {
       router.push("/permits/{permit}")
     }
   >
-    <Paper title="Application to Borrow a Signal" number={none}>
-      <Applicant name={name} signal={signal}/>
-      <Part title="What will change?">
-        <ChangeFields signal={signal} change={edit @draft.change}/>
-        <Comparison
-          signal={signal}
-          sheet={signal.timing}
-          trials={if @draft.change.value() is some(change) { [("Trial", change)] } else { [] }}
-        />
-        <ReachBoxes reach={@reach}/>
-      </Part>
-      <Part title="Dates and purpose">
-        <DateFields today={today} dates={edit @draft.dates}/>
-        <div class="box whole-line">
-          <label>
-            <span class="caption">"Purpose"</span>
-            <textarea value={edit @draft.purpose} required></textarea>
-          </label>
-        </div>
-      </Part>
-      <p class="conditions">
-        "The borrower shall retime only the signals borrowed, and shall return them by the last day, stating whether the trial timing was kept."
-      </p>
-    </Paper>
+    <div class="application stack">
+      <drafts.Autosave name="application"/>
+      <Paper title="Application to Borrow a Signal" number={none}>
+        <Applicant name={name} signal={signal}/>
+        <Part title="What will change?">
+          <ChangeFields signal={signal} change={edit @draft.change}/>
+          <Comparison
+            signal={signal}
+            sheet={signal.timing}
+            trials={if @draft.change.value() is some(change) { [("Trial", change)] } else { [] }}
+          />
+          <ReachBoxes reach={@reach}/>
+        </Part>
+        <Part title="Dates and purpose">
+          <DateFields today={today} dates={edit @draft.dates}/>
+          <div class="box whole-line">
+            <label>
+              <span class="caption">"Purpose"</span>
+              <textarea value={edit @draft.purpose} required></textarea>
+            </label>
+          </div>
+        </Part>
+        <p class="conditions">
+          "The borrower shall retime only the signals borrowed, and shall return them by the last day, stating whether the trial timing was kept."
+        </p>
+      </Paper>
+    </div>
     <aside class="stack">
       <h2>"Reach of this request"</h2>
       <StreetDiagram

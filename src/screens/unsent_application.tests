@@ -2,7 +2,7 @@
 import test_tabs { BrowserTab }
 import server/scenarios { wait }
 import ../../share/dates { march }
-import ../account { joined }
+import ../account { joined, sign_in_by_form }
 import ../catalog { play_in_city }
 import ../counter { return_as }
 import ../loans { shares }
@@ -65,6 +65,42 @@ test "an application outlasts a reload after 25 hours" {
     tab.reload()
     expect tab.value("Purpose") == "Clear the Birch queue"
   })
+}
+
+test "a week later it takes one press, and it's for nobody else, no other signal and no next time" {
+  set_time_limit(2m)
+  play_in_city(() => {
+    tab = anns_application()
+    tab.click("Schedule")
+    wait(7 * 24h, jumps: 2)
+    tab.visit("/signals/203/request")
+    expect tab.value("Purpose") == "" and not tab.is_visible("Continue here")
+
+    switch_to(tab, "bo")
+    expect shown(tab) == afresh and not tab.screen().contains("Clear the Birch queue")
+    expect not tab.is_visible("Continue here")
+
+    switch_to(tab, "ann")
+    tab.click("Continue here")
+    expect shown(tab) == ["55", "45"] + anns_rest
+    tab.click("Issue the permit")
+    expect tab.is_visible("60 / 40 → 55 / 45") and tab.is_visible("Mar 13 – Mar 17, 2027")
+
+    tab.back()
+    expect shown(tab) == afresh and not tab.is_visible("Continue here")
+    tab.reload()
+    expect shown(tab) == afresh and not tab.is_visible("Continue here")
+  })
+}
+
+// A new application for 202, in the week of March 8.
+const afresh: List<Text> = ["60", "40", "2027-03-15", "2027-03-19", ""]
+
+// Someone else takes over the device, and applies for 202.
+fn switch_to(tab: BrowserTab, name: Str) {
+  tab.click("Sign out")
+  sign_in_by_form(tab, name, "a-password")
+  tab.visit("/signals/202/request")
 }
 
 // ## Any way of filling it in, and any way of leaving it
