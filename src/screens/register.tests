@@ -1,8 +1,11 @@
-import test_tabs { css }
-import server/scenarios
+import test_tabs { BrowserTab, css }
+import server/scenarios { wait }
 import ../account { joined }
 import ../busy_week { play_busy_week }
+import ../catalog { play_in_city }
+import ../counter { return_as }
 import ../main { play }
+import ../requests { borrow }
 
 with scenarios, test_tabs
 
@@ -26,5 +29,23 @@ test "each screen says so when there's nothing in it yet" {
     expect tab.has_text(css("main"), "No permit has been issued yet.")
     tab.visit(each("/signals", "/schedule"))
     expect tab.is_visible("The catalog is empty")
+  })
+}
+
+// Returns the numbers of the permits that are then listed.
+fn search(tab: BrowserTab, words: Str) -> List<Int> {
+  tab.type(css("input[type=search]"), words)
+  wait(1s)
+  tab.texts(css("tbody tr:has(.row-link) td:first-child")).filter_map(cell => cell.to_int())
+}
+
+test "a search finds a signal's permits, and a permit by its printed number" {
+  play_in_city(() => {
+    ann = joined("ann")
+    return_as(ann, ann.send(borrow(404, 1, 1, :cycle(120))), kept: :a)
+    _ = (ann.send(borrow(402, 3, 4)), ann.send(borrow(202, 3, 4)))
+    tab = ann.open_tab("/permits")
+    expect ["401", "402", "202", "205", "0002", "Eastgate"].map(words => search(tab, words))
+      == [[1], [2, 1], [3], [], [2], [1]]
   })
 }
