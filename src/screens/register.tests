@@ -3,9 +3,10 @@ import server/scenarios { wait }
 import ../account { joined }
 import ../busy_week { play_busy_week }
 import ../catalog { play_in_city }
-import ../counter { return_as }
+import ../counter { cancel_as, return_as }
 import ../main { play }
 import ../requests { borrow }
+import ../sample_city
 
 with scenarios, test_tabs
 
@@ -47,5 +48,52 @@ test "a search finds a signal's permits, and a permit by its printed number" {
     tab = ann.open_tab("/permits")
     expect ["401", "402", "202", "205", "0002", "Eastgate"].map(words => search(tab, words))
       == [[1], [2, 1], [3], [], [2], [1]]
+  })
+}
+
+// The busy week's permits, and then those that the next test adds.
+table borrowed_by(permit: Int) -> [Int] {
+  1    => [202]
+  2    => [302]
+  3    => [204]
+  4    => [101, 102, 103, 104, 105]
+  5    => [401, 402, 403, 404]
+  6    => [304]
+  7    => [301, 302, 303, 304, 305]
+  8    => [402]
+  else => [305]
+}
+
+test "each signal's number finds just the permits that borrowed it, and the one with that number" {
+  set_time_limit(3m)
+  play_busy_week(staff => {
+    _ = staff.cy.send(borrow(303, 22, 23, :cycle(101)))
+    return_as(staff.cy, staff.cy.send(borrow(402, 3, 3)))
+    for _ in 9..=202 { cancel_as(staff.cy, staff.cy.send(borrow(305, 30, 30))) }
+
+    tab = staff.ann.open_tab("/permits")
+    for signal in sample_city.signals() {
+      var wanted = List<Int>()
+      for permit in reverse 1..=202 {
+        if borrowed_by(permit).has(signal.number) or permit == signal.number { wanted.push(permit) }
+      }
+
+      wanted.truncate(25)  // That's the first page.
+      expect search(tab, "{signal.number}") == wanted
+    }
+
+    expect search(tab, " 202 ") == [202, 1]
+    expect ["0001", "0010", "0101", "0202", "No. 0007", "0203"].map(words => search(tab, words))
+      == [[1], [10], [101], [202], [7], []]
+  })
+}
+
+test "any other search finds the rows whose text has its words" {
+  play_busy_week(staff => {
+    tab = staff.ann.open_tab("/permits")
+    expect search(tab, "2027") == [6, 5, 4, 3, 2, 1] and search(tab, "") == [6, 5, 4, 3, 2, 1]
+    expect ["4", "120", "bo", "birch", "kept", "mar 15", "202 bo"].map(words => search(tab, words))
+      == [[6, 4, 3], [5], [4, 2], [2, 1], [5], [4], [4, 2]]
+    for words in ["000", "001", "402 cy", "no", "999"] { expect search(tab, words) == [] }
   })
 }
