@@ -50,6 +50,11 @@ An **engineer** reads every sheet and every permit, borrows signals, keeps the f
 - If someone else keeps a trial before mine starts, mine stands, and is compared with the new sheet, even if that's now the same timing. I'm not told.
 - There's no limit on how many loans one person books or cancels.
 
+### The register
+- A search for just a signal's number lists every permit to borrow that signal, whatever its status, and the permit that has that number. Cycle trials count, and holds don't.
+- Any other search lists the rows whose text has each of its words, even in part. So "402 ann" misses a cycle trial that's listed by its group.
+- A permit's printed number, such as 0002 or No. 0002, finds it too, but only when it's typed in full. So 0202 is permit 202, and not the signal.
+
 ### The field log
 - The timing that was booked is plan A. Plans B to E are added in order, and only while the loan is running, so an overdue one has to be extended first. Each is the same kind of change as A, passes a booking's timing checks, and differs from each earlier plan.
 - A running or overdue loan takes up to 500 runs, counting struck ones, of 1 to 3,600 whole seconds each. Two that are alike both count.

@@ -19,13 +19,15 @@ pub view Paper(title: Str, number: Int?, children: view()) {
       <p class="serial">
         "Form TE-7"
         <b>
-          if number is some(issued) { "No. {issued.zero_pad(4)}" } else { "No. ____" }
+          if number is some(issued) { "No. {printed_number(issued)}" } else { "No. ____" }
         </b>
       </p>
     </div>
     children()
   </div>
 }
+
+pub fn printed_number(permit: Int) -> Text { permit.zero_pad(4) }
 
 pub view Part(title: Str, children: view()) {
   <h2 class="part-title">{title}</h2>
