@@ -90,7 +90,8 @@ Everything else, by `stet test --scripts`, which needs Node 22.15 or later, Pyth
 - That visitors and disabled accounts are refused by every query and mutation, apart from those for joining, signing in and choosing a password. A disabled account can't get back in by its password, an old session, an old link or a pending invitation that it sent.
 - That nobody joins by an invitation whose sender isn't on file (src/early_invitations.tests).
 - That only supervisors see email addresses. No table is private, since all staff may read every sheet and permit.
-- What the screens show, and that an unsent application or findings outlast a closed dialog, Back and a reload (src/screens/).
+- What the screens show, including what the register's search finds (src/screens/).
+- That the run form keeps the day that was set, and that an unsent application or findings outlast a closed dialog, Back and a reload.
 
 ## Where things are
 - share/ has what the server and the page both use: timings, dates, a trial's reach and what a run measures.
