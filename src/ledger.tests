@@ -543,6 +543,6 @@ fn long_weekend() -> List<Step> {
   steps + List.filled(4, Step.next_day)
 }
 
-fn pick<T: Copy + Owned>(edit rng: random.Rng, choices: [T]) -> T {
+pub fn pick<T: Copy + Owned>(edit rng: random.Rng, choices: [T]) -> T {
   choices[rng.below(choices.size)]
 }

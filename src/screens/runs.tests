@@ -1,3 +1,4 @@
+import random
 import test_tabs { BrowserTab, css }
 import server/scenarios { becomes_true, move_clock, wait }
 import ../../share/dates { march }
@@ -6,6 +7,7 @@ import ../busy_week { play_busy_week }
 import ../catalog { play_in_city }
 import ../counter { return_as, transfer_as }
 import ../field_log { permit_of, run }
+import ../ledger { pick }
 import ../requests { borrow }
 
 with scenarios, test_tabs
@@ -65,17 +67,23 @@ test "at midnight, a day that was set stays, and one that wasn't follows today" 
 }
 
 type Step = set_first_day | set_today | log | next_day | lend_to_bo | leave
-type Steps = List<Step> where it.size <= 10
 
-test "a run is saved under the day that was last set, or else today" (steps: Steps) {
+// Each run takes seconds in Chromium, so these are drawn from a few seeds.
+test "a run is saved under the day that was last set, or else today" {
   set_time_limit(3m)
-  take_steps([:set_today] + steps)
+  var rng = random.new(u64(each(0..8)))
+  take_steps([:set_today] + List.filled_by(10, _ => pick(edit rng, Step.all)))
 }
 
 test "a day that was set outlasts all but leaving, even if it was today" {
   set_time_limit(2m)
   setting: Step = each(:set_first_day, :set_today)
   take_steps([:next_day, setting, :log, :next_day, :log, :lend_to_bo, :log, :leave])
+}
+
+test "a day that has been set but not yet used outlasts a transfer" {
+  set_time_limit(2m)
+  take_steps([:set_today, :lend_to_bo])
 }
 
 fn take_steps(steps: [Step]) {
@@ -104,6 +112,9 @@ fn take_steps(steps: [Step]) {
           expect becomes_true(1m, () => not tab.is_visible("Log the run"))
           transfer_as(bo, 1, "ann")
           expect becomes_true(1m, () => tab.is_visible("Log the run"))
+
+          // If a field has gone from under her, the page drops typing until she picks another.
+          tab.click("Travel time (s)")
         }
         :leave => {
           tab.click("Permits")

@@ -1,10 +1,12 @@
 // An application has to stay as it was left, until its permit is issued.
+import random
 import test_tabs { BrowserTab }
 import server/scenarios { wait }
 import ../../share/dates { march }
 import ../account { joined, sign_in_by_form }
 import ../catalog { play_in_city }
 import ../counter { return_as }
+import ../ledger { pick }
 import ../loans { shares }
 import ../requests { borrow }
 
@@ -40,6 +42,13 @@ fn anns_application(is_cycle: Bool = false) -> BrowserTab {
   tab
 }
 
+// A long wait is quick in few jumps, but a page that's following the server can't take those.
+fn put_aside(tab: BrowserTab, time: Duration) {
+  tab.hide()
+  wait(time, jumps: 2)
+  tab.show()
+}
+
 const anns_rest: List<Text> = ["2027-03-13", "2027-03-17", "Clear the Birch queue"]
 
 test "an application that took the first clear dates outlasts Back and a reload" {
@@ -61,7 +70,7 @@ test "an application outlasts a reload after 25 hours" {
   play_in_city(() => {
     tab = joined("ann").open_tab("/signals/202/request")
     tab.type("Purpose", "Clear the Birch queue")
-    wait(25h, jumps: 2)
+    put_aside(tab, 25h)
     tab.reload()
     expect tab.value("Purpose") == "Clear the Birch queue"
   })
@@ -72,7 +81,7 @@ test "a week later it takes one press, and it's for nobody else, no other signal
   play_in_city(() => {
     tab = anns_application()
     tab.click("Schedule")
-    wait(7 * 24h, jumps: 2)
+    put_aside(tab, 7 * 24h)
     tab.visit("/signals/203/request")
     expect tab.value("Purpose") == "" and not tab.is_visible("Continue here")
 
@@ -109,11 +118,16 @@ type Entry = green_shares | cycle | only_the_kind | dates | clear_dates | purpos
 type Meanwhile = nothing | a_day | a_week | new_sheet
 type WayBack = back | link | reload | new_tab
 data Round { entry: Entry, meanwhile: Meanwhile, way_back: WayBack }
-type Rounds = List<Round> where 1 <= it.size <= 3
 
-test "an application comes back as it was left" (rounds: Rounds) {
+// Each run takes seconds in Chromium, so these are drawn from a few seeds.
+test "an application comes back as it was left" {
   set_time_limit(3m)
-  play_rounds(rounds)
+  var rng = random.new(u64(each(0..8)))
+  play_rounds(List.filled_by(3, _ => Round {
+    entry: pick(edit rng, Entry.all),
+    meanwhile: pick(edit rng, Meanwhile.all),
+    way_back: pick(edit rng, WayBack.all),
+  }))
 }
 
 test "any one entry is enough to keep an application" {
@@ -125,6 +139,11 @@ test "any one entry is enough to keep an application" {
     meanwhile,
     way_back,
   }))
+}
+
+test "an application that came back and wasn't changed is kept for another day" {
+  set_time_limit(2m)
+  play_rounds(List.filled(2, Round { entry: :only_the_kind, meanwhile: :a_day, way_back: :back }))
 }
 
 fn play_rounds(rounds: [Round]) {
@@ -146,7 +165,8 @@ fn play_rounds(rounds: [Round]) {
         :nothing => {}
         :a_day | :a_week => {
           days = if round.meanwhile is :a_day { 1 } else { 7 }
-          wait(days * 24h + 1h, jumps: 2)
+          time = days * 24h + 1h
+          if round.way_back is :new_tab { wait(time, jumps: 2) } else { put_aside(tab, time) }
           today += days
         }
         :new_sheet => return_as(bo, bo.send(borrow(202, today, today, shares(70 + at))), kept: :a)
