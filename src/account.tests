@@ -1,6 +1,6 @@
 // Scenes get their users from `joined`, `signed_in` and `join_by_form`, and from people.tests.
 import tasks
-import test_tabs { BrowserTab, open_tab }
+import test_tabs { BrowserTab, css, open_tab }
 import server/scenarios {
   Checkpoint, Reply, TestClient, anonymous, as_user, becomes_true, checkpoint, last_as_reply,
 }
@@ -82,6 +82,19 @@ test "nobody joins without the code that was mailed to their address" with scena
   })
 }
 
+test "a visitor can only sign in, and their call to join is refused" with scenarios, test_tabs {
+  play(() => {
+    tab = open_tab("/")
+    expect tab.texts(css(":is(label, button, a)"))
+      == ["Email", "Password", "Sign in", "Forgot your password?"]
+
+    joining = Server.account.join("ann", "ann@example.com", "a-password", each(none, "123456"))
+    expect anonymous().post_call(joining).status() == 403
+    expect anonymous().send(joining) fails e and e.message == "You need an invitation to join."
+    expect anonymous().send(Server.account.sign_in("ann@example.com", "a-password")) fails _
+  })
+}
+
 test "someone changes the name that their colleagues see" with scenarios, test_tabs {
   play(() => {
     supervisor = signed_in("admin")
@@ -96,7 +109,7 @@ test "someone changes the name that their colleagues see" with scenarios, test_t
   })
 }
 
-fn rename_as(user: TestClient, name: UserName) {
+pub fn rename_as(user: TestClient, name: UserName) {
   _ = user.send(Server.account.rename(Edit.of(user.send(Server.account.my_name()), name)))
 }
 

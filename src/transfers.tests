@@ -283,3 +283,43 @@ test "a later loan of the earlier borrower's waits for one that they've handed o
     expect days_out(2) == "The day has to be Mar 3, 2027."
   })
 }
+
+test "a loan that's transferred while lapsed, and then waits, begins when its signals come back" {
+  play_in_city(() => {
+    (ann, bo, cy) = (joined("ann"), joined("bo"), joined("cy"))
+    _ = (ann.send(borrow(202, 1, 1)), bo.send(borrow(302, 2, 2)))
+    wait(48h)
+    transfer_as(bo, 2, "cy")
+    expect stage_of(cy, 2) == :lapsed
+    wait(24h)
+    extend_as(cy, 2, 9)
+    expect stage_of(cy, 2) == :waiting
+    wait(24h)
+    return_as(ann, 1)
+    wait(24h)
+    transfer_as(cy, 2, "ann")
+    wait(24h)
+    expect stage_of(ann, 2) == :running
+    expect ann.send(run(2, 4)) fails e
+      and e.message == "The day has to be from Mar 5 to Mar 7, 2027."
+  })
+}
+
+test "a loan that's transferred while waiting, and then lapses, begins when it's extended" {
+  play_in_city(() => {
+    (ann, bo, cy) = (joined("ann"), joined("bo"), joined("cy"))
+    _ = (ann.send(borrow(202, 1, 1)), bo.send(borrow(302, 2, 3)))
+    wait(24h)
+    expect stage_of(bo, 2) == :waiting
+    transfer_as(bo, 2, "cy")
+    wait(48h)
+    return_as(ann, 1)
+    expect stage_of(cy, 2) == :lapsed
+    wait(48h)
+    extend_as(cy, 2, 8)
+    wait(24h)
+    expect stage_of(cy, 2) == :running
+    expect cy.send(run(2, 5)) fails e
+      and e.message == "The day has to be from Mar 6 to Mar 7, 2027."
+  })
+}

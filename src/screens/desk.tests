@@ -1,9 +1,10 @@
 import test_tabs { css }
-import server/scenarios { becomes_true }
+import server/scenarios { becomes_true, wait }
 import ../account { joined }
 import ../busy_week { play_busy_week }
 import ../catalog { play_in_city }
 import ../counter { return_as }
+import ../requests { borrow }
 
 with scenarios, test_tabs
 
@@ -34,6 +35,23 @@ test "the desk lists all of my open loans, and the others' that have started" {
     ]
     expect staff.cy.open_tab("/").texts(css("#others a"))
       == ["202 Market St & Birch Ave", "302 Union St & Birch Ave"]
+  })
+}
+
+test "a waiting loan is listed, but only marks the signals that nobody has yet" {
+  play_in_city(() => {
+    (ann, bo, cy) = (joined("ann"), joined("bo"), joined("cy"))
+    _ = ann.send(borrow(202, 1, 1))
+    for (signal, first, last) in [(302, 2, 2), (201, 3, 5), (402, 8, 9)] {
+      _ = bo.send(borrow(signal, first, last))
+    }
+
+    wait(48h)
+    tab = cy.open_tab("/")
+    expect tab.texts(css("#others a")) == ["202 Market St & Birch Ave", "201 Market St & Alder Ave"]
+    expect tab.texts(css("#others .badge")) == ["Overdue", "Waiting"]
+    expect tab.texts(css(".signal.borrowed")) == ["202"]
+    expect tab.texts(css(".signal.held")) == ["101", "102", "201", "203", "301", "302"]
   })
 }
 

@@ -1,9 +1,10 @@
 import test_tabs { css }
 import server/scenarios { TestClient, becomes_true, wait }
-import ../account { signed_in }
+import ../account { joined, signed_in }
 import ../busy_week { play_busy_week }
 import ../catalog { play_in_city }
 import ../counter { miss_a_turn, return_as, stage_of }
+import ../field_log { run }
 import ../requests { borrow }
 
 with scenarios, test_tabs
@@ -155,5 +156,28 @@ test "findings aren't lost by closing the dialog to look at the permit" {
     tab.press("escape")
     tab.click("Return the loan")
     expect tab.value("Findings (optional)") == "Saved 14 seconds"
+  })
+}
+
+test "a run that's logged meanwhile stops a return once, but doesn't stop an extension" {
+  set_time_limit(2m)
+  play_in_city(() => {
+    ann = joined("ann")
+    tab = signed_in("admin").open_tab("/permits/{ann.send(borrow(202, 1, 5))}")
+    tab.click("Extend")
+    tab.type("New last day", "2027-03-08")
+    _ = ann.send(run(1, 1))
+    wait(5s)
+    tab.click("Extend the loan")
+    expect tab.is_visible("Mar 1 – Mar 8, 2027")
+
+    tab.click("Return the loan")
+    tab.click("Not kept. The old timing has been restored.")
+    _ = ann.send(run(1, 1))
+    wait(5s)
+    tab.click("Record the return")
+    expect stage_of(ann, 1) == :running
+    tab.click("Record the return")
+    expect stage_of(ann, 1) == :restored
   })
 }

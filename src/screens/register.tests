@@ -48,6 +48,8 @@ test "a search finds a signal's permits, and a permit by its printed number" {
     tab = ann.open_tab("/permits")
     expect ["401", "402", "202", "205", "0002", "Eastgate"].map(words => search(tab, words))
       == [[1], [2, 1], [3], [], [2], [1]]
+    expect ["404", "No. 0002", "402 ann", "002", "0202"].map(words => search(tab, words))
+      == [[1], [2], [2], [], []]
 
     // The register isn't said to be empty, and its rows come back.
     expect search(tab, "205") == [] and tab.is_visible("No results")

@@ -1,9 +1,9 @@
 import test_tabs { BrowserTab, css }
 import server/scenarios { becomes_true, wait }
-import ../account { joined, signed_in }
+import ../account { joined, rename_as, signed_in }
 import ../busy_week { play_busy_week }
 import ../catalog { play_in_city }
-import ../counter { transfer_as }
+import ../counter { return_as, transfer_as }
 import ../field_log { permit_of }
 import ../people
 import ../requests { borrow }
@@ -99,5 +99,19 @@ test "a supervisor is stopped once if the loan changes hands while they're choos
     expect tab.has_text(css("dialog"), "Its borrower is now ann.")
     tab.click("Transfer the loan")
     expect permit_of(staff.ann, 4).entry.borrower == "cy"
+  })
+}
+
+test "a returned permit shows its new borrower's current name wherever it names them" {
+  play_in_city(() => {
+    (ann, bo) = (joined("ann"), joined("bo"))
+    transfer_as(ann, ann.send(borrow(202, 1, 5)), "bo")
+    wait(24h)
+    return_as(bo, 1, kept: :a)
+    rename_as(bo, "Bo Lund")
+    typed = ann.open_tab("/permits/1").texts(css(".typed"))
+    expect typed[0] == "Bo Lund"
+    expect typed[typed.size - 4..]
+      == ["ann", "Mar 2, 2027 by Bo Lund", "Plan A", "From ann to Bo Lund, on Mar 1, 2027 by ann"]
   })
 }

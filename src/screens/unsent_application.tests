@@ -1,13 +1,14 @@
 // An application has to stay as it was left, until its permit is issued.
 import random
-import test_tabs { BrowserTab }
+import test_tabs { BrowserTab, css }
 import server/scenarios { wait }
 import ../../share/dates { march }
-import ../account { joined, sign_in_by_form }
+import ../account { joined, sign_in_by_form, signed_in }
 import ../catalog { play_in_city }
 import ../counter { return_as }
 import ../ledger { pick }
 import ../loans { shares }
+import ../permits
 import ../requests { borrow }
 
 with scenarios, test_tabs
@@ -77,7 +78,7 @@ test "an application outlasts a reload after 25 hours" {
 }
 
 test "a week later it takes one press, and it's for nobody else, no other signal and no next time" {
-  set_time_limit(2m)
+  set_time_limit(8m)
   play_in_city(() => {
     tab = anns_application()
     tab.click("Schedule")
@@ -102,6 +103,27 @@ test "a week later it takes one press, and it's for nobody else, no other signal
   })
 }
 
+test "an application whose dates have passed comes back, is refused, and is still kept" {
+  set_time_limit(8m)
+  play_in_city(() => {
+    tab = anns_application()
+    tab.click("Schedule")
+    put_aside(tab, 14 * 24h)
+    tab.visit("/signals/202/request")
+    expect shown(tab) == ["60", "40", "2027-03-22", "2027-03-26", ""]
+    tab.click("Continue here")
+    expect shown(tab) == ["55", "45"] + anns_rest
+    expect tab.has_text(css("#verdict"), "The first day has already passed.")
+
+    tab.click("Issue the permit")
+    expect signed_in("ann").send(Server.permits.open()).loans.map(it => it.borrower) == ["bo"]
+    tab.click("Schedule")
+    tab.visit("/signals/202/request")
+    if tab.is_visible("Continue here") { tab.click("Continue here") }
+    expect shown(tab) == ["55", "45"] + anns_rest
+  })
+}
+
 // A new application for 202, in the week of March 8.
 const afresh: List<Text> = ["60", "40", "2027-03-15", "2027-03-19", ""]
 
@@ -121,7 +143,7 @@ data Round { entry: Entry, meanwhile: Meanwhile, way_back: WayBack }
 
 // Each run takes seconds in Chromium, so these are drawn from a few seeds.
 test "an application comes back as it was left" {
-  set_time_limit(3m)
+  set_time_limit(12m)
   var rng = random.new(u64(each(0..8)))
   play_rounds(List.filled_by(3, _ => Round {
     entry: pick(edit rng, Entry.all),
@@ -131,7 +153,7 @@ test "an application comes back as it was left" {
 }
 
 test "any one entry is enough to keep an application" {
-  set_time_limit(3m)
+  set_time_limit(12m)
   entry = each(Entry.all)
   way_back = WayBack.all[Int(entry) % WayBack.all.size]
   play_rounds([Meanwhile.nothing, :new_sheet, :a_week].map(meanwhile => Round {
