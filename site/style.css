@@ -19,7 +19,6 @@
 .sign-in-again[open] { display: grid; gap: 1rem }
 .sign-in-again > .row { order: -1 }
 .sign-in-again::backdrop { background: var(--background) }
-fieldset[name=code] { display: contents }
 
 /* A borrowed signal is work-zone orange, and a held one is blue, on every screen. */
 :root {
