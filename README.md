@@ -85,10 +85,10 @@ Everything else, by `stet test --scripts`, which needs Node 22.15 or later, Pyth
 - That the days allowed for a run are exactly those on which its loan had its signals. The paper ledger ticks them off as they pass.
 - That a struck run counts in no result, that the results are in order, and that a return leaves them as they were.
 - That a transfer offers just the colleagues who could take the loan.
-- That permits from before the field log and transfers still open (src/earlier_release.tests).
+- That permits from before the field log and transfers still open (src/upgraded_permits.tests).
 - Requests that arrive together, lost replies, crashes, restarts, and screens that are out of date. Each simulated race tries only about a dozen orders.
 - That visitors and disabled accounts are refused by every query and mutation, apart from those for joining, signing in and choosing a password. A disabled account can't get back in by its password, an old session, an old link or a pending invitation that it sent.
-- That nobody joins by an invitation whose sender isn't on file (src/early_invitations.tests).
+- That nobody joins by an invitation whose sender isn't on file (src/upgraded_invitations.tests).
 - That only supervisors see email addresses. No table is private, since all staff may read every sheet and permit.
 - What the screens show, including what the register's search finds (src/screens/).
 - That the run form keeps the day that was set, and that an unsent application or findings outlast a closed dialog, Back and a reload.

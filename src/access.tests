@@ -2,14 +2,14 @@ import server/access_test { Customer }
 import server/scenarios { anonymous }
 import server/two_worlds
 import ../share/timing { Change, Shares }
-import ./account { joined, signed_in }
-import ./catalog { play_in_city }
-import ./counter { cancel_as, extend_as, return_as, terms }
-import ./field_log { plan, run }
-import ./loans { shares }
+import ./counter
+import ./field_log
+import ./helpers/accounts { id_of, invited, joined, signed_in }
+import ./helpers/desk_calls { borrow, cancel_as, extend_as, plan, return_as, run, terms }
+import ./helpers/samples { shares }
+import ./helpers/scenes { play_in_city }
 import ./main { play }
-import ./people { id_of, invited }
-import ./requests { borrow }
+import ./people
 import ./roles { Role }
 
 // This finds each export by itself, and fails if a user can see or change what's another's, or use

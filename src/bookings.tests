@@ -1,10 +1,5 @@
 import ../share/dates { in_march }
-import ../share/timing { ChangeKind }
-import ./sample_city { sample_reach }
-
-pub fn booking(borrower_id: Str, signal: Int, kind: ChangeKind, first: Int, last: Int) -> Booking {
-  Booking { borrower_id, reach: sample_reach(signal, kind), dates: in_march(first, last) }
-}
+import ./helpers/samples { booking }
 
 test "trials at neighboring signals clash over both of them" {
   (anns, bos) = (booking("ann", 202, :shares, 8, 12), booking("bo", 203, :shares, 12, 16))

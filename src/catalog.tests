@@ -1,15 +1,7 @@
 import test_tabs { css }
 import server/scenarios { anonymous, becomes_true }
-import ./account { joined, signed_in }
+import ./helpers/accounts { joined, signed_in }
 import ./main { play }
-
-// Plays a scene in which the supervisor has loaded the sample city.
-pub fn play_in_city(scene: fn()) {
-  play(() => {
-    signed_in("admin").send(Server.catalog.load_sample())
-    scene()
-  })
-}
 
 test "the catalog starts empty, and a visitor can't read it" with scenarios {
   play(() => {

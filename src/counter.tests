@@ -1,49 +1,19 @@
-import calls { ExportCall }
+import calls
 import tasks
 import server/scenarios { TestClient, wait }
 import ../share/dates { march }
-import ../share/stages { Stage }
 import ../share/timing { Shares, Timing }
-import ./account { joined, signed_in }
-import ./catalog { play_in_city }
-import ./field_log { permit_of, plan, run }
-import ./people { id_of }
+import ./catalog
+import ./field_log
+import ./helpers/accounts { joined, signed_in }
+import ./helpers/desk_calls {
+  borrow, cancel_as, extend_as, permit_of, plan, return_as, review, run, stage_of, terms,
+}
+import ./helpers/samples { sample_signal, shares }
+import ./helpers/scenes { miss_a_turn, play_in_city }
 import ./permits
-import ./requests { borrow }
-import ./sample_city { sample_signal }
 
 with scenarios
-
-pub fn terms(reader: TestClient, number: Int) -> Seen<Terms> {
-  permit = permit_of(reader, number)
-  Seen.of(Terms { number, dates: permit.entry.dates, transfers: permit.transfers.size })
-}
-
-pub fn review(reader: TestClient, number: Int) -> Seen<Review> {
-  permit = permit_of(reader, number)
-  Seen.of(Review {
-    number,
-    dates: permit.entry.dates,
-    transfers: permit.transfers.size,
-    log_entries: permit.log_entries,
-  })
-}
-
-pub fn cancel_as(user: TestClient, number: Int) {
-  user.send(Server.counter.cancel(terms(user, number)))
-}
-
-pub fn return_as(user: TestClient, number: Int, kept: Letter? = none) {
-  user.send(Server.counter.give_back(review(user, number), kept, ""))
-}
-
-pub fn transfer_as(user: TestClient, number: Int, to: Str) {
-  user.send(Server.counter.transfer(terms(user, number), id_of(signed_in("admin"), to)))
-}
-
-pub fn stage_of(reader: TestClient, number: Int) -> Stage {
-  reader.send(Server.permits.one(number)).entry.stage
-}
 
 test "only its borrower or a supervisor can cancel or return a loan" {
   play_in_city(() => {
@@ -96,15 +66,6 @@ test "a loan waits for an overdue one, and can't be returned meanwhile" {
     return_as(ann, 1)
     expect stage_of(bo, 2) == :running
   })
-}
-
-// Ann is late with 202, so Bo's only day at 302 goes by while he waits. It's now March 3, and Cy's
-// loan of 305 begins. That needs Bo's signal to hold steady, but only shares a hold with Ann.
-pub fn miss_a_turn() -> (TestClient, TestClient, TestClient) {
-  (ann, bo, cy) = (joined("ann"), joined("bo"), joined("cy"))
-  _ = (ann.send(borrow(202, 1, 1)), bo.send(borrow(302, 2, 2)), cy.send(borrow(305, 3, 7)))
-  wait(48h)
-  (ann, bo, cy)
 }
 
 test "a loan whose days went by while it waited holds nobody up" {
@@ -192,7 +153,7 @@ test "the sheet and the lists follow the plan that was kept, or else list the ne
   play_in_city(() => {
     ann = joined("ann")
     _ = ann.send(borrow(202, 1, 5))
-    for main in [55, 52] { _ = ann.send(plan(1, loans.shares(main))) }
+    for main in [55, 52] { _ = ann.send(plan(1, shares(main))) }
     expect return_as(ann, 1, kept: :d) fails e and e.message == "Plan D isn't on this permit."
 
     (kept, on_sheet, listed) =
@@ -200,8 +161,8 @@ test "the sheet and the lists follow the plan that was kept, or else list the ne
     return_as(ann, 1, kept: kept)
     expect ann.send(Server.catalog.signal(202)).timing.shares.main == on_sheet
     expect permit_of(ann, 1).kept_plan == kept
-    expect ann.send(Server.permits.past_trials(202)).map(it => it.change) == [loans.shares(listed)]
-    expect ann.send(Server.permits.ended()).map(it => it.change) == [loans.shares(listed)]
+    expect ann.send(Server.permits.past_trials(202)).map(it => it.change) == [shares(listed)]
+    expect ann.send(Server.permits.ended()).map(it => it.change) == [shares(listed)]
   })
 }
 
@@ -268,10 +229,6 @@ test "a sheet lists its ten newest returned trials" {
   })
 }
 
-pub fn extend_as(user: TestClient, number: Int, last: Int) {
-  user.send(Server.counter.extend(terms(user, number), march(last)))
-}
-
 test "a loan can be extended up to the next one that's in its way" {
   play_in_city(() => {
     (ann, bo) = (joined("ann"), joined("bo"))
@@ -330,7 +287,7 @@ test "a loan isn't returned on a log that has changed since it was seen" {
     _ = (ann.send(borrow(202, 1, 5)), ann.send(run(1, 1)))
     seen = review(supervisor, 1)
     match each("plan", "run", "strike") {
-      "plan" => _ = ann.send(plan(1, loans.shares(55)))
+      "plan" => _ = ann.send(plan(1, shares(55)))
       "run" => _ = ann.send(run(1, 1))
       else => ann.send(Server.field_log.strike(1, 1))
     }

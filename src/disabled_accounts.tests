@@ -2,13 +2,15 @@
 // These try their own loans, and the ways back in.
 import tasks
 import test_tabs
-import server/scenarios { TestClient, anonymous, becomes_true, checkpoint, kill, start, wait }
+import server/scenarios { anonymous, becomes_true, checkpoint, kill, start, wait }
 import ../share/dates { march }
-import ./account { mailed_code, signed_in }
-import ./catalog { play_in_city }
-import ./counter { return_as, review, stage_of, terms }
-import ./people { invited }
-import ./requests { borrow }
+import ./account
+import ./catalog
+import ./counter
+import ./helpers/accounts { invited, mailed_code, signed_in }
+import ./helpers/desk_calls { borrow, return_as, review, stage_of, terms }
+import ./helpers/scenes { play_in_city }
+import ./people
 import ./permits
 import ./reset
 

@@ -1,42 +1,17 @@
-import calls { ExportCall }
+import calls
 import tasks
-import server/scenarios { TestClient, kill, start, wait }
+import server/scenarios { kill, start, wait }
 import ../share/dates { march }
-import ../share/measurements { Direction, Period, Seconds }
 import ../share/timing { Shares }
-import ./account { joined, signed_in }
-import ./catalog { play_in_city }
-import ./counter { cancel_as, extend_as, terms, return_as }
-import ./loans { shares }
-import ./permits { Permit, Signed }
-import ./requests { borrow }
+import ./catalog
+import ./counter
+import ./helpers/accounts { joined, signed_in }
+import ./helpers/desk_calls { borrow, cancel_as, extend_as, permit_of, plan, return_as, run, terms }
+import ./helpers/samples { shares }
+import ./helpers/scenes { play_in_city }
+import ./permits { Signed }
 
 with scenarios
-
-pub fn plan(permit: Int, change: Change) -> ExportCall<Letter> {
-  Server.field_log.add_plan(permit, change)
-}
-
-pub fn run(
-  permit: Int,
-  day: Int,
-  seconds: Seconds = 120,
-  on: Letter? = none,
-  period: Period = :am_peak,
-  direction: Direction = :eastbound,
-) -> ExportCall<Int> {
-  Server.field_log.log_run(permit, Measurement {
-    day: march(day),
-    plan: on,
-    period,
-    direction,
-    seconds,
-  })
-}
-
-pub fn permit_of(reader: TestClient, number: Int) -> Permit {
-  reader.send(Server.permits.one(number))
-}
 
 test "plans are lettered in order and signed, and the newest is listed" {
   play_in_city(() => {

@@ -1,10 +1,12 @@
 // Ann sends invitations while the first supervisor takes her role away, and gives it back.
 import tasks
 import server/scenarios { anonymous, checkpoint, wait }
-import ./account { mailed_code, signed_in }
-import ./early_invitations { EarlyAccount, early_code, play_after_early_release, restart }
+import ./account
+import ./helpers/accounts { invited, mailed_code, signed_in }
+import ./helpers/early_release { EarlyAccount, early_code, play_after_early_release }
+import ./helpers/scenes { restart }
 import ./main { play }
-import ./people { invited }
+import ./people
 import ./reset
 
 type Sender = ann | admin

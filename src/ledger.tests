@@ -6,16 +6,17 @@ import ../share/dates { Dates, in_march, march }
 import ../share/plans { Letter }
 import ../share/stages { Stage }
 import ../share/timing { Change, Shares }
-import ./account { joined, signed_in }
-import ./catalog { play_in_city }
+import ./catalog
 import ./clashes { Clash }
 import ./counter { Review, Terms }
 import ./field_log
-import ./loans
+import ./helpers/accounts { id_of, joined, signed_in }
+import ./helpers/desk_calls { borrow }
+import ./helpers/samples { shares }
+import ./helpers/scenes { pick, play_in_city }
 import ./paper_ledger { Card, Initials, Ledger, Obstacle, Person, Place, Refusal, Sheet, Timed }
-import ./people { id_of }
 import ./permits { Entry, Permit, SignOff, Signed, TransferLine }
-import ./requests { borrow }
+import ./requests
 
 // With so few, someone soon asks for a timing that has already been kept.
 table Trial   | change: Change {
@@ -158,7 +159,7 @@ fn Desk.work(edit self, work: Fieldwork) {
   match work.chore {
     :add(trial) => @add_plan(card, person, trial.change)
     :add_five => for step in 41..=45 {
-      change: Change = if card.change is :cycle(_) { :cycle(3 * step) } else { loans.shares(step) }
+      change: Change = if card.change is :cycle(_) { :cycle(3 * step) } else { shares(step) }
       @add_plan(@ledger.card(card.permit), person, change)
     }
     :time(choice, when) =>
@@ -199,7 +200,7 @@ fn Desk.day_at(self, card: Card, when: When) -> Int {
 
 fn Desk.add_plan(edit self, card: Card, person: Person, change: Change) {
   refusal = @ledger.add_plan(card, person, change)
-  _ = @answer(person, field_log.plan(card.permit, change), refusal)
+  _ = @answer(person, desk_calls.plan(card.permit, change), refusal)
 }
 
 fn Desk.log_run(edit self, card: Card, person: Person, plan: Int?, day: Int) {
@@ -211,7 +212,7 @@ fn Desk.log_run(edit self, card: Card, person: Person, plan: Int?, day: Int) {
   }
 
   refusal = @ledger.log_run(card, run)
-  _ = @answer(person, field_log.run(card.permit, day, run.seconds, on: letter(plan)), refusal, why)
+  _ = @answer(person, desk_calls.run(card.permit, day, run.seconds, on: letter(plan)), refusal, why)
 }
 
 fn Desk.strike(edit self, card: Card, person: Person, at: Int) {
@@ -541,8 +542,4 @@ fn long_weekend() -> List<Step> {
   }
 
   steps + List.filled(4, Step.next_day)
-}
-
-pub fn pick<T: Copy + Owned>(edit rng: random.Rng, choices: [T]) -> T {
-  choices[rng.below(choices.size)]
 }

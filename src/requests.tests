@@ -1,21 +1,11 @@
-import calls { ExportCall }
 import tasks
 import server/scenarios { anonymous, kill, start, wait }
-import ../share/dates { in_march }
 import ../share/timing { Shares }
-import ./account { joined, signed_in }
-import ./catalog { play_in_city }
-import ./loans { even_shares }
+import ./helpers/accounts { joined, signed_in }
+import ./helpers/desk_calls { borrow }
+import ./helpers/scenes { play_in_city }
 
 with scenarios
-
-pub fn borrow(signal: Int, first: Int, last: Int, change: Change = even_shares) -> ExportCall<Int> {
-  Server.requests.book(signal, Request {
-    change,
-    dates: in_march(first, last),
-    purpose: "Travel time runs",
-  })
-}
 
 test "a clash names everyone in the way, and the first clear dates" {
   play_in_city(() => {

@@ -1,13 +1,5 @@
 import ../share/reach { Reach }
-import ../share/timing { ChangeKind }
-
-pub fn sample_signal(number: Int) -> Signal {
-  signals().first_where(it => it.number == number) else panic("there's no such signal")
-}
-
-pub fn sample_reach(number: Int, kind: ChangeKind) -> Reach {
-  Reach(signals(), sample_signal(number), kind)
-}
+import ./helpers/samples { sample_reach }
 
 test "green shares borrow one signal and hold the next light in each direction" {
   expect sample_reach(202, :shares) == Reach { borrowed: [202], held: [102, 201, 203, 302] }

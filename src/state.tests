@@ -5,10 +5,11 @@ import ../share/measurements { Measurement }
 import ../share/plans { Letter }
 import ../share/streets { Corner }
 import ../share/timing { Change, Cycle, Shares }
-import ./loans {
-  Ending, Outcome, cycle_loan, ended, even_shares, sample_loan, transferred, with_plan,
+import ./helpers/samples {
+  cycle_loan, ended, even_shares, sample_loan, sample_signal, shares, transferred, with_plan,
 }
-import ./sample_city { sample_signal }
+import ./loans { Ending, Outcome }
+import ./sample_city
 import ./standings { Standing }
 
 fn anns_loan() -> Loan { sample_loan(1, "ann", 202, 8, 12) }
@@ -148,11 +149,11 @@ fn rule_against_replacing(was: Loan, now: Loan) -> Text? {
 }
 
 test "a plan is never removed or rewritten" {
-  tuned = with_plan(anns_loan(), loans.shares(55))
+  tuned = with_plan(anns_loan(), shares(55))
   forged = each(
     anns_loan(),
-    with_plan(anns_loan(), loans.shares(56)),
-    with_plan(anns_loan(), loans.shares(55), day: 9),
+    with_plan(anns_loan(), shares(56)),
+    with_plan(anns_loan(), shares(55), day: 9),
   )
   expect rule_against_replacing(tuned, forged) == "a permit is never removed or rewritten"
 }
@@ -189,7 +190,7 @@ test "a transfer is signed, and changes nothing but the borrower" {
     transferred(bos, "cy", by_id: "bo", day: 9),
     transferred(transferred(bos, "di", by_id: "bo"), "cy", by_id: "bo"),
     transferred(transferred(sample_loan(1, "ann", 202, 8, 13), "bo"), "cy", by_id: "bo"),
-    transferred(with_plan(bos, loans.shares(55), by_id: "bo"), "cy", by_id: "bo"),
+    transferred(with_plan(bos, shares(55), by_id: "bo"), "cy", by_id: "bo"),
   )
   expect rule_against_transfer("bo", bos, forged) == true_transfers
 }
@@ -261,28 +262,27 @@ test "a transfer takes no loan's signals, and doesn't change the day that any be
 const fit_plans = "a plan is signed, and is a new timing for a running trial"
 
 test "a plan is signed, fits the sheet and differs from the earlier ones" {
-  tuned = with_plan(anns_loan(), loans.shares(55))
-  expect rule_against_replacing(tuned, with_plan(tuned, loans.shares(52))) is none
+  tuned = with_plan(anns_loan(), shares(55))
+  expect rule_against_replacing(tuned, with_plan(tuned, shares(52))) is none
   unfit = each(
-    with_plan(tuned, loans.shares(60)),
-    with_plan(tuned, loans.shares(50)),
-    with_plan(tuned, loans.shares(55)),
+    with_plan(tuned, shares(60)),
+    with_plan(tuned, shares(50)),
+    with_plan(tuned, shares(55)),
     with_plan(tuned, :cycle(100)),
     with_plan(tuned, :shares(Shares { main: 40, turn: 20, cross: 40 })),
-    with_plan(tuned, loans.shares(52), by_id: "sue"),
-    with_plan(tuned, loans.shares(52), day: 9),
-    with_plan(with_plan(tuned, loans.shares(60)), loans.shares(52)),
+    with_plan(tuned, shares(52), by_id: "sue"),
+    with_plan(tuned, shares(52), day: 9),
+    with_plan(with_plan(tuned, shares(60)), shares(52)),
   )
   expect rule_against_replacing(tuned, unfit) == fit_plans
 }
 
 test "a plan is only added to a running loan that has room for it" {
   var full = anns_loan()
-  for main in 51..=54 { full = with_plan(full, loans.shares(main)) }
+  for main in 51..=54 { full = with_plan(full, shares(main)) }
   loan = each(full, sample_loan(1, "ann", 202, 8, 9), sample_loan(1, "ann", 202, 11, 12))
-  expect rule_against_replacing(loan, with_plan(loan, loans.shares(55))) == fit_plans
-  expect rule_against("ann", with_plan(sample_loan(2, "ann", 204, 10, 12), loans.shares(55)))
-    == fit_plans
+  expect rule_against_replacing(loan, with_plan(loan, shares(55))) == fit_plans
+  expect rule_against("ann", with_plan(sample_loan(2, "ann", 204, 10, 12), shares(55))) == fit_plans
 }
 
 test "a permit's plans are all one kind of change" {
@@ -433,11 +433,11 @@ test "a kept trial revises every sheet that it borrowed" {
 
 // Ann's plans are 50/50 and 55/45. She keeps one, and the sheet's main street gets this share.
 fn rule_against_filing(plan: Letter, main: Int) -> Text? {
-  tuned = with_plan(anns_loan(), loans.shares(55))
+  tuned = with_plan(anns_loan(), shares(55))
   kept = ended(tuned, :kept, "ann")
   broken_rule_in(city_with([copy tuned]), "ann", db => {
     db.loans.put(1, Loan { ..kept, ending: kept.ending.map(it => Ending { ..it, plan }) })
-    retime(edit db, 202, loans.shares(main), 1)
+    retime(edit db, 202, shares(main), 1)
   })
 }
 
@@ -517,7 +517,7 @@ fn rule_against_run(run: Run, saved: [Loan], number: Int = 1) -> Text? {
 
 test "a run is dated on a day when its loan had its signals and its plan" {
   rule = "a run is dated on a day when its loan had its signals and its plan"
-  tuned = [with_plan(anns_loan(), loans.shares(55), day: 9)]
+  tuned = [with_plan(anns_loan(), shares(55), day: 9)]
   for run in [sample_run(8), sample_run(10, :a), sample_run(9, :b)] {
     expect rule_against_run(run, tuned) is none
   }

@@ -3,16 +3,18 @@ import tasks
 import server/scenarios { TestClient, kill, start, wait }
 import ../share/dates { in_march, march }
 import ../share/timing { Shares }
-import ./account { joined, signed_in }
-import ./catalog { play_in_city }
-import ./counter {
-  cancel_as, extend_as, miss_a_turn, return_as, review, stage_of, terms, transfer_as,
+import ./catalog
+import ./counter
+import ./field_log
+import ./helpers/accounts { disable, id_of, joined, signed_in }
+import ./helpers/desk_calls {
+  borrow, cancel_as, extend_as, permit_of, plan, return_as, review, run, stage_of, terms,
+  transfer_as,
 }
-import ./field_log { permit_of, plan, run }
-import ./loans { shares }
-import ./people { id_of }
+import ./helpers/samples { shares }
+import ./helpers/scenes { miss_a_turn, play_in_city }
+import ./people
 import ./permits { Signed, TransferLine }
-import ./requests { borrow }
 import ./results { Gap }
 
 with scenarios
@@ -25,11 +27,6 @@ fn line(from: Str, to: Str, by: Str, day: Int) -> TransferLine {
 
 fn own_loans(user: TestClient) -> List<Int> {
   user.send(Server.permits.open()).loans.filter(it => it.is_mine).map(it => it.number)
-}
-
-pub fn disable(name: Str) {
-  supervisor = signed_in("admin")
-  supervisor.send(Server.people.set_disabled(id_of(supervisor, name), true))
 }
 
 test "the colleague becomes the borrower, and whoever booked it has no more say" {

@@ -1,10 +1,9 @@
 import test_tabs { css }
 import server/scenarios { becomes_true, wait }
-import ../account { joined }
-import ../busy_week { play_busy_week }
-import ../catalog { play_in_city }
-import ../counter { return_as }
-import ../requests { borrow }
+import ../helpers/accounts { joined }
+import ../helpers/busy_week { play_busy_week }
+import ../helpers/desk_calls { borrow, return_as }
+import ../helpers/scenes { play_in_city }
 
 with scenarios, test_tabs
 

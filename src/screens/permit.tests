@@ -1,11 +1,9 @@
 import test_tabs { css }
 import server/scenarios { TestClient, becomes_true, wait }
-import ../account { joined, signed_in }
-import ../busy_week { play_busy_week }
-import ../catalog { play_in_city }
-import ../counter { miss_a_turn, return_as, stage_of }
-import ../field_log { run }
-import ../requests { borrow }
+import ../helpers/accounts { joined, signed_in }
+import ../helpers/busy_week { play_busy_week }
+import ../helpers/desk_calls { borrow, return_as, run, stage_of }
+import ../helpers/scenes { miss_a_turn, play_in_city }
 
 with scenarios, test_tabs
 

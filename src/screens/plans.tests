@@ -1,10 +1,9 @@
 import test_tabs { css }
 import server/scenarios
-import ../account { signed_in }
-import ../busy_week { play_busy_week }
-import ../field_log { plan }
-import ../loans { shares }
-import ../requests { borrow }
+import ../helpers/accounts { signed_in }
+import ../helpers/busy_week { play_busy_week }
+import ../helpers/desk_calls { borrow, plan }
+import ../helpers/samples { shares }
 
 with scenarios, test_tabs
 

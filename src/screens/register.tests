@@ -1,11 +1,10 @@
 import test_tabs { BrowserTab, css }
 import server/scenarios { wait }
-import ../account { joined }
-import ../busy_week { play_busy_week }
-import ../catalog { play_in_city }
-import ../counter { cancel_as, return_as }
+import ../helpers/accounts { joined }
+import ../helpers/busy_week { play_busy_week }
+import ../helpers/desk_calls { borrow, cancel_as, return_as }
+import ../helpers/scenes { play_in_city }
 import ../main { play }
-import ../requests { borrow }
 import ../sample_city
 
 with scenarios, test_tabs

@@ -1,10 +1,10 @@
 import test_tabs { BrowserTab, css }
 import server/scenarios { TestClient, becomes_true, wait }
-import ../account { joined }
-import ../busy_week { play_busy_week }
-import ../catalog { play_in_city }
+import ../helpers/accounts { joined }
+import ../helpers/busy_week { play_busy_week }
+import ../helpers/desk_calls { borrow }
+import ../helpers/scenes { play_in_city }
 import ../permits
-import ../requests { borrow }
 
 with scenarios, test_tabs
 

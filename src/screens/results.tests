@@ -1,9 +1,9 @@
 import test_tabs { BrowserTab, css }
 import server/scenarios { TestClient, wait }
-import ../account { joined, signed_in }
-import ../catalog { play_in_city }
-import ../field_log { run }
-import ../requests { borrow }
+import ../field_log
+import ../helpers/accounts { joined, signed_in }
+import ../helpers/desk_calls { borrow, run }
+import ../helpers/scenes { play_in_city }
 
 with scenarios, test_tabs
 

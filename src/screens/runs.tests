@@ -2,13 +2,10 @@ import random
 import test_tabs { BrowserTab, css }
 import server/scenarios { becomes_true, move_clock, wait }
 import ../../share/dates { march }
-import ../account { joined, signed_in }
-import ../busy_week { play_busy_week }
-import ../catalog { play_in_city }
-import ../counter { return_as, transfer_as }
-import ../field_log { permit_of, run }
-import ../ledger { pick }
-import ../requests { borrow }
+import ../helpers/accounts { joined, signed_in }
+import ../helpers/busy_week { play_busy_week }
+import ../helpers/desk_calls { borrow, permit_of, return_as, run, transfer_as }
+import ../helpers/scenes { pick, play_in_city }
 
 with scenarios, test_tabs
 

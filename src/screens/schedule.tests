@@ -1,7 +1,7 @@
 import test_tabs { BrowserTab, css }
 import server/scenarios
-import ../busy_week { play_busy_week }
-import ../requests { borrow }
+import ../helpers/busy_week { play_busy_week }
+import ../helpers/desk_calls { borrow }
 
 with scenarios, test_tabs
 

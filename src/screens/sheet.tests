@@ -1,11 +1,11 @@
 import test_tabs { BrowserTab, css }
 import server/scenarios { wait }
-import ../account { joined }
-import ../busy_week { play_busy_week }
-import ../catalog { play_in_city }
-import ../counter { return_as }
-import ../loans { shares }
-import ../requests { borrow }
+import ../catalog
+import ../helpers/accounts { joined }
+import ../helpers/busy_week { play_busy_week }
+import ../helpers/desk_calls { borrow, return_as }
+import ../helpers/samples { shares }
+import ../helpers/scenes { play_in_city }
 
 with scenarios, test_tabs
 

@@ -1,6 +1,6 @@
 import test_tabs { css }
 import server/scenarios { wait }
-import ../busy_week { play_busy_week }
+import ../helpers/busy_week { play_busy_week }
 
 with scenarios, test_tabs
 

@@ -1,13 +1,10 @@
 import test_tabs { BrowserTab, css }
 import server/scenarios { becomes_true, wait }
-import ../account { joined, rename_as, signed_in }
-import ../busy_week { play_busy_week }
-import ../catalog { play_in_city }
-import ../counter { return_as, transfer_as }
-import ../field_log { permit_of }
+import ../helpers/accounts { disable, joined, rename_as, signed_in }
+import ../helpers/busy_week { play_busy_week }
+import ../helpers/desk_calls { borrow, permit_of, return_as, transfer_as }
+import ../helpers/scenes { play_in_city }
 import ../people
-import ../requests { borrow }
-import ../transfers { disable }
 
 with scenarios, test_tabs
 

@@ -1,9 +1,9 @@
 // The two long texts, a purpose and the findings, have to outlast each way of leaving their form.
 import test_tabs { BrowserTab }
 import server/scenarios { wait }
-import ../account { signed_in }
-import ../busy_week { play_busy_week }
-import ../counter { return_as }
+import ../helpers/accounts { signed_in }
+import ../helpers/busy_week { play_busy_week }
+import ../helpers/desk_calls { return_as }
 import ../permits
 
 with scenarios, test_tabs

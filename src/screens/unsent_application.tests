@@ -3,13 +3,11 @@ import random
 import test_tabs { BrowserTab, css }
 import server/scenarios { wait }
 import ../../share/dates { march }
-import ../account { joined, sign_in_by_form, signed_in }
-import ../catalog { play_in_city }
-import ../counter { return_as }
-import ../ledger { pick }
-import ../loans { shares }
+import ../helpers/accounts { joined, sign_in_by_form, signed_in }
+import ../helpers/desk_calls { borrow, return_as }
+import ../helpers/samples { shares }
+import ../helpers/scenes { pick, play_in_city }
 import ../permits
-import ../requests { borrow }
 
 with scenarios, test_tabs
 

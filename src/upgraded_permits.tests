@@ -1,4 +1,4 @@
-// Starts this build on rows that were saved before permits had a field log or transfers.
+// Upgrades a server whose rows were saved before permits had a field log or transfers.
 import time { Date }
 import server/rules
 import server/saved_state
@@ -7,16 +7,16 @@ import server/store
 import ../share/dates { march }
 import ../share/streets { Signal }
 import ../share/timing { Change, Timing }
-import ./account { joined, signed_in }
-import ./bookings { Booking, booking }
-import ./counter { transfer_as }
-import ./field_log { permit_of, plan, run }
-import ./loans { Findings, Outcome, Purpose, even_shares, shares }
+import ./bookings { Booking }
+import ./catalog
+import ./helpers/accounts { joined, signed_in }
+import ./helpers/desk_calls { permit_of, plan, run, transfer_as }
+import ./helpers/samples { booking, even_shares, sample_signal, shares }
+import ./loans { Findings, Outcome, Purpose }
 import ./main { play_from }
 import ./permits
-import ./sample_city { sample_signal }
+import ./sample_city
 import ./state { UserName }
-import ./catalog
 
 data Ending { outcome: Outcome, by_id: Text, day: Date, findings: Findings, sheet: Timing }
 

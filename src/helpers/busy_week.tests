@@ -8,10 +8,9 @@
 // | 5      | Cy    | Eastgate cycle  | 1     | kept                                  |
 // | 6      | Ann   | shares at 304   | 8–12  | canceled                              |
 import server/scenarios { TestClient, wait }
-import ./account { joined }
-import ./catalog { play_in_city }
-import ./counter { cancel_as, return_as }
-import ./requests { borrow }
+import ./accounts { joined }
+import ./desk_calls { borrow, cancel_as, return_as }
+import ./scenes { play_in_city }
 
 pub data Engineers { ann: TestClient, bo: TestClient, cy: TestClient }
 
