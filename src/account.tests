@@ -1,7 +1,7 @@
-import tasks
 import test_tabs { css, open_tab }
 import server/scenarios { anonymous }
 import ./helpers/accounts { joined, rename_as, sign_in_by_form, signed_in }
+import ./helpers/scenes { race }
 import ./main { play }
 import ./people
 
@@ -68,14 +68,11 @@ test "a name has to show" with scenarios {
 
 test "of two people who ask for one name together, exactly one gets it" with scenarios {
   play(() => {
-    names: [UserName] = ["ann", "bo"]
-    users = names.map(name => joined(name))
-    simulate(only: [], () => {
-      statuses = tasks.map_index(2, i => {
-        users[i].post_call(Server.account.rename(Edit.of(names[i], "Dana"))).status()
-      })
-
-      expect statuses.sorted() == [200, 400]
-    })
+    (ann, bo) = (joined("ann"), joined("bo"))
+    statuses = race(
+      (ann, Server.account.rename(Edit.of("ann", "Dana"))),
+      (bo, Server.account.rename(Edit.of("bo", "Dana"))),
+    )
+    expect statuses.sorted() == [200, 400]
   })
 }

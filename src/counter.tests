@@ -1,5 +1,4 @@
 import calls
-import tasks
 import server/scenarios { TestClient, wait }
 import ../share/dates { march }
 import ../share/timing { Shares, Timing }
@@ -10,7 +9,7 @@ import ./helpers/desk_calls {
   borrow, cancel_as, extend_as, permit_of, plan, return_as, review, run, stage_of, terms,
 }
 import ./helpers/samples { sample_signal, shares }
-import ./helpers/scenes { miss_a_turn, play_in_city }
+import ./helpers/scenes { miss_a_turn, play_in_city, race }
 import ./permits
 
 with scenarios
@@ -111,14 +110,12 @@ test "canceling a lapsed loan doesn't take the signals from an overdue one behin
 
 test "of a return and a cancellation that arrive together, exactly one counts" {
   play_in_city(() => {
-    people = [joined("ann"), signed_in("admin")]
-    seen = terms(people[0], people[0].send(borrow(202, 1, 5)))
-    asks = [Server.counter.give_back(review(people[0], 1), :a, ""), Server.counter.cancel(seen)]
-    simulate(only: [], () => {
-      is_done = tasks.map_index(2, i => people[i].post_call(asks[i]).status() == 200)
-      expect is_done[0] != is_done[1]
-      expect stage_of(people[0], 1) == if is_done[0] { :kept } else { :canceled }
-    })
+    (ann, supervisor) = (joined("ann"), signed_in("admin"))
+    canceling = Server.counter.cancel(terms(ann, ann.send(borrow(202, 1, 5))))
+    returning = Server.counter.give_back(review(ann, 1), :a, "")
+    is_done = race((ann, returning), (supervisor, canceling)).map(status => status == 200)
+    expect is_done[0] != is_done[1]
+    expect stage_of(ann, 1) == if is_done[0] { :kept } else { :canceled }
   })
 }
 
@@ -244,16 +241,10 @@ test "of an extension and a request for the same day that arrive together, exact
   play_in_city(() => {
     (ann, bo) = (joined("ann"), joined("bo"))
     extending = Server.counter.extend(terms(ann, ann.send(borrow(202, 1, 5))), march(8))
-    simulate(only: [], () => {
-      statuses = tasks.map_index(2, i => {
-        if i == 0 { return ann.post_call(extending).status() }
-        bo.post_call(borrow(201, 8, 12)).status()
-      })
-
-      expect statuses.sorted() == [200, 400]
-      last_days = bo.send(Server.permits.open()).loans.map(loan => loan.dates.last.day)
-      expect if statuses[0] == 200 { last_days == [8] } else { last_days == [5, 12] }
-    })
+    statuses = race((ann, extending), (bo, borrow(201, 8, 12)))
+    expect statuses.sorted() == [200, 400]
+    last_days = bo.send(Server.permits.open()).loans.map(loan => loan.dates.last.day)
+    expect if statuses[0] == 200 { last_days == [8] } else { last_days == [5, 12] }
   })
 }
 

@@ -1,34 +1,25 @@
 // What's left to someone whose account has been disabled. access.tests tries every route as them.
 // These try their own loans, and the ways back in.
-import tasks
 import test_tabs
-import server/scenarios { anonymous, becomes_true, checkpoint, kill, start, wait }
+import server/scenarios { anonymous, becomes_true, wait }
 import ../share/dates { march }
-import ./account
 import ./catalog
 import ./counter
-import ./helpers/accounts { invited, mailed_code, signed_in }
+import ./helpers/accounts { can_sign_in, invite, invited, reset_code, signed_in }
 import ./helpers/desk_calls { borrow, return_as, review, stage_of, terms }
-import ./helpers/scenes { play_in_city }
+import ./helpers/scenes { play_in_city, race, restart }
 import ./people
 import ./permits
 import ./reset
 
 with scenarios
 
-fn can_sign_in(name: Str, password: Str = "a-password") -> Bool {
-  anonymous().post_call(Server.account.sign_in("{name}@example.com", password)).status() == 200
-}
-
 test "a disabled account can't read, book or touch its own loan, which stays open" {
   play_in_city(() => {
     ((ann, ann_id), supervisor) = (invited("ann", each(:engineer, :supervisor)), signed_in("admin"))
     seen = terms(ann, ann.send(borrow(202, 1, 5)))
     supervisor.send(Server.people.set_disabled(ann_id, true))
-    if each(false, true) {
-      kill()
-      start([])
-    }
+    if each(false, true) { restart() }
 
     expect ann.send(Server.catalog.signals()) fails e and e.kind is :signed_out
     expect ann.send(Server.permits.one(1)) fails e and e.kind is :signed_out
@@ -61,10 +52,7 @@ test "enabling an account lets it sign in, but doesn't revive its old session" {
 test "a link that was mailed before an account was disabled doesn't let it back in" {
   play_in_city(() => {
     (_, ann_id) = invited("ann")
-    wait(1h)
-    since = checkpoint()
-    anonymous().send(Server.reset.send_link("ann@example.com"))
-    code = mailed_code("ann", since)
+    code = reset_code("ann")
     signed_in("admin").send(Server.people.set_disabled(ann_id, true))
     expect anonymous().send(Server.reset.set_password(code, "another-password")) fails _
     expect not can_sign_in("ann", "another-password")
@@ -74,9 +62,7 @@ test "a link that was mailed before an account was disabled doesn't let it back 
 test "a disabled supervisor can't get back in by an invitation that they sent" {
   play_in_city(() => {
     (ann, ann_id) = invited("ann", :supervisor)
-    since = checkpoint()
-    ann.send(Server.people.invite("Spare", "spare@example.com", :supervisor))
-    code = mailed_code("spare", since)
+    code = invite(ann, "spare", :supervisor)
     signed_in("admin").send(Server.people.set_disabled(ann_id, true))
 
     expect anonymous().send(Server.reset.set_password(code, "a-password")) fails _
@@ -101,14 +87,9 @@ test "a page that was left open is shown nothing new" with test_tabs {
 test "a request that arrives as its sender is disabled is booked whole, or not at all" {
   play_in_city(() => {
     ((ann, ann_id), supervisor) = (invited("ann"), signed_in("admin"))
-    simulate(only: [], () => {
-      statuses = tasks.map_index(2, i => {
-        if i == 0 { return ann.post_call(borrow(202, 1, 5)).status() }
-        supervisor.post_call(Server.people.set_disabled(ann_id, true)).status()
-      })
-
-      booked = supervisor.send(Server.permits.open()).loans.size
-      expect (statuses[0], statuses[1], booked) is (200, 200, 1) | (401, 200, 0)
-    })
+    disabling = Server.people.set_disabled(ann_id, true)
+    statuses = race((ann, borrow(202, 1, 5)), (supervisor, disabling))
+    booked = supervisor.send(Server.permits.open()).loans.size
+    expect (statuses[0], statuses[1], booked) is (200, 200, 1) | (401, 200, 0)
   })
 }

@@ -1,6 +1,5 @@
 import calls
-import tasks
-import server/scenarios { kill, start, wait }
+import server/scenarios { wait }
 import ../share/dates { march }
 import ../share/timing { Shares }
 import ./catalog
@@ -8,7 +7,7 @@ import ./counter
 import ./helpers/accounts { joined, signed_in }
 import ./helpers/desk_calls { borrow, cancel_as, extend_as, permit_of, plan, return_as, run, terms }
 import ./helpers/samples { shares }
-import ./helpers/scenes { play_in_city }
+import ./helpers/scenes { play_in_city, race, restart, send_together }
 import ./permits { Signed }
 
 with scenarios
@@ -67,16 +66,14 @@ test "an overdue loan takes runs, but no plans until it's extended, and E is the
 
 test "of two plans that arrive together, both are added unless they're the same" {
   play_in_city(() => {
-    people = [joined("ann"), signed_in("admin")]
-    _ = people[0].send(borrow(202, 1, 5))
+    (ann, supervisor) = (joined("ann"), signed_in("admin"))
+    _ = ann.send(borrow(202, 1, 5))
     mains = [55, each(52, 55)]
-    simulate(only: [], () => {
-      statuses = tasks.map_index(2, i => people[i].post_call(plan(1, shares(mains[i]))).status())
-      plans = permit_of(people[0], 1).plans.map(it => it.change)
-      expect statuses.sorted() == if mains[1] == 55 { [200, 400] } else { [200, 200] }
-      expect plans.size == 1 + statuses.count(it => it == 200)
-      expect mains.all(main => plans.has(shares(main)))
-    })
+    statuses = race((ann, plan(1, shares(mains[0]))), (supervisor, plan(1, shares(mains[1]))))
+    plans = permit_of(ann, 1).plans.map(it => it.change)
+    expect statuses.sorted() == if mains[1] == 55 { [200, 400] } else { [200, 200] }
+    expect plans.size == 1 + statuses.count(it => it == 200)
+    expect mains.all(main => plans.has(shares(main)))
   })
 }
 
@@ -161,8 +158,7 @@ test "a colleague reads the log, but only its borrower or a supervisor writes in
     expect ann.send(Server.field_log.strike(1, 1)) fails e
       and e.message == "That run has already been struck."
 
-    kill()
-    start([])
+    restart()
     by_supervisor = Signed { by: "Supervisor", day: march(2) }
     lines = permit_of(bo, 1).runs
     expect lines.map(it => it.logged) == [Signed { by: "ann", day: march(1) }, by_supervisor]
@@ -203,32 +199,22 @@ test "of a run and a cancellation that arrive together, exactly one counts" {
   play_in_city(() => {
     (ann, supervisor) = (joined("ann"), signed_in("admin"))
     canceling = Server.counter.cancel(terms(ann, ann.send(borrow(202, 1, 5))))
-    simulate(only: [], () => {
-      statuses = tasks.map_index(2, i => {
-        if i == 0 { return ann.post_call(run(1, 1)).status() }
-        supervisor.post_call(canceling).status()
-      })
-
-      permit = permit_of(ann, 1)
-      expect (statuses[0], statuses[1], permit.runs.size, permit.entry.stage) is (
-        200,
-        400,
-        1,
-        :running,
-      ) | (400, 200, 0, :canceled)
-    })
+    statuses = race((ann, run(1, 1)), (supervisor, canceling))
+    permit = permit_of(ann, 1)
+    outcome = (statuses[0], statuses[1], permit.runs.size, permit.entry.stage)
+    expect outcome is (200, 400, 1, :running) | (400, 200, 0, :canceled)
   })
 }
 
 test "a permit takes 500 runs, counting struck ones, even if the last two arrive together" {
   set_time_limit(2m)
   play_in_city(() => {
-    people = [joined("ann"), signed_in("admin")]
-    _ = people[0].send(borrow(202, 1, 5))
-    for _ in 0..499 { _ = people[0].send(run(1, 1)) }
-    people[0].send(Server.field_log.strike(1, 7))
-    statuses = tasks.map_index(2, i => people[i].post_call(run(1, 1)).status())
-    permit = permit_of(people[0], 1)
+    (ann, supervisor) = (joined("ann"), signed_in("admin"))
+    _ = ann.send(borrow(202, 1, 5))
+    for _ in 0..499 { _ = ann.send(run(1, 1)) }
+    ann.send(Server.field_log.strike(1, 7))
+    statuses = send_together((ann, run(1, 1)), (supervisor, run(1, 1)))
+    permit = permit_of(ann, 1)
     expect statuses.sorted() == [200, 400] and permit.runs.size == 500
     expect permit.may_strike and not permit.may_log_run
   })

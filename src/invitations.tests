@@ -1,10 +1,9 @@
 // Ann sends invitations while the first supervisor takes her role away, and gives it back.
-import tasks
 import server/scenarios { anonymous, checkpoint, wait }
 import ./account
-import ./helpers/accounts { invited, mailed_code, signed_in }
+import ./helpers/accounts { invite, invited, mailed_code, signed_in }
 import ./helpers/early_release { EarlyAccount, early_code, play_after_early_release }
-import ./helpers/scenes { restart }
+import ./helpers/scenes { race, restart }
 import ./main { play }
 import ./people
 import ./reset
@@ -59,9 +58,7 @@ fn take_steps(steps: [Step], take links: Map<Guest, Link> = Map()) {
     match step {
       :invite(sender, guest) => {
         if accepted.has(guest) or (sender is :ann and (is_disabled or is_demoted)) { continue }
-        (client, since) = (signed_in(sender.name), checkpoint())
-        client.send(Server.people.invite(guest.name, "{guest.name}@example.com", :engineer))
-        links[guest] = Link { code: mailed_code(guest.name, since), sender }
+        links[guest] = Link { code: invite(signed_in(sender.name), guest.name), sender }
       }
       :ask_for_link(guest) => {
         edit link = links.get(guest) else continue
@@ -104,14 +101,8 @@ test "an invitation that's sent as its sender is disabled doesn't slip through" 
   play(() => {
     ((ann, ann_id), admin) = (invited("ann", :supervisor), signed_in("admin"))
     inviting = Server.people.invite("Spare", "spare@example.com", :supervisor)
-    simulate(only: [], () => {
-      statuses = tasks.map_index(2, i => {
-        if i == 0 { return ann.post_call(inviting).status() }
-        admin.post_call(Server.people.set_disabled(ann_id, true)).status()
-      })
-
-      expect (statuses[0], statuses[1]) is (200 | 401, 200)
-      expect admin.send(Server.people.list()).map(it => it.name) == ["Supervisor", "ann"]
-    })
+    statuses = race((ann, inviting), (admin, Server.people.set_disabled(ann_id, true)))
+    expect statuses is [200 | 401, 200]
+    expect admin.send(Server.people.list()).map(it => it.name) == ["Supervisor", "ann"]
   })
 }

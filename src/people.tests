@@ -1,8 +1,8 @@
-import tasks
 import test_tabs
 import server/scenarios { anonymous, checkpoint, kill, start }
 import ./account
-import ./helpers/accounts { id_of, invited, mailed_code, signed_in }
+import ./helpers/accounts { id_of, invite, invited, mailed_code, signed_in }
+import ./helpers/scenes { race }
 import ./main { play }
 import ./people
 import ./reset
@@ -57,9 +57,7 @@ test "a new ADMIN_EMAIL adds a supervisor, under a name of their own" with scena
 test "an invitation is listed, and another supervisor can withdraw it" with scenarios {
   play(() => {
     ((ann, _), supervisor) = (invited("ann", :supervisor), signed_in("admin"))
-    since = checkpoint()
-    ann.send(Server.people.invite("Spare", "spare@example.com", :supervisor))
-    code = mailed_code("spare", since)
+    code = invite(ann, "spare", :supervisor)
 
     pending = supervisor.send(Server.people.list()).filter(it => it.is_invited)
     expect pending.map(it => it.email) == ["spare@example.com"]
@@ -72,16 +70,10 @@ test "an invitation is listed, and another supervisor can withdraw it" with scen
 test "of two supervisors who remove each other together, one is left" with scenarios {
   play(() => {
     ((ann, ann_id), (bo, bo_id)) = (invited("ann", :supervisor), invited("bo", :supervisor))
-    simulate(only: [], () => {
-      statuses = tasks.map_index(2, i => {
-        if i == 0 {
-          return ann.post_call(Server.people.set_role(bo_id, :engineer)).status()
-        }
-
-        bo.post_call(Server.people.set_disabled(ann_id, true)).status()
-      })
-
-      expect statuses.count(status => status == 200) == 1
-    })
+    statuses = race(
+      (ann, Server.people.set_role(bo_id, :engineer)),
+      (bo, Server.people.set_disabled(ann_id, true)),
+    )
+    expect statuses.count(status => status == 200) == 1
   })
 }

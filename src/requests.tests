@@ -1,9 +1,9 @@
 import tasks
-import server/scenarios { anonymous, kill, start, wait }
+import server/scenarios { anonymous, wait }
 import ../share/timing { Shares }
 import ./helpers/accounts { joined, signed_in }
 import ./helpers/desk_calls { borrow }
-import ./helpers/scenes { play_in_city }
+import ./helpers/scenes { play_in_city, restart }
 
 with scenarios
 
@@ -61,8 +61,7 @@ test "a loan is still in the way after a restart" {
   play_in_city(() => {
     (ann, bo) = (joined("ann"), joined("bo"))
     _ = ann.send(borrow(202, 8, 12))
-    kill()
-    start([])
+    restart()
     expect bo.send(borrow(201, 8, 12)) fails e and e.message.contains("ann is in the way")
   })
 }

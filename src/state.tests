@@ -144,8 +144,8 @@ test "a permit is never removed or rewritten" {
   expect not row_rules.keeps_terms(ended(anns_loan(), :canceled, "ann"), anns_loan())
 }
 
-fn rule_against_replacing(was: Loan, now: Loan) -> Text? {
-  broken_rule_in(city_with([copy was]), "ann", db => db.loans.put(1, now))
+fn rule_against_replacing(user_id: Str, was: Loan, now: Loan) -> Text? {
+  broken_rule_in(city_with([copy was]), user_id, db => db.loans.put(1, now))
 }
 
 test "a plan is never removed or rewritten" {
@@ -155,18 +155,14 @@ test "a plan is never removed or rewritten" {
     with_plan(anns_loan(), shares(56)),
     with_plan(anns_loan(), shares(55), day: 9),
   )
-  expect rule_against_replacing(tuned, forged) == "a permit is never removed or rewritten"
+  expect rule_against_replacing("ann", tuned, forged) == "a permit is never removed or rewritten"
 }
 
 const true_transfers = "a loan only changes hands by a signed transfer, which changes nothing else"
 
-fn rule_against_transfer(user_id: Str, was: Loan, now: Loan) -> Text? {
-  broken_rule_in(city_with([copy was]), user_id, db => db.loans.put(1, now))
-}
-
 test "only its current borrower or a supervisor transfers a loan, and only while it's open" {
   (bos, user_id) = (transferred(anns_loan(), "bo"), each("ann", "bo", "cy", "sue"))
-  broken = rule_against_transfer(user_id, bos, transferred(bos, "cy", by_id: user_id))
+  broken = rule_against_replacing(user_id, bos, transferred(bos, "cy", by_id: user_id))
   expect if user_id is "bo" | "sue" {
     broken is none
   } else {
@@ -174,7 +170,7 @@ test "only its current borrower or a supervisor transfers a loan, and only while
   }
 
   returned = ended(anns_loan(), :restored, "ann")
-  expect rule_against_transfer("ann", returned, transferred(returned, "bo"))
+  expect rule_against_replacing("ann", returned, transferred(returned, "bo"))
     == "a permit is never removed or rewritten"
 }
 
@@ -192,7 +188,7 @@ test "a transfer is signed, and changes nothing but the borrower" {
     transferred(transferred(sample_loan(1, "ann", 202, 8, 13), "bo"), "cy", by_id: "bo"),
     transferred(with_plan(bos, shares(55), by_id: "bo"), "cy", by_id: "bo"),
   )
-  expect rule_against_transfer("bo", bos, forged) == true_transfers
+  expect rule_against_replacing("bo", bos, forged) == true_transfers
 }
 
 test "a transfer is never removed or rewritten, and nor is who booked the loan" {
@@ -203,7 +199,7 @@ test "a transfer is never removed or rewritten, and nor is who booked the loan" 
     transferred(anns_loan(), "cy"),
     transferred(anns_loan(), "bo", day: 9),
   )
-  expect rule_against_transfer("bo", bos, forged) is not none
+  expect rule_against_replacing("bo", bos, forged) is not none
   expect not row_rules.keeps_terms(bos, forged)
   expect not row_rules.keeps_terms(anns_loan(), sample_loan(1, "bo", 202, 8, 12))
 }
@@ -263,7 +259,7 @@ const fit_plans = "a plan is signed, and is a new timing for a running trial"
 
 test "a plan is signed, fits the sheet and differs from the earlier ones" {
   tuned = with_plan(anns_loan(), shares(55))
-  expect rule_against_replacing(tuned, with_plan(tuned, shares(52))) is none
+  expect rule_against_replacing("ann", tuned, with_plan(tuned, shares(52))) is none
   unfit = each(
     with_plan(tuned, shares(60)),
     with_plan(tuned, shares(50)),
@@ -274,20 +270,20 @@ test "a plan is signed, fits the sheet and differs from the earlier ones" {
     with_plan(tuned, shares(52), day: 9),
     with_plan(with_plan(tuned, shares(60)), shares(52)),
   )
-  expect rule_against_replacing(tuned, unfit) == fit_plans
+  expect rule_against_replacing("ann", tuned, unfit) == fit_plans
 }
 
 test "a plan is only added to a running loan that has room for it" {
   var full = anns_loan()
   for main in 51..=54 { full = with_plan(full, shares(main)) }
   loan = each(full, sample_loan(1, "ann", 202, 8, 9), sample_loan(1, "ann", 202, 11, 12))
-  expect rule_against_replacing(loan, with_plan(loan, shares(55))) == fit_plans
+  expect rule_against_replacing("ann", loan, with_plan(loan, shares(55))) == fit_plans
   expect rule_against("ann", with_plan(sample_loan(2, "ann", 204, 10, 12), shares(55))) == fit_plans
 }
 
 test "a permit's plans are all one kind of change" {
   mixed = with_plan(anns_loan(), :cycle(100))
-  expect rule_against_replacing(mixed, ended(mixed, :restored, "ann"))
+  expect rule_against_replacing("ann", mixed, ended(mixed, :restored, "ann"))
     == "a permit's plans are all one kind of change"
 }
 
@@ -301,7 +297,7 @@ test "a lapsed loan records the day that it's extended" {
 
   // One that was only overdue has had its signals all along.
   restarted = Loan { ..sample_loan(1, "ann", 202, 1, 12), revived: march(10) }
-  expect rule_against_replacing(sample_loan(1, "ann", 202, 1, 5), restarted) == rule
+  expect rule_against_replacing("ann", sample_loan(1, "ann", 202, 1, 5), restarted) == rule
 }
 
 test "a loan began on its first day, or when it was revived, or when its signals came back" {

@@ -1,6 +1,5 @@
 // Transferring a loan to a colleague.
-import tasks
-import server/scenarios { TestClient, kill, start, wait }
+import server/scenarios { TestClient, wait }
 import ../share/dates { in_march, march }
 import ../share/timing { Shares }
 import ./catalog
@@ -12,7 +11,7 @@ import ./helpers/desk_calls {
   transfer_as,
 }
 import ./helpers/samples { shares }
-import ./helpers/scenes { miss_a_turn, play_in_city }
+import ./helpers/scenes { miss_a_turn, play_in_city, race, restart }
 import ./people
 import ./permits { Signed, TransferLine }
 import ./results { Gap }
@@ -96,8 +95,7 @@ test "a supervisor transfers a disabled borrower's overdue loan, and it's transf
     extend_as(ann, 1, 4)
     wait(24h)
     transfer_as(ann, 1, "bo")
-    kill()
-    start([])
+    restart()
 
     permit = permit_of(ann, 1)
     expect permit.booked_by == "cy" and permit.entry.borrower == "bo"
@@ -162,16 +160,10 @@ test "of a transfer and a request next door that arrive together, exactly one co
     seen = terms(ann, ann.send(borrow(202, 1, 5)))
     (handing_over, laptop) =
       (Server.counter.transfer(seen, id_of(signed_in("admin"), "bo")), signed_in("ann"))
-    simulate(only: [], () => {
-      statuses = tasks.map_index(2, i => {
-        if i == 0 { return ann.post_call(handing_over).status() }
-        laptop.post_call(borrow(201, 1, 5)).status()
-      })
-
-      expect statuses.sorted() == [200, 400]
-      borrowers = ann.send(Server.permits.open()).loans.map(it => it.borrower)
-      expect if statuses[0] == 200 { borrowers == ["bo"] } else { borrowers == ["ann", "ann"] }
-    })
+    statuses = race((ann, handing_over), (laptop, borrow(201, 1, 5)))
+    expect statuses.sorted() == [200, 400]
+    borrowers = ann.send(Server.permits.open()).loans.map(it => it.borrower)
+    expect if statuses[0] == 200 { borrowers == ["bo"] } else { borrowers == ["ann", "ann"] }
   })
 }
 
@@ -196,17 +188,14 @@ test "a supervisor doesn't decide on a loan that has changed hands since they sa
 
 test "of two transfers that arrive together, exactly one counts" {
   play_in_city(() => {
-    people = [joined("ann"), signed_in("admin")]
+    (ann, supervisor) = (joined("ann"), signed_in("admin"))
     _ = (joined("bo"), joined("cy"))
-    seen = terms(people[0], people[0].send(borrow(202, 1, 5)))
-    asks = ["bo", "cy"].map(name => Server.counter.transfer(seen, id_of(people[1], name)))
-    simulate(only: [], () => {
-      is_done = tasks.map_index(2, i => people[i].post_call(asks[i]).status() == 200)
-      expect is_done[0] != is_done[1]
-      expect permit_of(people[0], 1).transfers == [
-        if is_done[0] { line("ann", "bo", "ann", 1) } else { line("ann", "cy", "Supervisor", 1) },
-      ]
-    })
+    seen = terms(ann, ann.send(borrow(202, 1, 5)))
+    asks = ["bo", "cy"].map(name => Server.counter.transfer(seen, id_of(supervisor, name)))
+    is_done = race((ann, asks[0]), (supervisor, asks[1])).map(status => status == 200)
+    expect is_done[0] != is_done[1]
+    expect permit_of(ann, 1).transfers
+      == [if is_done[0] { line("ann", "bo", "ann", 1) } else { line("ann", "cy", "Supervisor", 1) }]
   })
 }
 

@@ -1,35 +1,20 @@
 // What becomes of an invitation from release e2e2ccc once the server has been upgraded.
-import tasks
 import test_tabs { open_tab }
-import server/scenarios { TestClient, anonymous, checkpoint, wait }
+import server/scenarios { anonymous, wait }
 import ./account
-import ./helpers/accounts { id_of, mailed_code, signed_in }
+import ./helpers/accounts { can_sign_in, id_of, invite, reset_code, signed_in }
 import ./helpers/early_release { EarlyAccount, early_code, play_after_early_release }
-import ./helpers/scenes { restart }
+import ./helpers/scenes { race, restart }
 import ./people
 import ./reset
 
 with scenarios
 
-// Returns the code in their link.
-fn invite(sender: TestClient, name: Str) -> Text {
-  since = checkpoint()
-  sender.send(Server.people.invite(name, "{name}@example.com", :engineer))
-  mailed_code(name, since)
-}
-
 fn gets_in(name: Str, code: Str) -> Bool {
   chosen = anonymous().post_call(Server.reset.set_password(code, "a-password"))
-  entered = anonymous().post_call(Server.account.sign_in("{name}@example.com", "a-password"))
-  expect (chosen.status() == 200) == (entered.status() == 200)
-  entered.status() == 200
-}
-
-fn reset_code(name: Str) -> Text {
-  wait(1h)  // Nobody is mailed two links within ten minutes.
-  since = checkpoint()
-  anonymous().send(Server.reset.send_link("{name}@example.com"))
-  mailed_code(name, since)
+  is_in = can_sign_in(name)
+  expect (chosen.status() == 200) == is_in
+  is_in
 }
 
 const invited_di = EarlyAccount { name: "di", role: :engineer, status: :invited }
@@ -93,16 +78,10 @@ test "someone whose invitation has no sender on file is told what to do" with te
 test "an old link that's used as its address is invited again doesn't slip through" {
   play_after_early_release([invited_di], () => {
     (admin, code) = (signed_in("admin"), early_code("di"))
-    simulate(only: [], () => {
-      statuses = tasks.map_index(2, i => {
-        if i == 0 {
-          return anonymous().post_call(Server.reset.set_password(code, "a-password")).status()
-        }
-
-        admin.post_call(Server.people.invite("di", "di@example.com", :engineer)).status()
-      })
-
-      expect statuses == [400, 200]
-    })
+    statuses = race(
+      (anonymous(), Server.reset.set_password(code, "a-password")),
+      (admin, Server.people.invite("di", "di@example.com", :engineer)),
+    )
+    expect statuses == [400, 200]
   })
 }

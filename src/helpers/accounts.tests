@@ -5,7 +5,7 @@
 import calls { Edit }
 import test_tabs { BrowserTab }
 import server/scenarios {
-  Checkpoint, TestClient, anonymous, as_user, becomes_true, checkpoint, last_as_reply,
+  Checkpoint, TestClient, anonymous, as_user, becomes_true, checkpoint, last_as_reply, wait,
 }
 import ../account { UserName }
 import ../people
@@ -22,10 +22,28 @@ pub fn joined(name: Str) -> TestClient { invited(name).0 }
 
 // Returns someone whom the first supervisor has invited, and their account's id.
 pub fn invited(name: Str, role: Role = :engineer) -> (TestClient, Text) {
-  (admin, since) = (signed_in("admin"), checkpoint())
-  admin.send(Server.people.invite(name, "{name}@example.com", role))
-  anonymous().send(Server.reset.set_password(mailed_code(name, since), "a-password"))
+  admin = signed_in("admin")
+  anonymous().send(Server.reset.set_password(invite(admin, name, role), "a-password"))
   (signed_in(name), id_of(admin, name))
+}
+
+// Sends an invitation, and returns the code in its link.
+pub fn invite(sender: TestClient, name: Str, role: Role = :engineer) -> Text {
+  since = checkpoint()
+  sender.send(Server.people.invite(name, "{name}@example.com", role))
+  mailed_code(name, since)
+}
+
+// Asks for a link by "Forgot your password?", and returns the code in it.
+pub fn reset_code(name: Str) -> Text {
+  wait(1h)  // Nobody is mailed two links within ten minutes.
+  since = checkpoint()
+  anonymous().send(Server.reset.send_link("{name}@example.com"))
+  mailed_code(name, since)
+}
+
+pub fn can_sign_in(name: Str, password: Str = "a-password") -> Bool {
+  anonymous().post_call(Server.account.sign_in("{name}@example.com", password)).status() == 200
 }
 
 // Returns the code in the newest mail to them, which starts with a link that ends in it.

@@ -1,5 +1,7 @@
 // Setting a scene, and what can happen in one. src/main.tests starts the server.
+import calls { ExportCall }
 import random
+import tasks
 import server/scenarios { TestClient, kill, start, wait }
 import ../catalog
 import ../main { play }
@@ -27,6 +29,25 @@ pub fn miss_a_turn() -> (TestClient, TestClient, TestClient) {
 pub fn restart() {
   kill()
   start(["RESTARTED=1"])
+}
+
+// Two clients' calls arrive together, and the test is run again for each order that's tried.
+// Returns the statuses of their replies.
+pub fn race<A: Owned, B: Owned>(
+  one: (TestClient, ExportCall<A>),
+  other: (TestClient, ExportCall<B>),
+) -> List<Int> {
+  simulate(only: [], () => send_together(one, other))
+}
+
+// The same in just one order, for a test that takes too long to repeat.
+pub fn send_together<A: Owned, B: Owned>(
+  one: (TestClient, ExportCall<A>),
+  other: (TestClient, ExportCall<B>),
+) -> List<Int> {
+  tasks.map_index(2, i => {
+    if i == 0 { one.0.post_call(one.1).status() } else { other.0.post_call(other.1).status() }
+  })
 }
 
 pub fn pick<T: Copy + Owned>(edit rng: random.Rng, choices: [T]) -> T {
