@@ -4,7 +4,6 @@ import ../share/plans { Letter }
 import ../share/stages { Stage }
 import ../share/timing { Change, Timing }
 import ./bookings { Booking }
-import ./standings { Standings }
 
 pub type Purpose = Text
   where not it.is_blank() and it.char_count() <= 500,
@@ -45,7 +44,7 @@ pub data Loan {
   issued: Date,
   ending: Ending? = none,
   later_plans: List<Plan> = [],    // From plan B on.
-  revived: Date? = none,           // The latest day that it was extended after it had lapsed.
+  revived: Date? = none,           // When it was last extended after lapsing (loans_out.stet).
   transfers: List<Transfer> = [],  // Oldest first. `booking` has the current borrower.
 }
 
@@ -96,71 +95,7 @@ pub fn Loan.is_behind(self, other: Loan) -> Bool {
   other.booking.dates.last < @booking.dates.first and @booking.competes_with(other.booking)
 }
 
-// Whether all of its days had gone by when a loan that it was behind came back, or when a
-// transfer found it without its signals.
-pub fn Loan.has_missed_its_turn(
-  self,
-  late_returns: [Loan],
-  standings: Standings,
-  today: Date,
-) -> Bool {
-  (last, standing) = (@booking.dates.last, standings.get(@number))
-  if standing is some(:out_since(_)) { return false }
-  if standing is some(:not_before(day)) and last < day and last < today { return true }
-  last < today and late_returns.any(other => {
-    other.ending is some(ending) and last < ending.day and @is_behind(other)
-  })
-}
-
-// The loans that are out, which means that their borrowers have the signals now. One stays out
-// until it's returned, however late that is, since its timing may still be on the street.
-pub fn out_on(
-  today: Date,
-  open_loans: [Loan],
-  late_returns: [Loan],
-  standings: Standings,
-) -> List<Loan> {
-  claim every loan in result {
-    open_loans.has(loan)
-      and loan.booking.dates.first <= today
-      and not loan.has_missed_its_turn(late_returns, standings, today)
-  }
-
-  // Keeping the dates apart is enough, even when loans come back late.
-  claim every a in result {
-    every b in result {
-      if a.booking.competes_with(b.booking) { a.booking.clashes_with(b.booking) }
-    }
-  }
-
-  // Nobody loses a booked day, except to someone who really has their signals.
-  claim every loan in open_loans {
-    if loan.booking.dates.first <= today
-        and not loan.has_missed_its_turn(late_returns, standings, today) {
-      result.has(loan) or any other in result { loan.is_behind(other) }
-    }
-  }
-
-  due = open_loans
-    .filter(
-      loan => loan.booking.dates.first <= today
-        and not loan.has_missed_its_turn(late_returns, standings, today)
-    )
-    .sorted_by(loan => loan.booking.dates.first)
-
-  var out = List<Loan>()
-  for done, loan in due {
-    invariant every it in out { due[..done].has(it) }
-    invariant every it in due[..done] {
-      out.has(it) != (any other in out { it.is_behind(other) })
-    }
-
-    if not out.any(other => loan.is_behind(other)) { out.push(loan) }
-  }
-
-  out
-}
-
+// `out` is from `State.loans_out`.
 pub fn Loan.stage(self, out: [Loan], today: Date) -> Stage {
   // The rules protect the loans that are out, so those are just the ones that are shown as such.
   claim (result is :running | :overdue) == (@is_open() and out.has(self))

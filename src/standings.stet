@@ -1,8 +1,5 @@
-// Where a loan stood when the desk last made a transfer.
-//
-// When a loan began, and whether it lapsed, is worked out from the loans that it conflicts with.
-// That depends on whose they are, which a transfer changes. So each transfer first writes these
-// down, and only the days since are worked out.
+// Writing down where each loan stands, so that a transfer doesn't change the past. loans_out.stet
+// reads these notes, and says how they combine with the other records.
 import time { Date }
 import server/store
 import ./loans { Loan }

@@ -16,6 +16,8 @@ import ./runs { Run }
 import ./standings { Standings }
 import ./valid_state { is_valid }
 
+part loans_out
+
 // A form shows the message that follows a `where`.
 pub type UserName = Text
   where not it.is_blank() and it.char_count() <= 100, "Enter a name of up to 100 characters."
@@ -86,107 +88,6 @@ pub fn State.open_loans(self) -> List<Loan> {
   }
 
   @loans.all_with_key(it => it.is_open, true).values()
-}
-
-// The loans whose borrowers have their signals now.
-pub fn State.loans_out(self, today: Date) -> List<Loan> {
-  // A trial is running on each of its days, unless another is late with its signals.
-  claim every loan in @open_loans() {
-    if loan.booking.dates.has(today) and not result.has(loan) {
-      any other in result {
-        other.booking.dates.last < today and loan.booking.competes_with(other.booking)
-      }
-    }
-  }
-
-  // A loan only lapses if another had its signals until after its last day. A transfer since may
-  // have hidden which, and then `standings` says that it had lapsed.
-  claim every loan in @open_loans() {
-    if loan.booking.dates.last < today and not result.has(loan) {
-      (@standings.row(loan.number) is some(:not_before(day)) and loan.booking.dates.last < day)
-        or any number: Int {
-          @loans.row(number) is some(other)
-            and loan.is_behind(other)
-            and (result.has(other)
-              or (other.ending is some(ending)
-                and ending.outcome != :canceled
-                and loan.booking.dates.last < ending.day))
-        }
-    }
-  }
-
-  loans.out_on(today, @open_loans(), @late_returns(), @standings)
-}
-
-fn State.late_returns(self) -> List<Loan> {
-  claim every number: Int {
-    if @loans.row(number) is some(loan) and loan.came_back_late() { result.has(loan) }
-  }
-
-  claim every loan in result {
-    loan.came_back_late() and any number: Int { @loans.row(number) == loan }
-  }
-
-  @loans.all_with_key(it => it.came_back_late, true).values()
-}
-
-// The day on which a loan that's out got its signals.
-pub fn State.first_day_out(self, loan: Loan) -> Date {
-  // The rules and the mutations both call this, so only this claim would notice a day ignored.
-  spec by_returns = @first_day_by_returns(loan)
-  claim match @standings.row(loan.number) {
-    some(:out_since(day)) => result == day
-    some(:not_before(day)) => result == if day < by_returns { by_returns } else { day }
-    none => result == by_returns
-  }
-
-  match @standings.get(loan.number) {
-    some(:out_since(day)) => day
-    some(:not_before(day)) => later_of(day, @first_day_by_returns(loan))
-    none => @first_day_by_returns(loan)
-  }
-}
-
-// It has had them ever since, so any loan that competes with it was returned by then.
-fn State.first_day_by_returns(self, loan: Loan) -> Date {
-  // It isn't a day before the loan was due, or that it spent lapsed or waiting for its signals.
-  claim loan.booking.dates.first <= result
-  claim if loan.revived is some(day) { day <= result }
-  claim every number: Int {
-    if @loans.row(number) is some(other)
-        and other.ending is some(ending)
-        and ending.outcome != :canceled
-        and loan.booking.competes_with(other.booking) {
-      ending.day <= result
-    }
-  }
-
-  // Nor is it any later than those make it.
-  claim result == loan.booking.dates.first or loan.revived == result or any number: Int {
-    @loans.row(number) is some(other)
-      and other.returned_on() == result
-      and loan.booking.competes_with(other.booking)
-  }
-
-  due = later_of(loan.booking.dates.first, loan.revived else loan.booking.dates.first)
-  rivals = @returns_since(due).filter(other => loan.booking.competes_with(other.booking))
-  rivals.filter_map(other => other.returned_on()).max() else due
-}
-
-fn State.returns_since(self, first: Date) -> List<Loan> {
-  claim every number: Int {
-    if @loans.row(number) is some(loan) and loan.returned_on() is some(day) and first <= day {
-      result.has(loan)
-    }
-  }
-
-  claim every loan in result {
-    loan.returned_on() is some(day)
-      and first <= day
-      and any number: Int { @loans.row(number) == loan }
-  }
-
-  @loans.all_by(it => it.returned_on).from(first.day_number()).values()
 }
 
 pub fn State.has_unstruck_run(self, permit: Int) -> Bool {

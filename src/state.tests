@@ -6,20 +6,14 @@ import ../share/plans { Letter }
 import ../share/streets { Corner }
 import ../share/timing { Change, Cycle, Shares }
 import ./helpers/samples {
-  cycle_loan, ended, even_shares, sample_loan, sample_signal, shares, transferred, with_plan,
+  city_with, cycle_loan, ended, even_shares, sample_loan, sample_signal, shares, transferred,
+  with_plan,
 }
 import ./loans { Ending, Outcome }
 import ./sample_city
 import ./standings { Standing }
 
 fn anns_loan() -> Loan { sample_loan(1, "ann", 202, 8, 12) }
-
-fn city_with(saved: [Loan]) -> State {
-  var db = State {}
-  for signal in sample_city.signals() { db.signals.put(signal.number, signal) }
-  for loan in saved { db.loans.put(loan.number, loan) }
-  db
-}
 
 // Returns the rule that an edit breaks. It's March 10, and Sue is the supervisor.
 fn broken_rule_in(before: State, user_id: Str, make_edit: fn(edit State)) -> Text? {
@@ -298,24 +292,6 @@ test "a lapsed loan records the day that it's extended" {
   // One that was only overdue has had its signals all along.
   restarted = Loan { ..sample_loan(1, "ann", 202, 1, 12), revived: march(10) }
   expect rule_against_replacing("ann", sample_loan(1, "ann", 202, 1, 5), restarted) == rule
-}
-
-test "a loan began on its first day, or when it was revived, or when its signals came back" {
-  loan = sample_loan(2, "bo", 201, 6, 12)
-  (near, far) = (sample_loan(1, "ann", 202, 1, 5), sample_loan(1, "ann", 204, 1, 5))
-  expect city_with([ended(far, :restored, "ann")]).first_day_out(loan) == march(6)
-  expect city_with([ended(near, :canceled, "ann")]).first_day_out(loan) == march(6)
-
-  back_on_the_tenth = city_with([ended(near, each(:kept, :restored), "ann")])
-  expect back_on_the_tenth.first_day_out(loan) == march(10)
-  expect back_on_the_tenth.first_day_out(Loan { ..loan, revived: march(9) }) == march(10)
-  expect back_on_the_tenth.first_day_out(Loan { ..loan, revived: march(11) }) == march(11)
-  expect back_on_the_tenth.first_day_out(sample_loan(2, "bo", 201, 11, 12)) == march(11)
-}
-
-test "a loan that an earlier release revived began no sooner than any rival's return" {
-  on_time = ended(sample_loan(3, "cy", 301, 8, 12), :restored, "cy")
-  expect city_with([on_time]).first_day_out(sample_loan(2, "bo", 201, 6, 12)) == march(10)
 }
 
 test "an ending has its real signer, day and sheet" {

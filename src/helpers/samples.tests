@@ -6,6 +6,7 @@ import ../../share/timing { Change, ChangeKind, Cycle, Share, Shares }
 import ../bookings { Booking }
 import ../loans { Ending, Loan, Outcome, Plan, Signature, Transfer }
 import ../sample_city
+import ../state { State }
 
 pub fn sample_signal(number: Int) -> Signal {
   sample_city.signals().first_where(it => it.number == number) else panic("there's no such signal")
@@ -59,4 +60,11 @@ pub fn transferred(take loan: Loan, to_id: Str, by_id: Str = "ann", day: Int = 1
 pub fn ended(loan: Loan, outcome: Outcome, by_id: Str) -> Loan {
   sheet = sample_signal(loan.signal).timing
   Loan { ..loan, ending: Ending { outcome, by_id, day: march(10), findings: "", sheet } }
+}
+
+pub fn city_with(saved: [Loan]) -> State {
+  var db = State {}
+  for signal in sample_city.signals() { db.signals.put(signal.number, signal) }
+  for loan in saved { db.loans.put(loan.number, loan) }
+  db
 }
