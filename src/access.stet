@@ -5,10 +5,9 @@ import error
 import time { Date }
 import server/backend { User }
 import server/members { Member }
-import ../share/plans { Letter }
 import ../share/stages { Stage }
 import ../share/streets { Signal }
-import ./loans { Loan, Plan }
+import ./loans { Loan }
 import ./roles
 import ./runs { Run }
 import ./state { State, database }
@@ -24,10 +23,6 @@ pub fn loan(db: State, _reader: User, number: Int) -> Loan {
   db.loans.get(number) else fail calls.not_found("There's no permit {number}.")
 }
 
-pub fn plan_of(saved: Loan, letter: Letter) -> Plan {
-  saved.plan(letter) else fail calls.invalid("{letter.label} isn't on this permit.")
-}
-
 // A permit's runs with their numbers, in the order that they were logged.
 pub fn runs_of(db: State, _reader: User, permit: Int) -> List<(Int, Run)> {
   db.runs.all().under(permit).map(row => (row.key().1, row.value()))
@@ -37,10 +32,7 @@ pub fn ended_loans(db: State, _reader: User) -> List<Loan> {
   db.loans.all_with_key(it => it.is_open, false).values()
 }
 
-// Of the loans that borrowed a signal, the ten that were returned last, latest first.
-pub fn past_trials(db: State, _reader: User, signal: Int) -> List<Loan> {
-  db.loans.all_by(it => it.tried_at).under(signal).reversed().limit(10).values()
-}
+pub fn past_trials(db: State, _reader: User, signal: Int) -> List<Loan> { db.past_trials(signal) }
 
 // ## Changing a loan
 

@@ -1,6 +1,7 @@
 import server/access_test { Customer }
 import server/scenarios { anonymous }
 import server/two_worlds
+import ../share/plans { Letter }
 import ../share/timing { Change, Shares }
 import ./counter
 import ./field_log

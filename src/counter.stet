@@ -13,6 +13,7 @@ import ./access { LoanAction }
 import ./bookings { Booking }
 import ./city_clock
 import ./clashes
+import ./field_log
 import ./loans { Ending, Loan, Outcome, Signature, Transfer }
 import ./requests
 import ./standings
@@ -180,7 +181,7 @@ export mutation give_back(
     return
   }
 
-  change = access.plan_of(loan, letter).change
+  change = field_log.plan_of(loan, letter).change
   access.check_may_keep(db, user, loan, today)
   loan.ending = Ending { ..ending(db, user, loan, :kept, findings, today), plan: letter }
   db.loans.put(number, loan)

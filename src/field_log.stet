@@ -39,6 +39,11 @@ export mutation add_plan(
   letter
 }
 
+// Refuses a letter that has no plan yet.
+pub fn plan_of(loan: Loan, letter: Letter) -> Plan {
+  loan.plan(letter) else fail calls.invalid("{letter.label} isn't on this permit.")
+}
+
 // Returns the run's number in the log.
 export mutation log_run(
   user: User,
@@ -65,9 +70,7 @@ export mutation log_run(
 
 fn check_day(db: State, loan: Loan, measured: Measurement, today: Date) {
   var first = db.first_day_out(loan)
-  if measured.plan is some(letter) {
-    first = later_of(first, access.plan_of(loan, letter).added.day)
-  }
+  if measured.plan is some(letter) { first = later_of(first, plan_of(loan, letter).added.day) }
 
   // There's always a day to choose, unless the server's clock has been put back.
   allowed =

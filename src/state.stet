@@ -16,47 +16,11 @@ import ./runs { Run }
 import ./standings { Standings }
 import ./valid_state { is_valid }
 
-part loans_out
+part lookups, loans_out
 
 // A form shows the message that follows a `where`.
 pub type UserName = Text
   where not it.is_blank() and it.char_count() <= 100, "Enter a name of up to 100 characters."
-
-pub data LoanIndexes {
-  is_open: store.Index<Bool>,
-  came_back_late: store.Index<Bool>,
-  tried_at: store.Index<(Int, Date, Date)>,  // by signal, day of return and first day
-  returned_on: store.Index<Int>,             // by day number
-}
-
-pub LoanIndexes is store.Indexes<Int, Loan> {
-  fn add_keys(edit self, _number: Int, loan: Loan) {
-    claim every key: Bool {
-      @is_open.has(key) == ((old @is_open).has(key) or key == loan.is_open())
-    }
-
-    claim every key: Bool {
-      @came_back_late.has(key) == ((old @came_back_late).has(key) or key == loan.came_back_late())
-    }
-
-    claim every key: Int {
-      @returned_on.has(key)
-        == ((old @returned_on).has(key) or loan.returned_on()?.day_number() == key)
-    }
-
-    @is_open.add(loan.is_open())
-    @came_back_late.add(loan.came_back_late())
-    if loan.returned_on() is some(day) {
-      @returned_on.add(day.day_number())
-      add_trial(edit @tried_at, loan.booking, day)
-    }
-  }
-}
-
-// A proof can't follow a walk of `returned_on` if `add_keys` itself has a loop.
-fn add_trial(edit index: store.Index<(Int, Date, Date)>, booking: Booking, returned: Date) {
-  for signal in booking.reach.borrowed { index.add((signal, returned, booking.dates.first)) }
-}
 
 // All staff may read all of these rows, so none is private.
 pub type State {
@@ -75,37 +39,6 @@ pub type State {
 }
 
 pub State is store.Tables
-
-// The loans that haven't been canceled or returned.
-pub fn State.open_loans(self) -> List<Loan> {
-  // The rules and the mutations both call this, so only this claim would notice one left out.
-  claim every number: Int {
-    if @loans.row(number) is some(loan) and loan.ending is none { result.has(loan) }
-  }
-
-  claim every loan in result {
-    loan.ending is none and any number: Int { @loans.row(number) == loan }
-  }
-
-  @loans.all_with_key(it => it.is_open, true).values()
-}
-
-pub fn State.has_unstruck_run(self, permit: Int) -> Bool {
-  claim result == any number: Int {
-    @runs.row((permit, number)) is some(run) and run.struck is none
-  }
-
-  @runs.all()
-    .under(permit)
-    .keys()
-    .any(key => @runs.get((permit, key.1)) is some(run) and run.struck is none)
-}
-
-// How many plans, runs and strikes have been written in a log. Every change to it adds one.
-pub fn State.log_entries(self, loan: Loan) -> Int {
-  log = @runs.all().under(loan.number).values()
-  loan.later_plans.size + log.size + log.count(run => run.struck is not none)
-}
 
 pub const database = saved_state.Database<State>.new()
 
