@@ -1,34 +1,14 @@
 // What the rules in state.stet ask of each row that changes. The mutations don't call these.
 import time { Date }
 import ../share/measurements { Measurement }
-import ../share/reach { Reach }
+import ../share/reach
 import ../share/streets { Signal }
-import ../share/timing { Change }
+import ../share/timing
 import ./bookings { Booking }
 import ./loans { Loan, Outcome, Signature, Transfer }
+import ./rules/booking_rules
 import ./standings { Standing }
 import ./state { State }
-
-pub fn has_full_reach(db: State, loan: Loan) -> Bool {
-  origin = db.signals.get(loan.signal) else return false
-  loan.booking.reach == Reach(db.signals.all().values(), origin, loan.change.kind())
-}
-
-// A trial differs from the sheet, but has the same phases.
-pub fn fits_sheet(db: State, loan: Loan, change: Change) -> Bool {
-  sheet = db.signals.get(loan.signal)?.timing else return false
-  match change {
-    :cycle(cycle) => cycle != sheet.cycle
-    :shares(shares) =>
-      shares != sheet.shares and (shares.turn is none) == (sheet.shares.turn is none)
-  }
-}
-
-pub fn is_clear(open_loans: [Loan], loan: Loan) -> Bool {
-  open_loans.all(
-    other => other.number == loan.number or not loan.booking.clashes_with(other.booking)
-  )
-}
 
 // All that can happen to an open loan is that it's extended, gains a plan, is transferred or ends.
 pub fn keeps_terms(was: Loan, now: Loan) -> Bool {
@@ -98,7 +78,7 @@ pub fn adds_fit_plan(before: State, was: Loan, now: Loan, user_id: Str, today: D
     and today <= was.booking.dates.last
     and plan.added == Signature { by_id: user_id, day: today }
     and plan.change.kind() == was.change.kind()
-    and fits_sheet(before, was, plan.change)
+    and booking_rules.fits_sheet(before, was, plan.change)
     and plan.change != was.change
     and was.later_plans.all(earlier => earlier.change != plan.change)
 }

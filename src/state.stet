@@ -12,6 +12,8 @@ import ./loans { Loan, Signature }
 import ./naming
 import ./roles { Role }
 import ./row_rules
+import ./rules/booking_rules
+import ./rules/people_rules
 import ./runs { Run }
 import ./standings { Standings }
 import ./valid_state { is_valid }
@@ -60,72 +62,14 @@ pub State is saved_state.Stored {
   // This runs after every change, and nothing is saved if a rule is broken. Each `proved require`
   // also shows that no mutation can break it.
   fn rules(before: State, after: State, edit tx: saved_state.Tx) {
-    State { names, signals, loans, runs, standings, inviters } = after
+    // A new table won't compile until it's listed here, so give it its rules.
+    State { names: _, signals, loans, runs, standings, inviters: _ } = after
     is_supervisor = roles.is_supervisor(tx.role)
     today = city_clock.day_at(tx.now)
     signature = Signature { by_id: tx.user_id, day: today }
 
-    only_own_name = names.all_changes(before.names, (member_id, _, _) => member_id == tx.user_id)
-    kept_own_name =
-      tx.keeps_rule("only a supervisor can set someone else's name", only_own_name or is_supervisor)
-    proved require kept_own_name
-
-    is_distinct = names.all_changes(before.names, (member_id, _, new_name) => {
-      name = new_name else return true
-      naming.is_visible(name) and not naming.is_anothers(after, member_id, name)
-    })
-
-    tx.guard_rule("a new name can be seen, and is nobody else's", is_distinct)
-
-    is_own_invitation = inviters.all_changes(before.inviters, (_, _, inviter) => {
-      is_supervisor and (inviter is none or inviter == tx.user_id)
-    })
-
-    tx.guard_rule("an invitation names the supervisor who sent it", is_own_invitation)
-
-    is_whole = loans.all_changes(before.loans, (_, old_loan, new_loan) => {
-      old_loan is not none or (new_loan is some(loan) and row_rules.has_full_reach(before, loan))
-    })
-
-    kept_whole = tx.keeps_rule("a booking takes all of its signals", is_whole)
-    proved require kept_whole
-
-    is_own_and_ahead = loans.all_new_values(
-      before.loans,
-      loan => (loan.booker_id(), loan.booking.dates.first),
-      ((booker_id, first)) => booker_id == tx.user_id and today <= first,
-    )
-    kept_own_and_ahead = tx.keeps_rule(
-      "nobody books in another's name, or for a day that has passed",
-      is_own_and_ahead,
-    )
-    proved require kept_own_and_ahead
-
-    // The limits are from NOTES.md, so that a slip in share/dates.stet doesn't move them too.
-    starts_in_time = loans.all_new_values(
-      before.loans,
-      loan => loan.booking.dates.first,
-      first => first.day_number() - today.day_number() <= 365,
-    )
-    ends_in_time = loans.all_new_values(
-      before.loans,
-      loan => (loan.booking.dates.first, loan.booking.dates.last),
-      ((first, last)) => today <= last and last.day_number() - first.day_number() + 1 <= 28,
-    )
-    kept_limits =
-      tx.keeps_rule("a loan's dates stay within the limits", starts_in_time and ends_in_time)
-    proved require kept_limits
-
-    is_real_trial = loans.all_changes(before.loans, (_, old_loan, new_loan) => {
-      old_loan is not none
-        or (new_loan is some(loan)
-          and loan.issued == today
-          and row_rules.fits_sheet(before, loan, loan.change))
-    })
-
-    kept_real_trial =
-      tx.keeps_rule("a new permit is dated today, and its trial fits the sheet", is_real_trial)
-    proved require kept_real_trial
+    people_rules.check_change(before, after, edit tx)
+    booking_rules.check_change(before, after, edit tx, today)
 
     only_own_loans = loans.all_old_rows(
       before.loans,
@@ -316,24 +260,7 @@ pub State is saved_state.Stored {
 
   // A release also tests this on the rows that it starts with.
   fn invariants(before: State, after: State, edit checks: saved_state.Checks) {
-    is_numbered = after.loans.all_changes(before.loans, (number, old_loan, new_loan) => {
-      old_loan is not none or new_loan?.number == number
-    })
-
-    kept_numbers = checks.keeps_rule("each permit has a number of its own", is_numbered)
-    proved require kept_numbers
-
-    // At a start every loan counts as changed, so these are only read once.
-    open_loans = after.open_loans()
-    has_no_clash = after.loans.all_changes(before.loans, (_, old_loan, new_loan) => {
-      loan = new_loan else return true
-      was_booked_so = old_loan is some(was) and was.is_open() and was.booking == loan.booking
-      not loan.is_open() or was_booked_so or row_rules.is_clear(open_loans, loan)
-    })
-
-    kept_apart =
-      checks.keeps_rule("a borrowed signal is never borrowed or held by anyone else", has_no_clash)
-    proved require kept_apart
+    booking_rules.check_rows(before, after, edit checks)
 
     has_one_kind = after.loans.all_changes(before.loans, (_, _, new_loan) => {
       loan = new_loan else return true

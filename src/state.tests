@@ -1,125 +1,18 @@
-// These tests break each rule on purpose. The mutations never do, so nothing else would notice if
-// one were weakened or removed.
 import ../share/dates { march }
-import ../share/measurements { Measurement }
+import ../share/measurements
 import ../share/plans { Letter }
 import ../share/streets { Corner }
 import ../share/timing { Change, Cycle, Shares }
+import ./helpers/rule_breaking {
+  anns_loan, broken_rule, broken_rule_in, retime, rule_against, rule_against_replacing,
+}
 import ./helpers/samples {
-  city_with, cycle_loan, ended, even_shares, sample_loan, sample_signal, shares, transferred,
-  with_plan,
+  city_with, cycle_loan, ended, even_shares, sample_loan, sample_run, sample_signal, shares,
+  signed_by, transferred, with_plan,
 }
 import ./loans { Ending, Outcome }
 import ./sample_city
 import ./standings { Standing }
-
-fn anns_loan() -> Loan { sample_loan(1, "ann", 202, 8, 12) }
-
-// Returns the rule that an edit breaks. It's March 10, and Sue is the supervisor.
-fn broken_rule_in(before: State, user_id: Str, make_edit: fn(edit State)) -> Text? {
-  role: Role = if user_id == "sue" { :supervisor } else { :engineer }
-  var after = copy before
-  var tx = saved_state.fake_tx(user_id, march(10).start_of_day() + 18h, role.rank())
-  make_edit(edit after)
-  saved_state.run_rules(before, after, edit tx)
-  tx.broken_rule.map(rule => "{rule.text()}")
-}
-
-// The same, while Ann's loan is running.
-fn broken_rule(user_id: Str, make_edit: fn(edit State)) -> Text? {
-  broken_rule_in(city_with([anns_loan()]), user_id, make_edit)
-}
-
-fn rule_against(user_id: Str, loan: Loan) -> Text? {
-  broken_rule(user_id, db => db.loans.put(loan.number, loan))
-}
-
-test "only a supervisor can set someone else's name" {
-  expect broken_rule(each("ann", "sue"), db => db.names.put("ann", "Ann")) is none
-  expect broken_rule("bo", db => db.names.put("ann", "Ann")) is not none
-}
-
-// José has a name already, and Bo takes this one.
-fn rule_against_name(name: UserName) -> Text? {
-  var before = State {}
-  before.names.put("jose", "José Ruiz")
-  broken_rule_in(before, "bo", db => db.names.put("bo", name))
-}
-
-test "a new name can be seen, and is nobody else's" {
-  for name in ["José Ruiz", " JOSÉ\u{a0} ruiz", "Jose\u{301} Ruiz", "José\u{ad} Ruiz", "\u{ad}"] {
-    expect rule_against_name(name) == "a new name can be seen, and is nobody else's"
-  }
-
-  for name in ["José A. Ruiz", "Bo O’Neil-Smith, Jr. ", "山田\u{3000}太郎", "علی\u{200c}رضا"] {
-    expect rule_against_name(name) is none
-  }
-}
-
-test "an invitation names the supervisor who sent it" {
-  rule = "an invitation names the supervisor who sent it"
-  expect broken_rule("sue", db => db.inviters.put("bo", "sue")) is none
-  expect broken_rule(each("sue", "ann"), db => db.inviters.put("bo", "ann")) == rule
-}
-
-test "a borrowed signal is never borrowed or held by anyone else" {
-  rule = "a borrowed signal is never borrowed or held by anyone else"
-  expect rule_against("bo", sample_loan(2, "bo", 204, 12, 14)) is none
-  expect rule_against("bo", sample_loan(2, "bo", 202, 13, 14)) is none
-  expect rule_against("bo", sample_loan(2, "bo", each(201, 202), 12, 14)) == rule
-}
-
-test "each permit has a number of its own" {
-  expect broken_rule("bo", db => db.loans.put(2, sample_loan(1, "bo", 202, 12, 14)))
-    == "each permit has a number of its own"
-}
-
-test "a booking takes all of its signals" {
-  var loan = sample_loan(2, "bo", 204, 12, 14)
-  _ = loan.booking.reach.held.pop()
-  expect rule_against("bo", loan) == "a booking takes all of its signals"
-}
-
-test "nobody books in another's name, or for a day that has passed" {
-  rule = "nobody books in another's name, or for a day that has passed"
-  expect rule_against("bo", sample_loan(2, "bo", 204, 10, 14)) is none
-  expect rule_against("bo", sample_loan(2, "bo", 204, 9, 14)) == rule
-  expect rule_against(each("cy", "sue"), sample_loan(2, "bo", 204, 10, 14)) == rule
-}
-
-const within_limits = "a loan's dates stay within the limits"
-
-test "a loan is booked for at most 28 days, and at most 365 days ahead" {
-  expect rule_against("bo", sample_loan(2, "bo", 204, 11, 38)) is none
-  expect rule_against("bo", sample_loan(2, "bo", 204, 11, 39)) == within_limits
-  expect rule_against("bo", sample_loan(2, "bo", 204, 375, 402)) is none
-  expect rule_against("bo", sample_loan(2, "bo", 204, 376, 376)) == within_limits
-}
-
-test "an extension stays within 28 days, and doesn't end in the past" {
-  expect rule_against("ann", sample_loan(1, "ann", 202, 8, 35)) is none
-  expect rule_against(each("ann", "sue"), sample_loan(1, "ann", 202, 8, 36)) == within_limits
-
-  overdue = city_with([sample_loan(1, "ann", 202, 1, 5)])
-  expect broken_rule_in(overdue, "ann", db => db.loans.put(1, sample_loan(1, "ann", 202, 1, 10)))
-    is none
-  expect broken_rule_in(overdue, "ann", db => db.loans.put(1, sample_loan(1, "ann", 202, 1, 9)))
-    == within_limits
-}
-
-test "a new permit is dated today, and its trial fits the sheet" {
-  loan = sample_loan(2, "bo", 204, 12, 14)
-  misfit = each(
-    Loan { ..loan, issued: march(9) },
-    Loan { ..loan, issued: march(11) },
-    Loan { ..loan, change: :shares(sample_signal(204).timing.shares) },
-    Loan { ..loan, change: :shares(Shares { main: 40, turn: 20, cross: 40 }) },
-    sample_loan(2, "bo", 404, 12, 14),  // This would lose its left turn.
-    cycle_loan(2, "bo", 402, 100),
-  )
-  expect rule_against("bo", misfit) == "a new permit is dated today, and its trial fits the sheet"
-  expect rule_against("bo", cycle_loan(2, "bo", 402, 120)) is none
-}
 
 test "only its borrower or a supervisor changes a loan" {
   user_id = each("ann", "sue")
@@ -136,10 +29,6 @@ test "a permit is never removed or rewritten" {
   expect rule_against("ann", sample_loan(1, "ann", 202, 8, 11)) == rule
   expect rule_against("ann", sample_loan(1, "ann", 202, 11, 12)) == rule
   expect not row_rules.keeps_terms(ended(anns_loan(), :canceled, "ann"), anns_loan())
-}
-
-fn rule_against_replacing(user_id: Str, was: Loan, now: Loan) -> Text? {
-  broken_rule_in(city_with([copy was]), user_id, db => db.loans.put(1, now))
 }
 
 test "a plan is never removed or rewritten" {
@@ -354,11 +243,6 @@ test "a permit isn't issued with its ending filled in" {
   expect rule_against("bo", loan) == ends_in_turn
 }
 
-fn retime(edit db: State, number: Int, change: Change, permit: Int) {
-  was = sample_signal(number)
-  db.signals.put(number, Signal { ..was, timing: was.timing.after(change), revised_under: permit })
-}
-
 fn may_return_and_retime(outcome: Outcome, number: Int, change: Change) -> Bool {
   broken_rule("ann", db => {
     db.loans.put(1, ended(anns_loan(), outcome, "ann"))
@@ -465,21 +349,6 @@ test "nobody else changes a sheet that a running trial borrows or holds" {
 
   // This could only happen if two loans that clash had been saved.
   expect rule_against_keeping("bo", sample_loan(2, "bo", 201, 8, 12), running) == rule
-}
-
-fn signed_by(by_id: Str, day: Int = 10) -> Signature { Signature { by_id, day: march(day) } }
-
-fn sample_run(day: Int = 10, plan: Letter? = none, by_id: Str = "ann") -> Run {
-  Run {
-    measured: Measurement {
-      day: march(day),
-      plan,
-      period: :am_peak,
-      direction: :eastbound,
-      seconds: 120,
-    },
-    logged: signed_by(by_id),
-  }
 }
 
 // Ann logs a run on permit 1.

@@ -1,10 +1,13 @@
 // Made-up signals, trials and loans.
 import ../../share/dates { in_march, march }
+import ../../share/measurements { Measurement }
+import ../../share/plans { Letter }
 import ../../share/reach { Reach }
 import ../../share/streets { Signal }
 import ../../share/timing { Change, ChangeKind, Cycle, Share, Shares }
 import ../bookings { Booking }
 import ../loans { Ending, Loan, Outcome, Plan, Signature, Transfer }
+import ../runs { Run }
 import ../sample_city
 import ../state { State }
 
@@ -32,7 +35,7 @@ pub fn sample_loan(number: Int, borrower_id: Str, signal: Int, first: Int, last:
     change: even_shares,
     purpose: "Travel time runs",
     booking: booking(borrower_id, signal, :shares, first, last),
-    issued: march(10),  // That's today in state.tests.
+    issued: march(10),  // That's today in rule_breaking.tests.
   }
 }
 
@@ -67,4 +70,19 @@ pub fn city_with(saved: [Loan]) -> State {
   for signal in sample_city.signals() { db.signals.put(signal.number, signal) }
   for loan in saved { db.loans.put(loan.number, loan) }
   db
+}
+
+pub fn signed_by(by_id: Str, day: Int = 10) -> Signature { Signature { by_id, day: march(day) } }
+
+pub fn sample_run(day: Int = 10, plan: Letter? = none, by_id: Str = "ann") -> Run {
+  Run {
+    measured: Measurement {
+      day: march(day),
+      plan,
+      period: :am_peak,
+      direction: :eastbound,
+      seconds: 120,
+    },
+    logged: signed_by(by_id),
+  }
 }
