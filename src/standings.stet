@@ -3,7 +3,7 @@
 import time { Date }
 import server/store
 import ./loans { Loan }
-import ./row_rules
+import ./rules/transfer_rules
 import ./state { State }
 import ./valid_state
 
@@ -89,7 +89,7 @@ pub proof fn keep_the_past(before: State, after: State, was: Loan, now: Loan, to
     }
   }
 
-  claim row_rules.keeps_days_out(before, after, today)
+  claim transfer_rules.keeps_days_out(before, after, today)
 
   // Only a loan that was out can be out after its last day, and so be ahead of another.
   prove every loan in out {

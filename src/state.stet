@@ -13,7 +13,10 @@ import ./naming
 import ./roles { Role }
 import ./row_rules
 import ./rules/booking_rules
+import ./rules/lapse_rules
 import ./rules/people_rules
+import ./rules/permit_rules
+import ./rules/transfer_rules
 import ./runs { Run }
 import ./standings { Standings }
 import ./valid_state { is_valid }
@@ -63,68 +66,16 @@ pub State is saved_state.Stored {
   // also shows that no mutation can break it.
   fn rules(before: State, after: State, edit tx: saved_state.Tx) {
     // A new table won't compile until it's listed here, so give it its rules.
-    State { names: _, signals, loans, runs, standings, inviters: _ } = after
+    State { names: _, signals, loans, runs, standings: _, inviters: _ } = after
     is_supervisor = roles.is_supervisor(tx.role)
     today = city_clock.day_at(tx.now)
     signature = Signature { by_id: tx.user_id, day: today }
 
     people_rules.check_change(before, after, edit tx)
     booking_rules.check_change(before, after, edit tx, today)
-
-    only_own_loans = loans.all_old_rows(
-      before.loans,
-      loan => is_supervisor or loan.booking.borrower_id == tx.user_id,
-    )
-    kept_own_loans =
-      tx.keeps_rule("only its borrower or a supervisor changes a loan", only_own_loans)
-    proved require kept_own_loans
-
-    is_not_rewritten = loans.all_changes(before.loans, (_, old_loan, new_loan) => {
-      was = old_loan else return true
-      new_loan is some(loan) and row_rules.keeps_terms(was, loan)
-    })
-
-    kept_terms = tx.keeps_rule("a permit is never removed or rewritten", is_not_rewritten)
-    proved require kept_terms
-
-    has_true_transfers = loans.all_changes(before.loans, (_, old_loan, new_loan) => {
-      loan = new_loan else return true
-      was = old_loan else return loan.transfers.is_empty()
-      (loan.booking.borrower_id == was.booking.borrower_id
-          and loan.transfers.size == was.transfers.size)
-        or row_rules.is_handed_over(was, loan, signature)
-    })
-
-    kept_transfers = tx.keeps_rule(
-      "a loan only changes hands by a signed transfer, which changes nothing else",
-      has_true_transfers,
-    )
-    proved require kept_transfers
-
-    has_no_transfer = loans.all_changes(before.loans, (_, old_loan, new_loan) => {
-      old_loan is none or old_loan?.booking.borrower_id == new_loan?.booking.borrower_id
-    })
-
-    spares_the_rest = has_no_transfer
-      or (signals.all_changes(before.signals, (_, _, _) => false)
-        and runs.all_changes(before.runs, (_, _, _) => false))
-    kept_the_rest = tx.keeps_rule("a transfer changes no sheet or run", spares_the_rest)
-    proved require kept_the_rest
-
-    has_true_standings = standings.all_changes(before.standings, (permit, _, new_standing) => {
-      standing = new_standing else return false
-      row_rules.stands_so(before, permit, standing, today)
-    })
-
-    kept_standings =
-      tx.keeps_rule("a loan's standing is written down as it was", has_true_standings)
-    proved require kept_standings
-
-    keeps_the_past = has_no_transfer or row_rules.keeps_days_out(before, after, today)
-    tx.guard_rule(
-      "a transfer takes no loan's signals, and doesn't change the day that any began",
-      keeps_the_past,
-    )
+    permit_rules.check_change(before, after, edit tx, today)
+    transfer_rules.check_change(before, after, edit tx, today)
+    lapse_rules.check_change(before, after, edit tx, today)
 
     has_fit_plans = loans.all_changes(before.loans, (_, old_loan, new_loan) => {
       loan = new_loan else return true
@@ -136,40 +87,6 @@ pub State is saved_state.Stored {
     kept_fit_plans =
       tx.keeps_rule("a plan is signed, and is a new timing for a running trial", has_fit_plans)
     proved require kept_fit_plans
-
-    notes_revival = loans.all_changes(before.loans, (_, old_loan, new_loan) => {
-      loan = new_loan else return true
-      was = old_loan else return loan.revived is none
-      loan.revived
-        == if row_rules.revives(before, was, loan, today) { some(today) } else { was.revived }
-    })
-
-    kept_revival = tx.keeps_rule("a lapsed loan records the day that it's extended", notes_revival)
-    proved require kept_revival
-
-    is_signed = loans.all_changes(before.loans, (_, _, new_loan) => {
-      loan = new_loan else return true
-      row_rules.is_signed_truly(before, loan, tx.user_id, today)
-    })
-
-    kept_signed = tx.keeps_rule("an ending has its real signer, day and sheet", is_signed)
-    proved require kept_signed
-
-    ends_in_turn = loans.all_changes(before.loans, (_, old_loan, new_loan) => {
-      outcome = new_loan?.ending?.outcome else return true
-      old_loan is some(was) and row_rules.may_end_as(before, was, outcome, today)
-    })
-
-    kept_in_turn = tx.keeps_rule(
-      "a loan isn't canceled in mid-trial, or returned before its trial",
-      ends_in_turn,
-    )
-    proved require kept_in_turn
-
-    tx.guard_rule(
-      "no trial starts after its last day",
-      row_rules.starts_nothing_late(before, after, today),
-    )
 
     has_true_runs = runs.all_changes(before.runs, (key, old_run, new_run) => {
       run = new_run else return true
@@ -211,14 +128,6 @@ pub State is saved_state.Stored {
     )
     proved require kept_own_logs
 
-    spares_runs = loans.all_changes(before.loans, (_, _, new_loan) => {
-      loan = new_loan else return true
-      loan.ending?.outcome != :canceled or not after.has_unstruck_run(loan.number)
-    })
-
-    kept_runs = tx.keeps_rule("a loan is only canceled once all its runs are struck", spares_runs)
-    proved require kept_runs
-
     is_by_permit = signals.all_changes(before.signals, (number, old_signal, new_signal) => {
       was = old_signal else return is_supervisor
       new_signal is some(signal)
@@ -254,7 +163,6 @@ pub State is saved_state.Stored {
     if not tx.skips_proof {
       proved require if is_valid(before) { is_valid(after) }
       proved require if is_valid(before) { spares_trials }
-      proved require if is_valid(before) { keeps_the_past }
     }
   }
 

@@ -7,136 +7,12 @@ import ./helpers/rule_breaking {
   anns_loan, broken_rule, broken_rule_in, retime, rule_against, rule_against_replacing,
 }
 import ./helpers/samples {
-  city_with, cycle_loan, ended, even_shares, sample_loan, sample_run, sample_signal, shares,
-  signed_by, transferred, with_plan,
+  city_with, city_with_run, cycle_loan, ended, even_shares, sample_loan, sample_run, sample_signal,
+  shares, signed_by, struck_run, with_plan,
 }
 import ./loans { Ending, Outcome }
 import ./sample_city
-import ./standings { Standing }
-
-test "only its borrower or a supervisor changes a loan" {
-  user_id = each("ann", "sue")
-  expect rule_against(user_id, ended(anns_loan(), :restored, user_id)) is none
-  expect rule_against("bo", ended(anns_loan(), :restored, "bo"))
-    == "only its borrower or a supervisor changes a loan"
-}
-
-test "a permit is never removed or rewritten" {
-  rule = "a permit is never removed or rewritten"
-  expect broken_rule("sue", db => db.loans.remove(1)) == rule
-  expect rule_against("ann", Loan { ..anns_loan(), change: :cycle(120) }) == rule
-  expect rule_against("ann", sample_loan(1, "ann", 202, 8, 13)) is none
-  expect rule_against("ann", sample_loan(1, "ann", 202, 8, 11)) == rule
-  expect rule_against("ann", sample_loan(1, "ann", 202, 11, 12)) == rule
-  expect not row_rules.keeps_terms(ended(anns_loan(), :canceled, "ann"), anns_loan())
-}
-
-test "a plan is never removed or rewritten" {
-  tuned = with_plan(anns_loan(), shares(55))
-  forged = each(
-    anns_loan(),
-    with_plan(anns_loan(), shares(56)),
-    with_plan(anns_loan(), shares(55), day: 9),
-  )
-  expect rule_against_replacing("ann", tuned, forged) == "a permit is never removed or rewritten"
-}
-
-const true_transfers = "a loan only changes hands by a signed transfer, which changes nothing else"
-
-test "only its current borrower or a supervisor transfers a loan, and only while it's open" {
-  (bos, user_id) = (transferred(anns_loan(), "bo"), each("ann", "bo", "cy", "sue"))
-  broken = rule_against_replacing(user_id, bos, transferred(bos, "cy", by_id: user_id))
-  expect if user_id is "bo" | "sue" {
-    broken is none
-  } else {
-    broken == "only its borrower or a supervisor changes a loan"
-  }
-
-  returned = ended(anns_loan(), :restored, "ann")
-  expect rule_against_replacing("ann", returned, transferred(returned, "bo"))
-    == "a permit is never removed or rewritten"
-}
-
-test "a transfer is signed, and changes nothing but the borrower" {
-  bos = transferred(anns_loan(), "bo")
-  forged = each(
-    Loan { ..transferred(bos, "cy", by_id: "bo"), transfers: bos.transfers },
-    Loan { ..transferred(bos, "cy", by_id: "bo"), booking: bos.booking },
-    Loan { ..transferred(bos, "di", by_id: "bo"), booking: transferred(bos, "cy").booking },
-    transferred(Loan { ..bos, booking: anns_loan().booking }, "cy", by_id: "bo"),
-    transferred(bos, "bo", by_id: "bo"),
-    transferred(bos, "cy", by_id: "sue"),
-    transferred(bos, "cy", by_id: "bo", day: 9),
-    transferred(transferred(bos, "di", by_id: "bo"), "cy", by_id: "bo"),
-    transferred(transferred(sample_loan(1, "ann", 202, 8, 13), "bo"), "cy", by_id: "bo"),
-    transferred(with_plan(bos, shares(55), by_id: "bo"), "cy", by_id: "bo"),
-  )
-  expect rule_against_replacing("bo", bos, forged) == true_transfers
-}
-
-test "a transfer is never removed or rewritten, and nor is who booked the loan" {
-  bos = transferred(anns_loan(), "bo")
-  forged = each(
-    anns_loan(),
-    sample_loan(1, "bo", 202, 8, 12),
-    transferred(anns_loan(), "cy"),
-    transferred(anns_loan(), "bo", day: 9),
-  )
-  expect rule_against_replacing("bo", bos, forged) is not none
-  expect not row_rules.keeps_terms(bos, forged)
-  expect not row_rules.keeps_terms(anns_loan(), sample_loan(1, "bo", 202, 8, 12))
-}
-
-test "a permit isn't issued with a transfer" {
-  expect rule_against("ann", transferred(sample_loan(2, "ann", 204, 10, 12), "bo"))
-    == true_transfers
-}
-
-test "a transfer changes no sheet or run" {
-  is_run = each(true, false)
-  expect "a transfer changes no sheet or run" == broken_rule("sue", db => {
-    db.loans.put(1, transferred(anns_loan(), "bo", by_id: "sue"))
-    if is_run {
-      db.runs.put((1, 1), sample_run(by_id: "sue"))
-    } else {
-      retime(edit db, 202, even_shares, 1)
-    }
-  })
-}
-
-// Ann's loan is running, and Bo's is waiting for Cy's.
-fn rule_against_standing(permit: Int, standing: Standing) -> Text? {
-  saved = [anns_loan(), sample_loan(2, "cy", 402, 1, 5), sample_loan(3, "bo", 404, 8, 12)]
-  broken_rule_in(city_with(saved), "ann", db => db.standings.put(permit, standing))
-}
-
-test "a loan's standing is written down as it was" {
-  rule = "a loan's standing is written down as it was"
-  expect rule_against_standing(1, :out_since(march(8))) is none
-  expect rule_against_standing(3, :not_before(march(10))) is none
-  (permit, forged) = each(
-    (1, Standing.out_since(march(9))),
-    (1, Standing.not_before(march(10))),
-    (3, Standing.out_since(march(8))),
-    (3, Standing.not_before(march(9))),
-    (4, Standing.not_before(march(10))),
-  )
-  expect rule_against_standing(permit, forged) == rule
-
-  var noted = city_with([anns_loan()])
-  noted.standings.put(1, :out_since(march(8)))
-  expect broken_rule_in(noted, "sue", db => db.standings.remove(1)) == rule
-}
-
-test "a transfer takes no loan's signals, and doesn't change the day that any began" {
-  // Her loan would lose its signals, seem to have begun later, and seem to have begun sooner.
-  (late, bos) = (sample_loan(2, "ann", 201, 1, 5), sample_loan(2, "bo", 201, 1, 5))
-  other = each(late, ended(late, :restored, "ann"), bos)
-  handing_over = transferred(anns_loan(), "bo")
-  expect broken_rule_in(city_with([anns_loan(), copy other]), "ann", db => {
-    db.loans.put(1, handing_over)
-  }) == "a transfer takes no loan's signals, and doesn't change the day that any began"
-}
+import ./standings
 
 const fit_plans = "a plan is signed, and is a new timing for a running trial"
 
@@ -168,79 +44,6 @@ test "a permit's plans are all one kind of change" {
   mixed = with_plan(anns_loan(), :cycle(100))
   expect rule_against_replacing("ann", mixed, ended(mixed, :restored, "ann"))
     == "a permit's plans are all one kind of change"
-}
-
-test "a lapsed loan records the day that it's extended" {
-  rule = "a lapsed loan records the day that it's extended"
-  before = city_with([sample_loan(1, "ann", 202, 1, 5), sample_loan(2, "bo", 201, 6, 9)])
-  revived = each(none, some(march(9)), some(march(10)))
-  extended = Loan { ..sample_loan(2, "bo", 201, 6, 12), revived }
-  broken = broken_rule_in(before, "bo", db => db.loans.put(2, extended))
-  expect if revived == march(10) { broken is none } else { broken == rule }
-
-  // One that was only overdue has had its signals all along.
-  restarted = Loan { ..sample_loan(1, "ann", 202, 1, 12), revived: march(10) }
-  expect rule_against_replacing("ann", sample_loan(1, "ann", 202, 1, 5), restarted) == rule
-}
-
-test "an ending has its real signer, day and sheet" {
-  rule = "an ending has its real signer, day and sheet"
-  sheet = sample_signal(202).timing
-  real = Ending { outcome: :restored, by_id: "sue", day: march(10), findings: "", sheet }
-  expect rule_against("sue", Loan { ..anns_loan(), ending: real }) is none
-  expect rule_against("ann", Loan { ..anns_loan(), ending: real }) == rule
-
-  forged = each(
-    Ending { ..real, by_id: "ann" },
-    Ending { ..real, day: march(9) },
-    Ending { ..real, day: march(11) },
-    Ending { ..real, sheet: sheet.after(even_shares) },
-    Ending { ..real, sheet: sample_signal(201).timing },
-  )
-  expect rule_against("sue", Loan { ..anns_loan(), ending: forged }) == rule
-}
-
-// Sue ends Bo's loan of 201. Ann holds that signal too, if she's late.
-fn rule_against_ending(
-  outcome: Outcome,
-  first: Int,
-  last: Int,
-  is_ann_late: Bool = false,
-) -> Text? {
-  loan = sample_loan(2, "bo", 201, first, last)
-  var before = city_with([copy loan])
-  if is_ann_late { before.loans.put(1, sample_loan(1, "ann", 202, 1, 5)) }
-  broken_rule_in(before, "sue", db => db.loans.put(2, ended(loan, outcome, "sue")))
-}
-
-const ends_in_turn = "a loan isn't canceled in mid-trial, or returned before its trial"
-
-test "a loan is canceled only until its first day is over, or while it waits" {
-  expect rule_against_ending(:canceled, each(10, 11), 12) is none
-  expect rule_against_ending(:canceled, 8, 12, is_ann_late: true) is none
-  expect rule_against_ending(:canceled, 9, each(9, 12)) == ends_in_turn
-}
-
-test "a loan is returned only once its trial has begun" {
-  expect rule_against_ending(:restored, 10, 12) is none
-  expect rule_against_ending(:restored, 8, 9) is none
-  outcome: Outcome = each(:kept, :restored)
-  expect rule_against_ending(outcome, 11, 12) == ends_in_turn
-  expect rule_against_ending(outcome, 8, 12, is_ann_late: true) == ends_in_turn
-}
-
-test "no trial starts after its last day" {
-  (late, lapsed) = (sample_loan(1, "ann", 202, 1, 5), sample_loan(2, "bo", 201, 6, 9))
-  before = city_with([copy late, copy lapsed])
-  expect broken_rule_in(before, "ann", db => db.loans.put(1, ended(late, :restored, "ann"))) is none
-
-  // Another rule would stop Ann's permit from being lost, so this asks the one rule by itself.
-  expect not row_rules.starts_nothing_late(before, city_with([lapsed]), march(10))
-}
-
-test "a permit isn't issued with its ending filled in" {
-  loan = ended(sample_loan(2, "bo", 204, 10, 14), each(:kept, :restored, :canceled), "bo")
-  expect rule_against("bo", loan) == ends_in_turn
 }
 
 fn may_return_and_retime(outcome: Outcome, number: Int, change: Change) -> Bool {
@@ -381,12 +184,6 @@ test "a run is signed, and is one of its permit's 500" {
   expect rule_against_run(forged, [anns_loan()]) == rule
 }
 
-fn city_with_run(loan: Loan, run: Run) -> State {
-  var db = city_with([copy loan])
-  db.runs.put((loan.number, 1), run)
-  db
-}
-
 const fixed_runs = "a run can only be struck, and stays that way"
 
 test "a run is never removed or rewritten" {
@@ -404,10 +201,6 @@ test "only its borrower or a supervisor logs a run, and not as the loan ends" {
     db.loans.put(1, ended(anns_loan(), :restored, "ann"))
     db.runs.put((1, 1), sample_run())
   })
-}
-
-fn struck_run(by_id: Str = "ann", day: Int = 10) -> Run {
-  Run { ..sample_run(), struck: signed_by(by_id, day) }
 }
 
 fn rule_against_striking(user_id: Str, loan: Loan, was: Run, now: Run) -> Text? {
@@ -430,20 +223,6 @@ test "only its borrower or a supervisor strikes a run, and not once the loan has
   expect rule_against_striking("bo", anns_loan(), sample_run(), struck_run("bo")) == own_logs
   returned = ended(anns_loan(), :restored, "ann")
   expect rule_against_striking("ann", returned, sample_run(), struck_run()) == own_logs
-}
-
-test "a loan is only canceled once all its runs are struck" {
-  (loan, run) = (sample_loan(1, "ann", 202, 10, 12), each(sample_run(), struck_run()))
-  rule = broken_rule_in(
-    city_with_run(loan, run),
-    "ann",
-    db => db.loans.put(1, ended(loan, :canceled, "ann")),
-  )
-  expect if run.struck is none {
-    rule == "a loan is only canceled once all its runs are struck"
-  } else {
-    rule is none
-  }
 }
 
 // A new release checks every loan like this before it serves anyone. The time limit is the test.

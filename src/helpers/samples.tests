@@ -86,3 +86,13 @@ pub fn sample_run(day: Int = 10, plan: Letter? = none, by_id: Str = "ann") -> Ru
     logged: signed_by(by_id),
   }
 }
+
+pub fn struck_run(by_id: Str = "ann", day: Int = 10) -> Run {
+  Run { ..sample_run(), struck: signed_by(by_id, day) }
+}
+
+pub fn city_with_run(loan: Loan, run: Run) -> State {
+  var db = city_with([copy loan])
+  db.runs.put((loan.number, 1), run)
+  db
+}
