@@ -27,7 +27,7 @@ The proofs are about the records on file, and can't tell what's running on the s
 A loan *has its signals* while it's running or overdue. Two loans *conflict* if both borrow a signal, or if one person borrows a signal that another holds.
 
 ### Of every change
-`stet prove` shows that no change can break these, and the server also checks them before each save (src/state.stet).
+`stet prove` shows that no change can break these, and the server also checks them before each save (src/rules/).
 
 Bookings:
 - **No two open loans that conflict are booked for the same day.**
@@ -95,7 +95,7 @@ Everything else, by `stet test --scripts`, which needs Node 22.15 or later, Pyth
 
 ## Where things are
 - share/ has what the server and the page both use: timings, dates, a trial's reach and what a run measures.
-- src/ is the server. Start at bookings.stet for clashes, state.stet for the rules, and access.stet for who may do what. The log is written in field_log.stet, and added up in results.stet. A transfer is made in counter.stet, and standings.stet keeps it from changing the past.
+- src/ is the server. Start at bookings.stet for clashes, rules/ for the rules, and access.stet for who may do what. The log is written in field_log.stet, and added up in results.stet. A transfer is made in counter.stet, and standings.stet keeps it from changing the past.
 - site/ is the page, with a file for each screen.
 
 The page uses Stet's look, data tables, dialogs, toasts, tooltips and icons, and its combobox for choosing a colleague. It leaves out extra/zoomable, since the whole diagram fits on a phone, and extra/diff_view, since a trial differs in seconds and not in text. The schedule isn't a data table, because its bars span days. There are too few screens and actions for tabs or menus.

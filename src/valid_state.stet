@@ -1,5 +1,5 @@
 // What's true of all the saved rows at once. It holds on a new server. state.stet proves that every
-// change keeps it, and checks it of any rows that another build has saved.
+// change keeps it, and its `invariants` check it of any rows that another build has saved.
 import ./loans { Loan }
 import ./state { State }
 

@@ -8,6 +8,7 @@ import ../state { State }
 
 pub fn check_change(before: State, after: State, edit tx: Tx, today: Date) {
   is_supervisor = roles.is_supervisor(tx.role)
+
   only_own_loans = after.loans.all_old_rows(
     before.loans,
     loan => is_supervisor or loan.booking.borrower_id == tx.user_id,

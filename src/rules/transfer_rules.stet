@@ -9,6 +9,7 @@ import ../valid_state { is_valid }
 
 pub fn check_change(before: State, after: State, edit tx: Tx, today: Date) {
   signature = Signature { by_id: tx.user_id, day: today }
+
   has_true_transfers = after.loans.all_changes(before.loans, (_, old_loan, new_loan) => {
     loan = new_loan else return true
     was = old_loan else return loan.transfers.is_empty()
