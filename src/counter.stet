@@ -7,6 +7,7 @@ import server/store
 import ../share/dates { Dates }
 import ../share/plans { Letter }
 import ../share/streets { Signal }
+import ../share/terms { Review, Terms }
 import ../share/timing { Change }
 import ./access
 import ./access { LoanAction }
@@ -21,13 +22,6 @@ import ./state { State }
 import ./valid_state { is_valid }
 
 pub type Findings = loans.Findings
-
-// A loan as someone saw it when they decided what to do with it. A tab from before there were
-// transfers doesn't send their count.
-pub data Terms { number: Int, dates: Dates, transfers: Int = 0 }
-
-// A return is decided on the log too.
-pub data Review { number: Int, dates: Dates, transfers: Int = 0, log_entries: Int }
 
 export mutation extend(user: User, edit db: State, edit tx: Tx, seen: Seen<Terms>, last: Date) {
   today = city_clock.day_at(tx.now)
@@ -167,13 +161,8 @@ export mutation give_back(
   }
 
   (number, today) = (seen.value.number, city_clock.day_at(tx.now))
-  var loan = access.loan_to_change(db, user, number, :give_back, today)
-  seen.check_unchanged(Review {
-    number,
-    dates: loan.booking.dates,
-    transfers: loan.transfers.size,
-    log_entries: db.log_entries(loan),
-  })
+  var loan = loan_as_seen(db, user, Seen.of(seen.value.terms()), :give_back, today)
+  Seen.of(seen.value.log_entries).check_unchanged(db.log_entries(loan))
 
   letter = kept else {
     loan.ending = ending(db, user, loan, :restored, findings, today)
@@ -217,12 +206,7 @@ spec fn revised(sheet: Signal?, number: Int, permit: Int, loan: Loan, change: Ch
 
 fn loan_as_seen(db: State, user: User, seen: Seen<Terms>, action: LoanAction, today: Date) -> Loan {
   loan = access.loan_to_change(db, user, seen.value.number, action, today)
-  seen.check_unchanged(Terms {
-    number: loan.number,
-    dates: loan.booking.dates,
-    transfers: loan.transfers.size,
-  })
-
+  seen.check_unchanged(Terms(loan.number, loan.booking.dates, loan.transfers))
   loan
 }
 

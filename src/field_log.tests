@@ -1,6 +1,7 @@
 import calls
 import server/scenarios { wait }
 import ../share/dates { march }
+import ../share/signatures { Signed }
 import ../share/timing { Shares }
 import ./catalog
 import ./counter
@@ -8,7 +9,7 @@ import ./helpers/accounts { joined, signed_in }
 import ./helpers/desk_calls { borrow, cancel_as, extend_as, permit_of, plan, return_as, run, terms }
 import ./helpers/samples { shares }
 import ./helpers/scenes { play_in_city, race, restart, send_together }
-import ./permits { Signed }
+import ./permits
 
 with scenarios
 

@@ -4,18 +4,20 @@ import random
 import server/scenarios { TestClient, wait }
 import ../share/dates { Dates, in_march, march }
 import ../share/plans { Letter }
+import ../share/signatures { SignOff, Signed }
 import ../share/stages { Stage }
+import ../share/terms { Review, Terms }
 import ../share/timing { Change, Shares }
 import ./catalog
 import ./clashes { Clash }
-import ./counter { Review, Terms }
+import ./counter
 import ./field_log
 import ./helpers/accounts { id_of, joined, signed_in }
 import ./helpers/desk_calls { borrow }
 import ./helpers/samples { shares }
 import ./helpers/scenes { pick, play_in_city }
 import ./paper_ledger { Card, Initials, Ledger, Obstacle, Person, Place, Refusal, Sheet, Timed }
-import ./permits { Entry, Permit, SignOff, Signed, TransferLine }
+import ./permits { Entry, Permit, TransferLine }
 import ./requests
 
 // With so few, someone soon asks for a timing that has already been kept.

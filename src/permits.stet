@@ -6,6 +6,7 @@ import ../share/dates { Dates }
 import ../share/measurements { Measurement, max_runs }
 import ../share/plans { Letter }
 import ../share/reach { Reach }
+import ../share/signatures { SignOff, Signed }
 import ../share/stages { Stage }
 import ../share/timing { Change, Timing }
 import ./access
@@ -30,9 +31,6 @@ pub data Entry {
   stage: Stage,
 }
 
-pub data SignOff { by: Text, day: Date, findings: Text }
-
-pub data Signed { by: Text, day: Date }
 pub data PlanLine { key letter: Letter, change: Change, added: Signed }
 pub data RunLine { key number: Int, measured: Measurement, logged: Signed, struck: Signed? }
 pub data TransferLine { from: Text, to: Text, made: Signed }

@@ -1,6 +1,7 @@
 // Transferring a loan to a colleague.
 import server/scenarios { TestClient, wait }
 import ../share/dates { in_march, march }
+import ../share/signatures { Signed }
 import ../share/timing { Shares }
 import ./catalog
 import ./counter
@@ -13,7 +14,7 @@ import ./helpers/desk_calls {
 import ./helpers/samples { shares }
 import ./helpers/scenes { miss_a_turn, play_in_city, race, restart }
 import ./people
-import ./permits { Signed, TransferLine }
+import ./permits { TransferLine }
 import ./results { Gap }
 
 with scenarios

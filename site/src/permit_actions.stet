@@ -9,7 +9,8 @@ import widgets/dialog
 import widgets/toasts
 import ../../share/dates { day_label }
 import ../../share/plans { Letter }
-import ../../src/counter { Findings, Review, Terms }
+import ../../share/terms { Review, Terms }
+import ../../src/counter { Findings }
 import ../../src/permits { Entry, Permit, PlanLine }
 import ../../src/results { Study }
 import ./layout { Field }
@@ -23,19 +24,9 @@ data Report { kept: Letter?, findings: Findings }
 
 pub view PermitActions(permit: Permit) {
   live loan = permit.entry
-  live decision = calls.deciding_on(Terms {
-    number: @loan.number,
-    dates: @loan.dates,
-    transfers: permit.transfers.size,
-  })
-
-  live review = calls.deciding_on(Review {
-    number: @loan.number,
-    dates: @loan.dates,
-    transfers: permit.transfers.size,
-    log_entries: permit.log_entries,
-  })
-
+  live terms = Terms(@loan.number, @loan.dates, permit.transfers)
+  live decision = calls.deciding_on(@terms)
+  live review = calls.deciding_on(Review(@terms, permit.log_entries))
   var asking: Question? = none
 
   fn finish(news: Str) {

@@ -1,10 +1,8 @@
 // The ruled paper that an application and a permit are both printed on. site/permit.css styles it.
 import icons { Icon }
-import ../../share/dates { day_label }
 import ../../share/reach { Reach }
 import ../../share/streets { Signal }
 import ../../share/timing { Change, Timing }
-import ../../src/permits { Signed }
 import ./timing_views { CycleBar }
 
 // An application has no number yet.
@@ -60,8 +58,6 @@ pub view ReachBoxes(reach: Reach) {
 pub fn signal_list(numbers: [Int]) -> Text {
   if numbers.is_empty() { "None" } else { numbers.map(number => "{number}").join(", ") }
 }
-
-pub fn signed_label(signed: Signed) -> Text { "{day_label(signed.day)} by {signed.by}" }
 
 // The sheet and each named trial, drawn to one scale. There are no trials while what's typed
 // doesn't make one.

@@ -6,7 +6,7 @@ import ../../share/timing { Change, Timing }
 import ../../src/field_log
 import ../../src/permits { Entry, Permit, PlanLine }
 import ./loan_list { shares_label }
-import ./permit_paper { Comparison, Filled, Part, ReachBoxes, signed_label }
+import ./permit_paper { Comparison, Filled, Part, ReachBoxes }
 import ./request_fields { CycleFields, ShareFields }
 
 pub view Plans(permit: Permit, signal: Signal) {
@@ -42,7 +42,7 @@ view PlanBoxes(plan: PlanLine, sheet: Timing) {
       </Filled>
     }
     <Filled label={if plan.letter is :a { "Booked" } else { "Added" }}>
-      {signed_label(plan.added)}
+      {plan.added.label()}
     </Filled>
   </div>
 }

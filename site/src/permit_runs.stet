@@ -7,7 +7,7 @@ import ../../share/dates { day_label }
 import ../../share/measurements { Direction, Period, max_runs }
 import ../../src/field_log
 import ../../src/permits { Permit, RunLine }
-import ./permit_paper { Part, signed_label }
+import ./permit_paper { Part }
 import ./request_fields { Blank, Pick }
 
 pub view Runs(permit: Permit) {
@@ -85,8 +85,8 @@ fn Row.new(run: RunLine) -> Row {
     number: run.number,
     what: "{timing}, {measured.period.label}, {measured.direction.name}, {day_label(measured.day)}",
     seconds: measured.seconds,
-    logged: signed_label(run.logged),
-    struck: run.struck.map(it => signed_label(it)),
+    logged: run.logged.label(),
+    struck: run.struck.map(it => it.label()),
   }
 }
 

@@ -5,7 +5,7 @@ import ../../src/permits { Permit }
 import ./layout { Shell }
 import ./loan_list { LoanList }
 import ./permit_actions { PermitActions }
-import ./permit_paper { Applicant, Filled, Paper, Part, signed_label }
+import ./permit_paper { Applicant, Filled, Paper, Part }
 import ./permit_plans { Plans }
 import ./permit_results { Results }
 import ./permit_runs { RunForm, Runs }
@@ -77,7 +77,7 @@ view DeskRecord(permit: Permit) {
     <Filled label="Booked by">{permit.booked_by}</Filled>
     if permit.sign_off is some(sign_off) {
       <Filled label={if @stage is :canceled { "Canceled" } else { "Returned" }}>
-        "{day_label(sign_off.day)} by {sign_off.by}"
+        {sign_off.signed().label()}
       </Filled>
     }
     if permit.kept_plan is some(letter) { <Filled label="Timing kept">{letter.label}</Filled> }
@@ -86,7 +86,7 @@ view DeskRecord(permit: Permit) {
       <Filled label="Transfers" is_wide={true}>
         <ol id="transfers">
           for at, transfer in permit.transfers key at {
-            <li>"From {transfer.from} to {transfer.to}, on {signed_label(transfer.made)}"</li>
+            <li>"From {transfer.from} to {transfer.to}, on {transfer.made.label()}"</li>
           }
         </ol>
       </Filled>

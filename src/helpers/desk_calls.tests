@@ -5,8 +5,9 @@ import ../../share/dates { in_march, march }
 import ../../share/measurements { Direction, Measurement, Period, Seconds }
 import ../../share/plans { Letter }
 import ../../share/stages { Stage }
+import ../../share/terms { Review, Terms }
 import ../../share/timing { Change }
-import ../counter { Review, Terms }
+import ../counter
 import ../field_log
 import ../permits { Permit }
 import ../requests { Request }
@@ -56,17 +57,11 @@ pub fn stage_of(reader: TestClient, number: Int) -> Stage {
 
 pub fn terms(reader: TestClient, number: Int) -> Seen<Terms> {
   permit = permit_of(reader, number)
-  Seen.of(Terms { number, dates: permit.entry.dates, transfers: permit.transfers.size })
+  Seen.of(Terms(number, permit.entry.dates, permit.transfers))
 }
 
 pub fn review(reader: TestClient, number: Int) -> Seen<Review> {
-  permit = permit_of(reader, number)
-  Seen.of(Review {
-    number,
-    dates: permit.entry.dates,
-    transfers: permit.transfers.size,
-    log_entries: permit.log_entries,
-  })
+  Seen.of(Review(terms(reader, number).value, permit_of(reader, number).log_entries))
 }
 
 // ## Reading a permit, and then deciding on it
