@@ -37,12 +37,12 @@ export mutation extend(user: User, edit db: State, edit tx: Tx, seen: Seen<Terms
   if loan.stage(db.loans_out(today), today) is :lapsed { loan.revived = today }
   loan.booking.dates = Dates { first: loan.booking.dates.first, last }
   requests.check_length(loan.booking.dates)
-  check_clear(db, loan, today)
+  check_can_extend(db, loan, today)
   db.loans.put(seen.value.number, loan)
 }
 
 // This goes by the dates that were booked, so a loan that has waited can make up its lost days.
-fn check_clear(db: State, loan: Loan, today: Date) {
+fn check_can_extend(db: State, loan: Loan, today: Date) {
   claim if succeeds {
     every number: Int {
       if db.loans.row(number) is some(other) and other.is_open() and other.number != loan.number {

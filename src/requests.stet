@@ -51,7 +51,7 @@ export mutation book(
   check_dates(dates, today)
 
   booking = booking_for(db, user, signal, change.kind(), dates)
-  check_clear(db, booking, today)
+  check_can_book(db, booking, today)
 
   number = db.loans.size() + 1
   db.loans.insert(number, Loan { number, signal, change, purpose, booking, issued: today })
@@ -109,7 +109,7 @@ fn explain(found: Availability) -> Text {
   "Nothing was booked. {clashes.in_words(found.clashes)} {advice}"
 }
 
-fn check_clear(db: State, wanted: Booking, today: Date) {
+fn check_can_book(db: State, wanted: Booking, today: Date) {
   claim if succeeds {
     every number: Int {
       if db.loans.row(number) is some(loan) and loan.is_open() {

@@ -45,7 +45,7 @@ view DeskScreen() at "/" in Shell {
         <LoanList
           id="others"
           title="Colleagues' loans today"
-          loans={usage.started(@open).filter(loan => not loan.is_mine)}
+          loans={usage.out_or_waiting(@open).filter(loan => not loan.is_mine)}
           empty="Nobody else has a signal today."
         />
       </aside>

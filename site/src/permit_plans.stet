@@ -5,9 +5,9 @@ import ../../share/streets { Signal }
 import ../../share/timing { Change, Timing }
 import ../../src/field_log
 import ../../src/permits { Entry, Permit, PlanLine }
+import ./form_boxes { CycleFields, ShareFields }
 import ./loan_list { shares_label }
 import ./permit_paper { Comparison, Filled, Part, ReachBoxes }
-import ./request_fields { CycleFields, ShareFields }
 
 pub view Plans(permit: Permit, signal: Signal) {
   live loan = permit.entry

@@ -7,8 +7,8 @@ import ../../share/dates { day_label }
 import ../../share/measurements { Direction, Period, max_runs }
 import ../../src/field_log
 import ../../src/permits { Permit, RunLine }
+import ./form_boxes { Blank }
 import ./permit_paper { Part }
-import ./request_fields { Blank, Pick }
 
 pub view Runs(permit: Permit) {
   <Part title="Field log">
@@ -72,6 +72,12 @@ pub view RunForm(permit: Permit, edit chosen_day: Text?) {
     />
     <div class="box buttons"><button>"Log the run"</button></div>
   </form>
+}
+
+view Pick(label: Str, children: view(), ...select) {
+  <div class="box blank">
+    <label><span class="caption">{label}</span><select ...>children()</select></label>
+  </div>
 }
 
 data Row { number: Int, what: Text, seconds: Int, logged: Text, struck: Text? }

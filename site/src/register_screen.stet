@@ -18,12 +18,12 @@ data Row {
   first_day: Date,
   dates: Text,
   stage: Stage,
-  found_as: Text,  // Words that it doesn't show, but that the current search should find it by.
+  unseen_words: Text,  // The table searches these too, but doesn't show them.
 }
 
 Row is fields.Fields
 
-fn Row.new(loan: Entry, found_as: Str = "") -> Row {
+fn Row.new(loan: Entry, unseen_words: Str = "") -> Row {
   Row {
     number: loan.number,
     place: loan.place,
@@ -32,33 +32,39 @@ fn Row.new(loan: Entry, found_as: Str = "") -> Row {
     first_day: loan.dates.first,
     dates: loan.dates.label(),
     stage: loan.stage,
-    found_as,
+    unseen_words,
   }
 }
 
-// The table finds a word in any part of a row's text, so it would find 202 in the year 2027. Here a
-// signal's number or a permit's printed one only counts if it's whole.
-type Lookup = signal(Int) | printed(List<Text>)
+// The table lists a row if each of the search's words is in some part of its text, so it would find
+// 202 in the year 2027. Here a signal's number or a permit's printed one only counts if it's whole.
+type Search =
+  | for_signal(Int)                        // It's just a signal's number.
+  | for_words(permit_numbers: List<Text>)  // It's any other, which may have words such as "0002".
 
-fn Lookup.new(words: [Text], signals: [Signal]) -> Lookup {
+fn Search.new(words: [Text], signals: [Signal]) -> Search {
   if signals.first_where(it => words == ["{it.number}"]) is some(signal) {
-    return :signal(signal.number)
+    return :for_signal(signal.number)
   }
 
-  Lookup.printed(
-    words.filter(word => word.to_int() is some(number) and printed_number(number) == word)
-  )
+  Search.for_words(permit_numbers: words.filter(word => is_printed_number(word)))
 }
 
-// Returns none if the loan is left out, whatever its text.
-fn Lookup.row_for(self, loan: Entry) -> Row? {
+fn is_printed_number(word: Str) -> Bool {
+  word.to_int() is some(number) and printed_number(number) == word
+}
+
+// Returns none if the loan is left out, whatever its text. The table goes on to search the rest by
+// itself. So a row that matches by a number that it doesn't show is given the search's own words as
+// `unseen_words`, where the table will find them.
+fn Search.row_for(self, loan: Entry) -> Row? {
   match self {
-    :signal(number) if loan.reach.borrowed.has(number) or loan.number == number =>
-      Row(loan, found_as: "{number}")
-    :signal(_) => none
-    :printed(numbers) => {
+    :for_signal(number) if loan.reach.borrowed.has(number) or loan.number == number =>
+      Row(loan, unseen_words: "{number}")
+    :for_signal(_) => none
+    :for_words(permit_numbers) => {
       own = printed_number(loan.number)
-      if numbers.has(own) { Row(loan, found_as: "No. {own}") } else { Row(loan) }
+      if permit_numbers.has(own) { Row(loan, unseen_words: "No. {own}") } else { Row(loan) }
     }
   }
 }
@@ -67,7 +73,7 @@ const stage_options =
   Stage.all.map(stage => data_table.FilterOption { value: stage.name, label: stage.label })
 
 const columns = [
-  data_table.column("number", "No.", width: 72, also_shows: ["found_as"]),
+  data_table.column("number", "No.", width: 72, also_shows: ["unseen_words"]),
   data_table.column("place", "Location", cell_class: "card-top"),
   data_table.column("trial", "Trial"),
   data_table.column("borrower", "Borrower", filter: true),
@@ -80,8 +86,8 @@ view RegisterScreen() at "/permits" in Shell {
   live ended = await Server.permits.ended()
   live signals = await Server.catalog.signals()
   var query = Query {}
-  live lookup = Lookup(@query.search_words(), @signals)
-  live rows = (@open.loans + @ended).filter_map(loan => @lookup.row_for(loan))
+  live search = Search(@query.search_words(), @signals)
+  live rows = (@open.loans + @ended).filter_map(loan => @search.row_for(loan))
   live table = data_table.table(
     @rows,
     row => "{row.number}",

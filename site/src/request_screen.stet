@@ -13,9 +13,9 @@ import ../../src/catalog
 import ../../src/permits
 import ../../src/requests { Request }
 import ./availability { Verdict }
+import ./form_boxes { ChangeFields, DateFields }
 import ./layout { Shell }
 import ./permit_paper { Applicant, Comparison, Paper, Part, ReachBoxes }
-import ./request_fields { ChangeFields, DateFields }
 import ./street_diagram { StreetDiagram }
 
 view RequestScreen(number: Int) at "/signals/{number}/request" in Shell {

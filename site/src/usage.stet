@@ -2,14 +2,14 @@
 import ../../share/reach { Reach }
 import ../../src/permits { Entry, OpenLoans }
 
-// A loan keeps its signals until it's returned, even after its last day.
-pub fn started(open: OpenLoans) -> List<Entry> {
-  open.loans.filter(loan => loan.stage is :waiting | :running | :overdue)
+// The loans that have their signals today, or would if an overdue one were back.
+pub fn out_or_waiting(open: OpenLoans) -> List<Entry> {
+  open.loans.filter(loan => loan.stage is :running | :overdue | :waiting)
 }
 
 // A loan that's waiting only marks the signals that nobody has yet.
 pub fn reach_today(open: OpenLoans) -> Reach {
-  out = combined(started(open).filter(loan => loan.stage is not :waiting))
+  out = combined(open.loans.filter(loan => loan.stage is :running | :overdue))
   waiting = combined(open.loans.filter(loan => loan.stage is :waiting))
   Reach {
     borrowed: out.borrowed + waiting.borrowed.filter(signal => not out.has(signal)),

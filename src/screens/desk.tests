@@ -22,7 +22,7 @@ test "the desk marks and counts the signals that are taken today" {
   })
 }
 
-test "the desk lists all of my open loans, and the others' that have started" {
+test "the desk lists all of my open loans, and the others' that are out or waiting" {
   play_busy_week(staff => {
     bos = staff.bo.open_tab("/")
     expect bos.texts(css("#mine .badge")) == ["Waiting", "Booked"]

@@ -1,4 +1,4 @@
-// The boxes of an application that the borrower fills in.
+// The boxes that are filled in on the ruled paper: on an application, a new plan or a run.
 import editing { Draft }
 import time { Date }
 import ../../share/dates { Dates }
@@ -55,10 +55,4 @@ pub view DateFields(today: Date, edit dates: Draft<Dates>) {
 
 pub view Blank(label: Str, ...input) {
   <div class="box blank"><label><span class="caption">{label}</span><input .../></label></div>
-}
-
-pub view Pick(label: Str, children: view(), ...select) {
-  <div class="box blank">
-    <label><span class="caption">{label}</span><select ...>children()</select></label>
-  </div>
 }
