@@ -88,6 +88,15 @@ pub State is saved_state.Stored {
 
   // This also runs after every change, and a release tests it on the rows that it starts with.
   fn invariants(before: State, after: State, edit checks: saved_state.Checks) {
+    // This rule is about the table's keys, and has to stay here. A function only passes the proofs
+    // of those below on to the mutations if it has a `proved require` of its own.
+    is_numbered = after.loans.all_changes(before.loans, (number, old_loan, new_loan) => {
+      old_loan is not none or new_loan?.number == number
+    })
+
+    kept_numbers = checks.keeps_rule("each permit has a number of its own", is_numbered)
+    proved require kept_numbers
+
     booking_rules.check_rows(before, after, edit checks)
     log_rules.check_rows(before, after, edit checks)
     sheet_rules.check_rows(before, after, edit checks)

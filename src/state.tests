@@ -1,7 +1,12 @@
 import ../share/timing { Change, Shares }
-import ./helpers/rule_breaking { broken_rule_in }
+import ./helpers/rule_breaking { broken_rule, broken_rule_in }
 import ./helpers/samples { city_with, sample_loan }
 import ./sample_city
+
+test "each permit has a number of its own" {
+  expect broken_rule("bo", db => db.loans.put(2, sample_loan(1, "bo", 202, 12, 14)))
+    == "each permit has a number of its own"
+}
 
 // A new release checks every loan like this before it serves anyone. The time limit is the test.
 test "a fully booked year is checked in good time" {

@@ -49,13 +49,6 @@ pub fn check_change(before: State, after: State, edit tx: Tx, today: Date) {
 }
 
 pub fn check_rows(before: State, after: State, edit checks: Checks) {
-  is_numbered = after.loans.all_changes(before.loans, (number, old_loan, new_loan) => {
-    old_loan is not none or new_loan?.number == number
-  })
-
-  kept_numbers = checks.keeps_rule("each permit has a number of its own", is_numbered)
-  proved require kept_numbers
-
   // At a start every loan counts as changed, so these are only read once.
   open_loans = after.open_loans()
   has_no_clash = after.loans.all_changes(before.loans, (_, old_loan, new_loan) => {

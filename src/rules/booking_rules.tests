@@ -1,6 +1,6 @@
 import ../../share/dates { march }
 import ../../share/timing { Shares }
-import ../helpers/rule_breaking { broken_rule, broken_rule_in, rule_against }
+import ../helpers/rule_breaking { broken_rule_in, rule_against }
 import ../helpers/samples { city_with, cycle_loan, sample_loan, sample_signal }
 
 test "a borrowed signal is never borrowed or held by anyone else" {
@@ -8,11 +8,6 @@ test "a borrowed signal is never borrowed or held by anyone else" {
   expect rule_against("bo", sample_loan(2, "bo", 204, 12, 14)) is none
   expect rule_against("bo", sample_loan(2, "bo", 202, 13, 14)) is none
   expect rule_against("bo", sample_loan(2, "bo", each(201, 202), 12, 14)) == rule
-}
-
-test "each permit has a number of its own" {
-  expect broken_rule("bo", db => db.loans.put(2, sample_loan(1, "bo", 202, 12, 14)))
-    == "each permit has a number of its own"
 }
 
 test "a booking takes all of its signals" {
